@@ -1,0 +1,50 @@
+// Splits a log's bytes into lines, however the writes and reads happened to divide them.
+
+const line_ends = ascii_set("\r\n")
+const padding = ascii_set("\0")
+
+pub type Splitter {
+  unfinished: List<u8> = [],
+  // True if nothing has been added since the last line was given out without its line feed. That
+  // line feed, when it comes, then isn't a line of its own.
+  is_given_out: Bool = false,
+}
+
+pub fn Splitter.new() -> Splitter { Splitter {} }
+
+// Returns the lines that these bytes finish. A carriage return ends a line too, since that's how a
+// progress bar writes each of its updates.
+pub fn Splitter.push(edit self, bytes: [u8]) -> List<List<u8>> {
+  var lines = List<List<u8>>(), rest = bytes
+  while rest.find_in(line_ends) is some(end) {
+    @add(rest[..end])
+    is_line_feed = rest[end] == '\n'
+    if not @is_given_out and (is_line_feed or not @unfinished.is_empty()) {
+      lines.push(replace(edit @unfinished, []))
+      @is_given_out = true
+    }
+
+    @unfinished.clear()
+    if is_line_feed { @is_given_out = false }
+    rest = rest[end + 1..]
+  }
+
+  @add(rest)
+  lines
+}
+
+// Returns the line that has no ending yet, unless it has been given out already. If it grows, all
+// of it is given out again, so that an urgent word isn't missed for having come in two halves.
+pub fn Splitter.flush(edit self) -> List<u8>? {
+  if @is_given_out or @unfinished.is_empty() { return none }
+  @is_given_out = true
+  @unfinished
+}
+
+fn Splitter.add(edit self, piece: [u8]) {
+  // A writer that keeps its old offset after a truncation leaves a run of zeros before its text.
+  text = if @unfinished.is_empty() { piece[piece.skip(0, padding)..] } else { piece }
+  if text.is_empty() { return }
+  @unfinished.extend(text)
+  @is_given_out = false
+}
