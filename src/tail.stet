@@ -1,0 +1,158 @@
+// Follows one log by its name, through truncation, replacement and removal.
+import file_details
+import io
+import ./lines { Splitter }
+
+// One poll reads this much of a file, so that a flood in one log can't hold up the others.
+const chunk_bytes = 256 << 10
+
+// This much of what was last read is read again each time. If it has changed, the file was
+// truncated, even though it may have grown past its old size since.
+const overlap_bytes = 4096
+
+// How long a line waits for its ending before it's given out without one.
+const unfinished_wait = 2s
+
+// A server writes to its rotated file until it's told to reopen its log. So a replaced file is
+// followed until it has been quiet for this long.
+const replaced_wait = 5m
+
+// Something that happened to a log's file.
+pub table Notice | words: Str {
+  truncated      | "file truncated"
+  replaced       | "file replaced"
+  missing        | "file missing"
+  unreadable     | "file unreadable"
+  found          | "file found"
+}
+
+pub type Event = line(List<u8>) | notice(Notice)
+
+// What one poll found, in order. With `has_more`, poll again without waiting.
+pub data News { events: List<Event> = [], has_more: Bool = false }
+
+// An open file, and how far it has been read.
+type Cursor {
+  file: io.File,
+  identity: io.Stat,
+  last_growth: MonotonicTime,
+  offset: Size = 0,
+  overlap: List<u8> = [],  // the bytes just before `offset`
+  splitter: Splitter = Splitter.new(),
+}
+
+pub type Tail {
+  pub readonly path: Path,
+  current: Cursor? = none,
+  replaced: List<Cursor> = [],
+  trouble: Notice? = none,  // why the last poll couldn't read the log
+}
+
+// Starts at the end of the file, unless `from_start`. A missing file is waited for.
+pub fn Tail.open(path: Path, from_start: Bool, now: MonotonicTime) -> Tail {
+  var cursor = Cursor.open(path, now) catch io.Error { reason: :missing, .. } {
+    return Tail { path }
+  }
+
+  if not from_start { cursor.skip_to_end() }
+  Tail { path, current: cursor }
+}
+
+pub fn Tail.poll(edit self, now: MonotonicTime) -> News {
+  var news = News {}, is_readable = true
+  @read_replaced(now, edit news)
+  if edit @current is some(cursor) {
+    cursor.read(now, edit news) catch _ { is_readable = false }
+  }
+
+  if news.has_more { return news }  // An old file's lines come before a new one's.
+
+  var trouble: Notice? = if is_readable { none } else { :unreadable }
+  @follow_name(now, edit news) catch e {
+    trouble = if e.reason is :missing { :missing } else { :unreadable }
+  }
+
+  if trouble != @trouble { news.events.push(:notice(trouble else :found)) }
+  @trouble = trouble
+  news
+}
+
+fn Tail.read_replaced(edit self, now: MonotonicTime, edit news: News) {
+  for edit cursor in @replaced {
+    cursor.read(now, edit news) catch _ {
+      if now - cursor.last_growth >= replaced_wait { news.events.push(:notice(:unreadable)) }
+    }
+  }
+
+  @replaced.retain(cursor => now - cursor.last_growth < replaced_wait)
+}
+
+// Moves on to the file that now has the log's name, if that's another one.
+fn Tail.follow_name(edit self, now: MonotonicTime, edit news: News) {
+  named = io.stat(@path) else fail io.error(@path, :missing)
+  if @current is some(cursor) and cursor.identity.is_same_file(named) { return }
+
+  var next = Cursor.open(@path, now)
+  if @replaced.find_where(cursor => cursor.identity.is_same_file(next.identity)) is some(index) {
+    next = @replaced.remove(index)  // It was renamed back, and its old lines have been read.
+  }
+
+  if take replace(edit @current, next) is some(previous) {
+    @replaced.push(Cursor { ..previous, last_growth: now })
+    news.events.push(:notice(:replaced))
+    @trouble = none
+  }
+
+  news.has_more = true
+}
+
+fn Cursor.open(path: Path, now: MonotonicTime) -> Cursor {
+  file = file_details.open_regular_file(path)
+  identity = file.stat()
+  Cursor { file, identity, last_growth: now }
+}
+
+// Skips what's there already, but keeps the start of a line that's still being written.
+fn Cursor.skip_to_end(edit self) {
+  start = max(@file.size() - overlap_bytes, 0)
+  @overlap = @read_from(start, overlap_bytes)
+  @offset = start + @overlap.size
+  _ = @splitter.push(@overlap)
+  _ = @splitter.flush()
+}
+
+fn Cursor.read_from(self, start: Int, max_bytes: Size) -> List<u8> {
+  var bytes = List.filled((@file.size() - start).clamp(0, max_bytes), u8(0))
+  size = @file.read_at(start, edit bytes)
+  bytes.truncate(size)
+  bytes
+}
+
+fn Cursor.read(edit self, now: MonotonicTime, edit news: News) {
+  // One read covers the old bytes and the new, so a truncation can't fall between the two.
+  bytes = @read_from(@offset - @overlap.size, @overlap.size + chunk_bytes)
+  added = bytes.strip_prefix(@overlap) else return @restart(edit news)
+  if added.is_empty() {
+    if now - @last_growth >= unfinished_wait { @flush(edit news) }
+    return
+  }
+
+  for line in take @splitter.push(added) { news.events.push(:line(line)) }
+  if added.size == chunk_bytes { news.has_more = true }
+  @offset += added.size
+  @overlap = bytes.last_items(overlap_bytes)
+  @last_growth = now
+}
+
+fn Cursor.restart(edit self, edit news: News) {
+  @flush(edit news)
+  @splitter = Splitter.new()
+  @offset = 0
+  @overlap.clear()
+  news.events.push(:notice(:truncated))
+  news.has_more = true
+}
+
+fn Cursor.flush(edit self, edit news: News) {
+  if take @splitter.flush() is some(line) { news.events.push(:line(line)) }
+}

@@ -1,0 +1,125 @@
+import system { FakeDisk }
+import tasks
+
+with Fs, Disk, FileInfo, FileControl = FakeDisk.new()
+
+fn append(path: Path, text: Str) { io.open_to_write(path).add(text) }
+
+fn rewrite(path: Path, text: Str) {
+  io.open_to_write(path).resize(0)
+  append(path, text)
+}
+
+fn follow(from_start: Bool = false) -> Tail { Tail.open("log", from_start, Clock.monotonic()) }
+
+// Polls until there's no more, and returns the lines, with each notice in brackets.
+fn Tail.catch_up(edit self) -> List<Text> {
+  var found = List<Text>()
+  loop {
+    news = @poll(Clock.monotonic())
+    for event in news.events {
+      found.push(match event {
+        :line(line) => line.utf8_lossy()
+        :notice(notice) => "[{notice.name}]"
+      })
+    }
+
+    if not news.has_more { return found }
+  }
+}
+
+test "it starts at the end, but keeps the start of an unfinished line" {
+  append("log", "old\nhal")
+  var tail = follow(), whole = follow(from_start: true)
+  _ = tasks.sleep(1m)
+  expect tail.catch_up().is_empty()
+  append("log", "f\n")
+  expect tail.catch_up() == ["half"] and whole.catch_up() == ["old", "half"]
+}
+
+test "a line with no ending is given out after two quiet seconds" {
+  append("log", "Password:")
+  var tail = follow(from_start: true)
+  expect tail.catch_up().is_empty()
+  _ = tasks.sleep(2s)
+  expect tail.catch_up() == ["Password:"] and tail.catch_up().is_empty()
+}
+
+test "a truncation is noticed, whatever size the file has grown back to" {
+  append("log", "first\n")
+  var tail = follow()
+  line = each("a", "other", "a much longer line")
+  rewrite("log", "{line}\n")
+  expect tail.catch_up() == ["[truncated]", line]
+}
+
+test "a rotated file is read to its end, and for as long as its writer goes on" {
+  append("log", "")
+  var tail = follow()
+  append("log", "a\n".repeat(200_000))
+  io.rename("log", "log.1")
+  append("log", "new\n")
+  found = tail.catch_up()
+  expect found.size == 200_002 and found.last_items(2) == ["[replaced]", "new"]
+
+  append("log.1", "late\n")
+  expect tail.catch_up() == ["late"]
+  _ = tasks.sleep(5m)
+  expect tail.catch_up().is_empty() and tail.replaced.is_empty()
+}
+
+test "a file that's renamed back isn't read twice" {
+  append("log", "old\n")
+  var tail = follow()
+  io.rename("log", "aside")
+  append("log", "")
+  expect tail.catch_up() == ["[replaced]"]
+  io.rename("aside", "log")
+  append("log", "new\n")
+  expect tail.catch_up() == ["new", "[replaced]"]
+}
+
+test "a missing file is reported once, and read from its start when it comes" {
+  var tail = follow()
+  expect tail.catch_up() == ["[missing]"] and tail.catch_up().is_empty()
+  append("log", "a\n")
+  expect tail.catch_up() == ["[found]", "a"]
+}
+
+test "a failed read loses nothing" {
+  append("log", "")
+  var tail = follow()
+  append("log", "a\n")
+  Disk.size.answer_next(:failed(:other))
+  expect tail.catch_up() == ["[unreadable]"]
+  expect tail.catch_up() == ["a", "[found]"]
+}
+
+type Step = write | write_to_rotated | truncate | rotate | remove | poll
+
+test "each line is read exactly once, whatever happens to the file" (steps: List<Step>) {
+  append("log", "")
+  var tail = follow(), written = List<Text>(), found = List<Text>()
+  for index, step in steps {
+    // A truncation destroys what wasn't read, and a file can't be read if it's never seen.
+    if step is :truncate | :poll or not tail.has_open("log") { found.append(tail.catch_up()) }
+    match step {
+      :write => append("log", "{index}\n")
+      :write_to_rotated => if io.exists("log.1") { append("log.1", "{index}\n") } else { continue }
+      :truncate => rewrite("log", "{index}\n")
+      :rotate => if io.exists("log") { io.rename("log", "log.1") }
+      :remove => io.remove("log")
+      :poll => {}
+    }
+
+    if step is :write | :write_to_rotated | :truncate { written.push("{index}") }
+  }
+
+  found.append(tail.catch_up())
+  expect found.filter(line => not line.starts_with("[")).sorted() == written.sorted()
+}
+
+fn Tail.has_open(self, path: Path) -> Bool {
+  named = io.stat(path) else return true
+  @current is some(cursor) and cursor.identity.is_same_file(named)
+}
