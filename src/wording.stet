@@ -1,0 +1,143 @@
+// Turns a line of a log into words that are quick to listen to.
+import unicode
+
+const escape: u8 = 0x1b
+const bell: u8 = 0x07
+const time_chars = ascii_set("0123456789-:.,/+TZ[]")
+
+const months: [Str] = [
+  "Jan", "Feb", "Mar", "Apr", "May", "Jun", "Jul", "Aug", "Sep", "Oct", "Nov", "Dec",
+]
+
+// Returns the line as text, without its colors, and with a space for each control character.
+pub fn plain_text(line: [u8]) -> Text {
+  var visible = List<u8>(), rest = line
+  while rest.find(escape) is some(start) {
+    visible.extend(rest[..start])
+    rest = after_escape(rest[start + 1..])
+  }
+
+  visible.extend(rest)
+  text = visible.utf8_lossy()
+  if text.bytes.all(byte => byte is ' '..='~') { return text }
+
+  var safe = ""
+  for char in text.chars {
+    safe.push_char(if char.is_unsafe_to_print() { ' ' } else { char })
+  }
+
+  safe
+}
+
+// Given what follows an escape character, returns what follows its whole sequence.
+fn after_escape(bytes: [u8]) -> [u8] {
+  end = match bytes {
+    ['[', ..] => bytes[1..].find_where(byte => byte is '@'..='~').map(at => at + 2)
+    // A title or a link ends at a bell, or at another escape sequence.
+    [']', ..] => bytes
+      .find_where(byte => byte == bell or byte == escape)
+      .map(at => if bytes[at] == bell { at + 1 } else { at })
+    ['(', _, ..] => 2
+    ['\\', ..] => 1
+    else => none
+  }
+
+  bytes[(end else 0)..]
+}
+
+// Returns the words, apart from a date and time at the start, which would differ on every line.
+pub fn words_of(text: Str) -> List<Str> {
+  var words = List<Str>()
+  for word in text.words() {
+    // Compact JSON has no spaces, so its fields are taken as words.
+    var rest = word
+    while rest.find_bytes(`,"`) is some(comma) {
+      words.push(rest[..comma + 1])
+      rest = rest[comma + 1..]
+    }
+
+    words.push(rest)
+  }
+
+  stamp_size = timestamp_size(words)
+  if stamp_size < words.size { words.remove_range(0, stamp_size) }
+  words
+}
+
+// How many of the first words are a timestamp.
+fn timestamp_size(words: [Str]) -> Size {
+  match words {
+    [time, ..] if is_time(time) => 1
+    [date, time, ..] if is_date(date) and is_time(time) => 2
+    [month, day, time, ..] if months.has(month) and day.to_u64() is not none and is_time(time) => 3
+    else => 0
+  }
+}
+
+fn is_time(word: Str) -> Bool {
+  word.skip(0, time_chars) == word.size and word.count(":") >= 2
+}
+
+fn is_date(word: Str) -> Bool {
+  word.skip(0, time_chars) == word.size and (word.count("-") == 2 or word.count("/") == 2)
+}
+
+// Returns the word with each path cut to its file name, and each rule such as ===== to one sign.
+pub fn shorten(word: Str) -> Text {
+  without_rules(if word.has('/') { with_short_paths(word) } else { word })
+}
+
+fn with_short_paths(word: Str) -> Text {
+  if word.cut_text("://") is (before, some(address)) and address.cut('/') is (host, some(path)) {
+    (label, _scheme) = unicode.split_suffix_where(before, is_path_char)
+    return "{label}{host}/{file_name(path)}"
+  }
+
+  var short = "", rest = word
+  while not rest.is_empty() {
+    (run, after_run) = unicode.split_prefix_where(rest, is_path_char)
+    (between, after) = unicode.split_prefix_where(after_run, char => not is_path_char(char))
+    short.add(if is_path(run) { file_name(run) } else { run })
+    short.add(between)
+    rest = after
+  }
+
+  short
+}
+
+fn is_path_char(char: Char) -> Bool {
+  char is 'a'..='z' | 'A'..='Z' | '0'..='9' | '/' | '.' | '_' | '-' | '~' | '+' | '@'
+    or (Int(char) > 127 and unicode.is_letter(char))
+}
+
+// Tells src/main.c from 3/10, MB/s, HTTP/1.1 and passed/failed/skipped.
+fn is_path(run: Str) -> Bool {
+  (folders, some(name)) = run.cut_last('/') else return false
+  has_extension = name.cut_last('.') is (_, some(extension)) and has_letter(extension)
+  is_rooted = ["/", "./", "../", "~/"].any(root => run.starts_with(root))
+  has_letter(folders) and (is_rooted or has_extension or run.count("/") >= 3)
+}
+
+// Returns the last name in the path, or more if that says little, as in users/17.
+fn file_name(path: Str) -> Str {
+  last_letter = path.bytes.find_last_where(is_letter) else return path
+  slash = path.bytes[..last_letter].find_last('/') else return path
+  path[slash + 1..]
+}
+
+fn is_letter(byte: u8) -> Bool { byte.is_letter() or byte > 127 }
+
+pub fn has_letter(word: Str) -> Bool { word.bytes.any(is_letter) }
+
+// Replaces each run of four or more of the same sign with one.
+fn without_rules(word: Str) -> Text {
+  var short = "", rest = word
+  while rest.bytes.decode_char(0) is some((first, size)) {
+    (run, after) = unicode.split_prefix_where(rest, char => char == first)
+    is_rule = run.size >= 4 * size and not first.is_digit() and not unicode.is_letter(first)
+    short.add(if is_rule { run[..size] } else { run })
+    rest = after
+  }
+
+  short
+}

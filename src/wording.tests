@@ -1,0 +1,37 @@
+expect plain_text("\u{1b}[1;31merror\u{1b}(B\u{1b}[m:\tcafé\u{7}") == "error: café "
+expect plain_text("\u{1b}]8;;https://a.example\u{1b}\\link\u{1b}]8;;\u{7}!") == "link!"
+expect plain_text("\u{1b}]never ends") == "]never ends"
+expect plain_text([0xff, 'a']) == "\u{fffd}a"
+
+test "any bytes become text that's safe to print" (line: List<u8>) {
+  expect not plain_text(line).chars.any(char => char.is_unsafe_to_print())
+}
+
+test "a leading timestamp is left out" {
+  stamp = each("07:04:01", "[2027-01-09T07:04:01.123Z]", "2027/01/09 07:04:01", "Jan  9 07:04:01")
+  expect words_of("{stamp} ready at 07:05:00") == ["ready", "at", "07:05:00"]
+}
+
+expect words_of("07:04:01") == ["07:04:01"]
+expect words_of("404 12:30 2027-01-09") == ["404", "12:30", "2027-01-09"]
+expect words_of(`{"level":"info","n":1,000}`) == [`{"level":"info",`, `"n":1,000}`]
+
+expect shorten("/home/ann/app/src/main.c:12:3:") == "main.c:12:3:"
+expect shorten("‘src/naïve.c’") == "‘naïve.c’"
+expect shorten("(from=/a/b.txt,to=../c/d)") == "(from=b.txt,to=d)"
+expect shorten("/api/v1/users/17") == "users/17"
+expect shorten("/var/cache/apt/") == "apt/"
+expect shorten("https://a.example:8080/pool/main/x.deb") == "a.example:8080/x.deb"
+expect shorten("url=http://a.example/b/c") == "url=a.example/c"
+expect shorten("http://a.example") == "http://a.example" and shorten("://") == "://"
+expect shorten("[======>") == "[=>"
+expect shorten("█████") == "█"
+
+test "what only looks like a path or a rule is left alone" {
+  word = each("3/10", "01/09/2027", "1.2MB/s", "HTTP/1.1", "pass/fail/skip", "/", "100000", "a...")
+  expect shorten(word) == word
+}
+
+test "shortening never lengthens a word or removes it" (word: Text) {
+  expect shorten(word).size <= word.size and shorten(word).is_empty() == word.is_empty()
+}
