@@ -1,0 +1,112 @@
+// Decides what to say of a line, and estimates how long that takes.
+import diff
+import ./wording
+
+// Speech is measured in beats. A letter or a space is one, and an average word is six.
+const beats_per_word = 6
+const pause_between_phrases = 250ms
+
+// The rest of a longer line or word is left for her to ask for.
+const max_line_beats = 60 * beats_per_word
+const max_word_bytes = 60
+
+// Longer lines are never compared, since that would take time from reading the logs.
+const max_compared_words = 500
+
+pub type WordsPerMinute = Int where it >= 1
+
+pub fn speaking_time(phrase: Str, rate: WordsPerMinute) -> Duration {
+  pause_between_phrases + 1m * beats(phrase) / beats_per_word / rate
+}
+
+// A digit takes most of a word to say, and so may a sign.
+fn beats(text: Str) -> Int {
+  text.bytes.sum(byte => match byte {
+    '0'..='9' => 4
+    'a'..='z' | 'A'..='Z' | ' ' | '.' | ',' | 128..=255 => 1
+    else => 2
+  })
+}
+
+pub fn in_full(text: Str) -> Text {
+  words = wording.words_of(text)
+  if words.is_empty() { "blank" } else { join_briefly(words.map(wording.shorten)) }
+}
+
+// Returns what to say to someone who has just heard `previous`. For a similar line, that's "now"
+// and the words that changed.
+pub fn after(previous: Str, text: Str) -> Text {
+  before = wording.words_of(previous)
+  words = wording.words_of(text)
+  if words.is_empty() or max(before.size, words.size) > max_compared_words { return in_full(text) }
+  if before == words { return "same" }
+
+  edits = edits_between(before, words)
+  kept = words.size - edits.sum(change => change.added.size)
+  if 2 * kept < max(before.size, words.size) { return in_full(text) }
+
+  var changed: List<Text> = []
+  for index, change in edits {
+    changed.append(change.spoken_words())
+    if index + 1 < edits.size { changed[changed.size - 1].add(",") }
+  }
+
+  "now {join_briefly(changed)}"
+}
+
+// One place where two lines differ.
+type Edit { removed: List<Str> = [], added: List<Str> = [] }
+
+fn edits_between(before: [Str], words: [Str]) -> List<Edit> {
+  var edits = List<Edit>(), is_in_edit = false
+  for change in diff.items(before, words) {
+    if change is not :same(_, _) and not is_in_edit { edits.push(Edit {}) }
+    is_in_edit = change is not :same(_, _)
+    match change {
+      :same(_, _) => {}
+      :removed(index) => edits[edits.size - 1].removed.push(before[index])
+      :added(index) => edits[edits.size - 1].added.push(words[index])
+    }
+  }
+
+  edits
+}
+
+fn Edit.spoken_words(self) -> List<Text> {
+  // A word that's simply gone can reverse the meaning, as "not" does.
+  if @added.is_empty() {
+    return List<Text>.filled(1, "without") + @removed.map(wording.shorten)
+  }
+
+  @added.map(word => {
+    short = wording.shorten(word)
+    namesake = @removed.first_where(other => wording.shorten(other) == short) else return short
+    from_differing_folder(word, namesake)
+  })
+}
+
+// Tells a path from another of the same file name, as b/mod.rs does for src/b/mod.rs.
+fn from_differing_folder(path: Str, other: Str) -> Text {
+  var shared = 0
+  while shared < min(path.size, other.size) and path[shared] == other[shared] { shared += 1 }
+  slash = path.bytes[..shared].find_last('/') else return path
+  path[slash + 1..]
+}
+
+// Joins as many words as one phrase has time for, and says if any are left out.
+fn join_briefly(words: [Text]) -> Text {
+  var phrase = "", length = 0
+  for index, word in words {
+    if length >= max_line_beats {
+      return "{phrase}, and {(words.size - index).with_noun("more word", "more words")}"
+    }
+
+    start = word.first_bytes(max_word_bytes)
+    if index > 0 { phrase.push(' ') }
+    phrase.add(start)
+    if start.size < word.size { phrase.add(" etcetera") }
+    length += beats(start) + 1
+  }
+
+  phrase
+}

@@ -1,0 +1,36 @@
+expect speaking_time("three short words.", 180) == 1.25s
+expect speaking_time("three short words.", 360) == 750ms
+expect speaking_time("12345", 180) > speaking_time("hello", 180)
+
+expect in_full("07:04:01  opened /var/db/app.db") == "opened app.db"
+expect in_full("  ") == "blank"
+expect in_full("hello ".repeat(100)) == "{"hello ".repeat(59)}hello, and 40 more words"
+expect in_full("x".repeat(99)) == "{"x".repeat(60)} etcetera"
+
+expect after("Compiling src/a.c with gcc", "Compiling src/b.c with gcc") == "now b.c"
+expect after("GET /a took 5 ms status 200", "GET /a took 9 ms status 500") == "now 9, 500"
+expect after("the tests did pass", "the tests did not pass") == "now not"
+expect after("the tests did not pass", "the tests did pass") == "now without not"
+expect after("07:04:01 tick", "07:04:02 tick") == "same"
+expect after("Checking src/a/mod.rs", "Checking src/b/mod.rs") == "now b/mod.rs"
+expect after("Compiling the parser", "Linking the program") == "Linking the program"
+expect after("", "") == "blank"
+
+test "a change at the end of a line that's too long to read is heard" {
+  flags = "-Wall ".repeat(100)
+  expect after("gcc {flags}a.c", "gcc {flags}b.c") == "now b.c"
+}
+
+type Word = red | green | blue | black
+
+test "a word that wasn't in the last line is always said" (before: List<Word>, words: List<Word>) {
+  first_few = words.first_items(20)
+  line = first_few.map(word => word.name).join(" ")
+  phrase = after(before.first_items(20).map(word => word.name).join(" "), line)
+  expect (phrase == "same") == (not words.is_empty() and before.first_items(20) == first_few)
+  for word in first_few { expect before.has(word) or phrase.contains(word.name) }
+}
+
+test "there's always something to say" (previous: Text, text: Text) {
+  expect not after(previous, text).is_blank()
+}
