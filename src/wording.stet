@@ -127,7 +127,7 @@ fn file_name(path: Str) -> Str {
 
 fn is_letter(byte: u8) -> Bool { byte.is_letter() or byte > 127 }
 
-pub fn has_letter(word: Str) -> Bool { word.bytes.any(is_letter) }
+pub fn has_letter(word: Str) -> Bool { word.chars.any(unicode.is_letter) }
 
 // Replaces each run of four or more of the same sign with one.
 fn without_rules(word: Str) -> Text {
