@@ -138,3 +138,14 @@ pub fn Lane.give_up(edit self, turn: Turn) {
   if turn.summary is some(summary) { @count(summary) }
   if turn.line is some(line) { @count(summary_of(line, :skipped)) }
 }
+
+// How long the lines would take to say.
+pub fn Lane.time(self) -> Duration {
+  var total = 0s
+  for index, line in @lines {
+    is_in_a_row = index > 0 and @lines[index - 1].arrival + 1 == line.arrival
+    total += if is_in_a_row { line.time_in_a_row } else { line.time_alone }
+  }
+
+  total
+}

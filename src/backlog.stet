@@ -1,0 +1,124 @@
+// The waiting lines of all the logs, kept within a budget of speaking time.
+import ./lane { Lane, Line, Turn, counted }
+
+// A log's newest line always stays. With `first_and_newest`, lines are skipped from just before
+// it, since the first of many errors is usually the cause of the rest.
+pub table Keeps    | min_lines: Size {
+  newest           | 1
+  first_and_newest | 2
+}
+
+// How a phrase ended.
+pub type Outcome = heard | interrupted | abandoned
+
+pub data Current { log: Size, turn: Turn }
+
+pub type Backlog {
+  pub readonly budget: Duration,
+  pub readonly keeps: Keeps,
+  pub readonly lanes: List<Lane>,         // one for each log
+  pub readonly current: Current? = none,  // what's being spoken
+  pub readonly added: Size = 0,
+  pub readonly spoken: Size = 0,
+  pub readonly summarized: Size = 0,
+}
+  // No line goes missing: it has been heard or heard about, or else it's still to be.
+  claim @added == @spoken + @summarized + owed(@lanes) + size_of(@current)
+  claim if @current is some(current) { current.log < @lanes.size }
+
+spec fn owed(lanes: [Lane]) -> Int { lanes.sum(lane => lane.owed()) }
+
+spec fn size_of(current: Current?) -> Int {
+  if current is some(it) { it.turn.size() } else { 0 }
+}
+
+// The lines fit the budget, or else each log is down to those that always stay.
+pub spec fn Backlog.fits(self) -> Bool {
+  total_time(@lanes) <= @budget or every lane in @lanes { lane.lines.size <= @keeps.min_lines }
+}
+
+pub fn Backlog.new(log_count: Size, budget: Duration, keeps: Keeps) -> Backlog {
+  claim result.lanes.size == log_count and result.added == 0 and result.current is none
+
+  Backlog { budget, keeps, lanes: List.filled(log_count, Lane.new()) }
+}
+
+pub fn Backlog.is_waiting(self) -> Bool { @lanes.any(lane => not lane.is_empty()) }
+
+pub fn Backlog.add(edit self, log: Size, take line: Line) {
+  require log < @lanes.size
+  claim @added == old @added + 1
+  claim @fits()
+
+  @lanes[log].add(line)
+  @added += 1
+  trim(edit @lanes, @budget, @keeps)
+}
+
+fn total_time(lanes: [Lane]) -> Duration {
+  var total = 0s
+  for lane in lanes { total += lane.time() }
+  total
+}
+
+// Skips lines of whichever log has the most, so that a noisy log can't crowd out a quiet one.
+fn trim(edit lanes: [Lane], budget: Duration, keeps: Keeps) {
+  claim owed(lanes) == old owed(lanes)
+  claim total_time(lanes) <= budget or every lane in lanes { lane.lines.size <= keeps.min_lines }
+  claim if old total_time(lanes) <= budget { lanes == old lanes }
+
+  while total_time(lanes) > budget {
+    invariant owed(lanes) == old owed(lanes)
+    invariant if old total_time(lanes) <= budget { lanes == old lanes }
+
+    fullest = lanes.find_max_by(lane => lane.lines.size) else return
+    size = lanes[fullest].lines.size
+    if size <= keeps.min_lines { return }
+    lanes[fullest].withdraw(if keeps is :newest { 0 } else { size - 2 }, :skipped)
+  }
+}
+
+// Returns the log that has waited longest, and since when.
+pub fn Backlog.next_log(self) -> (Size, Size)? {
+  claim (result is not none) == @is_waiting()
+  claim if result is some((log, _)) { log < @lanes.size and not @lanes[log].is_empty() }
+
+  log = try @lanes.find_min_by(lane => (lane.is_empty(), lane.waiting_since() else 0))
+  (log, try @lanes[log].waiting_since())
+}
+
+pub fn Backlog.begin(edit self, log: Size) -> Turn {
+  require @current is none, log < @lanes.size
+  claim @current == Current { log, turn: result }
+
+  turn = @lanes[log].take_turn()
+  @current = Current { log, turn }
+  turn
+}
+
+pub fn Backlog.finish(edit self, outcome: Outcome) {
+  // A line only counts as told once its phrase has been heard to the end.
+  claim if outcome is not :heard { @spoken == old @spoken and @summarized == old @summarized }
+  claim @current is none
+
+  Current { log, turn } = @current.take() else return
+  match outcome {
+    :heard => {
+      if turn.line is not none { @spoken += 1 }
+      if turn.summary is some(summary) { @summarized += summary.skipped + summary.outdated }
+    }
+    :interrupted => {
+      @lanes[log].retry(turn)
+      trim(edit @lanes, @budget, @keeps)
+    }
+    :abandoned => @lanes[log].give_up(turn)
+  }
+}
+
+pub fn Backlog.skip_all(edit self) {
+  for log in 0..@lanes.size {
+    invariant owed(@lanes) == old owed(@lanes)
+
+    @lanes[log].skip_all()
+  }
+}
