@@ -1,0 +1,159 @@
+// Decides what she hears next. It knows nothing of files, clocks or the speech command.
+import ./backlog { Backlog, Outcome }
+import ./lane { Line, Summary, Turn }
+import ./phrasing { WordsPerMinute }
+import ./triage { Kind }
+
+pub data Pace { rate: WordsPerMinute, backlog: Duration, urgent_backlog: Duration }
+
+// What's being spoken.
+type Speech = nothing | urgent(log: Size) | ordinary(log: Size)
+
+pub type Narrator {
+  pub readonly names: List<Text>,
+  rate: WordsPerMinute,
+  urgent: Backlog,
+  ordinary: Backlog,
+  received: Size = 0,
+  excluded: Size = 0,
+  speech: Speech = :nothing,
+  // The log that she takes the next words to be from, and the line of it that she just heard.
+  source: Size? = none,
+  just_heard: Text? = none,
+  // The line that arrived last, for estimating how much of the next one will be said.
+  last_arrival: Text = "",
+}
+  // With Backlog's own claim, this accounts for every line.
+  claim @received == @excluded + @urgent.added + @ordinary.added
+  claim @urgent.lanes.size == @names.size and @ordinary.lanes.size == @names.size
+  claim (@urgent.current is not none) == (@speech is :urgent(_))
+  claim (@ordinary.current is not none) == (@speech is :ordinary(_))
+
+pub fn Narrator.new(take names: List<Text>, pace: Pace) -> Narrator {
+  urgent = Backlog.new(names.size, pace.urgent_backlog, :first_and_newest)
+  ordinary = Backlog.new(names.size, pace.backlog, :newest)
+  Narrator { names, rate: pace.rate, urgent, ordinary }
+}
+
+pub fn Narrator.receive(edit self, log: Size, number: Size, text: Str, kind: Kind) {
+  require log < @names.size
+  claim @received == old @received + 1
+  claim @excluded == old @excluded + if kind is :excluded { 1 } else { 0 }
+  claim @urgent.added == old @urgent.added + if kind is :urgent { 1 } else { 0 }
+
+  match kind {
+    :excluded => @excluded += 1
+    :urgent => @urgent.add(log, @timed_line(log, number, text, kind))
+    :ordinary | :progress(_) => @ordinary.add(log, @timed_line(log, number, text, kind))
+  }
+
+  if kind is not :excluded { @last_arrival = text }
+  @received += 1
+}
+
+fn Narrator.timed_line(self, log: Size, number: Size, text: Str, kind: Kind) -> Line {
+  cue = urgency_cue(kind is :urgent)
+  Line {
+    number,
+    arrival: @urgent.added + @ordinary.added,
+    text,
+    topic: if kind is :progress(topic) { topic } else { none },
+    time_alone: phrasing.speaking_time("{@names[log]}: {cue}{phrasing.in_full(text)}", @rate),
+    time_in_a_row: phrasing.speaking_time("{cue}{phrasing.after(@last_arrival, text)}", @rate),
+  }
+}
+
+fn urgency_cue(is_urgent: Bool) -> Str {
+  if is_urgent { "urgent, " } else { "" }
+}
+
+pub fn Narrator.is_speaking(self) -> Bool { @speech is not :nothing }
+
+// Returns the next phrase, if there's anything to say. Call `finish` once it has ended.
+pub fn Narrator.begin(edit self) -> Text? {
+  require not @is_speaking()
+  claim if old @urgent.is_waiting() { result is not none and @speech is :urgent(_) }
+  claim if old @ordinary.is_waiting() { result is not none }
+
+  // A change of source is announced first.
+  claim if @speech is :urgent(log) | :ordinary(log) and old @source != log {
+    result is some(phrase) and phrase.starts_with(@names[log])
+  }
+
+  if @urgent.next_log() is some((log, _)) {
+    turn = @urgent.begin(log)
+    @speech = :urgent(log)
+    return @announced(log, @words_for(log, turn, is_urgent: true))
+  }
+
+  (log, _) = try @ordinary.next_log()
+  turn = @ordinary.begin(log)
+  @speech = :ordinary(log)
+  @announced(log, @words_for(log, turn, is_urgent: false))
+}
+
+fn Narrator.announced(self, log: Size, words: Str) -> Text {
+  if @source == log { words } else { "{@names[log]}: {words}" }
+}
+
+fn Narrator.words_for(self, log: Size, turn: Turn, is_urgent: Bool) -> Text {
+  var parts = List<Text>()
+  if turn.summary is some(summary) { parts.push(summary_words(summary, is_urgent)) }
+  if turn.line is some(line) {
+    words = if @source == log and @just_heard is some(previous) {
+      phrasing.after(previous, line.text)
+    } else {
+      phrasing.in_full(line.text)
+    }
+
+    parts.push("{urgency_cue(is_urgent)}{words}")
+  }
+
+  parts.join(". ")
+}
+
+fn summary_words(summary: Summary, is_urgent: Bool) -> Text {
+  var counts = List<Text>()
+  if summary.skipped > 0 {
+    counts.push("{summary.skipped} {if is_urgent { "urgent " } else { "" }}skipped")
+  }
+
+  if summary.outdated > 0 { counts.push("{summary.outdated} outdated") }
+  counts.join(", ")
+}
+
+// Whether the current phrase should be cut short, for something that matters more.
+pub fn Narrator.should_interrupt(self) -> Bool {
+  match @speech {
+    :nothing | :urgent(_) => false
+    :ordinary(_) => @urgent.is_waiting()
+  }
+}
+
+pub fn Narrator.finish(edit self, outcome: Outcome) {
+  // After a phrase that was cut short, she may not know where she is.
+  claim @source == match old @speech {
+    :urgent(log) | :ordinary(log) if outcome is :heard => some(log)
+    else => none
+  }
+
+  claim not @is_speaking()
+
+  @forget_context()
+  if outcome is :heard and @speech is :urgent(log) | :ordinary(log) {
+    @source = log
+    @just_heard = @current_turn()?.line?.text
+  }
+
+  @urgent.finish(outcome)
+  @ordinary.finish(outcome)
+  @speech = :nothing
+}
+
+fn Narrator.current_turn(self) -> Turn? { @urgent.current?.turn else @ordinary.current?.turn }
+
+// Has the next line said in full, with its log's name.
+pub fn Narrator.forget_context(edit self) {
+  @source = none
+  @just_heard = none
+}

@@ -1,0 +1,88 @@
+import ./progress
+
+const build = 0
+const server = 1
+
+fn narrator_with(backlog: Duration = 10s, urgent_backlog: Duration = 1m) -> Narrator {
+  Narrator.new(["build", "server"], Pace { rate: 180, backlog, urgent_backlog })
+}
+
+fn Narrator.add(edit self, log: Size, lines: [Str]) {
+  for text in lines {
+    kind: Kind = if text.starts_with("error") {
+      :urgent
+    } else if progress.topic(text) is some(topic) {
+      :progress(:found(topic))
+    } else {
+      :ordinary
+    }
+
+    @receive(log, @received + 1, text, kind)
+  }
+}
+
+fn Narrator.hear_all(edit self) -> List<Text> {
+  var phrases = List<Text>()
+  while @begin() is some(phrase) {
+    phrases.push(phrase)
+    @finish(:heard)
+  }
+
+  phrases
+}
+
+test "a log is named when it changes, and only then" {
+  var narrator = narrator_with()
+  narrator.add(build, ["start", "linking"])
+  narrator.add(server, ["ready"])
+  narrator.add(build, ["done"])
+  expect narrator.hear_all() == ["build: start", "linking", "server: ready", "build: done"]
+}
+
+test "changes are from the line that was heard, and not from one that was skipped" {
+  var narrator = narrator_with(backlog: 0s)
+  narrator.add(build, ["test one passed"])
+  _ = narrator.hear_all()
+  narrator.add(build, ["test two failed", "test one failed"])
+  expect narrator.hear_all() == ["1 skipped. now failed"]
+}
+
+test "a line is said in full after another log's" {
+  var narrator = narrator_with()
+  narrator.add(build, ["job a done"])
+  narrator.add(server, ["job b done", "job c done"])
+  expect narrator.hear_all() == ["build: job a done", "server: job b done", "now c"]
+}
+
+test "similar lines take less of the budget" {
+  var narrator = narrator_with()
+  narrator.add(
+    build,
+    ["a", "b", "c", "d"]
+      .map(name => "Compiling the module {name} with no warnings")
+      .map(text => text[..]),
+  )
+  expect narrator.hear_all()[1..] == ["now b", "now c", "now d"]
+}
+
+test "outdated progress is counted" {
+  var narrator = narrator_with()
+  narrator.add(build, ["copied 10%", "copied 20%", "copied 30%"])
+  expect narrator.hear_all() == ["build: 2 outdated. copied 30%"]
+}
+
+test "an urgent line interrupts an ordinary one, which is then said again" {
+  var narrator = narrator_with()
+  narrator.add(build, ["start"])
+  expect narrator.begin() == "build: start" and not narrator.should_interrupt()
+  narrator.add(build, ["error one"])
+  expect narrator.should_interrupt()
+  narrator.finish(:interrupted)
+  expect narrator.hear_all() == ["build: urgent, error one", "start"]
+}
+
+test "urgent lines that don't fit are counted as urgent" {
+  var narrator = narrator_with(urgent_backlog: 0s)
+  narrator.add(server, ["error a", "error b", "error c", "error d"])
+  expect narrator.hear_all() == ["server: urgent, error a", "2 urgent skipped. urgent, now d"]
+}
