@@ -47,7 +47,10 @@ fn Follower.read_logs(edit self) -> Bool {
   for log in 0..@logs.size {
     news = @logs[log].tail.poll(Clock.monotonic())
     for event in news.events {
-      if event is :line(line) { @receive(log, line) }
+      match event {
+        :line(line) => @receive(log, line)
+        :notice(notice) => @narrator.notify(log, notice)
+      }
     }
 
     has_more = has_more or news.has_more

@@ -58,3 +58,12 @@ test "mistakes in the command line are refused" with scenarios {
     expect run_command("follow .").stderr == "earshot: \".\": it's a folder\n"
   })
 }
+
+test "a truncation is announced" with scenarios {
+  with_logs(() => {
+    earshot = start()
+    scenarios.main_host().edit_disk(disk => { disk.files["build.log"] = copy "again\n".bytes })
+    wait(10s)
+    expect phrases(earshot) == ["build: file truncated", "again"]
+  })
+}

@@ -2,18 +2,23 @@
 import ./backlog { Backlog, Outcome }
 import ./lane { Line, Summary, Turn }
 import ./phrasing { WordsPerMinute }
+import ./tail { Notice }
 import ./triage { Kind }
 
 pub data Pace { rate: WordsPerMinute, backlog: Duration, urgent_backlog: Duration }
 
 // What's being spoken.
-type Speech = nothing | urgent(log: Size) | ordinary(log: Size)
+type Speech = nothing | urgent(log: Size) | ordinary(log: Size) | notice(WaitingNotice)
+
+// `arrival` is that of the first line that came after it.
+data WaitingNotice { log: Size, notice: Notice, arrival: Size }
 
 pub type Narrator {
   pub readonly names: List<Text>,
   rate: WordsPerMinute,
   urgent: Backlog,
   ordinary: Backlog,
+  notices: List<WaitingNotice> = [],  // oldest first, and at most one for each log
   received: Size = 0,
   excluded: Size = 0,
   speech: Speech = :nothing,
@@ -55,11 +60,24 @@ fn Narrator.timed_line(self, log: Size, number: Size, text: Str, kind: Kind) -> 
   cue = urgency_cue(kind is :urgent)
   Line {
     number,
-    arrival: @urgent.added + @ordinary.added,
+    arrival: @next_arrival(),
     text,
     topic: if kind is :progress(topic) { topic } else { none },
     time_alone: phrasing.speaking_time("{@names[log]}: {cue}{phrasing.in_full(text)}", @rate),
     time_in_a_row: phrasing.speaking_time("{cue}{phrasing.after(@last_arrival, text)}", @rate),
+  }
+}
+
+fn Narrator.next_arrival(self) -> Size { @urgent.added + @ordinary.added }
+
+// Queues news about a log's file, in place of any that hasn't been spoken yet.
+pub fn Narrator.notify(edit self, log: Size, notice: Notice) {
+  require log < @names.size
+
+  if @notices.find_where(waiting => waiting.log == log) is some(index) {
+    @notices[index].notice = notice
+  } else {
+    @notices.push(WaitingNotice { log, notice, arrival: @next_arrival() })
   }
 }
 
@@ -86,7 +104,14 @@ pub fn Narrator.begin(edit self) -> Text? {
     return @announced(log, @words_for(log, turn, is_urgent: true))
   }
 
-  (log, _) = try @ordinary.next_log()
+  next = @ordinary.next_log()
+  if @notices.first() is some(first) and first.arrival <= (next?.1 else first.arrival) {
+    waiting = @notices.remove(0)
+    @speech = :notice(waiting)
+    return "{@names[waiting.log]}: {waiting.notice.words}"
+  }
+
+  (log, _) = try next
   turn = @ordinary.begin(log)
   @speech = :ordinary(log)
   @announced(log, @words_for(log, turn, is_urgent: false))
@@ -126,7 +151,7 @@ fn summary_words(summary: Summary, is_urgent: Bool) -> Text {
 pub fn Narrator.should_interrupt(self) -> Bool {
   match @speech {
     :nothing | :urgent(_) => false
-    :ordinary(_) => @urgent.is_waiting()
+    :ordinary(_) | :notice(_) => @urgent.is_waiting()
   }
 }
 
@@ -134,6 +159,7 @@ pub fn Narrator.finish(edit self, outcome: Outcome) {
   // After a phrase that was cut short, she may not know where she is.
   claim @source == match old @speech {
     :urgent(log) | :ordinary(log) if outcome is :heard => some(log)
+    :notice(waiting) if outcome is :heard => some(waiting.log)
     else => none
   }
 
@@ -143,6 +169,12 @@ pub fn Narrator.finish(edit self, outcome: Outcome) {
   if outcome is :heard and @speech is :urgent(log) | :ordinary(log) {
     @source = log
     @just_heard = @current_turn()?.line?.text
+  }
+
+  if @speech is :notice(waiting) {
+    if outcome is :heard { @source = waiting.log }
+    is_superseded = @notices.any(newer => newer.log == waiting.log)
+    if outcome is :interrupted and not is_superseded { @notices.insert(0, waiting) }
   }
 
   @urgent.finish(outcome)

@@ -86,3 +86,20 @@ test "urgent lines that don't fit are counted as urgent" {
   narrator.add(server, ["error a", "error b", "error c", "error d"])
   expect narrator.hear_all() == ["server: urgent, error a", "2 urgent skipped. urgent, now d"]
 }
+
+test "news about a file comes between its old lines and its new ones" {
+  var narrator = narrator_with()
+  narrator.add(build, ["job a done"])
+  narrator.notify(build, :missing)
+  narrator.notify(build, :replaced)
+  narrator.add(build, ["job b done"])
+  expect narrator.hear_all() == ["build: job a done", "build: file replaced", "job b done"]
+}
+
+test "interrupted news about a file is said again" {
+  var narrator = narrator_with()
+  narrator.notify(server, :unreadable)
+  _ = narrator.begin()
+  narrator.finish(:interrupted)
+  expect narrator.hear_all() == ["server: file unreadable"]
+}

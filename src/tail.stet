@@ -17,6 +17,9 @@ const unfinished_wait = 2s
 // followed until it has been quiet for this long.
 const replaced_wait = 5m
 
+// A log is often missing for a moment while it's rotated, which isn't worth saying.
+const trouble_wait = 2s
+
 // Something that happened to a log's file.
 pub table Notice | words: Str {
   truncated      | "file truncated"
@@ -45,17 +48,18 @@ pub type Tail {
   pub readonly path: Path,
   current: Cursor? = none,
   replaced: List<Cursor> = [],
-  trouble: Notice? = none,  // why the last poll couldn't read the log
+  last_readable: MonotonicTime,
+  trouble: Notice? = none,  // why the log can't be read, once she has been told
 }
 
 // Starts at the end of the file, unless `from_start`. A missing file is waited for.
 pub fn Tail.open(path: Path, from_start: Bool, now: MonotonicTime) -> Tail {
   var cursor = Cursor.open(path, now) catch io.Error { reason: :missing, .. } {
-    return Tail { path }
+    return Tail { path, last_readable: now }
   }
 
   if not from_start { cursor.skip_to_end() }
-  Tail { path, current: cursor }
+  Tail { path, current: cursor, last_readable: now }
 }
 
 pub fn Tail.poll(edit self, now: MonotonicTime) -> News {
@@ -72,6 +76,8 @@ pub fn Tail.poll(edit self, now: MonotonicTime) -> News {
     trouble = if e.reason is :missing { :missing } else { :unreadable }
   }
 
+  if trouble is none { @last_readable = now }
+  if trouble is not none and now - @last_readable < trouble_wait { return news }
   if trouble != @trouble { news.events.push(:notice(trouble else :found)) }
   @trouble = trouble
   news

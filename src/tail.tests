@@ -81,6 +81,8 @@ test "a file that's renamed back isn't read twice" {
 
 test "a missing file is reported once, and read from its start when it comes" {
   var tail = follow()
+  expect tail.catch_up().is_empty()
+  _ = tasks.sleep(2s)
   expect tail.catch_up() == ["[missing]"] and tail.catch_up().is_empty()
   append("log", "a\n")
   expect tail.catch_up() == ["[found]", "a"]
@@ -90,6 +92,7 @@ test "a failed read loses nothing" {
   append("log", "")
   var tail = follow()
   append("log", "a\n")
+  _ = tasks.sleep(2s)
   Disk.size.answer_next(:failed(:other))
   expect tail.catch_up() == ["[unreadable]"]
   expect tail.catch_up() == ["a", "[found]"]
