@@ -2,43 +2,55 @@
 import io
 import tasks
 import ./narrator { Narrator }
-import ./phrasing { WordsPerMinute }
 import ./tail { Tail }
 import ./triage { Rules }
+import ./voice { Voice }
 import ./wording
 
 const poll_interval = 250ms
+const tries_per_phrase = 3
 
 // After this much silence, she may not remember the last line, or which log it was from.
 const memory_span = 30s
 
-type Log { tail: Tail, line_count: Size = 0 }
+type Source { tail: Tail, line_count: Size = 0 }
 
 pub type Follower {
-  logs: List<Log>,
+  logs: List<Source>,
   rules: Rules,
   narrator: Narrator,
-  rate: WordsPerMinute,
-  quiet_from: MonotonicTime = MonotonicTime.distant_past(),
+  voice: Voice,
+  phrase: Text = "",   // the last one that the voice was given
+  failures: Size = 0,  // how many times in a row the speech command has failed
 }
 
 pub fn Follower.new(
   take tails: List<Tail>,
   take rules: Rules,
   take narrator: Narrator,
-  rate: WordsPerMinute,
+  take voice: Voice,
 ) -> Follower {
-  var logs = List<Log>()
-  for tail in take tails { logs.push(Log { tail }) }
-  Follower { logs, rules, narrator, rate }
+  var logs = List<Source>()
+  for tail in take tails { logs.push(Source { tail }) }
+  Follower { logs, rules, narrator, voice }
 }
 
 pub fn Follower.run(edit self) {
   while not tasks.is_canceled() {
     has_more = @read_logs()
     @speak()
-    _ = tasks.sleep(if has_more { 1ms } else { poll_interval })
+    pause = if has_more { 1ms } else { @time_to_next_round() }
+    tasks.cancel_when_with(
+      edit @voice,
+      () => { _ = tasks.sleep(pause) },
+      (edit voice) => voice.wait(),
+    )
   }
+}
+
+fn Follower.time_to_next_round(self) -> Duration {
+  until_quiet = @voice.quiet_from - Clock.monotonic()
+  if until_quiet > 0s { min(until_quiet, poll_interval) } else { poll_interval }
 }
 
 // Reads a piece of each log, and returns whether any has more.
@@ -66,12 +78,33 @@ fn Follower.receive(edit self, log: Size, line: [u8]) {
 }
 
 fn Follower.speak(edit self) {
-  now = Clock.monotonic()
-  if now < @quiet_from { return }
-  if now - @quiet_from >= memory_span { @narrator.forget_context() }
+  @settle_phrase()
+  if @narrator.should_interrupt() { @voice.stop() }
+  if not @voice.is_ready() { return }
 
-  phrase = @narrator.begin() else return
-  io.write_stdout("{phrase}\n")
-  @narrator.finish(:heard)
-  @quiet_from = now + phrasing.speaking_time(phrase, @rate)
+  if Clock.monotonic() - @voice.quiet_from >= memory_span { @narrator.forget_context() }
+  @phrase = @narrator.begin() else return
+  @voice.say(@phrase)
+  @settle_phrase()
+}
+
+// Tells the narrator if its phrase has ended, and how.
+fn Follower.settle_phrase(edit self) {
+  ending = @voice.ending() else return
+  match ending {
+    :spoken => {
+      @failures = 0
+      @narrator.finish(:heard)
+    }
+    :stopped => @narrator.finish(:interrupted)
+    :failed(why) => {
+      @failures += 1
+      if @failures == 1 { Log.line("earshot: the speech command failed: {why}") }
+
+      // One phrase that the command can't say mustn't hold up all the rest.
+      is_last_try = @failures % tries_per_phrase == 0
+      if is_last_try { io.print_error("not spoken: {@phrase}") }
+      @narrator.finish(if is_last_try { :abandoned } else { :interrupted })
+    }
+  }
 }

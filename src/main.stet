@@ -8,19 +8,21 @@ import ./pattern { Pattern }
 import ./phrasing { WordsPerMinute }
 import ./tail { Tail }
 import ./triage { Rules }
+import ./voice { Voice }
 
 // Follows logs at speaking pace.
 type Earshot =
   | follow(files: Files, Follow)  // speak what's added to these files
 
 data Follow {
-  urgent: List<cli.AnyText>,    // say matching lines first
-  exclude: List<cli.AnyText>,   // never say matching lines, unless they're urgent
+  say: Text?,  // a shell command that speaks its input. Without one, phrases are printed
+  urgent: List<cli.AnyText>,  // say matching lines first
+  exclude: List<cli.AnyText>,  // never say matching lines, unless they're urgent
   progress: List<cli.AnyText>,  // a matching line supersedes the one before
-  rate: WordsPerMinute = 180,   // how fast the speech is, in words a minute
-  backlog: Budget = 10s,        // how much speech may wait
+  rate: WordsPerMinute = 180,  // how fast the speech is, in words a minute
+  backlog: Budget = 10s,  // how much speech may wait
   urgent_backlog: Budget = 1m,  // how much urgent speech may wait
-  from_start: Bool,             // take in what the files already hold
+  from_start: Bool,  // take in what the files already hold
 }
 
 type Files = List<cli.File> where it.size > 0
@@ -29,6 +31,7 @@ type Budget = Duration where it >= 0s
 Earshot is cli.Cli
 
 Follow is cli.Cli {
+  say as "-s --say COMMAND"
   urgent as "-u --urgent PATTERN"
   exclude as "-x --exclude PATTERN"
   progress as "-p --progress PATTERN"
@@ -57,7 +60,8 @@ fn follow(files: Files, options: Follow) {
 
   log_names = names.spoken_names(files.map(file => copy file.text()))
   tails = files.map(file => Tail.open(file.path(), options.from_start, Clock.monotonic()))
-  var running = Follower.new(tails, rules, Narrator.new(log_names, pace), options.rate)
+  speaker = Voice.new(options.say, options.rate)
+  var running = Follower.new(tails, rules, Narrator.new(log_names, pace), speaker)
   running.run()
 }
 

@@ -1,5 +1,8 @@
 // These tests run the real main on a simulated machine.
+import exec { Script }
 import server/scenarios { HostProcess, read_file, run_command, start_command, wait, write_file }
+
+with scenarios
 
 fn with_logs(scene: fn()) {
   scenarios.run(main, autostart: false, files: [("build.log", "old\n"), ("server.log", "")], scene)
@@ -18,7 +21,7 @@ fn append(path: Path, text: Str) {
 
 fn phrases(process: HostProcess) -> List<Text> { process.stdout().lines().map(line => copy line) }
 
-test "new lines are said briefly, with the urgent one first" with scenarios {
+test "new lines are said briefly, with the urgent one first" {
   with_logs(() => {
     earshot = start("-u error -x debug")
     append("build.log", "cc -c /src/app/a.c\ncc -c /src/app/b.c\ndebug: cache hit\n")
@@ -28,7 +31,7 @@ test "new lines are said briefly, with the urgent one first" with scenarios {
   })
 }
 
-test "phrases come no faster than they can be spoken" with scenarios {
+test "phrases come no faster than they can be spoken" {
   with_logs(() => {
     earshot = start("--rate 60 --backlog 1m")
     append("build.log", "the first takes about six seconds\nsecond\n")
@@ -39,7 +42,7 @@ test "phrases come no faster than they can be spoken" with scenarios {
   })
 }
 
-test "after a long silence, a line is said in full with its log's name" with scenarios {
+test "after a long silence, a line is said in full with its log's name" {
   with_logs(() => {
     earshot = start()
     append("build.log", "job a done\n")
@@ -50,7 +53,7 @@ test "after a long silence, a line is said in full with its log's name" with sce
   })
 }
 
-test "mistakes in the command line are refused" with scenarios {
+test "mistakes in the command line are refused" {
   with_logs(() => {
     expect run_command("follow").exit_code == 2
     expect run_command("follow build.log --rate 0").exit_code == 2
@@ -59,11 +62,79 @@ test "mistakes in the command line are refused" with scenarios {
   })
 }
 
-test "a truncation is announced" with scenarios {
+test "a truncation is announced" {
   with_logs(() => {
     earshot = start()
     scenarios.main_host().edit_disk(disk => { disk.files["build.log"] = copy "again\n".bytes })
     wait(10s)
     expect phrases(earshot) == ["build: file truncated", "again"]
+  })
+}
+
+// Has each phrase take this long to speak.
+fn set_speech(time: Duration, code: Int = 0) {
+  Exec.scripts.clear()
+  Exec.register("sh", Script { steps: [:read_to_end, :sleep(time)], code })
+}
+
+// Every phrase that the speech command was given, whether or not it finished.
+fn attempts() -> List<Text> {
+  List.filled_by(Exec.calls.size, index => copy Exec.stdin_of(index).trim())
+}
+
+test "each phrase is the speech command's input, and waits for the one before" {
+  with_logs(() => {
+    set_speech(3s)
+    _ = start("--say espeak")
+    append("build.log", "$(reboot)\n!-!set rate 1\n")
+    wait(2s)
+    expect attempts() == ["build: $(reboot)"]
+    wait(2s)
+    expect attempts() == ["build: $(reboot)", "! -!set rate 1"]
+    expect Exec.calls.all(call => call == ["sh", "-c", "espeak"])
+  })
+}
+
+test "a speech command that returns at once is still fed at speaking pace" {
+  with_logs(() => {
+    set_speech(0s)
+    _ = start("--say spd-say --rate 60 --backlog 1m")
+    append("build.log", "the first takes about six seconds\nsecond\n")
+    wait(5s)
+    expect attempts().size == 1
+    wait(5s)
+    expect attempts().size == 2
+  })
+}
+
+test "an urgent line cuts an ordinary phrase short" {
+  with_logs(() => {
+    set_speech(4s)
+    _ = start("--say espeak -u error")
+    append("build.log", "linking\n")
+    wait(1s)
+    append("server.log", "error\n")
+    wait(1s)
+    expect attempts() == ["build: linking", "server: urgent, error"]
+    wait(10s)
+    expect attempts()[2..] == ["build: linking"]
+  })
+}
+
+test "a phrase that fails three times is printed, and counted once speech works" {
+  with_logs(() => {
+    set_speech(1s)
+    earshot = start("--say espeak -u error")
+    if each(true, false) { set_speech(0s, code: 1) } else { set_speech(1h) }
+    append("build.log", "error\n")
+    wait(2m)
+    expect attempts()[..3].all(phrase => phrase == "build: urgent, error")
+    expect earshot.stderr().contains("not spoken: build: urgent, error\n")
+
+    set_speech(1s)
+    wait(1m)
+    tried = attempts().size
+    wait(1m)
+    expect attempts().size == tried and attempts().last() == "build: 1 urgent skipped"
   })
 }
