@@ -7,8 +7,16 @@ import ./triage { Kind }
 
 pub data Pace { rate: WordsPerMinute, backlog: Duration, urgent_backlog: Duration }
 
+// A line of a log.
+pub data Place { log: Size, number: Size }
+
 // What's being spoken.
-type Speech = nothing | urgent(log: Size) | ordinary(log: Size) | notice(WaitingNotice)
+type Speech =
+  | nothing
+  | urgent(log: Size)
+  | ordinary(log: Size)
+  | notice(WaitingNotice)
+  | answer(Text)
 
 // `arrival` is that of the first line that came after it.
 data WaitingNotice { log: Size, notice: Notice, arrival: Size }
@@ -19,9 +27,14 @@ pub type Narrator {
   urgent: Backlog,
   ordinary: Backlog,
   notices: List<WaitingNotice> = [],  // oldest first, and at most one for each log
+  answer: Text? = none,               // to her latest request
   received: Size = 0,
   excluded: Size = 0,
   speech: Speech = :nothing,
+  is_hushed: Bool = false,  // whether she has asked not to hear the rest of that
+  // Each line that was begun, and the first line of each summary, oldest first.
+  pub readonly lines_said: List<Place> = [],
+  pub readonly summaries_said: List<Place> = [],
   // The log that she takes the next words to be from, and the line of it that she just heard.
   source: Size? = none,
   just_heard: Text? = none,
@@ -81,11 +94,32 @@ pub fn Narrator.notify(edit self, log: Size, notice: Notice) {
   }
 }
 
+// Queues the answer to a request, in place of any earlier one.
+pub fn Narrator.reply(edit self, take text: Text) { @answer = text }
+
+// Skips all that's being spoken or is waiting. She's still told how many lines that was.
+pub fn Narrator.hush(edit self) {
+  @urgent.skip_all()
+  @ordinary.skip_all()
+  @answer = none
+  @is_hushed = @is_speaking()
+}
+
+pub fn Narrator.status(self) -> Text {
+  spoken = @urgent.spoken + @ordinary.spoken
+  counted = @urgent.summarized + @ordinary.summarized
+  waiting = @received - spoken - counted - @excluded
+  total = @received.with_noun("line", "lines")
+  "{total}: {spoken} spoken, {counted} counted, {@excluded} excluded, {waiting} waiting"
+}
+
 fn urgency_cue(is_urgent: Bool) -> Str {
   if is_urgent { "urgent, " } else { "" }
 }
 
 pub fn Narrator.is_speaking(self) -> Bool { @speech is not :nothing }
+
+pub fn Narrator.is_answering(self) -> Bool { @speech is :answer(_) }
 
 // Returns the next phrase, if there's anything to say. Call `finish` once it has ended.
 pub fn Narrator.begin(edit self) -> Text? {
@@ -101,7 +135,13 @@ pub fn Narrator.begin(edit self) -> Text? {
   if @urgent.next_log() is some((log, _)) {
     turn = @urgent.begin(log)
     @speech = :urgent(log)
+    @remember(log, turn)
     return @announced(log, @words_for(log, turn, is_urgent: true))
+  }
+
+  if @answer.take() is some(text) {
+    @speech = :answer(text)
+    return text
   }
 
   next = @ordinary.next_log()
@@ -114,7 +154,20 @@ pub fn Narrator.begin(edit self) -> Text? {
   (log, _) = try next
   turn = @ordinary.begin(log)
   @speech = :ordinary(log)
+  @remember(log, turn)
   @announced(log, @words_for(log, turn, is_urgent: false))
+}
+
+fn Narrator.remember(edit self, log: Size, turn: Turn) {
+  if turn.line is some(line) { note(edit @lines_said, Place { log, number: line.number }) }
+  if turn.summary is some(summary) {
+    note(edit @summaries_said, Place { log, number: summary.first_number })
+  }
+}
+
+// A phrase that's tried again is only noted once.
+fn note(edit history: List<Place>, place: Place) {
+  if history.last() != place { history.push(place) }
 }
 
 fn Narrator.announced(self, log: Size, words: Str) -> Text {
@@ -150,8 +203,10 @@ fn summary_words(summary: Summary, is_urgent: Bool) -> Text {
 // Whether the current phrase should be cut short, for something that matters more.
 pub fn Narrator.should_interrupt(self) -> Bool {
   match @speech {
-    :nothing | :urgent(_) => false
-    :ordinary(_) | :notice(_) => @urgent.is_waiting()
+    :nothing => false
+    :urgent(_) => @is_hushed
+    :ordinary(_) | :notice(_) | :answer(_) =>
+      @is_hushed or @urgent.is_waiting() or @answer is not none
   }
 }
 
@@ -166,20 +221,25 @@ pub fn Narrator.finish(edit self, outcome: Outcome) {
   claim not @is_speaking()
 
   @forget_context()
-  if outcome is :heard and @speech is :urgent(log) | :ordinary(log) {
-    @source = log
-    @just_heard = @current_turn()?.line?.text
+  ending: Outcome = if outcome is :interrupted and @is_hushed { :abandoned } else { outcome }
+  match @speech {
+    :nothing => {}
+    :urgent(log) | :ordinary(log) => if ending is :heard {
+      @source = log
+      @just_heard = @current_turn()?.line?.text
+    }
+    :notice(waiting) => if ending is :heard {
+      @source = waiting.log
+    } else if ending is :interrupted and not @notices.any(newer => newer.log == waiting.log) {
+      @notices.insert(0, waiting)
+    }
+    :answer(text) => if ending is :interrupted and @answer is none { @answer = text }
   }
 
-  if @speech is :notice(waiting) {
-    if outcome is :heard { @source = waiting.log }
-    is_superseded = @notices.any(newer => newer.log == waiting.log)
-    if outcome is :interrupted and not is_superseded { @notices.insert(0, waiting) }
-  }
-
-  @urgent.finish(outcome)
-  @ordinary.finish(outcome)
+  @urgent.finish(ending)
+  @ordinary.finish(ending)
   @speech = :nothing
+  @is_hushed = false
 }
 
 fn Narrator.current_turn(self) -> Turn? { @urgent.current?.turn else @ordinary.current?.turn }

@@ -103,3 +103,28 @@ test "interrupted news about a file is said again" {
   narrator.finish(:interrupted)
   expect narrator.hear_all() == ["server: file unreadable"]
 }
+
+test "an answer interrupts an ordinary line, but waits for an urgent one" {
+  var narrator = narrator_with()
+  narrator.add(build, ["start"])
+  _ = narrator.begin()
+  narrator.reply("the answer")
+  expect narrator.should_interrupt()
+  narrator.finish(:interrupted)
+  narrator.add(build, ["error"])
+  expect narrator.hear_all() == ["build: urgent, error", "the answer", "build: start"]
+}
+
+test "hushing counts all that it skips, and the status adds up" {
+  var narrator = narrator_with()
+  narrator.add(build, ["error a", "error b", "one", "two", "three"])
+  narrator.receive(build, 6, "noise", :excluded)
+  _ = narrator.begin()
+  narrator.hush()
+  expect narrator.should_interrupt()
+  narrator.finish(:interrupted)
+  expect narrator.status() == "6 lines: 0 spoken, 0 counted, 1 excluded, 5 waiting"
+  expect narrator.hear_all() == ["build: 2 urgent skipped", "3 skipped"]
+  expect narrator.status() == "6 lines: 0 spoken, 5 counted, 1 excluded, 0 waiting"
+  expect narrator.summaries_said.map(place => place.number) == [1, 3]
+}
