@@ -8,7 +8,7 @@ import ./triage { Kind }
 pub data Pace { rate: WordsPerMinute, backlog: Duration, urgent_backlog: Duration }
 
 // A line of a log.
-pub data Place { log: Size, number: Size }
+pub data Place { log: Size, number: Int }
 
 // What's being spoken.
 type Speech =

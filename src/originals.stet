@@ -1,0 +1,64 @@
+// Finds the original line that she asks for.
+import ./archive { Archive }
+import ./narrator { Narrator, Place }
+import ./request { Direction, Lookup, Ordinal }
+
+// Why there's no such line, in words for her.
+pub data NotFound { why: Text }
+
+pub type Originals {
+  pub archives: List<Archive>,  // one for each log
+  bookmark: Place? = none,      // the line that she last asked for
+}
+
+pub fn Originals.new(take archives: List<Archive>) -> Originals { Originals { archives } }
+
+pub fn Originals.look_up(edit self, lookup: Lookup, narrator: Narrator) -> (Place, List<u8>) {
+  place = @place_of(lookup, narrator)
+  archive = @archives[place.log]
+  line = archive.line(place.number) else fail NotFound {
+    why: "{narrator.names[place.log]} has {archive.line_count.with_noun("line", "lines")}",
+  }
+
+  @bookmark = place
+  (place, line)
+}
+
+fn Originals.place_of(self, lookup: Lookup, narrator: Narrator) -> Place {
+  match lookup {
+    :said(back) => from_end(narrator.lines_said, back, "line", "lines")
+    :summarized(back) => from_end(narrator.summaries_said, back, "summary", "summaries")
+    :numbered(name, number) => Place { log: log_named(name, narrator.names), number }
+    :beside(direction, only_urgent) => {
+      start = @bookmark else from_end(narrator.lines_said, 1, "line", "lines")
+      number = neighbor(@archives[start.log], start.number, direction, only_urgent)
+        else fail NotFound {
+          why: "no {direction.name} {if only_urgent { "urgent " } else { "" }}line",
+        }
+
+      Place { log: start.log, number }
+    }
+  }
+}
+
+fn from_end(history: [Place], back: Ordinal, singular: Str, plural: Str) -> Place {
+  history.get(history.size - back)
+    else fail NotFound { why: "{history.size.with_noun(singular, plural)} said so far" }
+}
+
+// The name may be left out if there's only one log.
+fn log_named(name: Str, names: [Text]) -> Size {
+  if name.is_empty() and names.size == 1 { return 0 }
+  names.find_where(other => other.words().list() == name.words().list())
+    else fail NotFound { why: "name one of these logs: {names.join(", ")}" }
+}
+
+fn neighbor(archive: Archive, number: Int, direction: Direction, only_urgent: Bool) -> Int? {
+  urgent = archive.urgent_numbers
+  match (direction, only_urgent) {
+    (:next, false) => if number < archive.line_count { number + 1 } else { none }
+    (:previous, false) => if number > 1 { number - 1 } else { none }
+    (:next, true) => try urgent.get(urgent.partition_point(other => other <= number))
+    (:previous, true) => try urgent.get(urgent.partition_point(other => other < number) - 1)
+  }
+}

@@ -1,0 +1,12 @@
+expect parse("") == :original(:said(1)) and parse(" Last 3 ") == :original(:said(3))
+expect parse("s") == :original(:summarized(1))
+expect parse("line api out 17") == :original(:numbered("api out", 17))
+expect parse("li 17") == :original(:numbered("", 17))
+expect parse("n") == :original(:beside(:next, false))
+expect parse("p u") == :original(:beside(:previous, true))
+expect parse("h") == :hush and parse("help") == :help and parse("st") == :status
+
+test "anything else isn't understood" {
+  expect parse(each("x", "last 0", "last 99999999999999999999", "line", "next 2", "quit now"))
+    is none
+}
