@@ -1,7 +1,11 @@
 // The event loop, which reads the logs and feeds the narrator's phrases to the voice.
 import io
 import tasks
+import ./archive { Archive }
+import ./keyboard { Keyboard }
 import ./narrator { Narrator }
+import ./originals { NotFound, Originals }
+import ./request
 import ./tail { Tail }
 import ./triage { Rules }
 import ./voice { Voice }
@@ -13,15 +17,16 @@ const tries_per_phrase = 3
 // After this much silence, she may not remember the last line, or which log it was from.
 const memory_span = 30s
 
-type Source { tail: Tail, line_count: Size = 0 }
-
 pub type Follower {
-  logs: List<Source>,
+  tails: List<Tail>,
+  originals: Originals,
   rules: Rules,
   narrator: Narrator,
   voice: Voice,
   phrase: Text = "",   // the last one that the voice was given
   failures: Size = 0,  // how many times in a row the speech command has failed
+  is_archive_failing: Bool = false,
+  is_quitting: Bool = false,
 }
 
 pub fn Follower.new(
@@ -30,21 +35,27 @@ pub fn Follower.new(
   take narrator: Narrator,
   take voice: Voice,
 ) -> Follower {
-  var logs = List<Source>()
-  for tail in take tails { logs.push(Source { tail }) }
-  Follower { logs, rules, narrator, voice }
+  archives = tails.map(_ => Archive.create(io.temp_folder()))
+  Follower { tails, originals: Originals.new(archives), rules, narrator, voice }
 }
 
-pub fn Follower.run(edit self) {
-  while not tasks.is_canceled() {
+pub fn Follower.run(edit self, edit keyboard: Keyboard) {
+  while not @is_quitting and not tasks.is_canceled() {
     has_more = @read_logs()
     @speak()
     pause = if has_more { 1ms } else { @time_to_next_round() }
-    tasks.cancel_when_with(
+    requests = tasks.cancel_when_with(
       edit @voice,
-      () => { _ = tasks.sleep(pause) },
+      () => tasks.cancel_when(() => keyboard.wait(), () => { _ = tasks.sleep(pause) }),
       (edit voice) => voice.wait(),
     )
+
+    for text in requests {
+      // Without a speech command, the answer is printed when its turn comes.
+      if @answer(text) is some(reply) and @voice.has_command() {
+        io.write_stdout("{wording.plain_text(reply)}\n")
+      }
+    }
   }
 }
 
@@ -56,8 +67,8 @@ fn Follower.time_to_next_round(self) -> Duration {
 // Reads a piece of each log, and returns whether any has more.
 fn Follower.read_logs(edit self) -> Bool {
   var has_more = false
-  for log in 0..@logs.size {
-    news = @logs[log].tail.poll(Clock.monotonic())
+  for log in 0..@tails.size {
+    news = @tails[log].poll(Clock.monotonic())
     for event in news.events {
       match event {
         :line(line) => @receive(log, line)
@@ -68,13 +79,60 @@ fn Follower.read_logs(edit self) -> Bool {
     has_more = has_more or news.has_more
   }
 
+  @save_originals()
   has_more
 }
 
 fn Follower.receive(edit self, log: Size, line: [u8]) {
-  @logs[log].line_count += 1
   text = wording.plain_text(line)
-  @narrator.receive(log, @logs[log].line_count, text, @rules.kind_of(text))
+  kind = @rules.kind_of(text)
+  number = @originals.archives[log].add(line, kind is :urgent)
+  @narrator.receive(log, number, text, kind)
+}
+
+// A full disk is when the logs matter most, so it doesn't stop the speech.
+fn Follower.save_originals(edit self) {
+  var failure: io.Error? = none
+  for edit archive in @originals.archives {
+    archive.save() catch e { failure = e }
+  }
+
+  if failure is some(e) and not @is_archive_failing {
+    Log.line("earshot: keeping the original lines in memory for now: {e}")
+  }
+
+  @is_archive_failing = failure is not none
+}
+
+// Carries out a request. If it has an answer, that's queued to be spoken, and returned.
+fn Follower.answer(edit self, text: Str) -> List<u8>? {
+  reply = match request.parse(text) else :help {
+    :original(lookup) => @original(lookup)
+    :status => @narrator.status().into_bytes()
+    :help => request.help.bytes
+    :hush => {
+      @narrator.hush()
+      return none
+    }
+    :quit => {
+      @is_quitting = true
+      return none
+    }
+  }
+
+  @narrator.reply(wording.plain_text(reply))
+  reply
+}
+
+fn Follower.original(edit self, lookup: request.Lookup) -> List<u8> {
+  (place, line) = @originals.look_up(lookup, @narrator) catch e {
+    return match e {
+      NotFound(missing) => missing.why.bytes
+      io.Error(failure) => "that line can't be read back: {failure}".bytes
+    }
+  }
+
+  concat(["{@narrator.names[place.log]} line {place.number}: ", line])
 }
 
 fn Follower.speak(edit self) {
@@ -84,7 +142,7 @@ fn Follower.speak(edit self) {
 
   if Clock.monotonic() - @voice.quiet_from >= memory_span { @narrator.forget_context() }
   @phrase = @narrator.begin() else return
-  @voice.say(@phrase)
+  @voice.say(@phrase, is_paced: not @narrator.is_answering())
   @settle_phrase()
 }
 

@@ -2,6 +2,7 @@
 import cli
 import io
 import ./follower { Follower }
+import ./keyboard { Keyboard }
 import ./names
 import ./narrator { Narrator, Pace }
 import ./pattern { Pattern }
@@ -62,7 +63,8 @@ fn follow(files: Files, options: Follow) {
   tails = files.map(file => Tail.open(file.path(), options.from_start, Clock.monotonic()))
   speaker = Voice.new(options.say, options.rate)
   var running = Follower.new(tails, rules, Narrator.new(log_names, pace), speaker)
-  running.run()
+  var requests = Keyboard.new()
+  running.run(edit requests)
 }
 
 fn main() -> u8 {

@@ -138,3 +138,66 @@ test "a phrase that fails three times is printed, and counted once speech works"
     expect attempts().size == tried and attempts().last() == "build: 1 urgent skipped"
   })
 }
+
+// Types a request, and returns what's printed in the next few seconds.
+fn type_request(process: HostProcess, text: Str) -> Text {
+  printed = process.stdout().size
+  process.type_text("{text}\n")
+  wait(5s)
+  process.stdout()[printed..]
+}
+
+test "she can ask for any original line, even once its file is gone" {
+  with_logs(() => {
+    earshot = start("-x debug")
+    append("build.log", "debug: hidden\n07:04:01 cc /src/app/a.c\n")
+    wait(5s)
+    scenarios.remove_file("build.log")
+    wait(10s)
+    expect type_request(earshot, "") == "build line 2: 07:04:01 cc /src/app/a.c\n"
+    expect type_request(earshot, "previous") == "build line 1: debug: hidden\n"
+    expect type_request(earshot, "line build 3") == "build has 2 lines\n"
+    expect type_request(earshot, "status")
+      == "2 lines: 1 spoken, 0 counted, 1 excluded, 0 waiting\n"
+    expect type_request(earshot, "what?").starts_with("Ask for last")
+  })
+}
+
+test "an answer is spoken as well as printed, and the log is then named again" {
+  with_logs(() => {
+    set_speech(2s)
+    earshot = start("--say espeak")
+    append("build.log", "cc /src/a.c\n")
+    wait(5s)
+    expect type_request(earshot, "last") == "build line 1: cc /src/a.c\n"
+    append("build.log", "cc /src/b.c\n")
+    wait(5s)
+    expect attempts() == ["build: cc a.c", "build line 1: cc /src/a.c", "build: cc b.c"]
+  })
+}
+
+test "the logs are still followed after the input ends" {
+  with_logs(() => {
+    earshot = start()
+    earshot.close_input()
+    wait(1s)
+    append("build.log", "done\n")
+    wait(1s)
+    expect phrases(earshot) == ["build: done"]
+  })
+}
+
+test "a full disk doesn't stop the speech, or lose an original" {
+  with_logs(() => {
+    earshot = start("-x noise")
+    scenarios.main_host().edit_disk(disk => {
+      disk.files["server.log"] = concat(["noise\n".repeat(20_000), "done\n"])
+      disk.free_bytes = 0
+    })
+
+    wait(5s)
+    expect phrases(earshot) == ["server: done"]
+    expect type_request(earshot, "line server 1") == "server line 1: noise\n"
+    expect earshot.stderr().count("in memory for now") == 1
+  })
+}

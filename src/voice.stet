@@ -15,7 +15,12 @@ type Only = only
 // How a phrase ended.
 pub type Ending = spoken | stopped | failed(why: LogLine)
 
-type Attempt { started: MonotonicTime, estimate: Duration, is_stopped: Bool = false }
+type Attempt {
+  started: MonotonicTime,
+  estimate: Duration,
+  is_paced: Bool,
+  is_stopped: Bool = false,
+}
 
 pub type Voice {
   command: Text?,
@@ -32,12 +37,15 @@ pub fn Voice.new(take command: Text?, rate: WordsPerMinute) -> Voice {
 
 pub fn Voice.is_ready(self) -> Bool { @attempt is none and Clock.monotonic() >= @quiet_from }
 
-// Starts on a phrase. `ending` says when it's over.
-pub fn Voice.say(edit self, phrase: Str) {
+pub fn Voice.has_command(self) -> Bool { @command is not none }
+
+// Starts on a phrase. `ending` says when it's over. An answer isn't paced, since it may be very
+// long, and a pause can't be interrupted for an urgent line.
+pub fn Voice.say(edit self, phrase: Str, is_paced: Bool) {
   require @attempt is none
 
   estimate = phrasing.speaking_time(phrase, @rate)
-  @attempt = Attempt { started: Clock.monotonic(), estimate }
+  @attempt = Attempt { started: Clock.monotonic(), estimate, is_paced }
   command = @command else return io.write_stdout("{phrase}\n")
 
   // The phrase only ever goes to the command's input, so no shell reads a log's text.
@@ -88,7 +96,7 @@ pub fn Voice.ending(edit self) -> Ending? {
   }
 
   // If it only handed the phrase on, sending more now would build a backlog somewhere else.
-  if now - attempt.started < attempt.estimate / tolerance {
+  if attempt.is_paced and now - attempt.started < attempt.estimate / tolerance {
     @quiet_from = attempt.started + attempt.estimate
   }
 
