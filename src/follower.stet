@@ -6,7 +6,7 @@ import ./keyboard { Keyboard }
 import ./narrator { Narrator }
 import ./originals { NotFound, Originals }
 import ./request
-import ./tail { Tail }
+import ./tail { News, Tail }
 import ./triage { Rules }
 import ./voice { Voice }
 import ./wording
@@ -17,6 +17,16 @@ const tries_per_phrase = 3
 // After this much silence, she may not remember the last line, or which log it was from.
 const memory_span = 30s
 
+// How long it may take to stop.
+pub const farewell_time = 15s
+
+// The speech command failed before it had ever worked, so it's probably mistyped.
+pub data CannotSpeak { why: LogLine }
+
+CannotSpeak is Shown {
+  fn text(self) -> LogLine { "the speech command failed: {@why}" }
+}
+
 pub type Follower {
   tails: List<Tail>,
   originals: Originals,
@@ -25,6 +35,7 @@ pub type Follower {
   voice: Voice,
   phrase: Text = "",   // the last one that the voice was given
   failures: Size = 0,  // how many times in a row the speech command has failed
+  has_spoken: Bool = false,
   is_archive_failing: Bool = false,
   is_quitting: Bool = false,
 }
@@ -39,7 +50,23 @@ pub fn Follower.new(
   Follower { tails, originals: Originals.new(archives), rules, narrator, voice }
 }
 
+// Follows the logs until she quits or the task is canceled. However it ends, she's told how many
+// lines she didn't hear.
 pub fn Follower.run(edit self, edit keyboard: Keyboard) {
+  // This shows at once whether the speech command works.
+  if @voice.has_command() { @narrator.reply("following {@narrator.names.join(", ")}") }
+
+  @follow(edit keyboard) catch e {
+    @print_unsaid()
+    fail e
+  }
+
+  tasks.uncanceled(farewell_time, () => @say_farewell()) catch e { Log.line("earshot: {e}") }
+
+  @print_unsaid()
+}
+
+fn Follower.follow(edit self, edit keyboard: Keyboard) {
   while not @is_quitting and not tasks.is_canceled() {
     has_more = @read_logs()
     @speak()
@@ -59,6 +86,31 @@ pub fn Follower.run(edit self, edit keyboard: Keyboard) {
   }
 }
 
+// Counts every line that's waiting or unread, and says the counts.
+fn Follower.say_farewell(edit self) {
+  deadline = Clock.monotonic() + farewell_time / 3
+  while @read_logs() and Clock.monotonic() < deadline {}
+  for log in 0..@tails.size { @take_in(log, @tails[log].flush()) }
+
+  @narrator.hush()
+  @failures = 0
+  while @failures == 0 and not tasks.is_canceled() {
+    @speak()
+    if not @narrator.has_more() { return }
+    _ = tasks.limit_waits(@time_to_next_round(), () => @voice.wait())
+  }
+}
+
+// The last resort, for counts that couldn't be spoken.
+fn Follower.print_unsaid(edit self) {
+  @narrator.hush()
+  @narrator.finish(:abandoned)
+  while @narrator.begin() is some(phrase) {
+    io.print_error("not spoken: {phrase}")
+    @narrator.finish(:heard)
+  }
+}
+
 fn Follower.time_to_next_round(self) -> Duration {
   until_quiet = @voice.quiet_from - Clock.monotonic()
   if until_quiet > 0s { min(until_quiet, poll_interval) } else { poll_interval }
@@ -69,18 +121,21 @@ fn Follower.read_logs(edit self) -> Bool {
   var has_more = false
   for log in 0..@tails.size {
     news = @tails[log].poll(Clock.monotonic())
-    for event in news.events {
-      match event {
-        :line(line) => @receive(log, line)
-        :notice(notice) => @narrator.notify(log, notice)
-      }
-    }
-
+    @take_in(log, news)
     has_more = has_more or news.has_more
   }
 
   @save_originals()
   has_more
+}
+
+fn Follower.take_in(edit self, log: Size, news: News) {
+  for event in news.events {
+    match event {
+      :line(line) => @receive(log, line)
+      :notice(notice) => @narrator.notify(log, notice)
+    }
+  }
 }
 
 fn Follower.receive(edit self, log: Size, line: [u8]) {
@@ -152,10 +207,12 @@ fn Follower.settle_phrase(edit self) {
   match ending {
     :spoken => {
       @failures = 0
+      @has_spoken = true
       @narrator.finish(:heard)
     }
     :stopped => @narrator.finish(:interrupted)
     :failed(why) => {
+      if not @has_spoken { fail CannotSpeak { why } }
       @failures += 1
       if @failures == 1 { Log.line("earshot: the speech command failed: {why}") }
 

@@ -1,6 +1,7 @@
 // earshot follows logs, and fits what they say to the speed of speech.
 import cli
 import io
+import sockets
 import ./follower { Follower }
 import ./keyboard { Keyboard }
 import ./names
@@ -67,15 +68,23 @@ fn follow(files: Files, options: Follow) {
   running.run(edit requests)
 }
 
-fn main() -> u8 {
-  command = cli.read<Earshot>("earshot") catch e { return cli.report(e) }
+fn run(command: Earshot) -> u8 {
   :follow(files, options) = command
   follow(files, options) catch e {
     return match e {
       cli.Error(mistake) => cli.report(mistake)
       io.Error(failure) => io.report(1, "earshot: {failure}")
+      follower.CannotSpeak(failure) => io.report(1, "earshot: {failure}")
     }
   }
 
   0
+}
+
+fn main() -> u8 {
+  command = cli.read<Earshot>("earshot") catch e { return cli.report(e) }
+  (exit_code, received) =
+    sockets.until_signal([:int, :term, :hup], follower.farewell_time + 5s, () => run(command))
+  if received is some(signal) { Signals.exit_with_signal(signal) }
+  exit_code
 }

@@ -77,9 +77,10 @@ fn set_speech(time: Duration, code: Int = 0) {
   Exec.register("sh", Script { steps: [:read_to_end, :sleep(time)], code })
 }
 
-// Every phrase that the speech command was given, whether or not it finished.
+// Every phrase that the speech command was given after the greeting, whether or not it finished.
 fn attempts() -> List<Text> {
-  List.filled_by(Exec.calls.size, index => copy Exec.stdin_of(index).trim())
+  expect Exec.stdin_of(0) == "following build, server\n"
+  List.filled_by(Exec.calls.size - 1, index => copy Exec.stdin_of(index + 1).trim())
 }
 
 test "each phrase is the speech command's input, and waits for the one before" {
@@ -199,5 +200,45 @@ test "a full disk doesn't stop the speech, or lose an original" {
     expect phrases(earshot) == ["server: done"]
     expect type_request(earshot, "line server 1") == "server line 1: noise\n"
     expect earshot.stderr().count("in memory for now") == 1
+  })
+}
+
+test "a speech command that has never worked ends the program" {
+  with_logs(() => {
+    set_speech(0s, code: 127)
+    result = run_command("follow build.log --from-start -u old --say nonesuch")
+    expect result.exit_code == 1
+    expect result.stderr.lines() == [
+      "not spoken: build: 1 urgent skipped",
+      "earshot: the speech command failed: it exited with 127",
+    ]
+  })
+}
+
+test "on the way out, she's told what she didn't hear" {
+  with_logs(() => {
+    set_speech(2s)
+    earshot = start("--say espeak -u error")
+    append("build.log", "error a\nerror b\nfine\n")
+    wait(1s)
+    append("server.log", "no line feed yet")
+    is_signal = each(true, false)
+    if is_signal { earshot.signal(:term) } else { earshot.type_text("quit\n") }
+    expect earshot.wait_for_exit(20s) == if is_signal { 143 } else { 0 }
+    expect attempts()[1..] == ["build: 2 urgent skipped", "1 skipped", "server: 1 skipped"]
+    expect earshot.stderr() == ""
+  })
+}
+
+test "if speech fails or hangs on the way out, the counts are printed" {
+  with_logs(() => {
+    set_speech(2s)
+    earshot = start("--say espeak -u error")
+    append("build.log", "error a\nerror b\n")
+    wait(1s)
+    if each(true, false) { set_speech(0s, code: 1) } else { set_speech(1h) }
+    earshot.signal(:int)
+    expect earshot.wait_for_exit(20s) == 130
+    expect earshot.stderr().contains("not spoken: build: 2 urgent skipped\n")
   })
 }

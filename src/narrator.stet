@@ -119,6 +119,15 @@ fn urgency_cue(is_urgent: Bool) -> Str {
 
 pub fn Narrator.is_speaking(self) -> Bool { @speech is not :nothing }
 
+// Whether anything is being spoken, or is waiting to be.
+pub fn Narrator.has_more(self) -> Bool {
+  @is_speaking()
+    or @urgent.is_waiting()
+    or @ordinary.is_waiting()
+    or @answer is not none
+    or not @notices.is_empty()
+}
+
 pub fn Narrator.is_answering(self) -> Bool { @speech is :answer(_) }
 
 // Returns the next phrase, if there's anything to say. Call `finish` once it has ended.

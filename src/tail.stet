@@ -83,6 +83,14 @@ pub fn Tail.poll(edit self, now: MonotonicTime) -> News {
   news
 }
 
+// Gives out the lines that are still waiting for their endings.
+pub fn Tail.flush(edit self) -> News {
+  var news = News {}
+  for edit cursor in @replaced { cursor.flush(edit news) }
+  if edit @current is some(cursor) { cursor.flush(edit news) }
+  news
+}
+
 fn Tail.read_replaced(edit self, now: MonotonicTime, edit news: News) {
   for edit cursor in @replaced {
     cursor.read(now, edit news) catch _ {
