@@ -4,5 +4,7 @@ stet 55 sha384:26ddffcae810c9e652173bd82c143449b901fbec22662ef3d37be99e9c436ea6b
 limits src/main.stet
   may read args
   may edit $TMPDIR, /tmp
+  may listen on $--socket
+  may connect to $--socket
   may run sh -c *
   only src/voice may use exec.any_program

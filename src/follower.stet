@@ -2,6 +2,7 @@
 import io
 import tasks
 import ./archive { Archive }
+import ./control { Switchboard }
 import ./keyboard { Keyboard }
 import ./narrator { Narrator }
 import ./originals { NotFound, Originals }
@@ -26,6 +27,10 @@ pub data CannotSpeak { why: LogLine }
 CannotSpeak is Shown {
   fn text(self) -> LogLine { "the speech command failed: {@why}" }
 }
+
+// Where her requests come from. It's never both, since a background job that reads its terminal is
+// stopped.
+pub type Requests = typed(Keyboard) | called(Switchboard)
 
 pub type Follower {
   tails: List<Tail>,
@@ -52,38 +57,49 @@ pub fn Follower.new(
 
 // Follows the logs until she quits or the task is canceled. However it ends, she's told how many
 // lines she didn't hear.
-pub fn Follower.run(edit self, edit keyboard: Keyboard) {
+pub fn Follower.run(edit self, edit requests: Requests) {
   // This shows at once whether the speech command works.
   if @voice.has_command() { @narrator.reply("following {@narrator.names.join(", ")}") }
 
-  @follow(edit keyboard) catch e {
+  @follow(edit requests) catch e {
     @print_unsaid()
     fail e
   }
+
+  // A caller that asked to quit is still waiting for its reply.
+  if edit requests is :called(switchboard) { _ = tasks.limit_waits(1ms, () => switchboard.wait()) }
 
   tasks.uncanceled(farewell_time, () => @say_farewell()) catch e { Log.line("earshot: {e}") }
 
   @print_unsaid()
 }
 
-fn Follower.follow(edit self, edit keyboard: Keyboard) {
+fn Follower.follow(edit self, edit requests: Requests) {
   while not @is_quitting and not tasks.is_canceled() {
     has_more = @read_logs()
     @speak()
     pause = if has_more { 1ms } else { @time_to_next_round() }
-    requests = tasks.cancel_when_with(
-      edit @voice,
-      () => tasks.cancel_when(() => keyboard.wait(), () => { _ = tasks.sleep(pause) }),
-      (edit voice) => voice.wait(),
-    )
-
-    for text in requests {
-      // Without a speech command, the answer is printed when its turn comes.
-      if @answer(text) is some(reply) and @voice.has_command() {
-        io.write_stdout("{wording.plain_text(reply)}\n")
+    match edit requests {
+      :typed(keyboard) => for text in @wait(pause, () => keyboard.wait()) {
+        // Without a speech command, the answer is printed when its turn comes.
+        if @answer(text) is some(reply) and @voice.has_command() {
+          io.write_stdout("{wording.plain_text(reply)}\n")
+        }
+      }
+      :called(switchboard) => for call in @wait(pause, () => switchboard.wait()) {
+        switchboard.reply(call.caller, @answer(call.request) else [])
       }
     }
   }
+}
+
+// Waits for requests, but only until the pause is over or the speech command ends.
+fn Follower.wait<R>(edit self, pause: Duration, wait_for_requests: fn() -> R) -> R {
+  tasks.cancel_when_with(
+    edit @voice,
+    () => tasks.cancel_when(wait_for_requests, () => { _ = tasks.sleep(pause) }),
+    (edit voice) => voice.wait(),
+  )
 }
 
 // Counts every line that's waiting or unread, and says the counts.

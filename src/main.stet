@@ -2,7 +2,9 @@
 import cli
 import io
 import sockets
-import ./follower { Follower }
+import unix
+import ./control { Switchboard }
+import ./follower { Follower, Requests }
 import ./keyboard { Keyboard }
 import ./names
 import ./narrator { Narrator, Pace }
@@ -11,10 +13,12 @@ import ./phrasing { WordsPerMinute }
 import ./tail { Tail }
 import ./triage { Rules }
 import ./voice { Voice }
+import ./wording
 
 // Follows logs at speaking pace.
 type Earshot =
-  | follow(files: Files, Follow)  // speak what's added to these files
+  | follow(files: Files, Follow)   // speak what's added to these files
+  | ask(request: List<Text>, Ask)  // make a request of a running follower. Try help
 
 data Follow {
   say: Text?,  // a shell command that speaks its input. Without one, phrases are printed
@@ -25,18 +29,25 @@ data Follow {
   backlog: Budget = 10s,  // how much speech may wait
   urgent_backlog: Budget = 1m,  // how much urgent speech may wait
   from_start: Bool,  // take in what the files already hold
+  socket: cli.File?,  // take requests from `earshot ask` here, and not from standard input
+}
+
+data Ask {
+  socket: cli.File,  // where the follower is listening
 }
 
 type Files = List<cli.File> where it.size > 0
 type Budget = Duration where it >= 0s
 
 Earshot is cli.Cli
+Ask is cli.Cli { socket as "--socket PATH" }
 
 Follow is cli.Cli {
   say as "-s --say COMMAND"
   urgent as "-u --urgent PATTERN"
   exclude as "-x --exclude PATTERN"
   progress as "-p --progress PATTERN"
+  socket as "--socket PATH"
   rate as "-r --rate WORDS"
 }
 
@@ -64,27 +75,46 @@ fn follow(files: Files, options: Follow) {
   tails = files.map(file => Tail.open(file.path(), options.from_start, Clock.monotonic()))
   speaker = Voice.new(options.say, options.rate)
   var running = Follower.new(tails, rules, Narrator.new(log_names, pace), speaker)
-  var requests = Keyboard.new()
+  var requests: Requests = match options.socket {
+    some(socket) => :called(Switchboard.listen(socket.path()))
+    none => :typed(Keyboard.new())
+  }
+
   running.run(edit requests)
 }
 
-fn run(command: Earshot) -> u8 {
-  :follow(files, options) = command
-  follow(files, options) catch e {
-    return match e {
-      cli.Error(mistake) => cli.report(mistake)
-      io.Error(failure) => io.report(1, "earshot: {failure}")
-      follower.CannotSpeak(failure) => io.report(1, "earshot: {failure}")
-    }
+fn follow_until_signal(files: Files, options: Follow) {
+  (_, received) = sockets.until_signal(
+    [:int, :term, :hup],
+    follower.farewell_time + 5s,
+    () => follow(files, options),
+  )
+  if received is some(signal) { Signals.exit_with_signal(signal) }
+}
+
+// The answer has a line's exact bytes, unless it's going to a terminal.
+fn ask(words: [Text], options: Ask) {
+  answer = control.ask(options.socket.path(), words.join(" "))
+  if answer.is_empty() { return }
+
+  shown = if Terminal.is_terminal(:output) {
+    wording.plain_text(answer).into_bytes()
+  } else {
+    answer
   }
 
-  0
+  io.write_stdout(concat([shown, "\n"]))
 }
 
 fn main() -> u8 {
-  command = cli.read<Earshot>("earshot") catch e { return cli.report(e) }
-  (exit_code, received) =
-    sockets.until_signal([:int, :term, :hup], follower.farewell_time + 5s, () => run(command))
-  if received is some(signal) { Signals.exit_with_signal(signal) }
-  exit_code
+  {
+    match cli.read<Earshot>("earshot") {
+      :follow(files, options) => follow_until_signal(files, options)
+      :ask(words, options) => ask(words, options)
+    }
+  } catch e {
+    return if e is cli.Error(mistake) { cli.report(mistake) } else { io.report(1, "earshot: {e}") }
+  }
+
+  0
 }

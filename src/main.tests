@@ -1,5 +1,6 @@
 // These tests run the real main on a simulated machine.
 import exec { Script }
+import tasks
 import server/scenarios { HostProcess, read_file, run_command, start_command, wait, write_file }
 
 with scenarios
@@ -240,5 +241,22 @@ test "if speech fails or hangs on the way out, the counts are printed" {
     earshot.signal(:int)
     expect earshot.wait_for_exit(20s) == 130
     expect earshot.stderr().contains("not spoken: build: 2 urgent skipped\n")
+  })
+}
+
+test "several callers at once each get their own line, exactly as it was written" {
+  with_logs(() => {
+    earshot = start("--socket sock")
+    append("build.log", "one\n\u{1b}[1mtwo\nthree\n")
+    wait(1s)
+    callers = [1, 2, 3].map(number => start_command("ask --socket sock line build {number}"))
+    expect callers.all(caller => caller.wait_for_exit(5s) == 0)
+    expect callers.map(caller => caller.stdout())
+      == ["build line 1: one\n", "build line 2: \u{1b}[1mtwo\n", "build line 3: three\n"]
+
+    expect run_command("follow build.log --socket sock").exit_code == 1
+    expect run_command("ask --socket sock quit") == scenarios.CommandResult {}
+    expect earshot.wait_for_exit(20s) == 0
+    expect run_command("ask --socket sock last").exit_code == 1
   })
 }
