@@ -10,6 +10,7 @@ import ./request
 import ./tail { News, Tail }
 import ./triage { Rules }
 import ./voice { Voice }
+import ./wakeup { Wakeup }
 import ./wording
 
 const poll_interval = 250ms
@@ -34,6 +35,7 @@ pub type Requests = typed(Keyboard) | called(Switchboard)
 
 pub type Follower {
   tails: List<Tail>,
+  wakeup: Wakeup,
   originals: Originals,
   rules: Rules,
   narrator: Narrator,
@@ -52,7 +54,14 @@ pub fn Follower.new(
   take voice: Voice,
 ) -> Follower {
   archives = tails.map(_ => Archive.create(io.temp_folder()))
-  Follower { tails, originals: Originals.new(archives), rules, narrator, voice }
+  Follower {
+    tails,
+    wakeup: Wakeup.new(),
+    originals: Originals.new(archives),
+    rules,
+    narrator,
+    voice,
+  }
 }
 
 // Follows the logs until she quits or the task is canceled. However it ends, she's told how many
@@ -97,7 +106,7 @@ fn Follower.follow(edit self, edit requests: Requests) {
 fn Follower.wait<R>(edit self, pause: Duration, wait_for_requests: fn() -> R) -> R {
   tasks.cancel_when_with(
     edit @voice,
-    () => tasks.cancel_when(wait_for_requests, () => { _ = tasks.sleep(pause) }),
+    () => tasks.cancel_when(wait_for_requests, () => @wakeup.sleep(pause)),
     (edit voice) => voice.wait(),
   )
 }
@@ -136,6 +145,7 @@ fn Follower.time_to_next_round(self) -> Duration {
 fn Follower.read_logs(edit self) -> Bool {
   var has_more = false
   for log in 0..@tails.size {
+    @wakeup.watch(@tails[log].path)
     news = @tails[log].poll(Clock.monotonic())
     @take_in(log, news)
     has_more = has_more or news.has_more

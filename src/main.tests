@@ -260,3 +260,13 @@ test "several callers at once each get their own line, exactly as it was written
     expect run_command("ask --socket sock last").exit_code == 1
   })
 }
+
+test "a line is noticed without waiting for the next poll" {
+  with_logs(() => {
+    earshot = start()
+    wait(each(30ms, 130ms))
+    append("build.log", "done\n")
+    wait(20ms)
+    expect phrases(earshot) == ["build: done"]
+  })
+}
