@@ -30,7 +30,7 @@ fn beats(text: Str) -> Int {
 
 pub fn in_full(text: Str) -> Text {
   words = wording.words_of(text)
-  if words.is_empty() { "blank" } else { join_briefly(words.map(wording.shorten)) }
+  if words.is_empty() { "blank" } else { join_briefly(words, word => wording.shorten(word)) }
 }
 
 // Returns what to say to someone who has just heard `previous`. For a similar line, that's "now"
@@ -51,7 +51,7 @@ pub fn after(previous: Str, text: Str) -> Text {
     if index + 1 < edits.size { changed[changed.size - 1].add(",") }
   }
 
-  "now {join_briefly(changed)}"
+  "now {join_briefly(changed, word => copy word)}"
 }
 
 // One place where two lines differ.
@@ -94,13 +94,15 @@ fn from_differing_folder(path: Str, other: Str) -> Text {
 }
 
 // Joins as many words as one phrase has time for, and says if any are left out.
-fn join_briefly(words: [Text]) -> Text {
+// Only those are passed to `spoken_form`, since a line may have millions.
+fn join_briefly<W>(words: [W], spoken_form: fn(W) -> Text) -> Text {
   var phrase = "", length = 0
-  for index, word in words {
+  for index, written in words {
     if length >= max_line_beats {
       return "{phrase}, and {(words.size - index).with_noun("more word", "more words")}"
     }
 
+    word = spoken_form(written)
     start = word.first_bytes(max_word_bytes)
     if index > 0 { phrase.push(' ') }
     phrase.add(start)
