@@ -21,7 +21,7 @@ type Earshot =
   | ask(request: List<Text>, Ask)  // make a request of a running follower. Try help
 
 data Follow {
-  say: Text?,  // a shell command that speaks its input. Without one, phrases are printed
+  say: ShellCommand?,  // a shell command that speaks its input. Without one, phrases are printed
   urgent: List<cli.AnyText>,  // say matching lines first
   exclude: List<cli.AnyText>,  // never say matching lines, unless they're urgent
   progress: List<cli.AnyText>,  // a matching line supersedes the one before
@@ -37,6 +37,7 @@ data Ask {
 }
 
 type Files = List<cli.File> where it.size > 0
+type ShellCommand = Text where not it.is_blank(), "can't be blank"
 type Budget = Duration where it >= 0s
 
 Earshot is cli.Cli

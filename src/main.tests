@@ -57,6 +57,7 @@ test "after a long silence, a line is said in full with its log's name" {
 test "mistakes in the command line are refused" {
   with_logs(() => {
     expect run_command("follow").exit_code == 2
+    expect run_command("follow build.log --say=").stderr.contains("can't be blank")
     expect run_command("follow build.log --rate 0").exit_code == 2
     expect run_command("follow build.log -u a|").stderr.contains("empty choice")
     expect run_command("follow .").stderr == "earshot: \".\": it's a folder\n"
