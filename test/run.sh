@@ -1,22 +1,11 @@
 #!/bin/sh
 # Runs the built program, $PROGRAM, on real files. It starts in an empty folder.
 set -eu
-
-# Waits up to 20 seconds for a phrase to be spoken.
-hear() {
-  for _ in $(seq 200); do
-    if grep -qsF -- "$1" spoken; then return; fi
-    sleep 0.1
-  done
-  echo "never heard '$1', but only: $(cat spoken)"
-  exit 1
-}
+. "$(dirname "$0")/common.sh"
 
 mkdir logs elsewhere
 echo 'first line' > logs/build.log
-"$PROGRAM" follow --rate 2000 --from-start logs/build.log logs/server.log > spoken &
-earshot=$!
-trap 'kill $earshot 2> /dev/null || true' EXIT
+follow --rate 2000 --from-start logs/build.log logs/server.log
 hear 'build: first line'
 
 echo 'truncated and longer than before' > logs/build.log
