@@ -50,6 +50,9 @@ pub fn Backlog.add(edit self, log: Size, take line: Line) {
   claim @added == old @added + 1
   claim @fits()
 
+  // However many lines are skipped, the newest isn't.
+  claim @lanes[log].lines.last() == line
+
   @lanes[log].add(line)
   @added += 1
   trim(edit @lanes, @budget, @keeps)
@@ -66,10 +69,15 @@ fn trim(edit lanes: [Lane], budget: Duration, keeps: Keeps) {
   claim owed(lanes) == old owed(lanes)
   claim total_time(lanes) <= budget or every lane in lanes { lane.lines.size <= keeps.min_lines }
   claim if old total_time(lanes) <= budget { lanes == old lanes }
+  claim every log in 0..lanes.size { lanes[log].lines.last() == (old lanes)[log].lines.last() }
 
   while total_time(lanes) > budget {
     invariant owed(lanes) == old owed(lanes)
     invariant if old total_time(lanes) <= budget { lanes == old lanes }
+
+    invariant every log in 0..lanes.size {
+      lanes[log].lines.last() == (old lanes)[log].lines.last()
+    }
 
     fullest = lanes.find_max_by(lane => lane.lines.size) else return
     size = lanes[fullest].lines.size
@@ -100,6 +108,7 @@ pub fn Backlog.finish(edit self, outcome: Outcome) {
   // A line only counts as told once its phrase has been heard to the end.
   claim if outcome is not :heard { @spoken == old @spoken and @summarized == old @summarized }
   claim @current is none
+  claim if outcome is :interrupted and old @current is not none { @fits() }
 
   Current { log, turn } = @current.take() else return
   match outcome {

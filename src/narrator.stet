@@ -46,6 +46,8 @@ pub type Narrator {
   claim @urgent.lanes.size == @names.size and @ordinary.lanes.size == @names.size
   claim (@urgent.current is not none) == (@speech is :urgent(_))
   claim (@ordinary.current is not none) == (@speech is :ordinary(_))
+  claim if @speech is :urgent(log) { @urgent.current?.log == log }
+  claim if @speech is :ordinary(log) { @ordinary.current?.log == log }
 
 pub fn Narrator.new(take names: List<Text>, pace: Pace) -> Narrator {
   urgent = Backlog.new(names.size, pace.urgent_backlog, :first_and_newest)
@@ -56,6 +58,7 @@ pub fn Narrator.new(take names: List<Text>, pace: Pace) -> Narrator {
 pub fn Narrator.receive(edit self, log: Size, number: Size, text: Str, kind: Kind) {
   require log < @names.size
   claim @received == old @received + 1
+  claim if kind is :urgent { @urgent.is_waiting() }
   claim @excluded == old @excluded + if kind is :excluded { 1 } else { 0 }
   claim @urgent.added == old @urgent.added + if kind is :urgent { 1 } else { 0 }
 
@@ -135,10 +138,11 @@ pub fn Narrator.begin(edit self) -> Text? {
   require not @is_speaking()
   claim if old @urgent.is_waiting() { result is not none and @speech is :urgent(_) }
   claim if old @ordinary.is_waiting() { result is not none }
+  claim @source == old @source
 
   // A change of source is announced first.
   claim if @speech is :urgent(log) | :ordinary(log) and old @source != log {
-    result is some(phrase) and phrase.starts_with(@names[log])
+    result is some(phrase) and phrase.starts_with(heading(@names[log]))
   }
 
   if @urgent.next_log() is some((log, _)) {
@@ -179,8 +183,10 @@ fn note(edit history: List<Place>, place: Place) {
   if history.last() != place { history.push(place) }
 }
 
+fn heading(name: Str) -> Text { "{name}: " }
+
 fn Narrator.announced(self, log: Size, words: Str) -> Text {
-  if @source == log { words } else { "{@names[log]}: {words}" }
+  if @source == log { words } else { heading(@names[log]) + words }
 }
 
 fn Narrator.words_for(self, log: Size, turn: Turn, is_urgent: Bool) -> Text {
@@ -211,6 +217,9 @@ fn summary_words(summary: Summary, is_urgent: Bool) -> Text {
 
 // Whether the current phrase should be cut short, for something that matters more.
 pub fn Narrator.should_interrupt(self) -> Bool {
+  claim if @urgent.is_waiting() and @is_speaking() and @speech is not :urgent(_) { result }
+  claim if @speech is :urgent(_) and not @is_hushed { not result }
+
   match @speech {
     :nothing => false
     :urgent(_) => @is_hushed
