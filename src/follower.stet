@@ -89,14 +89,9 @@ fn Follower.follow(edit self, edit requests: Requests) {
     @speak()
     pause = if has_more { 1ms } else { @time_to_next_round() }
     match edit requests {
-      :typed(keyboard) => for text in @wait(pause, () => keyboard.wait()) {
-        // Without a speech command, the answer is printed when its turn comes.
-        if @answer(text) is some(reply) and @voice.has_command() {
-          io.write_stdout("{wording.plain_text(reply)}\n")
-        }
-      }
+      :typed(keyboard) => for text in @wait(pause, () => keyboard.wait()) { @handle_typed(text) }
       :called(switchboard) => for call in @wait(pause, () => switchboard.wait()) {
-        switchboard.reply(call.caller, @answer(call.request) else [])
+        switchboard.reply(call.caller, @handle_called(call.request))
       }
     }
   }
@@ -185,9 +180,23 @@ fn Follower.save_originals(edit self) {
   @is_archive_failing = failure is not none
 }
 
-// Carries out a request. If it has an answer, that's queued to be spoken, and returned.
+fn Follower.handle_typed(edit self, text: Str) {
+  reply = wording.plain_text(@answer(text) else return)
+  io.write_stdout("{reply}\n")
+
+  // Without a speech command, printing it was saying it.
+  if @voice.has_command() { @narrator.reply(reply) } else { @narrator.forget_context() }
+}
+
+fn Follower.handle_called(edit self, text: Str) -> List<u8> {
+  reply = @answer(text) else return []
+  @narrator.reply(wording.plain_text(reply))
+  reply
+}
+
+// Carries out a request, and returns its answer if it has one.
 fn Follower.answer(edit self, text: Str) -> List<u8>? {
-  reply = match request.parse(text) else :help {
+  match request.parse(text) else :help {
     :original(lookup) => @original(lookup)
     :status => @narrator.status().into_bytes()
     :help => request.help.bytes
@@ -200,9 +209,6 @@ fn Follower.answer(edit self, text: Str) -> List<u8>? {
       return none
     }
   }
-
-  @narrator.reply(wording.plain_text(reply))
-  reply
 }
 
 fn Follower.original(edit self, lookup: request.Lookup) -> List<u8> {

@@ -271,3 +271,15 @@ test "a line is noticed without waiting for the next poll" {
     expect phrases(earshot) == ["build: done"]
   })
 }
+
+test "each of several quick requests is answered, and the log is then named again" {
+  with_logs(() => {
+    earshot = start()
+    append("build.log", "one\ntwo\n")
+    wait(5s)
+    expect type_request(earshot, "last\nprevious") == "build line 2: two\nbuild line 1: one\n"
+    append("build.log", "three\n")
+    wait(1s)
+    expect phrases(earshot).last() == "build: three"
+  })
+}
