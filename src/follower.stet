@@ -19,6 +19,9 @@ const tries_per_phrase = 3
 // After this much silence, she may not remember the last line, or which log it was from.
 const memory_span = 30s
 
+// After an answer, ordinary lines wait this long, so that she can step on without their cutting in.
+const browsing_pause = 3s
+
 // How long it may take to stop.
 pub const farewell_time = 15s
 
@@ -42,6 +45,7 @@ pub type Follower {
   voice: Voice,
   phrase: Text = "",   // the last one that the voice was given
   failures: Size = 0,  // how many times in a row the speech command has failed
+  browsing_until: MonotonicTime = MonotonicTime.distant_past(),
   has_spoken: Bool = false,
   is_archive_failing: Bool = false,
   is_quitting: Bool = false,
@@ -226,6 +230,7 @@ fn Follower.speak(edit self) {
   @settle_phrase()
   if @narrator.should_interrupt() { @voice.stop() }
   if not @voice.is_ready() { return }
+  if Clock.monotonic() < @browsing_until and not @narrator.has_pressing() { return }
 
   if Clock.monotonic() - @voice.quiet_from >= memory_span { @narrator.forget_context() }
   @phrase = @narrator.begin() else return
@@ -239,6 +244,11 @@ fn Follower.settle_phrase(edit self) {
   match ending {
     :spoken => {
       @failures = 0
+      is_greeting = not @has_spoken
+      if @narrator.is_answering() and not is_greeting {
+        @browsing_until = Clock.monotonic() + browsing_pause
+      }
+
       @has_spoken = true
       @narrator.finish(:heard)
     }

@@ -283,3 +283,20 @@ test "each of several quick requests is answered, and the log is then named agai
     expect phrases(earshot).last() == "build: three"
   })
 }
+
+test "after an answer, only an urgent line is said straight away" {
+  with_logs(() => {
+    set_speech(1s)
+    earshot = start("--say espeak -u error")
+    earshot.type_text("status\n")
+    wait(500ms)
+    append("build.log", "fine\n")
+    wait(1500ms)
+    expect attempts().size == 1
+    append("build.log", "error\n")
+    wait(100ms)
+    expect attempts()[1..] == ["build: urgent, error"]
+    wait(3s)
+    expect attempts()[2..] == ["fine"]
+  })
+}

@@ -124,12 +124,11 @@ pub fn Narrator.is_speaking(self) -> Bool { @speech is not :nothing }
 
 // Whether anything is being spoken, or is waiting to be.
 pub fn Narrator.has_more(self) -> Bool {
-  @is_speaking()
-    or @urgent.is_waiting()
-    or @ordinary.is_waiting()
-    or @answer is not none
-    or not @notices.is_empty()
+  @is_speaking() or @has_pressing() or @ordinary.is_waiting() or not @notices.is_empty()
 }
+
+// Whether an urgent line or an answer is waiting.
+pub fn Narrator.has_pressing(self) -> Bool { @urgent.is_waiting() or @answer is not none }
 
 pub fn Narrator.is_answering(self) -> Bool { @speech is :answer(_) }
 
@@ -223,8 +222,7 @@ pub fn Narrator.should_interrupt(self) -> Bool {
   match @speech {
     :nothing => false
     :urgent(_) => @is_hushed
-    :ordinary(_) | :notice(_) | :answer(_) =>
-      @is_hushed or @urgent.is_waiting() or @answer is not none
+    :ordinary(_) | :notice(_) | :answer(_) => @is_hushed or @has_pressing()
   }
 }
 
