@@ -82,7 +82,9 @@ pub fn Follower.run(edit self, edit requests: Requests) {
   // A caller that asked to quit is still waiting for its reply.
   if edit requests is :called(switchboard) { _ = tasks.limit_waits(1ms, () => switchboard.wait()) }
 
-  tasks.uncanceled(farewell_time, () => @say_farewell()) catch e { Log.line("earshot: {e}") }
+  tasks.uncanceled(farewell_time, () => @say_farewell(farewell_time / 3)) catch e {
+    Log.line("earshot: {e}")
+  }
 
   @print_unsaid()
 }
@@ -111,12 +113,18 @@ fn Follower.wait<R>(edit self, pause: Duration, wait_for_requests: fn() -> R) ->
 }
 
 // Counts every line that's waiting or unread, and says the counts.
-fn Follower.say_farewell(edit self) {
-  deadline = Clock.monotonic() + farewell_time / 3
-  while @read_logs() and Clock.monotonic() < deadline {}
+fn Follower.say_farewell(edit self, reading_time: Duration) {
+  deadline = Clock.monotonic() + reading_time
+  var has_unread = @read_logs()
+  while has_unread and Clock.monotonic() < deadline { has_unread = @read_logs() }
   for log in 0..@tails.size { @take_in(log, @tails[log].flush()) }
 
   @narrator.hush()
+  if has_unread {
+    Log.line("earshot: stopping before the end of the logs")
+    @narrator.reply("stopping before the end of the logs")
+  }
+
   @failures = 0
   while @failures == 0 and not tasks.is_canceled() {
     @speak()
