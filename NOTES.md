@@ -16,3 +16,21 @@
 5. When I hear only the changed words, they're changes from the line that I just heard.
 6. I can get any line back as it was written, even after its file is truncated or replaced.
 7. Truncating or replacing a log doesn't make me lose its new lines, or hear its old ones twice.
+
+## Other rules
+- A carriage return ends a line. A line with no ending is taken after 2 quiet seconds, and if it then grows, all of it is taken again as a new line.
+- A replaced file is followed until it has been quiet for 5 minutes. A file that's missing or unreadable is reported after 2 seconds, and one that appears is read from its start.
+- What's written and truncated away before it can be read is lost. So is a rewrite that leaves the last 4 KB that were read just as they were.
+- At the start, a missing file is waited for, and any other that can't be read ends the program with 1. Only regular files are followed.
+- A log is called by its file name, without .log or .txt, and with folders or a number if two would be the same.
+- Colors and a leading timestamp aren't spoken, and a run of four or more of one sign is said as one. An empty line is "blank".
+- A line is cut after about 60 words' time, with "and N more words", and a word after 60 bytes, with "etcetera". An answer is never cut or shortened.
+- Lines are similar if at least half their words are the same, and neither has over 500. A word that's only gone is said after "without".
+- After 30 silent seconds, an answer or an interruption, the next line is said in full with its log's name.
+- When the backlog is full, the log with the most waiting lines loses its oldest. Summaries, answers and news about files don't count toward the backlog.
+- An urgent line or an answer cuts an ordinary phrase short, and that phrase is queued again. After a spoken answer, ordinary lines wait 3 seconds.
+- If the speech command ends in under a quarter of a phrase's estimate, the next phrase waits out the estimate. If it takes four times the estimate and 10 seconds more, it has failed.
+- A failed phrase is tried again after 2 seconds. At every third failure in a row, it's printed on standard error and its line is counted as skipped. If the command has never worked, the program ends with 1.
+- On `quit`, SIGINT, SIGTERM or SIGHUP, it reads on for up to 5 seconds, and says how many lines weren't heard, and whether more were left unread. Counts that can't be spoken within 15 seconds are printed on standard error.
+- If the temporary disk is full, originals stay in memory until there's room.
+- Only the same user may use the socket.
