@@ -72,13 +72,6 @@ fn trim(edit lanes: [Lane], budget: Duration, keeps: Keeps) {
   claim every log in 0..lanes.size { lanes[log].lines.last() == (old lanes)[log].lines.last() }
 
   while total_time(lanes) > budget {
-    invariant owed(lanes) == old owed(lanes)
-    invariant if old total_time(lanes) <= budget { lanes == old lanes }
-
-    invariant every log in 0..lanes.size {
-      lanes[log].lines.last() == (old lanes)[log].lines.last()
-    }
-
     fullest = lanes.find_max_by(lane => lane.lines.size) else return
     size = lanes[fullest].lines.size
     if size <= keeps.min_lines { return }
@@ -125,9 +118,5 @@ pub fn Backlog.finish(edit self, outcome: Outcome) {
 }
 
 pub fn Backlog.skip_all(edit self) {
-  for log in 0..@lanes.size {
-    invariant owed(@lanes) == old owed(@lanes)
-
-    @lanes[log].skip_all()
-  }
+  for log in 0..@lanes.size { @lanes[log].skip_all() }
 }

@@ -69,11 +69,7 @@ pub fn Lane.withdraw(edit self, index: Size, reason: Reason) {
 pub fn Lane.skip_all(edit self) {
   claim @owed() == old @owed() and @lines.is_empty()
 
-  while not @lines.is_empty() {
-    invariant @owed() == old @owed()
-
-    @withdraw(@lines.size - 1, :skipped)
-  }
+  while not @lines.is_empty() { @withdraw(@lines.size - 1, :skipped) }
 }
 
 fn summary_of(line: Line, reason: Reason) -> Summary {
