@@ -48,7 +48,7 @@ These hold for the queue and for the choice of each phrase:
 - While an urgent line or its summary is waiting, the next phrase is an urgent one.
 - A phrase with a log's line or summary begins with that log's name, unless the last phrase was from that log and was heard to its end.
 - After each new line, the estimated time of the waiting lines fits the backlog, or else each log is down to one line, or two urgent ones. The new line is never the one skipped.
-- A progress message only supersedes one on the same topic.
+- A new progress message only supersedes one on the same topic.
 
 ## What's only tested
 Reading the files, matching patterns, finding a progress message's topic, the wording of lines and summaries, the estimates of time, finding originals, and all that involves the speech command, the socket and signals. src/listener.tests checks generated sessions by their spoken text alone, and the scripts in test/ use real files and processes, and a flood of a million lines. The tests use stand-ins for a speech program, and it hasn't been tried with a real one.

@@ -49,6 +49,10 @@ pub type Narrator {
   claim if @speech is :urgent(log) { @urgent.current?.log == log }
   claim if @speech is :ordinary(log) { @ordinary.current?.log == log }
 
+spec fn Narrator.told(self) -> Int {
+  @urgent.spoken + @urgent.summarized + @ordinary.spoken + @ordinary.summarized
+}
+
 pub fn Narrator.new(take names: List<Text>, pace: Pace) -> Narrator {
   urgent = Backlog.new(names.size, pace.urgent_backlog, :first_and_newest)
   ordinary = Backlog.new(names.size, pace.backlog, :newest)
@@ -57,7 +61,8 @@ pub fn Narrator.new(take names: List<Text>, pace: Pace) -> Narrator {
 
 pub fn Narrator.receive(edit self, log: Size, number: Size, text: Str, kind: Kind) {
   require log < @names.size
-  claim @received == old @received + 1
+  claim @received == old @received + 1 and @source == old @source
+  claim @told() == old @told()
   claim if kind is :urgent { @urgent.is_waiting() }
   claim @excluded == old @excluded + if kind is :excluded { 1 } else { 0 }
   claim @urgent.added == old @urgent.added + if kind is :urgent { 1 } else { 0 }
@@ -89,6 +94,7 @@ fn Narrator.next_arrival(self) -> Size { @urgent.added + @ordinary.added }
 // Queues news about a log's file, in place of any that hasn't been spoken yet.
 pub fn Narrator.notify(edit self, log: Size, notice: Notice) {
   require log < @names.size
+  claim @source == old @source
 
   if @notices.find_where(waiting => waiting.log == log) is some(index) {
     @notices[index].notice = notice
@@ -98,10 +104,16 @@ pub fn Narrator.notify(edit self, log: Size, notice: Notice) {
 }
 
 // Queues the answer to a request, in place of any earlier one.
-pub fn Narrator.reply(edit self, take text: Text) { @answer = text }
+pub fn Narrator.reply(edit self, take text: Text) {
+  claim @source == old @source
+
+  @answer = text
+}
 
 // Skips all that's being spoken or is waiting. She's still told how many lines that was.
 pub fn Narrator.hush(edit self) {
+  claim @source == old @source and @told() == old @told()
+
   @urgent.skip_all()
   @ordinary.skip_all()
   @answer = none
@@ -137,7 +149,7 @@ pub fn Narrator.begin(edit self) -> Text? {
   require not @is_speaking()
   claim if old @urgent.is_waiting() { result is not none and @speech is :urgent(_) }
   claim if old @ordinary.is_waiting() { result is not none }
-  claim @source == old @source
+  claim @source == old @source and @told() == old @told()
 
   // A change of source is announced first.
   claim if @speech is :urgent(log) | :ordinary(log) and old @source != log {
@@ -234,6 +246,7 @@ pub fn Narrator.finish(edit self, outcome: Outcome) {
     else => none
   }
 
+  claim if outcome is not :heard { @told() == old @told() }
   claim not @is_speaking()
 
   @forget_context()
@@ -262,6 +275,8 @@ fn Narrator.current_turn(self) -> Turn? { @urgent.current?.turn else @ordinary.c
 
 // Has the next line said in full, with its log's name.
 pub fn Narrator.forget_context(edit self) {
+  claim @source is none
+
   @source = none
   @just_heard = none
 }
