@@ -12,12 +12,9 @@ echo 'FATAL: out of memory' >> server.log
 echo 'finished' >> build.log
 hear 'urgent, FATAL: out of memory'
 hear 'finished'
+hear 1000000
 
 ask() { "$PROGRAM" ask --socket sock "$@"; }
-for _ in $(seq 20); do
-  case $(ask status) in *' 0 waiting') break ;; esac
-  sleep 1
-done
 ask status | grep -x '1,000,003 lines: .* 100000 excluded, 0 waiting'
 
 # The counts that were really said add up to the rest.
