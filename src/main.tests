@@ -300,3 +300,45 @@ test "after an answer, only an urgent line is said straight away" {
     expect attempts()[2..] == ["fine"]
   })
 }
+
+// Floods a log, and returns how long it takes for its last line to be said.
+fn time_to_catch_up(options: Str, word: Str) -> Duration {
+  earshot = start("-u error {options}")
+  append("build.log", List.filled_by(200, index => "{word}-{index + 100}\n").join(""))
+  started = Clock.monotonic()
+  expect scenarios.becomes_true(5m, () => earshot.stdout().contains("{word}-299"))
+  Clock.monotonic() - started
+}
+
+test "after a flood, speech is as far behind as she chose for that kind of line" {
+  (options, backlog, urgent_backlog) = each(
+    ("", 10s, 1m),
+    ("--backlog 25s", 25s, 1m),
+    ("--urgent-backlog 25s", 10s, 25s),
+    ("--backlog 40s --urgent-backlog 5s", 40s, 5s),
+    ("--backlog 20s --urgent-backlog 30s --rate 400", 20s, 30s),
+  )
+
+  (word, chosen) = each(("step", backlog), ("error", urgent_backlog))
+
+  // The last line is timed to its start, and a whole line may just fail to fit.
+  with_logs(() => expect chosen - 4s < time_to_catch_up(options, word) <= chosen)
+}
+
+test "a line that matches her progress pattern supersedes the last one that did" {
+  with_logs(() => {
+    earshot = start("-p ^compiling -p ^fetching")
+    append("build.log", "Compiling serde\nFetching one\nready\nCompiling tokio\nFetching two\n")
+    wait(20s)
+    expect phrases(earshot) == ["build: 2 outdated. ready", "Compiling tokio", "Fetching two"]
+  })
+}
+
+test "each of a repeated option's patterns counts" {
+  with_logs(() => {
+    earshot = start("-u error -u fatal -x debug -x trace")
+    append("build.log", "debug\nready\ntrace\nerror\nfatal\n")
+    wait(20s)
+    expect phrases(earshot) == ["build: urgent, error", "urgent, fatal", "ready"]
+  })
+}
