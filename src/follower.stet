@@ -71,6 +71,9 @@ pub fn Follower.new(
 // Follows the logs until she quits or the task is canceled. However it ends, she's told how many
 // lines she didn't hear.
 pub fn Follower.run(edit self, edit requests: Requests) {
+  // Nothing else may say that a phrase was heard.
+  claim never uses Narrator.finish except [Follower.settle_phrase, Follower.print_unsaid]
+
   // This shows at once whether the speech command works.
   if @voice.has_command() { @narrator.reply("following {@narrator.names.join(", ")}") }
 
@@ -248,6 +251,10 @@ fn Follower.speak(edit self) {
 
 // Tells the narrator if its phrase has ended, and how.
 fn Follower.settle_phrase(edit self) {
+  claim before Narrator.finish(_, outcome) {
+    (outcome is :heard) == last Voice.ending returned some(:spoken)
+  }
+
   ending = @voice.ending() else return
   match ending {
     :spoken => {

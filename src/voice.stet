@@ -72,6 +72,8 @@ fn without_markup(phrase: Str) -> Text { phrase.replace("!-!", "! -!").replace("
 
 // Cuts the current phrase short.
 pub fn Voice.stop(edit self) {
+  claim if old @attempt is not none { @attempt?.is_stopped == true }
+
   if edit @attempt is some(attempt) and not attempt.is_stopped {
     attempt.is_stopped = true
     @speaker.stop(:only)
@@ -83,6 +85,12 @@ pub fn Voice.wait(edit self) { @speaker.wait() }
 
 // Returns how the current phrase ended, once it has.
 pub fn Voice.ending(edit self) -> Ending? {
+  // A phrase is only spoken if it wasn't cut short, and its command exited with 0.
+  claim if result is some(:spoken) {
+    old @attempt?.is_stopped == false
+      and (@command is none or last Voice.exit_status returned some(:exited(0)))
+  }
+
   status = if @command is none { exec.ExitStatus.exited(0) } else { try @exit_status() }
   attempt = try @attempt.take()
   now = Clock.monotonic()

@@ -3,8 +3,10 @@
 set -eu
 . "$(dirname "$0")/common.sh"
 
-# This voice never finishes a slow phrase the first time, so only an interruption can end it.
+# This voice never finishes a slow phrase the first time, so only an interruption can end it. If
+# it's asked to stop, it exits as though it had finished.
 cat > voice <<'END'
+trap 'exit 0' TERM
 phrase=$(cat)
 case $phrase in
   *slow*) if [ ! -e sleeper ]; then
@@ -14,17 +16,18 @@ case $phrase in
     wait
   fi ;;
 esac
-echo "$phrase" >> spoken
+echo "said: $phrase" >> spoken
 END
 
 : > build.log
-follow --say 'sh voice' --rate 600 --urgent error --socket sock build.log
+follow --say 'exec sh voice' --rate 600 --urgent error --socket sock build.log
 hear 'following build'
 
 echo 'slow /src/a.c $(touch injected)' >> build.log
 hear 'begun: build: slow a.c'
 echo 'error: no' >> build.log
 hear 'urgent, error: no'
+hear 'said: slow a.c'
 expect_equal "$("$PROGRAM" ask --socket sock line build 1)" \
   'build line 1: slow /src/a.c $(touch injected)'
 hear 'build line 1: slow /src/a.c'
