@@ -232,6 +232,20 @@ test "on the way out, she's told what she didn't hear" {
   })
 }
 
+test "on the way out, a replaced file's line with no ending is counted" {
+  with_logs(() => {
+    earshot = start("-u error")
+    append("build.log", "error with no line feed")
+    wait(100ms)
+    scenarios.main_host().run_function(() => io.save("build.log", "") catch e { panic("{e}") })
+    wait(500ms)
+    expect phrases(earshot) == ["build: file replaced"]
+    earshot.type_text("quit\n")
+    expect earshot.wait_for_exit(20s) == 0
+    expect phrases(earshot)[1..] == ["1 urgent skipped"]
+  })
+}
+
 test "if speech fails or hangs on the way out, the counts are printed" {
   with_logs(() => {
     set_speech(2s)

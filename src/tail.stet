@@ -144,12 +144,13 @@ fn Cursor.read_from(self, start: Int, max_bytes: Size) -> List<u8> {
 
 fn Cursor.read(edit self, now: MonotonicTime, edit news: News) {
   // One read covers the old bytes and the new, so a truncation can't fall between the two.
-  bytes = @read_from(@offset - @overlap.size, @overlap.size + chunk_bytes)
-  added = bytes.strip_prefix(@overlap) else return @restart(edit news)
-  if added.is_empty() {
-    if now - @last_growth >= unfinished_wait { @flush(edit news) }
-    return
+  bytes = @read_from(@offset - @overlap.size, @overlap.size + chunk_bytes) catch e {
+    @flush_if_quiet(now, edit news)
+    fail e
   }
+
+  added = bytes.strip_prefix(@overlap) else return @restart(edit news)
+  if added.is_empty() { return @flush_if_quiet(now, edit news) }
 
   for line in take @splitter.push(added) { news.events.push(:line(line)) }
   if added.size == chunk_bytes { news.has_more = true }
@@ -165,6 +166,10 @@ fn Cursor.restart(edit self, edit news: News) {
   @overlap.clear()
   news.events.push(:notice(:truncated))
   news.has_more = true
+}
+
+fn Cursor.flush_if_quiet(edit self, now: MonotonicTime, edit news: News) {
+  if now - @last_growth >= unfinished_wait { @flush(edit news) }
 }
 
 fn Cursor.flush(edit self, edit news: News) {

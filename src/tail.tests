@@ -53,6 +53,30 @@ test "a truncation is noticed, whatever size the file has grown back to" {
   expect tail.catch_up() == ["[truncated]", line]
 }
 
+test "a line with no ending is given out once if its file is truncated" {
+  append("log", "half")
+  var tail = follow(from_start: true), found = tail.catch_up()
+  _ = tasks.sleep(each(0s, 2s))
+  found.append(tail.catch_up())
+  rewrite("log", "new\n")
+  found.append(tail.catch_up())
+  expect found == ["half", "[truncated]", "new"]
+}
+
+test "a replaced file's line with no ending is given out, even if the file can't be read" {
+  append("log", "half")
+  var tail = follow(from_start: true)
+  io.rename("log", "log.1")
+  append("log", "")
+  expect tail.catch_up() == ["[replaced]"]
+
+  is_readable = each(true, false)
+  _ = tasks.sleep(5m)
+  if not is_readable { Disk.size.answer_next(:failed(:other)) }
+  expect tail.catch_up().join(" ") == if is_readable { "half" } else { "half [unreadable]" }
+  expect tail.replaced.is_empty()
+}
+
 test "a rotated file is read to its end, and for as long as its writer goes on" {
   append("log", "")
   var tail = follow()
