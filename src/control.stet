@@ -34,6 +34,9 @@ pub fn Switchboard.listen(path: Path) -> Switchboard {
 // Waits for something to happen, and returns the requests that are complete. It loses nothing if
 // it's canceled.
 pub fn Switchboard.wait(edit self) -> List<Call> {
+  // Requests only come over the connections that are added.
+  claim before Conns<Caller>.add(_, _, _) { last is_same_user returned true }
+
   @connections.wait_and_accept([@listener.id()])
 
   var calls = List<Call>()
@@ -60,6 +63,12 @@ fn Switchboard.admit(edit self, take connection: net.Conn) {
 }
 
 fn is_same_user(connection: net.Conn) -> Bool {
+  claim if result {
+    last Sockets.peer_credentials returned :known(peer)
+      and last Process.user returned user
+      and peer.user == user
+  }
+
   Sockets.peer_credentials(connection) is :known(peer) and peer.user == Process.user()
 }
 

@@ -1,5 +1,7 @@
 // These tests run the real main on a simulated machine.
 import exec { Script }
+import net
+import streams
 import tasks
 import server/scenarios { HostProcess, read_file, run_command, start_command, wait, write_file }
 
@@ -273,6 +275,50 @@ test "several callers at once each get their own line, exactly as it was written
     expect run_command("ask --socket sock quit") == scenarios.CommandResult {}
     expect earshot.wait_for_exit(20s) == 0
     expect run_command("ask --socket sock last").exit_code == 1
+  })
+}
+
+// The same group as the test's own user, so that only the user tells them apart.
+const stranger = sockets.Credentials { process: 7, user: 1000, group: 0 }
+
+test "another user's request is neither answered nor carried out" {
+  with_logs(() => {
+    earshot = start("--socket sock")
+    append("build.log", "private\n")
+    wait(5s)
+    Sockets.peer_credentials.answer_next(each(:known(stranger), :unknown))
+    expect call_socket([each("last\n", "quit\n")]) == ""
+    wait(20s)
+    expect earshot.exit_code() is none and phrases(earshot) == ["build: private"]
+    expect call_socket(["la", "st\n"]) == "build line 1: private\n"
+  })
+}
+
+test "she doesn't send a request to another user's socket" {
+  with_logs(() => {
+    earshot = start("--socket sock")
+    Sockets.peer_credentials.answer_next(:known(stranger))
+    result = run_command("ask --socket sock quit")
+    expect result.exit_code == 1 and result.stderr.contains("another user's")
+    expect earshot.wait_for_exit(20s) is none
+  })
+}
+
+// Sends the pieces a moment apart, with no check of who is listening. Returns all that comes back.
+fn call_socket(pieces: [Str]) -> Text {
+  scenarios.main_host().run_function(() => {
+    connection = net.connect_at("sock") catch e { panic("{e}") }
+    var lines = streams.LineReader.new(1000), reply = ""
+    {
+      for piece in pieces {
+        connection.add(piece)
+        _ = tasks.sleep(100ms)
+      }
+
+      while connection.next_line(edit lines) { reply.add("{lines.line().utf8_lossy()}\n") }
+    } catch _ {}  // The follower may have hung up.
+
+    reply
   })
 }
 
