@@ -58,6 +58,14 @@ pub fn Backlog.add(edit self, log: Size, take line: Line) {
   trim(edit @lanes, @budget, @keeps)
 }
 
+pub fn Backlog.add_repeat(edit self, log: Size, line: Line) {
+  require log < @lanes.size
+  claim @added == old @added + 1
+
+  @lanes[log].add_repeat(line)
+  @added += 1
+}
+
 fn total_time(lanes: [Lane]) -> Duration {
   var total = 0s
   for lane in lanes { total += lane.time() }
@@ -107,7 +115,9 @@ pub fn Backlog.finish(edit self, outcome: Outcome) {
   match outcome {
     :heard => {
       if turn.line is not none { @spoken += 1 }
-      if turn.summary is some(summary) { @summarized += summary.skipped + summary.outdated }
+      if turn.summary is some(summary) {
+        @summarized += summary.skipped + summary.outdated + summary.repeated
+      }
     }
     :interrupted => {
       @lanes[log].retry(turn)

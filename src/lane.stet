@@ -10,12 +10,13 @@ pub data Line {
   time_in_a_row: Duration = 0s,  // and how long just after the line that arrived before it
 }
 
-pub type Reason = skipped | outdated
+pub type Reason = skipped | outdated | repeated
 
 // Lines that won't be spoken, and that she hasn't been told about yet.
 pub data Summary {
   skipped: Size,
   outdated: Size,
+  repeated: Size = 0,  // in a copy of the file that they were first read from
   // The earliest of them.
   first_number: Size,
   first_arrival: Size,
@@ -25,7 +26,7 @@ pub data Summary {
 pub data Turn { summary: Summary?, line: Line? }
 
 pub spec fn counted(summary: Summary?) -> Int {
-  if summary is some(it) { it.skipped + it.outdated } else { 0 }
+  if summary is some(it) { it.skipped + it.outdated + it.repeated } else { 0 }
 }
 
 pub spec fn Turn.size(self) -> Int {
@@ -53,6 +54,13 @@ pub fn Lane.add(edit self, take line: Line) {
   @lines.push(line)
 }
 
+// Counts a line that has been taken in before, without queueing it.
+pub fn Lane.add_repeat(edit self, line: Line) {
+  claim @owed() == old @owed() + 1 and @lines == old @lines
+
+  @count(summary_of(line, :repeated))
+}
+
 fn Lane.find_topic(self, topic: Topic?) -> Size? {
   if topic is none { none } else { @lines.find_where(line => line.topic == topic) }
 }
@@ -76,6 +84,7 @@ fn summary_of(line: Line, reason: Reason) -> Summary {
   Summary {
     skipped: if reason is :skipped { 1 } else { 0 },
     outdated: if reason is :outdated { 1 } else { 0 },
+    repeated: if reason is :repeated { 1 } else { 0 },
     first_number: line.number,
     first_arrival: line.arrival,
   }
@@ -89,6 +98,7 @@ fn Lane.count(edit self, more: Summary) {
     some(had) => Summary {
       skipped: had.skipped + more.skipped,
       outdated: had.outdated + more.outdated,
+      repeated: had.repeated + more.repeated,
       first_number: min(had.first_number, more.first_number),
       first_arrival: min(had.first_arrival, more.first_arrival),
     }

@@ -59,7 +59,15 @@ pub fn Narrator.new(take names: List<Text>, pace: Pace) -> Narrator {
   Narrator { names, rate: pace.rate, urgent, ordinary }
 }
 
-pub fn Narrator.receive(edit self, log: Size, number: Size, text: Str, kind: Kind) {
+// A repeat is a line from a copy of the log's old file. It's counted, and not read out again.
+pub fn Narrator.receive(
+  edit self,
+  log: Size,
+  number: Size,
+  text: Str,
+  kind: Kind,
+  is_repeat: Bool = false,
+) {
   require log < @names.size
   claim @received == old @received + 1 and @source == old @source
   claim @told() == old @told()
@@ -67,13 +75,15 @@ pub fn Narrator.receive(edit self, log: Size, number: Size, text: Str, kind: Kin
   claim @excluded == old @excluded + if kind is :excluded { 1 } else { 0 }
   claim @urgent.added == old @urgent.added + if kind is :urgent { 1 } else { 0 }
 
-  match kind {
-    :excluded => @excluded += 1
-    :urgent => @urgent.add(log, @timed_line(log, number, text, kind))
-    :ordinary | :progress(_) => @ordinary.add(log, @timed_line(log, number, text, kind))
+  if kind is :excluded {
+    @excluded += 1
+  } else {
+    line = @timed_line(log, number, text, kind)
+    edit backlog = if kind is :urgent { @urgent } else { @ordinary }
+    if is_repeat { backlog.add_repeat(log, line) } else { backlog.add(log, line) }
+    @last_arrival = text
   }
 
-  if kind is not :excluded { @last_arrival = text }
   @received += 1
 }
 
@@ -217,11 +227,10 @@ fn Narrator.words_for(self, log: Size, turn: Turn, is_urgent: Bool) -> Text {
 }
 
 fn summary_words(summary: Summary, is_urgent: Bool) -> Text {
+  urgency = if is_urgent { "urgent " } else { "" }
   var counts = List<Text>()
-  if summary.skipped > 0 {
-    counts.push("{summary.skipped} {if is_urgent { "urgent " } else { "" }}skipped")
-  }
-
+  if summary.repeated > 0 { counts.push("{summary.repeated} {urgency}repeated") }
+  if summary.skipped > 0 { counts.push("{summary.skipped} {urgency}skipped") }
   if summary.outdated > 0 { counts.push("{summary.outdated} outdated") }
   counts.join(", ")
 }

@@ -128,3 +128,13 @@ test "hushing counts all that it skips, and the status adds up" {
   expect narrator.status() == "6 lines: 0 spoken, 5 counted, 1 excluded, 0 waiting"
   expect narrator.summaries_said.map(place => place.number) == [1, 3]
 }
+
+test "repeated lines are counted, and urgent ones as urgent" {
+  var narrator = narrator_with()
+  narrator.receive(build, 1, "one", :ordinary, is_repeat: true)
+  narrator.receive(build, 2, "error", :urgent, is_repeat: true)
+  narrator.receive(build, 3, "noise", :excluded, is_repeat: true)
+  narrator.add(build, ["copied 10%", "copied 20%"])
+  expect narrator.hear_all() == ["build: 1 urgent repeated", "1 repeated, 1 outdated. copied 20%"]
+  expect narrator.status() == "5 lines: 1 spoken, 3 counted, 1 excluded, 0 waiting"
+}
