@@ -7,6 +7,13 @@
 - **Does her own request go before an urgent line?** The brief says that urgent lines go first, so
   it doesn't. The answer is printed at once, and spoken after them.
 - **What if a line matches both an urgent pattern and an exclusion?** It's urgent.
+- **Are the lines of a copied log old or new?** A copy can't be told from a build that was run again
+  and wrote the same lines. So they're counted ("2 repeated", "1 urgent repeated"), and neither read
+  out again nor passed over in silence.
+- **How far should rule 7 go to recognize old lines?** A replacement only counts as a copy if, when
+  it's first seen, it has the last 4 KB that were read, in the same place. Any other file is read out
+  as a new log, and so is all that a truncation leaves. So she does hear old lines twice from a log
+  that's trimmed, cut partway back or copied in slowly. Each looks like a new run that she'd want to hear.
 
 ## Rules that must always hold
 1. An urgent line goes before everything else, and I'm told if one is ever skipped.

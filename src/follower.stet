@@ -168,17 +168,18 @@ fn Follower.read_logs(edit self) -> Bool {
 fn Follower.take_in(edit self, log: Size, news: News) {
   for event in news.events {
     match event {
-      :line(line) => @receive(log, line)
+      :line(line) => @receive(log, line, is_repeat: false)
+      :repeat(line) => @receive(log, line, is_repeat: true)
       :notice(notice) => @narrator.notify(log, notice)
     }
   }
 }
 
-fn Follower.receive(edit self, log: Size, line: [u8]) {
+fn Follower.receive(edit self, log: Size, line: [u8], is_repeat: Bool) {
   text = wording.plain_text(line)
   kind = @rules.kind_of(text)
   number = @originals.archives[log].add(line, kind is :urgent)
-  @narrator.receive(log, number, text, kind)
+  @narrator.receive(log, number, text, kind, is_repeat)
 }
 
 // A full disk is when the logs matter most, so it doesn't stop the speech.

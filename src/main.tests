@@ -75,6 +75,34 @@ test "a truncation is announced" {
   })
 }
 
+fn replace_file(path: Path, text: Str) {
+  scenarios.main_host().run_function(() => io.save(path, text) catch e { panic("{e}") })
+}
+
+test "when a log is replaced by a longer copy, only the new line is read out" {
+  with_logs(() => {
+    earshot = start()
+    append("server.log", "one\ntwo\n")
+    wait(5s)
+    replace_file("server.log", "one\ntwo\nthree\n")
+    wait(10s)
+    expect phrases(earshot) == ["server: one", "two", "server: file replaced", "2 repeated. three"]
+    expect type_request(earshot, "skipped") == "server line 3: one\n"
+  })
+}
+
+test "a build that's run again and fails in just the same way isn't passed over" {
+  with_logs(() => {
+    earshot = start("-u error")
+    append("server.log", "error\n")
+    wait(5s)
+    replace_file("server.log", "error\n")
+    wait(10s)
+    expect phrases(earshot)
+      == ["server: urgent, error", "1 urgent repeated", "server: file replaced"]
+  })
+}
+
 // Has each phrase take this long to speak.
 fn set_speech(time: Duration, code: Int = 0) {
   Exec.scripts.clear()
@@ -239,7 +267,7 @@ test "on the way out, a replaced file's line with no ending is counted" {
     earshot = start("-u error")
     append("build.log", "error with no line feed")
     wait(100ms)
-    scenarios.main_host().run_function(() => io.save("build.log", "") catch e { panic("{e}") })
+    replace_file("build.log", "")
     wait(500ms)
     expect phrases(earshot) == ["build: file replaced"]
     earshot.type_text("quit\n")

@@ -29,7 +29,9 @@ pub table Notice | words: Str {
   found          | "file found"
 }
 
-pub type Event = line(List<u8>) | notice(Notice)
+// A repeat is a line that was in the old file too, when a log is replaced by a copy of itself. It's
+// still given out, since a build that's run again may write just the same lines.
+pub type Event = line(List<u8>) | repeat(List<u8>) | notice(Notice)
 
 // What one poll found, in order. With `has_more`, poll again without waiting.
 pub data News { events: List<Event> = [], has_more: Bool = false }
@@ -42,6 +44,7 @@ type Cursor {
   offset: Size = 0,
   overlap: List<u8> = [],  // the bytes just before `offset`
   splitter: Splitter = Splitter.new(),
+  copied_size: Size = 0,  // how much of the file's start is a copy of the one that it replaced
 }
 
 pub type Tail {
@@ -109,6 +112,9 @@ fn Tail.follow_name(edit self, now: MonotonicTime, edit news: News) {
   var next = Cursor.open(@path, now)
   if @replaced.find_where(cursor => cursor.identity.is_same_file(next.identity)) is some(index) {
     next = @replaced.remove(index)  // It was renamed back, and its old lines have been read.
+  } else if edit @current is some(cursor) and next.is_copy_of(cursor) {
+    next.copied_size = cursor.offset
+    cursor.flush(edit news)  // If this line gets its ending, it will be in the copy.
   }
 
   if take replace(edit @current, next) is some(previous) {
@@ -118,6 +124,11 @@ fn Tail.follow_name(edit self, now: MonotonicTime, edit news: News) {
   }
 
   news.has_more = true
+
+  // Until some of a copy has been read, nothing would show that it was truncated.
+  if edit @current is some(cursor) and cursor.offset < cursor.copied_size {
+    cursor.read(now, edit news)
+  }
 }
 
 fn Cursor.open(path: Path, now: MonotonicTime) -> Cursor {
@@ -135,6 +146,12 @@ fn Cursor.skip_to_end(edit self) {
   _ = @splitter.flush()
 }
 
+// Whether this file has what was last read of the other, in the same place.
+fn Cursor.is_copy_of(self, other: Cursor) -> Bool {
+  other.offset > 0
+    and @read_from(other.offset - other.overlap.size, other.overlap.size) == other.overlap
+}
+
 fn Cursor.read_from(self, start: Int, max_bytes: Size) -> List<u8> {
   var bytes = List.filled((@file.size() - start).clamp(0, max_bytes), u8(0))
   size = @file.read_at(start, edit bytes)
@@ -143,8 +160,11 @@ fn Cursor.read_from(self, start: Int, max_bytes: Size) -> List<u8> {
 }
 
 fn Cursor.read(edit self, now: MonotonicTime, edit news: News) {
+  is_repeat = @offset < @copied_size
+  wanted = if is_repeat { min(@copied_size - @offset, chunk_bytes) } else { chunk_bytes }
+
   // One read covers the old bytes and the new, so a truncation can't fall between the two.
-  bytes = @read_from(@offset - @overlap.size, @overlap.size + chunk_bytes) catch e {
+  bytes = @read_from(@offset - @overlap.size, @overlap.size + wanted) catch e {
     @flush_if_quiet(now, edit news)
     fail e
   }
@@ -152,17 +172,24 @@ fn Cursor.read(edit self, now: MonotonicTime, edit news: News) {
   added = bytes.strip_prefix(@overlap) else return @restart(edit news)
   if added.is_empty() { return @flush_if_quiet(now, edit news) }
 
-  for line in take @splitter.push(added) { news.events.push(:line(line)) }
-  if added.size == chunk_bytes { news.has_more = true }
+  for line in take @splitter.push(added) {
+    news.events.push(if is_repeat { :repeat(line) } else { :line(line) })
+  }
+
+  if added.size == wanted { news.has_more = true }
   @offset += added.size
   @overlap = bytes.last_items(overlap_bytes)
   @last_growth = now
+  if @offset == @copied_size and take @splitter.flush() is some(line) {
+    news.events.push(:repeat(line))
+  }
 }
 
 fn Cursor.restart(edit self, edit news: News) {
   @flush(edit news)
   @splitter = Splitter.new()
   @offset = 0
+  @copied_size = 0
   @overlap.clear()
   news.events.push(:notice(:truncated))
   news.has_more = true

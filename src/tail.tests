@@ -12,7 +12,7 @@ fn rewrite(path: Path, text: Str) {
 
 fn follow(from_start: Bool = false) -> Tail { Tail.open("log", from_start, Clock.monotonic()) }
 
-// Polls until there's no more, and returns the lines, with each notice in brackets.
+// Polls until there's no more, and returns the lines. A notice or a repeat is in brackets.
 fn Tail.catch_up(edit self) -> List<Text> {
   var found = List<Text>()
   loop {
@@ -20,6 +20,7 @@ fn Tail.catch_up(edit self) -> List<Text> {
     for event in news.events {
       found.push(match event {
         :line(line) => line.utf8_lossy()
+        :repeat(line) => "[again {line.utf8_lossy()}]"
         :notice(notice) => "[{notice.name}]"
       })
     }
@@ -103,6 +104,52 @@ test "a file that's renamed back isn't read twice" {
   expect tail.catch_up() == ["new", "[replaced]"]
 }
 
+// Follows a log that holds `before`, and returns what's found once it's replaced.
+fn found_after_replacing(before: Str, after: Str) -> Text {
+  io.save("log", before)
+  var tail = follow(from_start: true)
+  _ = tail.catch_up()
+  io.save("log", after)
+  found = tail.catch_up()
+  _ = tasks.sleep(2s)
+  (found + tail.catch_up()).join(" ")
+}
+
+test "a copy's old lines are repeats, and the rest are new" {
+  expect found_after_replacing("one\ntwo\n", "one\ntwo\nthree\n")
+    == "[replaced] [again one] [again two] three"
+  expect found_after_replacing("one\n", "one\none\n") == "[replaced] [again one] one"
+  expect found_after_replacing("one\n", "one\n") == "[replaced] [again one]"
+}
+
+test "a line with no ending is only new in a copy if it has grown" {
+  expect found_after_replacing("one", "one") == "one [replaced] [again one]"
+  expect found_after_replacing("one", "one\ntwo\n") == "one [replaced] [again one] two"
+  expect found_after_replacing("ERR", "ERROR\n") == "ERR [replaced] [again ERR] ERROR"
+}
+
+test "a file that lacks the end of the old one is a new log" {
+  expect found_after_replacing("one\ntwo\n", "one\n") == "[replaced] one"
+  expect found_after_replacing("one\ntwo\n", "one\nsix\nten\n") == "[replaced] one six ten"
+  expect found_after_replacing("one\ntwo\n", "two\nthree\n") == "[replaced] two three"
+}
+
+test "a copy may take several reads" {
+  old_lines = "{"x".repeat(999)}\n".repeat(600)
+  found = found_after_replacing(old_lines, "{old_lines}new\n")
+  expect found.count("[again x") == 600 and found.ends_with("x] new")
+}
+
+test "a copy that's rewritten as soon as it's found has only new lines" {
+  old_lines = "one\n".repeat(each(2, 100_000))
+  append("log", old_lines)
+  var tail = follow()
+  io.save("log", old_lines)
+  expect tail.poll(Clock.monotonic()).events.has(:notice(:replaced))
+  rewrite("log", "six\n")
+  expect tail.catch_up() == ["[truncated]", "six"]
+}
+
 test "a missing file is reported once, and read from its start when it comes" {
   var tail = follow()
   expect tail.catch_up().is_empty()
@@ -122,7 +169,7 @@ test "a failed read loses nothing" {
   expect tail.catch_up() == ["a", "[found]"]
 }
 
-type Step = write | write_to_rotated | truncate | rotate | remove | poll
+type Step = write | write_to_rotated | truncate | rotate | replace_by_copy | remove | poll
 
 test "each line is read exactly once, whatever happens to the file" (steps: List<Step>) {
   append("log", "")
@@ -135,11 +182,16 @@ test "each line is read exactly once, whatever happens to the file" (steps: List
       :write_to_rotated => if io.exists("log.1") { append("log.1", "{index}\n") } else { continue }
       :truncate => rewrite("log", "{index}\n")
       :rotate => if io.exists("log") { io.rename("log", "log.1") }
+      :replace_by_copy => if io.exists("log") {
+        io.save("log", "{io.read_text("log")}{index}\n")
+      } else {
+        continue
+      }
       :remove => io.remove("log")
       :poll => {}
     }
 
-    if step is :write | :write_to_rotated | :truncate { written.push("{index}") }
+    if step is :write | :write_to_rotated | :truncate | :replace_by_copy { written.push("{index}") }
   }
 
   found.append(tail.catch_up())

@@ -18,6 +18,11 @@ hear 'in the new file'
 echo 'written late' >&3
 hear 'written late'
 
+# An editor replaces the file with a copy that has one more line.
+sed -i '$a added by sed' logs/build.log
+hear '1 repeated. added by sed'
+expect_equal "$(grep -c 'in the new file' spoken)" 1
+
 # A log that appears later, as a link that's then pointed at another file.
 echo 'monday' > elsewhere/1
 echo 'tuesday' > elsewhere/2
