@@ -48,6 +48,10 @@ pub type Narrator {
   claim (@ordinary.current is not none) == (@speech is :ordinary(_))
   claim if @speech is :urgent(log) { @urgent.current?.log == log }
   claim if @speech is :ordinary(log) { @ordinary.current?.log == log }
+  // Only the end of a phrase changes what she's taken to have heard, unless that's forgotten.
+  claim every method except [finish, forget_context] {
+    @source == old @source and @just_heard == old @just_heard
+  }
 
 spec fn Narrator.told(self) -> Int {
   @urgent.spoken + @urgent.summarized + @ordinary.spoken + @ordinary.summarized
@@ -166,6 +170,16 @@ pub fn Narrator.begin(edit self) -> Text? {
     result is some(phrase) and phrase.starts_with(heading(@names[log]))
   }
 
+  // A line is said in full, or else as changes from the line of its log that she just heard.
+  claim if @speech is :urgent(log) | :ordinary(log) and @current_turn()?.line is some(line) {
+    result is some(phrase)
+      and if @source == log and @just_heard is some(previous) {
+        phrase.ends_with(phrasing.after(previous, line.text))
+      } else {
+        phrase.ends_with(phrasing.in_full(line.text))
+      }
+  }
+
   if @urgent.next_log() is some((log, _)) {
     turn = @urgent.begin(log)
     @speech = :urgent(log)
@@ -255,6 +269,13 @@ pub fn Narrator.finish(edit self, outcome: Outcome) {
     else => none
   }
 
+  // A summary, a notice or an answer leaves her no line to compare the next one with.
+  claim @just_heard == match old @speech {
+    :urgent(_) if outcome is :heard => old @urgent.current?.turn.line?.text
+    :ordinary(_) if outcome is :heard => old @ordinary.current?.turn.line?.text
+    else => none
+  }
+
   claim if outcome is not :heard { @told() == old @told() }
   claim not @is_speaking()
 
@@ -284,7 +305,7 @@ fn Narrator.current_turn(self) -> Turn? { @urgent.current?.turn else @ordinary.c
 
 // Has the next line said in full, with its log's name.
 pub fn Narrator.forget_context(edit self) {
-  claim @source is none
+  claim @source is none and @just_heard is none
 
   @source = none
   @just_heard = none

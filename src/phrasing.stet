@@ -36,6 +36,14 @@ pub fn in_full(text: Str) -> Text {
 // Returns what to say to someone who has just heard `previous`. For a similar line, that's "now"
 // and the words that changed.
 pub fn after(previous: Str, text: Str) -> Text {
+  // "same" is never said of a line whose words differ, nor "now" of one whose words don't.
+  claim result == in_full(text)
+    or if wording.words_of(previous) == wording.words_of(text) {
+      result == "same"
+    } else {
+      result.starts_with("now ")
+    }
+
   before = wording.words_of(previous)
   words = wording.words_of(text)
   if words.is_empty() or max(before.size, words.size) > max_compared_words { return in_full(text) }
