@@ -11,10 +11,33 @@ table Source | index: Size {
 type Sort = urgent | ordinary | progress | excluded
 type Burst = Int where 1 <= it <= 6
 
-type Step = write(Source, Sort, Burst) | truncate(Source) | ask | hush | hear | fail_once | give_up
+// A line such as "red cat near barn". Two of these may be the same, similar or unlike, and each
+// word has only one place, so that she can tell which one a changed word replaces.
+type Sighting { is_red: Bool, is_cat: Bool, is_at_barn: Bool }
 
-// Each line is one word, such as build-urgent-7, so no two are similar.
-type Written { text: Text, source: Source, sort: Sort }
+const choices = [["red", "blue"], ["cat", "dog"], ["near", "near"], ["barn", "pond"]]
+
+fn Sighting.text(self) -> Text {
+  picks = [@is_red, @is_cat, true, @is_at_barn]
+  List.filled_by(4, place => choices[place][if picks[place] { 0 } else { 1 }]).join(" ")
+}
+
+type Sightings = List<Sighting> where 1 <= it.size <= 4
+
+type Step =
+  | write(Source, Sort, Burst)
+  | write_similar(Source, Sort, Sightings)
+  | repeat(Source, Sort)
+  | truncate(Source)
+  | ask
+  | hush
+  | hear
+  | hear_all
+  | fail_once
+  | give_up
+  | long_silence
+
+type Written { text: Text, source: Source, sort: Sort, is_repeat: Bool }
 
 type Session {
   narrator: Narrator,
@@ -22,12 +45,21 @@ type Session {
   phrase: Text? = none,
   // What she has gathered.
   source: Text = "",
-  heard: Set<Text> = Set(),
+  last_line: Text? = none,  // if the last phrase ended in one
+  heard: Set<Int> = Set(),
   told: Map<(Text, Bool), Int> = Map(),  // by log, and whether urgent
+  transcript: List<Text> = [],
 }
 
-fn Session.write(edit self, source: Source, sort: Sort) {
-  text = "{source.name}-{sort.name}-{@written.size}"
+// Unless it's given its text, a line is one word, such as build-urgent-7, and like no other.
+fn Session.write(
+  edit self,
+  source: Source,
+  sort: Sort,
+  words: Text? = none,
+  is_repeat: Bool = false,
+) {
+  text = words else "{source.name}-{sort.name}-{@written.size}"
   kind: Kind = match sort {
     :urgent => :urgent
     :ordinary => :ordinary
@@ -35,8 +67,8 @@ fn Session.write(edit self, source: Source, sort: Sort) {
     :excluded => :excluded
   }
 
-  @written.push(Written { text, source, sort })
-  @narrator.receive(source.index, @written.size, text, kind)
+  @written.push(Written { text, source, sort, is_repeat })
+  @narrator.receive(source.index, @written.size, text, kind, is_repeat)
 }
 
 fn Session.untold(self, source: Source, is_urgent: Bool) -> Int {
@@ -58,67 +90,138 @@ fn Session.react(edit self) {
 
 fn Session.lose_phrase(edit self, is_last_try: Bool) {
   if @phrase.take() is none { return }
-  @source = ""
+  @forget()
   @narrator.finish(if is_last_try { :abandoned } else { :interrupted })
+}
+
+fn Session.forget(edit self) {
+  @source = ""
+  @last_line = none
 }
 
 fn Session.hear(edit self) {
   phrase = @phrase.take() else return
   @narrator.finish(:heard)
-  if phrase == "an answer" {
-    @source = ""
-    return
-  }
+  @transcript.push(phrase)
+  if phrase == "an answer" { return @forget() }
 
-  var rest = phrase[..]
+  var rest = phrase[..], previous = @last_line.take()
   if phrase.cut_text(": ") is (name, some(after)) {
+    if name != @source { previous = none }
     @source = name
     rest = after
   }
 
-  for part in rest.replace("urgent, ", "").replace(". ", ", ").split_text(", ") {
-    if part != "file truncated" { @take_in(part) }
-  }
-}
-
-fn Session.take_in(edit self, part: Str) {
   expect @source != ""
-  if part.cut(' ').0.to_int() is some(count) {
-    @told.get_or_insert((@source, part.contains("urgent")), 0) += count
-    return
+  if rest[0].is_digit() {
+    (counts, line) = rest.cut_text(". ")
+    for count in counts.split_text(", ") { @take_in_count(count) }
+    rest = line else return
   }
 
-  expect part.starts_with(@source) and not part.contains("excluded")
-  expect @heard.add(part)
-  @told.get_or_insert((@source, part.contains("urgent")), 0) += 1
+  if rest == "file truncated" { return }
+  @take_in_line(understood(rest.trim_prefix("urgent, "), previous), rest.starts_with("urgent, "))
 }
 
-test "she hears or hears about each line once, under its log's name, and urgent ones first" (
-  steps: List<Step>,
-) {
+fn Session.take_in_count(edit self, words: Str) {
+  count = words.cut(' ').0.to_int() else panic("a count begins with its number")
+  expect count > 0
+  @told.get_or_insert((@source, words.contains("urgent")), 0) += count
+}
+
+// The line that she works out from what was said, and from the one that she heard just before.
+fn understood(said: Str, previous: Text?) -> Text {
+  if said == "same" {
+    return previous else panic("there's no line for it to be the same as")
+  }
+
+  changes = said.strip_prefix("now ") else return said
+  var words = (previous else panic("there's no line to change")).words().map(word => copy word)
+  for word in changes.replace(",", "").words() {
+    place = choices.find_where(pair => pair.has(word)) else panic("it's a word of a sighting")
+    expect words[place] != word
+    words[place] = word
+  }
+
+  words.join(" ")
+}
+
+// What she understood has to be the line that she would get by asking for the last one.
+fn Session.take_in_line(edit self, text: Text, is_urgent: Bool) {
+  place = @narrator.lines_said.last() else panic("a line was said")
+  original = @written[place.number - 1]
+  expect text == original.text and @source == original.source.name
+  expect place.log == original.source.index and is_urgent == (original.sort is :urgent)
+  expect original.sort is not :excluded and not original.is_repeat
+  expect @heard.add(place.number)
+  @told.get_or_insert((@source, is_urgent), 0) += 1
+  @last_line = text
+}
+
+fn Session.hear_all(edit self) {
+  while @phrase is not none {
+    @hear()
+    @react()
+  }
+}
+
+// Takes the steps, checking each phrase as she hears it, and returns all that she heard.
+fn listen(steps: [Step]) -> List<Text> {
   pace = Pace { rate: 180, backlog: 8s, urgent_backlog: 12s }
   var session = Session { narrator: Narrator.new(["build", "server"], pace) }
   for step in steps {
     match step {
       :write(source, sort, count) => for _ in 0..count { session.write(source, sort) }
+      :write_similar(source, sort, sightings) => for sighting in sightings {
+        session.write(source, sort, sighting.text())
+      }
+      :repeat(source, sort) => session.write(source, sort, is_repeat: true)
       :truncate(source) => session.narrator.notify(source.index, :truncated)
       :ask => session.narrator.reply("an answer")
       :hush => session.narrator.hush()
       :hear => session.hear()
+      :hear_all => session.hear_all()
       :fail_once => session.lose_phrase(is_last_try: false)
       :give_up => session.lose_phrase(is_last_try: true)
+      :long_silence => if session.phrase is none {
+        session.narrator.forget_context()
+        session.forget()
+      }
     }
 
     session.react()
   }
 
-  while session.phrase is not none {
-    session.hear()
-    session.react()
-  }
-
+  session.hear_all()
   for source in Source.all {
     expect session.untold(source, is_urgent: true) == 0
     expect session.untold(source, is_urgent: false) == 0
   }
+
+  session.transcript
+}
+
+test "she hears or hears about each line once, under its log's name, and urgent ones first" (
+  steps: List<Step>,
+) {
+  _ = listen(steps)
+}
+
+const red_cat = Sighting { is_red: true, is_cat: true, is_at_barn: true }
+const red_dog = Sighting { is_red: true, is_cat: false, is_at_barn: true }
+const blue_dog = Sighting { is_red: false, is_cat: false, is_at_barn: false }
+
+test "a session reaches changed words and same lines" {
+  expect listen([:write_similar(:build, :ordinary, [red_cat, red_dog, red_dog, blue_dog])])
+    == ["build: red cat near barn", "now dog", "same", "now blue, pond"]
+}
+
+test "whatever comes between two similar lines, she understands the second" (
+  first: Sighting,
+  between: List<Step>,
+  second: Sighting,
+) {
+  one: Step = :write_similar(:build, :ordinary, [first])
+  other: Step = :write_similar(:build, each(Sort.ordinary, :urgent), [second])
+  _ = listen([one, :hear] + between.first_items(3) + [other])
 }
