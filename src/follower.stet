@@ -73,6 +73,7 @@ pub fn Follower.new(
 pub fn Follower.run(edit self, edit requests: Requests) {
   // Nothing else may say that a phrase was heard.
   claim never uses Narrator.finish except [Follower.settle_phrase, Follower.print_unsaid]
+  claim @narrator.has_told_all()
 
   // This shows at once whether the speech command works.
   if @voice.has_command() { @narrator.reply("following {@narrator.names.join(", ")}") }
@@ -138,6 +139,17 @@ fn Follower.say_farewell(edit self, reading_time: Duration) {
 
 // The last resort, for counts that couldn't be spoken.
 fn Follower.print_unsaid(edit self) {
+  claim @narrator.has_told_all()
+
+  // Here, a phrase counts as heard once it has been printed.
+  claim before Narrator.finish(_, outcome) {
+    if outcome is :heard {
+      last Narrator.begin returned some(phrase)
+        and last io.print_error(text) returned _
+        and text.ends_with(phrase)
+    }
+  }
+
   @narrator.hush()
   @narrator.finish(:abandoned)
   while @narrator.begin() is some(phrase) {
@@ -166,6 +178,9 @@ fn Follower.read_logs(edit self) -> Bool {
 }
 
 fn Follower.take_in(edit self, log: Size, news: News) {
+  claim @narrator.received
+    == old @narrator.received + news.events.count(event => event is not :notice(_))
+
   for event in news.events {
     match event {
       :line(line) => @receive(log, line, is_repeat: false)

@@ -28,7 +28,7 @@ pub type Narrator {
   ordinary: Backlog,
   notices: List<WaitingNotice> = [],  // oldest first, and at most one for each log
   answer: Text? = none,               // to her latest request
-  received: Size = 0,
+  pub readonly received: Size = 0,
   excluded: Size = 0,
   speech: Speech = :nothing,
   is_hushed: Bool = false,  // whether she has asked not to hear the rest of that
@@ -57,6 +57,9 @@ spec fn Narrator.told(self) -> Int {
   @urgent.spoken + @urgent.summarized + @ordinary.spoken + @ordinary.summarized
 }
 
+// No line is left that she has neither heard, heard about nor excluded.
+pub spec fn Narrator.has_told_all(self) -> Bool { @received == @excluded + @told() }
+
 pub fn Narrator.new(take names: List<Text>, pace: Pace) -> Narrator {
   urgent = Backlog.new(names.size, pace.urgent_backlog, :first_and_newest)
   ordinary = Backlog.new(names.size, pace.backlog, :newest)
@@ -78,6 +81,14 @@ pub fn Narrator.receive(
   claim if kind is :urgent { @urgent.is_waiting() }
   claim @excluded == old @excluded + if kind is :excluded { 1 } else { 0 }
   claim @urgent.added == old @urgent.added + if kind is :urgent { 1 } else { 0 }
+
+  // It waits as it came, behind its own log's lines. Nothing can supersede an urgent one.
+  claim if kind is not :excluded and not is_repeat {
+    (if kind is :urgent { @urgent } else { @ordinary }).lanes[log].lines.last() is some(line)
+      and line.text == text
+      and line.number == number
+      and (line.topic is not none) == (kind is :progress(_))
+  }
 
   if kind is :excluded {
     @excluded += 1
@@ -150,6 +161,8 @@ pub fn Narrator.is_speaking(self) -> Bool { @speech is not :nothing }
 
 // Whether anything is being spoken, or is waiting to be.
 pub fn Narrator.has_more(self) -> Bool {
+  claim result or @has_told_all()
+
   @is_speaking() or @has_pressing() or @ordinary.is_waiting() or not @notices.is_empty()
 }
 
@@ -164,6 +177,15 @@ pub fn Narrator.begin(edit self) -> Text? {
   claim if old @urgent.is_waiting() { result is not none and @speech is :urgent(_) }
   claim if old @ordinary.is_waiting() { result is not none }
   claim @source == old @source and @told() == old @told()
+
+  // It's never silent while a line is untold, and says nothing else while an urgent one is.
+  claim if result is none { @has_told_all() }
+  claim if @speech is not :urgent(_) { @urgent.added == @urgent.spoken + @urgent.summarized }
+
+  // The lines that will count as summarized are the ones that the phrase counts.
+  claim if @current_turn()?.summary is some(summary) {
+    result is some(phrase) and phrase.contains(summary_words(summary, @speech is :urgent(_)))
+  }
 
   // A change of source is announced first.
   claim if @speech is :urgent(log) | :ordinary(log) and old @source != log {
@@ -241,6 +263,20 @@ fn Narrator.words_for(self, log: Size, turn: Turn, is_urgent: Bool) -> Text {
 }
 
 fn summary_words(summary: Summary, is_urgent: Bool) -> Text {
+  claim if summary.skipped > 0 {
+    result.contains(
+      if is_urgent { "{summary.skipped} urgent skipped" } else { "{summary.skipped} skipped" }
+    )
+  }
+
+  claim if summary.repeated > 0 {
+    result.contains(
+      if is_urgent { "{summary.repeated} urgent repeated" } else { "{summary.repeated} repeated" }
+    )
+  }
+
+  claim if summary.outdated > 0 { result.contains("{summary.outdated} outdated") }
+
   urgency = if is_urgent { "urgent " } else { "" }
   var counts = List<Text>()
   if summary.repeated > 0 { counts.push("{summary.repeated} {urgency}repeated") }
