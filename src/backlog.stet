@@ -1,5 +1,5 @@
 // The waiting lines of all the logs, kept within a budget of speaking time.
-import ./lane { Lane, Line, Turn, counted }
+import ./lane { Lane, Line, Turn, counted, covers }
 
 // A log's newest line always stays. With `first_and_newest`, lines are skipped from just before
 // it, since the first of many errors is usually the cause of the rest.
@@ -67,6 +67,9 @@ pub fn Backlog.add_repeat(edit self, log: Size, line: Line) {
 }
 
 fn total_time(lanes: [Lane]) -> Duration {
+  // No waiting line is left out.
+  claim covers(result, lanes.sum(lane => lane.least_micros()))
+
   var total = 0s
   for lane in lanes { total += lane.time() }
   total

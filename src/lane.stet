@@ -1,13 +1,15 @@
 // One log's waiting lines. A line leaves only by taking its turn, or by being counted.
 import ./triage { Topic }
 
+pub type Estimate = Duration where it >= 0s
+
 pub data Line {
   number: Size,   // its position in its log, from 1
   arrival: Size,  // its position among the lines of all the logs
   text: Text,
   topic: Topic? = none,
-  time_alone: Duration = 0s,     // how long it takes to say in full, with the log's name
-  time_in_a_row: Duration = 0s,  // and how long just after the line that arrived before it
+  time_alone: Estimate = 0s,     // how long it takes to say in full, with the log's name
+  time_in_a_row: Estimate = 0s,  // and how long just after the line that arrived before it
 }
 
 pub type Reason = skipped | outdated | repeated
@@ -145,8 +147,19 @@ pub fn Lane.give_up(edit self, turn: Turn) {
   if turn.line is some(line) { @count(summary_of(line, :skipped)) }
 }
 
+// Whether a time is at least this long, as far as a Duration goes.
+pub spec fn covers(time: Duration, micros: Int) -> Bool { time.micros() >= min(micros, 1 << 60) }
+
+// The lines can't take less than this, however they follow one another.
+pub spec fn Lane.least_micros(self) -> Int {
+  @lines.sum(line => min(line.time_alone, line.time_in_a_row).micros())
+}
+
 // How long the lines would take to say.
 pub fn Lane.time(self) -> Duration {
+  claim covers(result, @least_micros())
+  claim if @lines.first() is some(first) { result >= first.time_alone }
+
   var total = 0s
   for index, line in @lines {
     is_in_a_row = index > 0 and @lines[index - 1].arrival + 1 == line.arrival

@@ -1,6 +1,7 @@
 // Checks the rules from the listener's side. All that she goes by is the text of the phrases that
 // she hears to their end.
 import ./narrator { Narrator, Pace }
+import ./phrasing
 import ./triage { Kind }
 
 table Source | index: Size {
@@ -224,4 +225,28 @@ test "whatever comes between two similar lines, she understands the second" (
   one: Step = :write_similar(:build, :ordinary, [first])
   other: Step = :write_similar(:build, each(Sort.ordinary, :urgent), [second])
   _ = listen([one, :hear] + between.first_items(3) + [other])
+}
+
+// Times the phrases that are really said, where the backlog goes by estimates made beforehand.
+test "the lines that are waiting take no longer to say than she chose" (
+  bursts: List<(Source, Sightings)>,
+) {
+  sort = each(Sort.ordinary, :urgent)
+  pace = Pace { rate: 180, backlog: 8s, urgent_backlog: 12s }
+  var session = Session { narrator: Narrator.new(["build", "server"], pace) }
+  for (source, sightings) in bursts {
+    for sighting in sightings { session.write(source, sort, sighting.text()) }
+  }
+
+  session.react()
+  session.hear_all()
+
+  var time = 0s
+  for phrase in session.transcript {
+    time += phrasing.speaking_time(phrase.cut_text("skipped. ").1 else phrase, pace.rate)
+  }
+
+  // A summary keeps its log's place, which may part two similar lines.
+  one_line = phrasing.speaking_time("server: urgent, blue dog near pond", pace.rate)
+  expect time <= one_line + if sort is :urgent { pace.urgent_backlog } else { pace.backlog }
 }

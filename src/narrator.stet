@@ -52,6 +52,9 @@ pub type Narrator {
   claim every method except [finish, forget_context] {
     @source == old @source and @just_heard == old @just_heard
   }
+  claim every method {
+    @urgent.budget == old @urgent.budget and @ordinary.budget == old @ordinary.budget
+  }
 
 spec fn Narrator.told(self) -> Int {
   @urgent.spoken + @urgent.summarized + @ordinary.spoken + @ordinary.summarized
@@ -61,6 +64,8 @@ spec fn Narrator.told(self) -> Int {
 pub spec fn Narrator.has_told_all(self) -> Bool { @received == @excluded + @told() }
 
 pub fn Narrator.new(take names: List<Text>, pace: Pace) -> Narrator {
+  claim result.ordinary.budget == pace.backlog and result.urgent.budget == pace.urgent_backlog
+
   urgent = Backlog.new(names.size, pace.urgent_backlog, :first_and_newest)
   ordinary = Backlog.new(names.size, pace.backlog, :newest)
   Narrator { names, rate: pace.rate, urgent, ordinary }
@@ -81,6 +86,9 @@ pub fn Narrator.receive(
   claim if kind is :urgent { @urgent.is_waiting() }
   claim @excluded == old @excluded + if kind is :excluded { 1 } else { 0 }
   claim @urgent.added == old @urgent.added + if kind is :urgent { 1 } else { 0 }
+
+  claim if kind is :urgent and not is_repeat { @urgent.fits() }
+  claim if kind is :ordinary | :progress(_) and not is_repeat { @ordinary.fits() }
 
   // It waits as it came, behind its own log's lines. Nothing can supersede an urgent one.
   claim if kind is not :excluded and not is_repeat {
