@@ -54,6 +54,14 @@ test "a truncation is noticed, whatever size the file has grown back to" {
   expect tail.catch_up() == ["[truncated]", line]
 }
 
+test "a rewrite is noticed if it changes any of the last 4 KB" {
+  ending = "{"x".repeat(4_093)}\n"
+  append("log", "a\n{ending}")
+  var tail = follow()
+  rewrite("log", "b\n{ending}")
+  expect tail.catch_up()[..2] == ["[truncated]", "b"]
+}
+
 test "a line with no ending is given out once if its file is truncated" {
   append("log", "half")
   var tail = follow(from_start: true), found = tail.catch_up()
@@ -91,6 +99,32 @@ test "a rotated file is read to its end, and for as long as its writer goes on" 
   expect tail.catch_up() == ["late"]
   _ = tasks.sleep(5m)
   expect tail.catch_up().is_empty() and tail.replaced.is_empty()
+}
+
+test "a rotated file's 5 quiet minutes begin when it's rotated, and again with each line" {
+  append("log", "")
+  var tail = follow()
+  _ = tasks.sleep(1h)
+  io.rename("log", "log.1")
+  append("log", "")
+  expect tail.catch_up() == ["[replaced]"]
+  for _ in 0..2 {
+    _ = tasks.sleep(299s)
+    expect tail.catch_up().is_empty()
+    append("log.1", "late\n")
+    expect tail.catch_up() == ["late"]
+  }
+}
+
+test "a replacement that can't be opened is reported, and read once it can be" {
+  append("log", "")
+  var tail = follow()
+  io.save("log", "new\n")
+  Fs.denied = ["log"]
+  _ = tasks.sleep(2s)
+  expect tail.catch_up() == ["[unreadable]"]
+  Fs.denied = []
+  expect tail.catch_up() == ["[replaced]", "new"]
 }
 
 test "a file that's renamed back isn't read twice" {
