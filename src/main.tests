@@ -34,6 +34,15 @@ test "new lines are said briefly, with the urgent one first" {
   })
 }
 
+test "colors don't hide an urgent line from its pattern" {
+  with_logs(() => {
+    earshot = start("-u ^error:")
+    append("build.log", "fine\n\u{1b}[31merror\u{1b}[0m: no\n")
+    wait(10s)
+    expect phrases(earshot) == ["build: urgent, error: no", "fine"]
+  })
+}
+
 test "phrases come no faster than they can be spoken" {
   with_logs(() => {
     earshot = start("--rate 60 --backlog 1m")
@@ -49,10 +58,12 @@ test "after a long silence, a line is said in full with its log's name" {
   with_logs(() => {
     earshot = start()
     append("build.log", "job a done\n")
-    wait(1m)
+    (silence, expected) =
+      each((28s, "now b"), (33s, "build: job b done"), (1m, "build: job b done"))
+    wait(silence)
     append("build.log", "job b done\n")
     wait(1s)
-    expect phrases(earshot) == ["build: job a done", "build: job b done"]
+    expect phrases(earshot) == ["build: job a done", expected]
   })
 }
 
@@ -172,6 +183,24 @@ test "a phrase that fails three times is printed, and counted once speech works"
   })
 }
 
+test "each phrase gets its own three tries" {
+  with_logs(() => {
+    set_speech(1s)
+    earshot = start("--say espeak")
+    for line in ["one", "two"] {
+      set_speech(0s, code: 1)
+      append("build.log", "{line}\n")
+      wait(3s)
+      set_speech(1s)
+      wait(5s)
+    }
+
+    expect attempts()
+      == ["build: one", "build: one", "build: one", "two", "build: two", "build: two"]
+    expect not earshot.stderr().contains("not spoken")
+  })
+}
+
 // Types a request, and returns what's printed in the next few seconds.
 fn type_request(process: HostProcess, text: Str) -> Text {
   printed = process.stdout().size
@@ -254,9 +283,14 @@ test "on the way out, she's told what she didn't hear" {
     append("build.log", "error a\nerror b\nfine\n")
     wait(1s)
     append("server.log", "no line feed yet")
-    is_signal = each(true, false)
-    if is_signal { earshot.signal(:term) } else { earshot.type_text("quit\n") }
-    expect earshot.wait_for_exit(20s) == if is_signal { 143 } else { 0 }
+    code = each(0, 129, 143)
+    match code {
+      0 => earshot.type_text("quit\n")
+      129 => earshot.signal(:hup)
+      else => earshot.signal(:term)
+    }
+
+    expect earshot.wait_for_exit(20s) == code
     expect attempts()[1..] == ["build: 2 urgent skipped", "1 skipped", "server: 1 skipped"]
     expect earshot.stderr() == ""
   })

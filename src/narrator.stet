@@ -197,7 +197,11 @@ pub fn Narrator.begin(edit self) -> Text? {
 
   // A change of source is announced first.
   claim if @speech is :urgent(log) | :ordinary(log) and old @source != log {
-    result is some(phrase) and phrase.starts_with(heading(@names[log]))
+    result is some(phrase) and phrase.starts_with("{@names[log]}: ")
+  }
+
+  claim if @speech is :notice(waiting) {
+    result is some(phrase) and phrase.starts_with("{@names[waiting.log]}: ")
   }
 
   // A line is said in full, or else as changes from the line of its log that she just heard.

@@ -34,3 +34,13 @@ test "a phrase that was cut short isn't spoken, however its command then exits" 
   voice.wait_for(5s)
   expect voice.ending() == :stopped and voice.is_ready()
 }
+
+test "a phrase isn't spoken if something else kills its command" {
+  var voice = speaking(code: 0)
+  voice.wait_for(1s)
+  _ = Exec.signal(voice.speaker.child(:only) else panic("it's running"), :kill, false)
+  voice.wait_for(5s)
+  expect voice.ending() == :failed("it was killed by signal 9")
+}
+
+expect without_markup("[[h@loU]]") == "[ [ h@loU]]"
