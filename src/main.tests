@@ -238,6 +238,54 @@ test "an answer is spoken as well as printed, and the log is then named again" {
   })
 }
 
+test "hush skips what's waiting, and she can still step through the urgent lines" {
+  with_logs(() => {
+    earshot = start("-u error")
+    append("build.log", "error a\none\nerror b\ntwo\nerror c\n")
+    wait(100ms)
+    expect type_request(earshot, "hush") == "2 urgent skipped\n2 skipped\n"
+    expect type_request(earshot, "next urgent") == "build line 3: error b\n"
+    expect type_request(earshot, "next urgent") == "build line 5: error c\n"
+  })
+}
+
+test "a line's escape sequences never reach her terminal or her speech" {
+  with_logs(() => {
+    is_typed = each(true, false)
+    earshot = start(if is_typed { "" } else { "--socket sock" })
+    append("build.log", "\u{1b}[2Jone\n")
+    wait(5s)
+    if is_typed {
+      earshot.type_text("last\n")
+    } else {
+      caller = start_command("ask --socket sock last", has_terminal: true)
+      expect caller.wait_for_exit(5s) == 0
+        and caller.terminal_output().trim() == "build line 1: one"
+    }
+
+    wait(5s)
+    expect phrases(earshot) == ["build: one", "build line 1: one"]
+  })
+}
+
+test "an urgent line doesn't wait out the estimate of a long answer" {
+  with_logs(() => {
+    earshot = start("-u error --socket sock")
+    expect run_command("ask --socket sock help").exit_code == 0
+    append("build.log", "error\n")
+    wait(1s)
+    expect phrases(earshot)[1..] == ["build: urgent, error"]
+  })
+}
+
+test "a log's name may be left out of a request if there's only one" {
+  with_logs(() => {
+    earshot = start_command("follow build.log --from-start")
+    wait(5s)
+    expect type_request(earshot, "line 1") == "build line 1: old\n"
+  })
+}
+
 test "the logs are still followed after the input ends" {
   with_logs(() => {
     earshot = start()

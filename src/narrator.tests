@@ -115,6 +115,24 @@ test "an answer interrupts an ordinary line, but waits for an urgent one" {
   expect narrator.hear_all() == ["build: urgent, error", "the answer", "build: start"]
 }
 
+test "an answer that's cut short is said again" {
+  var narrator = narrator_with()
+  narrator.reply("the answer")
+  _ = narrator.begin()
+  narrator.add(build, ["error"])
+  narrator.finish(:interrupted)
+  expect narrator.hear_all() == ["build: urgent, error", "the answer"]
+}
+
+test "a line that's tried twice is only one step back" {
+  var narrator = narrator_with()
+  narrator.add(build, ["one", "two"])
+  _ = narrator.begin()
+  narrator.finish(:interrupted)
+  _ = narrator.hear_all()
+  expect narrator.lines_said.map(place => place.number) == [1, 2]
+}
+
 test "hushing counts all that it skips, and the status adds up" {
   var narrator = narrator_with()
   narrator.add(build, ["error a", "error b", "one", "two", "three"])
