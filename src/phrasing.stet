@@ -30,7 +30,8 @@ fn beats(text: Str) -> Int {
 
 pub fn in_full(text: Str) -> Text {
   words = wording.words_of(text)
-  if words.is_empty() { "blank" } else { join_briefly(words, word => wording.shorten(word)) }
+  if words.all(word => word.is_blank()) { return "blank" }  // Words only end at ASCII spaces.
+  join_briefly(words, word => wording.shorten(word))
 }
 
 // Returns what to say to someone who has just heard `previous`. For a similar line, that's "now"

@@ -4,6 +4,7 @@ expect speaking_time("12345", 180) > speaking_time("hello", 180)
 
 expect in_full("07:04:01  opened /var/db/app.db") == "opened app.db"
 expect in_full("  ") == "blank"
+expect in_full(each("\u{b}", "\u{a0} \u{3000}")) == "blank"
 expect in_full("hello ".repeat(100)) == "{"hello ".repeat(59)}hello, and 40 more words"
 expect in_full("x".repeat(99)) == "{"x".repeat(60)} etcetera"
 
