@@ -129,6 +129,11 @@ pub fn Lane.take_turn(edit self) -> Turn {
 // Takes back a turn that she didn't hear to its end, so that it's tried again.
 pub fn Lane.retry(edit self, take turn: Turn) {
   claim @owed() == old @owed() + turn.size()
+  claim if turn.line is some(line) {
+    if line.topic is none or every newer in old @lines { newer.topic != line.topic } {
+      @lines == [line] + old @lines
+    }
+  }
 
   if turn.summary is some(summary) { @count(summary) }
   line = take turn.line else return

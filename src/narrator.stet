@@ -95,7 +95,7 @@ pub fn Narrator.receive(
     (if kind is :urgent { @urgent } else { @ordinary }).lanes[log].lines.last() is some(line)
       and line.text == text
       and line.number == number
-      and (line.topic is not none) == (kind is :progress(_))
+      and if kind is :progress(topic) { line.topic == topic } else { line.topic is none }
   }
 
   if kind is :excluded {
