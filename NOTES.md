@@ -23,14 +23,16 @@
 5. When I hear only the changed words, they're changes from the line that I just heard.
 6. I can get any line back as it was written, even after its file is truncated or replaced.
 7. Truncating or replacing a log doesn't make me lose its new lines, or hear its old ones twice.
+   The last open question says which old lines aren't recognized.
 
 ## Other rules
 - A carriage return ends a line. A line with no ending is taken after 2 quiet seconds, and if it then grows, all of it is taken again as a new line.
 - A replaced file is followed until it has been quiet for 5 minutes. A file that's missing or unreadable is reported after 2 seconds, and one that appears is read from its start.
+- A copy's repeated lines get new line numbers, and excluded ones stay excluded. A file that's renamed back within its 5 minutes is read on from where it was.
 - What's written and truncated away before it can be read is lost. So is a rewrite that leaves the last 4 KB that were read just as they were.
 - At the start, a missing file is waited for, and any other that can't be read ends the program with 1. Only regular files are followed.
 - A log is called by its file name, without .log or .txt, and with folders or a number if two would be the same.
-- Colors and a leading timestamp aren't spoken, and a run of four or more of one sign is said as one. An empty line is "blank".
+- Colors and a leading timestamp aren't spoken, and a run of four or more of one sign is said as one. A line that's empty or only spaces is "blank".
 - A line is cut after about 60 words' time, with "and N more words", and a word after 60 bytes, with "etcetera". An answer is never cut or shortened.
 - Lines are similar if at least half their words are the same, and neither has over 500. A word that's only gone is said after "without".
 - After 30 silent seconds, an answer or an interruption, the next line is said in full with its log's name.

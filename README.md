@@ -41,14 +41,36 @@ For a hotkey, or to run in the background, use a socket in place of the keyboard
 The originals are kept in a private, unnamed file in `$TMPDIR` or /tmp, which grows with the logs until earshot exits.
 
 ## What's proved
-These hold for the queue and for the choice of each phrase:
+The proofs begin where a line has been read from its file, and end where a phrase is handed to the speech command or printed.
 
-- Each line that reaches the queue is always counted as just one of: spoken, summarized, excluded, or still to be told. It only counts as told once its phrase is reported to have been heard to the end.
-- A line that matches an urgent pattern is never treated as excluded or as progress, and only your own pattern excludes a line.
-- While an urgent line or its summary is waiting, the next phrase is an urgent one.
-- A phrase with a log's line or summary begins with that log's name, unless the last phrase was from that log and was heard to its end.
-- After each new line, the estimated time of the waiting lines fits the backlog, or else each log is down to one line, or two urgent ones. The new line is never the one skipped.
-- A new progress message only supersedes one on the same topic.
+**No line goes missing.**
+- Each line that's read is always counted as just one of: spoken, summarized, excluded, or still to be told. The proof is of the totals, and that each count is said under the right log is only tested.
+- There's always a next phrase while a line is still to be told. A phrase that summarizes lines has their counts in it.
+- A line only counts as told once its phrase has ended without being cut short, and the speech command, if there is one, has exited with 0. On the way out, a phrase that's printed on standard error counts too.
+- When following ends, even with an error, no line that was read is left untold. That doesn't cover a panic or a kill.
+- Only your own pattern excludes a line, and a progress message only supersedes one on the same topic.
+
+**Urgent lines go first.**
+- A line that matches an urgent pattern is never treated as excluded or as progress.
+- While any urgent line is still to be told, the next phrase is an urgent one. If urgent lines were skipped or repeated, their count has the word "urgent".
+
+**You know what you're hearing.**
+- A phrase with a log's line or summary begins with that log's name, unless the last phrase was from that log and was heard to its end. News about a file always does.
+- A line is said in full, or else as changes from the line that ended the last phrase, if that was from the same log and was heard to its end. It's only "same" if it has the same words. Splitting a line into words, and finding the ones that changed, are only tested.
+
+**The queue stays short.**
+- After each line that's queued, the estimated time of the waiting lines of its kind fits their backlog, or else each log is down to one line, or two urgent ones. The estimate allows for every waiting line, and the new line is never the one skipped. That the estimates are close, and that the options set the backlogs, are only tested.
+
+**The socket is yours.** The follower only takes on a caller that the system says is the same user. That `ask` checks the follower in turn is only tested.
+
+## What's checked as it runs
+Indexes, arithmetic and `require` lines that the compiler couldn't prove are checked as the program runs. If one fails, earshot stops with a panic, and doesn't say what was still waiting.
 
 ## What's only tested
-Reading the files, matching patterns, finding a progress message's topic, the wording of lines and summaries, the estimates of time, finding originals, and all that involves the speech command, the socket and signals. src/listener.tests checks generated sessions by their spoken text alone, and the scripts in test/ use real files and processes, and a flood of a million lines. The tests use stand-ins for a speech program, and it hasn't been tried with a real one.
+Reading the files through truncation and replacement, recognizing a copy, matching patterns, finding a progress message's topic, the wording of lines, the estimates of time, keeping and finding originals, the timing of speech and of interruptions, and signals.
+
+- src/listener.tests works out each line of a generated session from the spoken text, and times the phrases.
+- src/sessions.tests runs the whole program while its logs are written, truncated, rotated and copied. Each line has to be told once, and to come back when it's asked for.
+- The scripts in test/ use real files and processes, and a flood of a million lines.
+
+The tests use stand-ins for a speech program, and it hasn't been tried with a real one. The socket's other user is simulated.
