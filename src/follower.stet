@@ -191,6 +191,10 @@ fn Follower.take_in(edit self, log: Size, news: News) {
 }
 
 fn Follower.receive(edit self, log: Size, line: [u8], is_repeat: Bool) {
+  claim before Narrator.receive(_, to_log, _, words, its_kind, _) {
+    to_log == log and words == wording.plain_text(line) and its_kind == (old @rules).kind_of(words)
+  }
+
   text = wording.plain_text(line)
   kind = @rules.kind_of(text)
   number = @originals.archives[log].add(line, kind is :urgent)
@@ -254,6 +258,13 @@ fn Follower.original(edit self, lookup: request.Lookup) -> List<u8> {
 }
 
 fn Follower.speak(edit self) {
+  // The voice is given each phrase that's begun, and no other.
+  claim before Voice.say(_, said, _) {
+    last Narrator.begin returned some(phrase) and said == phrase
+  }
+
+  claim after Narrator.begin(_) returned some(_) { Voice.say called }
+
   @settle_phrase()
   if @narrator.should_interrupt() { @voice.stop() }
   if not @voice.is_ready() { return }
