@@ -168,6 +168,12 @@ test "a file that lacks the end of the old one is a new log" {
   expect found_after_replacing("one\ntwo\n", "two\nthree\n") == "[replaced] two three"
 }
 
+test "a rerun that only differs near its start isn't a copy" {
+  ending = "x".repeat(5_000)
+  expect found_after_replacing("a PASS\n{ending}\n", "a FAIL\n{ending}\n")
+    == "[replaced] a FAIL {ending}"
+}
+
 test "a copy may take several reads" {
   old_lines = "{"x".repeat(999)}\n".repeat(600)
   found = found_after_replacing(old_lines, "{old_lines}new\n")
