@@ -174,6 +174,29 @@ test "a rerun that only differs near its start isn't a copy" {
     == "[replaced] a FAIL {ending}"
 }
 
+type LineCount = Int where 1 <= it <= 30
+type Alteration = nothing | change(at: u8) | remove(at: u8) | insert(at: u8)
+
+// The lines are long, so that a log may take several reads.
+test "lines are only repeats if the new file begins with every old one" (
+  count: LineCount,
+  alteration: Alteration,
+  is_longer: Bool,
+) {
+  before = List.filled_by(count, index => "{index} pass {"x".repeat(10_000)}\n")
+  var after = copy before
+  match alteration {
+    :nothing => {}
+    :change(at) => after[at % count] = after[at % count].replace("pass", "fail")
+    :remove(at) => after.remove(at % count)
+    :insert(at) => after.insert(at % count, "inserted\n")
+  }
+
+  if is_longer { after.push("added\n") }
+  expect found_after_replacing(before.join(""), after.join("")).count("[again ")
+    == if alteration is :nothing { count } else { 0 }
+}
+
 test "a copy may take several reads" {
   old_lines = "{"x".repeat(999)}\n".repeat(600)
   found = found_after_replacing(old_lines, "{old_lines}new\n")
