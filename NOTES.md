@@ -11,7 +11,7 @@
   and wrote the same lines. So they're counted ("2 repeated", "1 urgent repeated"), and neither read
   out again nor passed over in silence.
 - **How far should rule 7 go to recognize old lines?** A replacement only counts as a copy if, when
-  it's first seen, it has the last 4 KB that were read, in the same place. Any other file is read out
+  it's first seen, it begins with all that the old file held. Any other file is read out
   as a new log, and so is all that a truncation leaves. So she does hear old lines twice from a log
   that's trimmed, cut partway back or copied in slowly. Each looks like a new run that she'd want to hear.
 

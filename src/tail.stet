@@ -112,7 +112,7 @@ fn Tail.follow_name(edit self, now: MonotonicTime, edit news: News) {
   var next = Cursor.open(@path, now)
   if @replaced.find_where(cursor => cursor.identity.is_same_file(next.identity)) is some(index) {
     next = @replaced.remove(index)  // It was renamed back, and its old lines have been read.
-  } else if edit @current is some(cursor) and next.is_copy_of(cursor) {
+  } else if edit @current is some(cursor) and next.is_copy_of(cursor, cursor.offset) {
     next.copied_size = cursor.offset
     cursor.flush(edit news)  // If this line gets its ending, it will be in the copy.
   }
@@ -146,10 +146,19 @@ fn Cursor.skip_to_end(edit self) {
   _ = @splitter.flush()
 }
 
-// Whether this file has what was last read of the other, in the same place.
-fn Cursor.is_copy_of(self, other: Cursor) -> Bool {
-  other.offset > 0
-    and @read_from(other.offset - other.overlap.size, other.overlap.size) == other.overlap
+// Whether this file begins with the first `size` bytes of the other. If either can't be read, it's
+// taken not to, since hearing a line twice is better than never hearing it.
+fn Cursor.is_copy_of(self, other: Cursor, size: Size) -> Bool {
+  for start in 0..size by chunk_bytes {
+    wanted = min(size - start, chunk_bytes)
+    (ours, theirs) = (@read_from(start, wanted), other.read_from(start, wanted)) catch _ {
+      return false
+    }
+
+    if ours.size < wanted or ours != theirs { return false }
+  }
+
+  size > 0
 }
 
 fn Cursor.read_from(self, start: Int, max_bytes: Size) -> List<u8> {
