@@ -101,6 +101,18 @@ test "a rotated file is read to its end, and for as long as its writer goes on" 
   expect tail.catch_up().is_empty() and tail.replaced.is_empty()
 }
 
+test "a file that comes and goes while an older one is being read isn't missed" {
+  append("log", "")
+  var tail = follow()
+  append("log", "a\n".repeat(400_000))
+  io.rename("log", "log.1")
+  append("log", "middle\n")
+  expect tail.poll(Clock.monotonic()).has_more
+  io.rename("log", "log.2")
+  append("log", "last\n")
+  expect tail.catch_up().last_items(5) == ["a", "[replaced]", "middle", "[replaced]", "last"]
+}
+
 test "a rotated file's 5 quiet minutes begin when it's rotated, and again with each line" {
   append("log", "")
   var tail = follow()
