@@ -12,19 +12,21 @@ fn rewrite(path: Path, text: Str) {
 
 fn follow(from_start: Bool = false) -> Tail { Tail.open("log", from_start, Clock.monotonic()) }
 
-// Polls until there's no more, and returns the lines. A notice or a repeat is in brackets.
+// A notice or a repeat is in brackets.
+fn describe(event: Event) -> Text {
+  match event {
+    :line(line) => line.utf8_lossy()
+    :repeat(line) => "[again {line.utf8_lossy()}]"
+    :notice(notice) => "[{notice.name}]"
+  }
+}
+
+// Polls until there's no more, and returns what's found.
 fn Tail.catch_up(edit self) -> List<Text> {
   var found = List<Text>()
   loop {
     news = @poll(Clock.monotonic())
-    for event in news.events {
-      found.push(match event {
-        :line(line) => line.utf8_lossy()
-        :repeat(line) => "[again {line.utf8_lossy()}]"
-        :notice(notice) => "[{notice.name}]"
-      })
-    }
-
+    found.append(news.events.map(describe))
     if not news.has_more { return found }
   }
 }
@@ -276,4 +278,38 @@ test "each line is read exactly once, whatever happens to the file" (steps: List
 fn Tail.has_open(self, path: Path) -> Bool {
   named = io.stat(path) else return true
   @current is some(cursor) and cursor.identity.is_same_file(named)
+}
+
+type BusyStep = write | flood | rotate | replace_by_copy | rename_away_and_back
+type BusySteps = List<BusyStep> where it.size <= 6
+
+// There's only one poll after each change, and a flood takes several.
+test "however far behind it is, each line is read once and in order" (steps: BusySteps) {
+  set_time_limit(120s)
+  append("log", "")
+  var tail = follow(), written = List<Text>(), events = List<Event>()
+  for index, step in steps {
+    line = "{index}{if step is :flood { " ".repeat(3 * chunk_bytes) } else { "" }}\n"
+    match step {
+      :write | :flood => append("log", line)
+      :rotate => {
+        io.rename("log", "rotated")
+        append("log", line)
+      }
+      :replace_by_copy => io.save("log", concat([io.read("log"), line]))
+      :rename_away_and_back => {
+        io.rename("log", "aside")
+        append("log", "")
+        events.append(tail.poll(Clock.monotonic()).events)
+        io.rename("aside", "log")
+        append("log", line)
+      }
+    }
+
+    written.push("{index}")
+    events.append(tail.poll(Clock.monotonic()).events)
+  }
+
+  found = events.map(describe) + tail.catch_up()
+  expect found.filter(line => not line.starts_with("[")).map(line => copy line.trim()) == written
 }
