@@ -47,10 +47,14 @@ type Cursor {
   copied_size: Size = 0,  // how much of the file's start is a copy of the one that it replaced
 }
 
+// A file that has taken the log's name, and is waiting for the older ones to be read.
+type Successor { cursor: Cursor, is_renamed_back: Bool }
+
 pub type Tail {
   pub readonly path: Path,
   current: Cursor? = none,
   replaced: List<Cursor> = [],
+  successors: Deque<Successor> = Deque(),  // oldest first
   last_readable: MonotonicTime,
   trouble: Notice? = none,  // why the log can't be read, once she has been told
 }
@@ -72,12 +76,13 @@ pub fn Tail.poll(edit self, now: MonotonicTime) -> News {
     cursor.read(now, edit news) catch _ { is_readable = false }
   }
 
-  if news.has_more { return news }  // An old file's lines come before a new one's.
-
   var trouble: Notice? = if is_readable { none } else { :unreadable }
-  @follow_name(now, edit news) catch e {
+  @follow_name(now) catch e {
     trouble = if e.reason is :missing { :missing } else { :unreadable }
   }
+
+  if news.has_more { return news }  // An old file's lines come before a new one's.
+  @move_on(now, edit news) catch _ { trouble = :unreadable }
 
   if trouble is none { @last_readable = now }
   if trouble is not none and now - @last_readable < trouble_wait { return news }
@@ -104,12 +109,35 @@ fn Tail.read_replaced(edit self, now: MonotonicTime, edit news: News) {
   @replaced.retain(cursor => now - cursor.last_growth < replaced_wait)
 }
 
-// Moves on to the file that now has the log's name, if that's another one.
-fn Tail.follow_name(edit self, now: MonotonicTime, edit news: News) {
+// Opens the file that now has the log's name, if that's another one. It may be rotated away again
+// before its turn to be read.
+fn Tail.follow_name(edit self, now: MonotonicTime) {
   named = io.stat(@path) else fail io.error(@path, :missing)
-  if @current is some(cursor) and cursor.identity.is_same_file(named) { return }
+  newest = @successors.last()?.cursor.identity else @current?.identity
+  if newest is some(identity) and identity.is_same_file(named) { return }
 
-  var next = Cursor.open(@path, now)
+  cursor = Cursor.open(@path, now)
+  is_renamed_back = @has_open(cursor.identity)
+
+  // Otherwise, a long log that's copied often would fall further and further behind.
+  if @successors.last() is some(last)
+      and not (is_renamed_back or last.is_renamed_back)
+      and cursor.is_copy_of(last.cursor, last.cursor.file.size()) {
+    _ = @successors.pop_back()
+  }
+
+  @successors.push_back(Successor { cursor, is_renamed_back })
+}
+
+fn Tail.has_open(self, file: io.Stat) -> Bool {
+  @replaced.any(cursor => cursor.identity.is_same_file(file))
+    or @current?.identity.is_same_file(file) == true
+    or @successors.any(successor => successor.cursor.identity.is_same_file(file))
+}
+
+// Moves on to the next file that had the log's name, if there is one.
+fn Tail.move_on(edit self, now: MonotonicTime, edit news: News) {
+  var next = take (@successors.pop_front() else return).cursor
   if @replaced.find_where(cursor => cursor.identity.is_same_file(next.identity)) is some(index) {
     next = @replaced.remove(index)  // It was renamed back, and its old lines have been read.
   } else if edit @current is some(cursor) and next.is_copy_of(cursor, cursor.offset) {

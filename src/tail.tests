@@ -217,6 +217,19 @@ test "a copy may take several reads" {
   expect found.count("[again x") == 600 and found.ends_with("x] new")
 }
 
+test "of the copies that come while it's behind, only the newest is read" {
+  append("log", "")
+  var tail = follow()
+  append("log", "{"x".repeat(5 * chunk_bytes)}\n")
+  for line in ["one", "two", "three"] {
+    io.save("log", "{io.read_text("log")}{line}\n")
+    expect tail.poll(Clock.monotonic()).events.is_empty()
+  }
+
+  found = tail.catch_up()
+  expect found.size == 6 and found[1] == "[replaced]" and found[3..] == ["one", "two", "three"]
+}
+
 test "a copy that's rewritten as soon as it's found has only new lines" {
   old_lines = "one\n".repeat(each(2, 100_000))
   append("log", old_lines)
@@ -253,7 +266,7 @@ test "each line is read exactly once, whatever happens to the file" (steps: List
   var tail = follow(), written = List<Text>(), found = List<Text>()
   for index, step in steps {
     // A truncation destroys what wasn't read, and a file can't be read if it's never seen.
-    if step is :truncate | :poll or not tail.has_open("log") { found.append(tail.catch_up()) }
+    if step is :truncate | :poll or not tail.is_reading("log") { found.append(tail.catch_up()) }
     match step {
       :write => append("log", "{index}\n")
       :write_to_rotated => if io.exists("log.1") { append("log.1", "{index}\n") } else { continue }
@@ -275,7 +288,7 @@ test "each line is read exactly once, whatever happens to the file" (steps: List
   expect found.filter(line => not line.starts_with("[")).sorted() == written.sorted()
 }
 
-fn Tail.has_open(self, path: Path) -> Bool {
+fn Tail.is_reading(self, path: Path) -> Bool {
   named = io.stat(path) else return true
   @current is some(cursor) and cursor.identity.is_same_file(named)
 }
