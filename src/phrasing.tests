@@ -12,6 +12,11 @@ expect after("Compiling src/a.c with gcc", "Compiling src/b.c with gcc") == "now
 expect after("GET /a took 5 ms status 200", "GET /a took 9 ms status 500") == "now 9, 500"
 expect after("the tests did pass", "the tests did not pass") == "now not"
 expect after("the tests did not pass", "the tests did pass") == "now without not"
+
+expect after("health of service alpha not running", "health of service beta running")
+  == "now beta instead of alpha not"
+
+expect after("5 passed, 0 failed", "0 passed, 5 failed") == "0 passed, 5 failed"
 expect after("07:04:01 tick", "07:04:02 tick") == "same"
 expect after("Checking src/a/mod.rs", "Checking src/b/mod.rs") == "now b/mod.rs"
 expect after("Compiling the parser", "Linking the program") == "Linking the program"
