@@ -37,6 +37,57 @@ test "a word that wasn't in the last line is always said" (before: List<Word>, w
   for word in first_few { expect before.has(word) or phrase.contains(word.name) }
 }
 
+// One change as she hears it. Words that don't say what they replace may stand for as many or
+// fewer.
+type Heard { added: List<Str>, removed: List<Str>? }
+
+fn hear(change: Str) -> Heard {
+  if change.strip_prefix("without ") is some(gone) {
+    return Heard { added: [], removed: gone.words().list() }
+  }
+
+  (added, removed) = change.cut_text(" instead of ")
+  Heard { added: added.words().list(), removed: removed.map(gone => gone.words().list()) }
+}
+
+// Whether these changes, made in order somewhere in `before`, can turn it into `words`.
+fn can_reach(before: [Str], changes: [Heard], words: [Str]) -> Bool {
+  change = changes.first() else return before == words
+  if words.first_items(change.added.size) == change.added {
+    for size in 0..=before.size {
+      is_meant = if change.removed is some(gone) {
+        before[..size] == gone
+      } else {
+        size <= change.added.size
+      }
+
+      if is_meant and can_reach(before[size..], changes[1..], words[change.added.size..]) {
+        return true
+      }
+    }
+  }
+
+  before.first() is some(first)
+    and words.first() == first
+    and can_reach(before[1..], changes, words[1..])
+}
+
+type Words = List<Word> where 1 <= it.size <= 6
+
+test "the changes account for every word that's gone, and no word is both gone and new" (
+  previous: Words,
+  next: Words,
+) {
+  before = "paint the fence {previous.map(word => word.name).join(" ")} again"
+  line = "paint the fence {next.map(word => word.name).join(" ")} again"
+  said = after(before, line).strip_prefix("now ").map(rest => copy rest) else return
+  changes = said.split_text(", ").map(hear)
+  expect can_reach(before.words().list(), changes, line.words().list())
+  for change in changes {
+    for gone in change.removed else [] { expect not changes.any(other => other.added.has(gone)) }
+  }
+}
+
 test "there's always something to say" (previous: Text, text: Text) {
   expect not after(previous, text).is_blank()
 }
