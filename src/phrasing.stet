@@ -53,6 +53,7 @@ pub fn after(previous: Str, text: Str) -> Text {
   edits = edits_between(before, words)
   kept = words.size - edits.sum(change => change.added.size)
   if 2 * kept < max(before.size, words.size) { return in_full(text) }
+  if has_moved_word(edits) { return in_full(text) }
 
   var changed: List<Text> = []
   for index, change in edits {
@@ -81,17 +82,32 @@ fn edits_between(before: [Str], words: [Str]) -> List<Edit> {
   edits
 }
 
+// A word that's simply gone can reverse the meaning, as "not" does. So the old words are named,
+// unless there's a new one for each.
+fn Edit.names_removed(self) -> Bool { @removed.size > @added.size }
+
+// Whether she would be told that a word is gone, and also that it's new.
+fn has_moved_word(edits: [Edit]) -> Bool {
+  edits.any(change => {
+    change.names_removed() and change.removed.any(word => edits.any(other => other.added.has(word)))
+  })
+}
+
 fn Edit.spoken_words(self) -> List<Text> {
-  // A word that's simply gone can reverse the meaning, as "not" does.
-  if @added.is_empty() {
-    return List<Text>.filled(1, "without") + @removed.map(wording.shorten)
+  var spoken = @added.map(word => shorten_beside(word, @removed))
+  if @names_removed() {
+    spoken.push(if @added.is_empty() { "without" } else { "instead of" })
+    spoken.append(@removed.map(word => shorten_beside(word, @added)))
   }
 
-  @added.map(word => {
-    short = wording.shorten(word)
-    namesake = @removed.first_where(other => wording.shorten(other) == short) else return short
-    from_differing_folder(word, namesake)
-  })
+  spoken
+}
+
+// Shortens a word, but not to what one of the others is shortened to.
+fn shorten_beside(word: Str, others: [Str]) -> Text {
+  short = wording.shorten(word)
+  namesake = others.first_where(other => wording.shorten(other) == short) else return short
+  from_differing_folder(word, namesake)
 }
 
 // Tells a path from another of the same file name, as b/mod.rs does for src/b/mod.rs.
