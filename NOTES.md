@@ -34,6 +34,7 @@
 - A log is called by its file name, without .log or .txt, and with folders or a number if two would be the same.
 - Colors and a leading timestamp aren't spoken, and a run of four or more of one sign is said as one. A line that's empty or only spaces is "blank".
 - A line is cut after about 60 words' time, with "and N more words", and a word after 60 bytes, with "etcetera". An answer is never cut or shortened.
+- Without `-p`, one line supersedes another if they only differ in their percentage or counter, in a drawn bar, and in numbers and paths after it. A date such as 01/09 before a time isn't a counter.
 - Lines are similar if at least half their words are the same, and neither has over 500. Words that are only gone are said after "without", and ones that give way to fewer words after "instead of". If one of those has only moved, the line is said in full.
 - After 30 silent seconds, an answer or an interruption, the next line is said in full with its log's name.
 - When the backlog is full, the log with the most waiting lines loses its oldest. Summaries, answers and news about files don't count toward the backlog.

@@ -5,6 +5,7 @@ expect supersedes("[100%] Building C object b.o", "[  9%] Building C object src/
 expect supersedes("[4/10] Compiling b.c", "[3/10] Compiling a.c")
 expect supersedes("07:00:02 [===>  ] 60%", "07:00:01 [=>    ] 20%")
 expect supersedes("50%|██▌ ██ | 50/100 [00:05<00:05]", "10%|█      | 10/100 [00:01<00:09]")
+expect supersedes("⠙ fetching 60% ━━━╸", "⠋ fetching 20% ━╸")
 
 expect not supersedes("Downloading b.tar 10%", "Downloading a.tar 45%")
 expect not supersedes("worker 2 at 10%", "worker 1 at 45%")

@@ -74,7 +74,7 @@ fn timestamp_size(words: [Str]) -> Size {
   }
 }
 
-fn is_time(word: Str) -> Bool {
+pub fn is_time(word: Str) -> Bool {
   word.skip(0, time_chars) == word.size and word.count(":") >= 2
 }
 
