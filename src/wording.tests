@@ -13,6 +13,8 @@ test "a leading timestamp is left out" {
 }
 
 expect words_of("07:04:01") == ["07:04:01"]
+expect words_of("10.0.0.2:6379: refused") == ["10.0.0.2:6379:", "refused"]
+expect words_of("12:5: unused") == ["12:5:", "unused"]
 expect words_of("404 12:30 2027-01-09") == ["404", "12:30", "2027-01-09"]
 expect words_of(`{"level":"info","n":1,000}`) == [`{"level":"info",`, `"n":1,000}`]
 
