@@ -12,6 +12,28 @@ test "a leading timestamp is left out" {
   expect words_of("{stamp} ready at 07:05:00") == ["ready", "at", "07:05:00"]
 }
 
+test "a time is left out in any of the usual forms" (hour: u8, minute: u8, second: u8) {
+  clock = "{hour % 24}:{Int(minute % 60).zero_pad(2)}:{Int(second % 60).zero_pad(2)}"
+  date = each("", "2027-01-09T", "2027-01-09-", "2027-01-09 ", "01/09/2027 ", "Jan 9 ")
+  stamp = "{date}{clock}{each("", ".5", ",123", ":123")}{each("", "Z", "+01:00", "-0500")}"
+  expect words_of(each("{stamp} up", "{stamp}: up")) == ["up"]
+}
+
+test "numbers with colons that aren't a time are kept" (a: u8, b: u8, c: u8, port_number: u16) {
+  pairs = [a, b, c, a, b, c].map(byte => Int(byte % 100).zero_pad(2))
+  word = each(
+    "{a}.{b}.{c}.1:{port_number}:",
+    "{a}.{b}.{c}.1:{port_number}-{c}.{b}.{a}.1:80",
+    "[::{a}]:{port_number}",
+    "::{a}",
+    "2001:{a}:{b}::{c}",
+    "{a}:{b}:",
+    pairs.join(":"),
+  )
+
+  expect words_of("{word} up") == [word[..], "up"]
+}
+
 expect words_of("07:04:01") == ["07:04:01"]
 expect words_of("10.0.0.2:6379: refused") == ["10.0.0.2:6379:", "refused"]
 expect words_of("12:5: unused") == ["12:5:", "unused"]
