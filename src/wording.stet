@@ -74,8 +74,18 @@ fn timestamp_size(words: [Str]) -> Size {
   }
 }
 
+// Tells 07:04:01 and [2027-01-09T07:04:01.5Z] from 10.0.0.1:80: and 00:11:22:33:44:55.
 pub fn is_time(word: Str) -> Bool {
-  word.skip(0, time_chars) == word.size and word.count(":") >= 2
+  if word.skip(0, time_chars) < word.size { return false }
+  (start, some(rest)) = word.trim_prefix("[").cut(':') else return false
+  (date, hour) = unicode.split_suffix_where(start, char => char.is_digit())
+  if not date.is_empty() and not is_date(date.first_bytes(date.size - 1)) { return false }
+
+  1 <= hour.size <= 2 and match rest.bytes {
+    [_, _, ':', _, _, ':', _, _, ':', ..] => false
+    ['0'..='5', '0'..='9', ':', '0'..='6', '0'..='9', ..] => true
+    else => false
+  }
 }
 
 fn is_date(word: Str) -> Bool {
