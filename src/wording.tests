@@ -1,3 +1,5 @@
+import sim
+
 expect plain_text("\u{1b}[1;31merror\u{1b}(B\u{1b}[m:\tcafé\u{7}") == "error: café "
 expect plain_text("\u{1b}]8;;https://a.example\u{1b}\\link\u{1b}]8;;\u{7}!") == "link!"
 expect plain_text("\u{1b}]never ends") == "]never ends"
@@ -14,8 +16,9 @@ test "a leading timestamp is left out" {
 
 test "a time is left out in any of the usual forms" (hour: u8, minute: u8, second: u8) {
   clock = "{hour % 24}:{Int(minute % 60).zero_pad(2)}:{Int(second % 60).zero_pad(2)}"
-  date = each("", "2027-01-09T", "2027-01-09-", "2027-01-09 ", "01/09/2027 ", "Jan 9 ")
-  stamp = "{date}{clock}{each("", ".5", ",123", ":123")}{each("", "Z", "+01:00", "-0500")}"
+  date = sim.one_of(["", "2027-01-09T", "2027-01-09-", "2027-01-09 ", "01/09/2027 ", "Jan 9 "])
+  fraction = sim.one_of(["", ".5", ",123", ":123"])
+  stamp = "{date}{clock}{fraction}{sim.one_of(["", "Z", "+01:00", "-0500"])}"
   expect words_of(each("{stamp} up", "{stamp}: up")) == ["up"]
 }
 
