@@ -52,6 +52,8 @@ expect shorten("https://a.example:8080/pool/main/x.deb") == "a.example:8080/x.de
 expect shorten("url=http://a.example/b/c") == "url=a.example/c"
 expect shorten("http://a.example") == "http://a.example" and shorten("://") == "://"
 expect shorten("[======>") == "[=>"
+expect shorten("3.5MB/10.0MB") == "3.5MB/10.0MB"
+expect shorten("http://a.example/api/login?next=/home") == "a.example/login?next=home"
 expect shorten("█████") == "█"
 
 test "what only looks like a path or a rule is left alone" {
