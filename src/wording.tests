@@ -61,6 +61,28 @@ test "what only looks like a path or a rule is left alone" {
   expect shorten(word) == word
 }
 
+type Amounts = List<(u8, u8)> where 2 <= it.size <= 5
+
+test "amounts with slashes between them are all kept" (amounts: Amounts) {
+  unit = each("", "s", "ms", "MB", "GiB")
+  parts = amounts.map(((whole, part)) => "{whole}{if part == 0 { "" } else { ".{part}" }}{unit}")
+  word = "{each("", "~", "used=")}{parts.join("/")}"
+  expect shorten(word) == word
+}
+
+table Piece | written: Str                         | short: Str {
+  path      | "/src/app/a.c"                       | "a.c"
+  url       | "https://a.example:80/api/my%20page" | "a.example:80/my%20page"
+  host      | "http://b.example"                   | "http://b.example"
+  pair      | "disk/full"                          | "disk/full"
+}
+
+test "each path or URL in a word is shortened by itself" (pieces: List<Piece>) {
+  sign = each(",", "|", "?next=", "\":\"")
+  expect shorten(pieces.map(piece => piece.written).join(sign))
+    == pieces.map(piece => piece.short).join(sign)
+}
+
 test "shortening never lengthens a word or removes it" (word: Text) {
   expect shorten(word).size <= word.size and shorten(word).is_empty() == word.is_empty()
 }
