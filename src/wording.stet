@@ -4,6 +4,7 @@ import unicode
 const escape: u8 = 0x1b
 const bell: u8 = 0x07
 const time_chars = ascii_set("0123456789-:.,/+TZ[]")
+const amount_signs = ascii_set("+-~")
 
 const months: [Str] = [
   "Jan", "Feb", "Mar", "Apr", "May", "Jun", "Jul", "Aug", "Sep", "Oct", "Nov", "Dec",
@@ -94,15 +95,28 @@ fn is_date(word: Str) -> Bool {
 
 // Returns the word with each path cut to its file name, and each rule such as ===== to one sign.
 pub fn shorten(word: Str) -> Text {
-  without_rules(if word.has('/') { with_short_paths(word) } else { word })
+  without_rules(if word.has('/') { with_short_urls_and_paths(word) } else { word })
+}
+
+fn with_short_urls_and_paths(word: Str) -> Text {
+  var short = "", rest = word
+  while rest.cut_text("://") is (before, some(address)) {
+    (label, scheme) = unicode.split_suffix_where(before, is_path_char)
+    (url, after) =
+      unicode.split_prefix_where(address, char => is_path_char(char) or char is ':' | '%')
+    short.add(with_short_paths(label))
+    short.add(match url.cut('/') {
+      (host, some(path)) => "{host}/{file_name(path)}"
+      (host, none) => "{scheme}://{host}"
+    })
+
+    rest = after
+  }
+
+  short + with_short_paths(rest)
 }
 
 fn with_short_paths(word: Str) -> Text {
-  if word.cut_text("://") is (before, some(address)) and address.cut('/') is (host, some(path)) {
-    (label, _scheme) = unicode.split_suffix_where(before, is_path_char)
-    return "{label}{host}/{file_name(path)}"
-  }
-
   var short = "", rest = word
   while not rest.is_empty() {
     (run, after_run) = unicode.split_prefix_where(rest, is_path_char)
@@ -120,12 +134,19 @@ fn is_path_char(char: Char) -> Bool {
     or (Int(char) > 127 and unicode.is_letter(char))
 }
 
-// Tells src/main.c from 3/10, MB/s, HTTP/1.1 and passed/failed/skipped.
+// Tells src/main.c from 3/10, 1.5MB/2.5MB, MB/s, HTTP/1.1 and passed/failed/skipped.
 fn is_path(run: Str) -> Bool {
   (folders, some(name)) = run.cut_last('/') else return false
-  has_extension = name.cut_last('.') is (_, some(extension)) and has_letter(extension)
+  has_extension = name.cut_last('.') is (_, some(extension))
+    and has_letter(extension)
+    and not is_amount(extension)
   is_rooted = ["/", "./", "../", "~/"].any(root => run.starts_with(root))
-  has_letter(folders) and (is_rooted or has_extension or run.count("/") >= 3)
+  has_letter(folders)
+    and (is_rooted or has_extension or (run.count("/") >= 3 and not is_amount(run)))
+}
+
+fn is_amount(text: Str) -> Bool {
+  text.trim_chars(amount_signs).get(0) is some(first) and first.is_digit()
 }
 
 // Returns the last name in the path, or more if that says little, as in users/17.

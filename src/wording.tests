@@ -53,7 +53,7 @@ expect shorten("url=http://a.example/b/c") == "url=a.example/c"
 expect shorten("http://a.example") == "http://a.example" and shorten("://") == "://"
 expect shorten("[======>") == "[=>"
 expect shorten("3.5MB/10.0MB") == "3.5MB/10.0MB"
-expect shorten("http://a.example/api/login?next=/home") == "a.example/login?next=home"
+expect shorten("http://a.example/api/login?next=/home") == "a.example/login?next=/home"
 expect shorten("█████") == "█"
 
 test "what only looks like a path or a rule is left alone" {
