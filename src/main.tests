@@ -43,6 +43,15 @@ test "colors don't hide an urgent line from its pattern" {
   })
 }
 
+test "a pattern may have a tab, as the log's line does" {
+  with_logs(() => {
+    earshot = start("-u 'FAIL\tpkg'")
+    append("build.log", "fine\nFAIL\tpkg/a\n")
+    wait(10s)
+    expect phrases(earshot) == ["build: urgent, FAIL pkg/a", "fine"]
+  })
+}
+
 test "phrases come no faster than they can be spoken" {
   with_logs(() => {
     earshot = start("--rate 60 --backlog 1m")
