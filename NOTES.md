@@ -32,6 +32,7 @@
 - What's written and truncated away before it can be read is lost, as is a file that takes the log's name and loses it again between two looks, which are about a quarter of a second apart at most. So is a rewrite that leaves the last 4 KB that were read just as they were.
 - At the start, a missing file is waited for, and any other that can't be read ends the program with 1. Only regular files are followed.
 - A log is called by its file name, without .log or .txt, and with folders or a number if two would be the same.
+- Colors are ignored in patterns and lines alike, and in both a tab or another control character is a space.
 - Colors and a leading timestamp aren't spoken, and a run of four or more of one sign is said as one. A line that's empty or only spaces is "blank".
 - A line is cut after about 60 words' time, with "and N more words", and a word after 60 bytes, with "etcetera". An answer is never cut or shortened.
 - Without `-p`, one line supersedes another if they only differ in their percentage or counter, in a drawn bar, and in numbers and paths after it. A date such as 01/09 before a time isn't a counter.

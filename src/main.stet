@@ -52,9 +52,10 @@ Follow is cli.Cli {
   rate as "-r --rate WORDS"
 }
 
+// A pattern is made plain just as the lines are, or a tab in it would never match.
 fn parse_patterns(sources: [cli.AnyText]) -> List<Pattern> {
   sources.map(
-    source => Pattern.parse(source.text())
+    source => Pattern.parse(wording.plain_text(source.text()))
       else fail cli.invalid("earshot", "a pattern has an empty choice, or ends in a lone backslash")
   )
 }
