@@ -39,6 +39,12 @@ test "a log is named when it changes, and only then" {
   expect narrator.hear_all() == ["build: start", "linking", "server: ready", "build: done"]
 }
 
+test "a line that begins with another log's name isn't taken for that log's" {
+  var narrator = narrator_with()
+  narrator.add(build, ["starting", "server: refused", "giving up"])
+  expect narrator.hear_all() == ["build: starting", "build: server: refused", "giving up"]
+}
+
 test "changes are from the line that was heard, and not from one that was skipped" {
   var narrator = narrator_with(backlog: 0s)
   narrator.add(build, ["test one passed"])
