@@ -25,9 +25,18 @@ fn Sighting.text(self) -> Text {
 
 type Sightings = List<Sighting> where 1 <= it.size <= 4
 
+// Lines that read like earshot's own words.
+table Lookalike | text: Str {
+  from_build    | "build: up"
+  from_server   | "server: down"
+  same          | "same"
+  changes       | "now dog"
+}
+
 type Step =
   | write(Source, Sort, Burst)
   | write_similar(Source, Sort, Sightings)
+  | write_lookalike(Source, Sort, Lookalike)
   | repeat(Source, Sort)
   | truncate(Source)
   | ask
@@ -107,8 +116,8 @@ fn Session.hear(edit self) {
   if phrase == "an answer" { return @forget() }
 
   var rest = phrase[..], previous = @last_line.take()
-  if phrase.cut_text(": ") is (name, some(after)) {
-    if name != @source { previous = none }
+  if phrase.cut_text(": ") is (name, some(after)) and Source.from_name(name) is not none {
+    previous = none
     @source = name
     rest = after
   }
@@ -132,12 +141,11 @@ fn Session.take_in_count(edit self, words: Str) {
 
 // The line that she works out from what was said, and from the one that she heard just before.
 fn understood(said: Str, previous: Text?) -> Text {
-  if said == "same" {
-    return previous else panic("there's no line for it to be the same as")
-  }
+  line = previous else return said
+  if said == "same" { return line }
 
   changes = said.strip_prefix("now ") else return said
-  var words = (previous else panic("there's no line to change")).words().map(word => copy word)
+  var words = line.words().map(word => copy word)
   for word in changes.replace(",", "").words() {
     place = choices.find_where(pair => pair.has(word)) else panic("it's a word of a sighting")
     expect words[place] != word
@@ -176,6 +184,7 @@ fn listen(steps: [Step]) -> List<Text> {
       :write_similar(source, sort, sightings) => for sighting in sightings {
         session.write(source, sort, sighting.text())
       }
+      :write_lookalike(source, sort, line) => session.write(source, sort, copy line.text)
       :repeat(source, sort) => session.write(source, sort, is_repeat: true)
       :truncate(source) => session.narrator.notify(source.index, :truncated)
       :ask => session.narrator.reply("an answer")
