@@ -12,7 +12,7 @@ You'll hear phrases like these:
     server: urgent, ERROR no database
     build: 240 skipped, 12 outdated. linking 80%
 
-A log is named whenever it changes. "now" begins the words that differ from the line that you just heard, and "same" means that none do. Files are followed by name from their ends, through truncation, rotation and removal. If a file is replaced by a copy that begins with all its old lines, those are only counted, as in "2 repeated". A copy that's trimmed, or still incomplete when it takes the log's name, is read out as a new log, and so is whatever a truncation leaves.
+A log is named whenever it changes. "now" begins the words that differ from the line that you just heard, and "same" means that none do. Neither comes straight after a log's name, so a line that itself begins with one of them, or with a log's name, always has its own log named first. Files are followed by name from their ends, through truncation, rotation and removal. If a file is replaced by a copy that begins with all its old lines, those are only counted, as in "2 repeated". A copy that's trimmed, or still incomplete when it takes the log's name, is read out as a new log, and so is whatever a truncation leaves.
 
 ## Options
 - `--say COMMAND` is a shell command that's run for each phrase, and gets it as its input. It's best if it ends when the speech does, as `spd-say -w -e` does. Without it, phrases are printed at speaking pace, for a screen reader.

@@ -4,6 +4,7 @@ import ./lane { Line, Summary, Turn }
 import ./phrasing { WordsPerMinute }
 import ./tail { Notice }
 import ./triage { Kind }
+import ./wording
 
 pub data Pace { rate: WordsPerMinute, backlog: Duration, urgent_backlog: Duration }
 
@@ -112,13 +113,20 @@ pub fn Narrator.receive(
 
 fn Narrator.timed_line(self, log: Size, number: Size, text: Str, kind: Kind) -> Line {
   cue = urgency_cue(kind is :urgent)
+  in_full = phrasing.in_full(text)
+  in_a_row = phrasing.after(@last_arrival, text)
+  time_alone = phrasing.speaking_time("{@names[log]}: {cue}{in_full}", @rate)
   Line {
     number,
     arrival: @next_arrival(),
     text,
     topic: if kind is :progress(topic) { topic } else { none },
-    time_alone: phrasing.speaking_time("{@names[log]}: {cue}{phrasing.in_full(text)}", @rate),
-    time_in_a_row: phrasing.speaking_time("{cue}{phrasing.after(@last_arrival, text)}", @rate),
+    time_alone,
+    time_in_a_row: if @is_lookalike(in_a_row, in_full) {
+      time_alone
+    } else {
+      phrasing.speaking_time("{cue}{in_a_row}", @rate)
+    },
   }
 }
 
@@ -218,7 +226,7 @@ pub fn Narrator.begin(edit self) -> Text? {
     turn = @urgent.begin(log)
     @speech = :urgent(log)
     @remember(log, turn)
-    return @announced(log, @words_for(log, turn, is_urgent: true))
+    return @announced(log, turn, @words_for(log, turn, is_urgent: true))
   }
 
   if @answer.take() is some(text) {
@@ -237,7 +245,7 @@ pub fn Narrator.begin(edit self) -> Text? {
   turn = @ordinary.begin(log)
   @speech = :ordinary(log)
   @remember(log, turn)
-  @announced(log, @words_for(log, turn, is_urgent: false))
+  @announced(log, turn, @words_for(log, turn, is_urgent: false))
 }
 
 fn Narrator.remember(edit self, log: Size, turn: Turn) {
@@ -254,21 +262,33 @@ fn note(edit history: List<Place>, place: Place) {
 
 fn heading(name: Str) -> Text { "{name}: " }
 
-fn Narrator.announced(self, log: Size, words: Str) -> Text {
-  if @source == log { words } else { heading(@names[log]) + words }
+fn Narrator.announced(self, log: Size, turn: Turn, words: Str) -> Text {
+  is_lookalike =
+    turn.line is some(line) and @is_lookalike(@line_words(log, line), phrasing.in_full(line.text))
+  if @source == log and not is_lookalike { words } else { heading(@names[log]) + words }
+}
+
+// Whether a line that's said in full would sound like a change of log, or like changed words. It
+// doesn't after its log's name, which neither of those ever follows.
+fn Narrator.is_lookalike(self, said: Str, in_full: Str) -> Bool {
+  said == in_full
+    and (["now", "same"].any(cue => wording.begins_with_words(said, cue))
+      or @names.any(name => wording.begins_with_words(said, name)))
+}
+
+fn Narrator.line_words(self, log: Size, line: Line) -> Text {
+  if @source == log and @just_heard is some(previous) {
+    phrasing.after(previous, line.text)
+  } else {
+    phrasing.in_full(line.text)
+  }
 }
 
 fn Narrator.words_for(self, log: Size, turn: Turn, is_urgent: Bool) -> Text {
   var parts = List<Text>()
   if turn.summary is some(summary) { parts.push(summary_words(summary, is_urgent)) }
   if turn.line is some(line) {
-    words = if @source == log and @just_heard is some(previous) {
-      phrasing.after(previous, line.text)
-    } else {
-      phrasing.in_full(line.text)
-    }
-
-    parts.push("{urgency_cue(is_urgent)}{words}")
+    parts.push("{urgency_cue(is_urgent)}{@line_words(log, line)}")
   }
 
   parts.join(". ")

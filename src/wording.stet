@@ -65,6 +65,13 @@ pub fn words_of(text: Str) -> List<Str> {
   words
 }
 
+// Whether the text begins with these whole words, in either case.
+pub fn begins_with_words(text: Str, words: Str) -> Bool {
+  start = text.first_bytes(words.size)
+  start.equals_no_case_ascii(words)
+    and not (text.get(start.size) is some(next) and (next.is_letter() or next.is_digit()))
+}
+
 // How many of the first words are a timestamp.
 fn timestamp_size(words: [Str]) -> Size {
   match words {

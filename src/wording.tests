@@ -43,6 +43,9 @@ expect words_of("12:5: unused") == ["12:5:", "unused"]
 expect words_of("404 12:30 2027-01-09") == ["404", "12:30", "2027-01-09"]
 expect words_of(`{"level":"info","n":1,000}`) == [`{"level":"info",`, `"n":1,000}`]
 
+expect begins_with_words("Server: up", "server") and begins_with_words("api out", "api out")
+expect not begins_with_words("servers up", "server") and not begins_with_words("api", "api out")
+
 expect shorten("/home/ann/app/src/main.c:12:3:") == "main.c:12:3:"
 expect shorten("‘src/naïve.c’") == "‘naïve.c’"
 expect shorten("(from=/a/b.txt,to=../c/d)") == "(from=b.txt,to=d)"
