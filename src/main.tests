@@ -295,6 +295,17 @@ test "a log's name may be left out of a request if there's only one" {
   })
 }
 
+test "a log is asked for by its name as it sounds, whatever its file's name has in it" {
+  file = each("Build.log", "build\n.log", "\u{1b}[2Jbuild.log")
+  scenarios.run(main, autostart: false, files: [(file, "one\n")], () => {
+    earshot = start_command("follow '{file}' --from-start --socket sock")
+    wait(5s)
+    expect earshot.stdout().lower_ascii() == "build: one\n"
+    expect run_command("ask --socket sock line build 1").stdout.lower_ascii()
+      == "build line 1: one\n"
+  })
+}
+
 test "the logs are still followed after the input ends" {
   with_logs(() => {
     earshot = start()
