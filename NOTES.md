@@ -31,7 +31,7 @@
 - A copy's repeated lines get new line numbers, and excluded ones stay excluded. Of several copies that come during a flood, only the newest is read. A file that's renamed back within its 5 minutes is read on from where it was.
 - What's written and truncated away before it can be read is lost, as is a file that takes the log's name and loses it again between two looks, which are about a quarter of a second apart at most. So is a rewrite that leaves the last 4 KB that were read just as they were.
 - At the start, a missing file is waited for, and any other that can't be read ends the program with 1. Only regular files are followed.
-- A log is called by its file name, without .log or .txt, and with folders or a number if two would be the same.
+- A log is called by its file name, without .log or .txt, and with folders or a number if two would sound the same. A name's case doesn't matter in a request.
 - Colors are ignored in patterns and lines alike, and in both a tab or another control character is a space.
 - Colors and a leading timestamp aren't spoken, and a run of four or more of one sign is said as one. A line that's empty or only spaces is "blank".
 - A line is cut after about 60 words' time, with "and N more words", and a word after 60 bytes, with "etcetera". An answer is never cut or shortened.

@@ -1,5 +1,6 @@
 // Finds the original line that she asks for.
 import ./archive { Archive }
+import ./names
 import ./narrator { Narrator, Place }
 import ./request { Direction, Lookup, Ordinal }
 
@@ -47,10 +48,10 @@ fn from_end(history: [Place], back: Ordinal, singular: Str, plural: Str) -> Plac
 }
 
 // The name may be left out if there's only one log.
-fn log_named(name: Str, names: [Text]) -> Size {
-  if name.is_empty() and names.size == 1 { return 0 }
-  names.find_where(other => other.words().list() == name.words().list())
-    else fail NotFound { why: "name one of these logs: {names.join(", ")}" }
+fn log_named(name: Str, logs: [Text]) -> Size {
+  if name.is_empty() and logs.size == 1 { return 0 }
+  logs.find_where(other => names.sound_of(other) == names.sound_of(name))
+    else fail NotFound { why: "name one of these logs: {logs.join(", ")}" }
 }
 
 fn neighbor(archive: Archive, number: Int, direction: Direction, only_urgent: Bool) -> Int? {
