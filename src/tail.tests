@@ -130,6 +130,17 @@ test "a rotated file's 5 quiet minutes begin when it's rotated, and again with e
   }
 }
 
+test "a log that's replaced again and again doesn't keep every file open" {
+  append("log", "")
+  var tail = follow()
+  for index in 0..300 {
+    io.save("log", "{index}\n")
+    expect tail.catch_up() == ["[replaced]", "{index}"]
+  }
+
+  expect tail.replaced.size <= 100
+}
+
 test "a replacement that can't be opened is reported, and read once it can be" {
   append("log", "")
   var tail = follow()
