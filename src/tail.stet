@@ -17,6 +17,9 @@ const unfinished_wait = 2s
 // followed until it has been quiet for this long.
 const replaced_wait = 5m
 
+// Each of those stays open, and speech can't start once there are no file descriptors left.
+const max_replaced = 100
+
 // A log is often missing for a moment while it's rotated, which isn't worth saying.
 const trouble_wait = 2s
 
@@ -58,6 +61,7 @@ pub type Tail {
   last_readable: MonotonicTime,
   trouble: Notice? = none,  // why the log can't be read, once she has been told
 }
+  claim @replaced.size <= max_replaced
 
 // Starts at the end of the file, unless `from_start`. A missing file is waited for.
 pub fn Tail.open(path: Path, from_start: Bool, now: MonotonicTime) -> Tail {
