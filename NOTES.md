@@ -27,7 +27,7 @@
 
 ## Other rules
 - A carriage return ends a line. A line with no ending is taken after 2 quiet seconds, and if it then grows, all of it is taken again as a new line.
-- A replaced file is followed until it has been quiet for 5 minutes. A file that's missing or unreadable is reported after 2 seconds, and one that appears is read from its start.
+- A replaced file is followed until it has been quiet for 5 minutes, or until it's the quietest of more than 100 of one log's. A file that's missing or unreadable is reported after 2 seconds, and one that appears is read from its start.
 - A copy's repeated lines get new line numbers, and excluded ones stay excluded. Of several copies that come during a flood, only the newest is read. A file that's renamed back within its 5 minutes is read on from where it was.
 - What's written and truncated away before it can be read is lost, as is a file that takes the log's name and loses it again between two looks, which are about a quarter of a second apart at most. So is a rewrite that leaves the last 4 KB that were read just as they were.
 - At the start, a missing file is waited for, and any other that can't be read ends the program with 1. Only regular files are followed.

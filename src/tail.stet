@@ -150,6 +150,7 @@ fn Tail.move_on(edit self, now: MonotonicTime, edit news: News) {
   }
 
   if take replace(edit @current, next) is some(previous) {
+    if @replaced.size == max_replaced { @close_quietest(edit news) }
     @replaced.push(Cursor { ..previous, last_growth: now })
     news.events.push(:notice(:replaced))
     @trouble = none
@@ -161,6 +162,12 @@ fn Tail.move_on(edit self, now: MonotonicTime, edit news: News) {
   if edit @current is some(cursor) and cursor.offset < cursor.copied_size {
     cursor.read(now, edit news)
   }
+}
+
+fn Tail.close_quietest(edit self, edit news: News) {
+  index = @replaced.find_min_by(cursor => cursor.last_growth) else return
+  @replaced[index].flush(edit news)
+  _ = @replaced.remove(index)
 }
 
 fn Cursor.open(path: Path, now: MonotonicTime) -> Cursor {

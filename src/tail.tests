@@ -1,3 +1,4 @@
+import sim
 import system { FakeDisk }
 import tasks
 
@@ -139,6 +140,22 @@ test "a log that's replaced again and again doesn't keep every file open" {
   }
 
   expect tail.replaced.size <= 100
+}
+
+test "of too many replaced files, it's the quietest that's closed, and its last line is kept" {
+  sim.set_max_delay(0ms)  // All of this has to take under 2 seconds, or "half" would come sooner.
+  append("log", "")
+  var tail = follow(), found = List<Text>()
+  io.rename("log", "log.1")
+  for index in 0..=max_replaced {
+    io.save("log", if index == 0 { "half" } else { "" })
+    append("log.1", "{index}\n")
+    found = tail.catch_up()
+    _ = tasks.sleep(10ms)
+  }
+
+  append("log.1", "late\n")
+  expect found + tail.catch_up() == ["{max_replaced}", "half", "[replaced]", "late"]
 }
 
 test "a replacement that can't be opened is reported, and read once it can be" {
