@@ -1,4 +1,5 @@
 // One log's waiting lines. A line leaves only by taking its turn, or by being counted.
+import cost
 import ./triage { Topic }
 
 pub type Estimate = Duration where it >= 0s
@@ -164,6 +165,9 @@ pub spec fn Lane.least_micros(self) -> Int {
 pub fn Lane.time(self) -> Duration {
   claim covers(result, @least_micros())
   claim if @lines.first() is some(first) { result >= first.time_alone }
+
+  // This is asked for each line that's read, so it mustn't take longer as more are waiting.
+  claim cost.steps() <= 1
 
   var total = 0s
   for index, line in @lines {
