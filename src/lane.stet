@@ -36,7 +36,12 @@ pub spec fn Turn.size(self) -> Int {
   counted(@summary) + if @line is none { 0 } else { 1 }
 }
 
-pub type Lane { pub readonly lines: List<Line> = [], pub readonly summary: Summary? = none }
+pub type Lane {
+  pub readonly lines: List<Line> = [],
+  pub readonly summary: Summary? = none,
+  micros: Int = 0,  // how long the lines would take to say
+}
+  claim @micros == total_micros(@lines)
 
 pub fn Lane.new() -> Lane { Lane {} }
 
@@ -54,7 +59,32 @@ pub fn Lane.add(edit self, take line: Line) {
   }
 
   if @find_topic(line.topic) is some(index) { @withdraw(index, :outdated) }
-  @lines.push(line)
+  @insert_line(@lines.size, line)
+}
+
+// A line's time depends on the one before it, so these two also change that of the one after.
+fn Lane.insert_line(edit self, index: Size, take line: Line) {
+  require index <= @lines.size
+  claim @lines == (old @lines)[..index] + [line] + (old @lines)[index..]
+
+  spec shorter = @lines
+  @micros -= micros_at(@lines, index)
+  @lines.insert(index, line)
+  @micros += micros_at(@lines, index) + micros_at(@lines, index + 1)
+  proof total_without_line(@lines, index, shorter)
+}
+
+fn Lane.remove_line(edit self, index: Size) -> Line {
+  require index < @lines.size
+  claim @lines == (old @lines)[..index] + (old @lines)[index + 1..]
+  claim result == (old @lines)[index]
+
+  spec longer = @lines
+  @micros -= micros_at(@lines, index) + micros_at(@lines, index + 1)
+  line = @lines.remove(index)
+  @micros += micros_at(@lines, index)
+  proof total_without_line(longer, index, @lines)
+  line
 }
 
 // Counts a line that has been taken in before, without queueing it.
@@ -73,7 +103,7 @@ pub fn Lane.withdraw(edit self, index: Size, reason: Reason) {
   claim @owed() == old @owed()
   claim @lines == (old @lines)[..index] + (old @lines)[index + 1..]
 
-  line = @lines.remove(index)
+  line = @remove_line(index)
   @count(summary_of(line, reason))
 }
 
@@ -122,7 +152,7 @@ pub fn Lane.take_turn(edit self) -> Turn {
   claim result.line == (old @lines).first()
 
   if @lines.is_empty() { return Turn { summary: @summary.take(), line: none } }
-  line = @lines.remove(0)
+  line = @remove_line(0)
   is_due = @summary is some(summary) and summary.first_arrival < line.arrival
   Turn { summary: if is_due { @summary.take() } else { none }, line }
 }
@@ -139,7 +169,7 @@ pub fn Lane.retry(edit self, take turn: Turn) {
   if turn.summary is some(summary) { @count(summary) }
   line = take turn.line else return
   if @find_topic(line.topic) is none {
-    @lines.insert(0, line)
+    @insert_line(0, line)
   } else {
     @count(summary_of(line, :outdated))
   }
@@ -169,11 +199,35 @@ pub fn Lane.time(self) -> Duration {
   // This is asked for each line that's read, so it mustn't take longer as more are waiting.
   claim cost.steps() <= 1
 
-  var total = 0s
-  for index, line in @lines {
-    is_in_a_row = index > 0 and @lines[index - 1].arrival + 1 == line.arrival
-    total += if is_in_a_row { line.time_in_a_row } else { line.time_alone }
-  }
+  proof total_is_enough(@lines)
+  @micros * 1us
+}
 
-  total
+// How long the line at this index takes to say where it is, or 0 if there's none.
+fn micros_at(lines: [Line], index: Int) -> Int {
+  line = lines.get(index) else return 0
+  is_in_a_row = index > 0 and lines[index - 1].arrival + 1 == line.arrival
+  (if is_in_a_row { line.time_in_a_row } else { line.time_alone }).micros()
+}
+
+spec fn total_micros(lines: [Line]) -> Int {
+  if lines.is_empty() { return 0 }
+  total_micros(lines[..lines.size - 1]) + micros_at(lines, lines.size - 1)
+}
+
+proof fn total_without_line(longer: [Line], index: Int, shorter: [Line]) {
+  require 0 <= index < longer.size, shorter == longer[..index] + longer[index + 1..]
+  claim total_micros(longer) - micros_at(longer, index) - micros_at(longer, index + 1)
+    == total_micros(shorter) - micros_at(shorter, index)
+
+  if index < shorter.size {
+    total_without_line(longer[..longer.size - 1], index, shorter[..shorter.size - 1])
+  }
+}
+
+proof fn total_is_enough(lines: [Line]) {
+  claim total_micros(lines) >= lines.sum(line => min(line.time_alone, line.time_in_a_row).micros())
+  claim if lines.first() is some(first) { total_micros(lines) >= first.time_alone.micros() }
+
+  if not lines.is_empty() { total_is_enough(lines[..lines.size - 1]) }
 }
