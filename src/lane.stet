@@ -67,11 +67,9 @@ fn Lane.insert_line(edit self, index: Size, take line: Line) {
   require index <= @lines.size
   claim @lines == (old @lines)[..index] + [line] + (old @lines)[index..]
 
-  spec shorter = @lines
   @micros -= micros_at(@lines, index)
   @lines.insert(index, line)
   @micros += micros_at(@lines, index) + micros_at(@lines, index + 1)
-  proof total_without_line(@lines, index, shorter)
 }
 
 fn Lane.remove_line(edit self, index: Size) -> Line {
@@ -79,11 +77,9 @@ fn Lane.remove_line(edit self, index: Size) -> Line {
   claim @lines == (old @lines)[..index] + (old @lines)[index + 1..]
   claim result == (old @lines)[index]
 
-  spec longer = @lines
   @micros -= micros_at(@lines, index) + micros_at(@lines, index + 1)
   line = @lines.remove(index)
   @micros += micros_at(@lines, index)
-  proof total_without_line(longer, index, @lines)
   line
 }
 
@@ -199,7 +195,6 @@ pub fn Lane.time(self) -> Duration {
   // This is asked for each line that's read, so it mustn't take longer as more are waiting.
   claim cost.steps() <= 1
 
-  proof total_is_enough(@lines)
   @micros * 1us
 }
 
@@ -213,21 +208,4 @@ fn micros_at(lines: [Line], index: Int) -> Int {
 spec fn total_micros(lines: [Line]) -> Int {
   if lines.is_empty() { return 0 }
   total_micros(lines[..lines.size - 1]) + micros_at(lines, lines.size - 1)
-}
-
-proof fn total_without_line(longer: [Line], index: Int, shorter: [Line]) {
-  require 0 <= index < longer.size, shorter == longer[..index] + longer[index + 1..]
-  claim total_micros(longer) - micros_at(longer, index) - micros_at(longer, index + 1)
-    == total_micros(shorter) - micros_at(shorter, index)
-
-  if index < shorter.size {
-    total_without_line(longer[..longer.size - 1], index, shorter[..shorter.size - 1])
-  }
-}
-
-proof fn total_is_enough(lines: [Line]) {
-  claim total_micros(lines) >= lines.sum(line => min(line.time_alone, line.time_in_a_row).micros())
-  claim if lines.first() is some(first) { total_micros(lines) >= first.time_alone.micros() }
-
-  if not lines.is_empty() { total_is_enough(lines[..lines.size - 1]) }
 }
