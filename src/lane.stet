@@ -189,6 +189,7 @@ pub spec fn Lane.least_micros(self) -> Int {
 
 // How long the lines would take to say.
 pub fn Lane.time(self) -> Duration {
+  claim result.micros() == min(total_micros(@lines), 1 << 60)
   claim covers(result, @least_micros())
   claim if @lines.first() is some(first) { result >= first.time_alone }
 
