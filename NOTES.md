@@ -1,6 +1,21 @@
 # Notes
 
 ## Open questions
+- **Should a log that's rewritten with the same text be read again?** If `echo error > build.log` is
+  run twice, she hears nothing the second time, since the file is never seen empty. That's so of any
+  quick rewrite that leaves the last 4 KB that were read as they were. Going by the file's time would
+  catch it, but a `touch` would then have the whole log read again.
+- **May a progress message supersede one with other numbers or paths?** It does, so that
+  "[4/10] Compiling b.c" withdraws a.c. But "test 4/10 exit code 0" then withdraws "test 3/10 exit
+  code 1", and "3% full on /boot" withdraws "99% full on /var". Only `-u` protects those. The
+  alternative is to supersede less, and leave the rest to `-p`.
+- **Should changed words say where they go?** They don't, to save time. So after "5 passed, 0 failed",
+  "now 3" could be either number, and she has to ask for the line.
+- **Should an urgent line wait for a phrase that can't be cut short?** Without `--say`, or with a
+  command that returns at once, it waits out the last phrase's estimate, which can be over 20 seconds.
+  Sending it sooner would queue it behind that phrase, or cut off one that has counted as heard.
+- **Should earshot's counts and news have a cue of their own?** A line that reads "3 skipped",
+  "file truncated" or "urgent, ..." sounds just like them. A cue would make each of them longer.
 - **May a flood of urgent lines be counted instead of read?** The brief says that they're never
   *silently* dropped, and also that the queue is short. So they have a longer queue of their own.
   When that overflows, she hears a log's first ones, how many were skipped, and its newest.
@@ -11,9 +26,10 @@
   and wrote the same lines. So they're counted ("2 repeated", "1 urgent repeated"), and neither read
   out again nor passed over in silence.
 - **How far should rule 7 go to recognize old lines?** A replacement only counts as a copy if, when
-  it's first seen, it begins with all that the old file held. Any other file is read out
-  as a new log, and so is all that a truncation leaves. So she does hear old lines twice from a log
-  that's trimmed, cut partway back or copied in slowly. Each looks like a new run that she'd want to hear.
+  its turn comes, it begins with all that the old file held. Any other file is read out as a new log,
+  and so is all that a truncation leaves. So she does hear old lines twice from a log that's trimmed,
+  edited, cut partway back or copied in slowly. Each looks like a new run that she'd want to hear.
+  She also does if she follows both app.log and app.log.1, which is the name that it's rotated to.
 
 ## Rules that must always hold
 1. An urgent line goes before everything else, and I'm told if one is ever skipped.
@@ -29,8 +45,10 @@
 - A carriage return ends a line. A line with no ending is taken after 2 quiet seconds, and if it then grows, all of it is taken again as a new line.
 - A replaced file is followed until it has been quiet for 5 minutes, or until it's the quietest of more than 100 of one log's. A file that's missing or unreadable is reported after 2 seconds, and one that appears is read from its start.
 - A copy's repeated lines get new line numbers, and excluded ones stay excluded. Of several copies that come during a flood, only the newest is read. A file that's renamed back within its 5 minutes is read on from where it was.
-- What's written and truncated away before it can be read is lost, as is a file that takes the log's name and loses it again between two looks, which are about a quarter of a second apart at most. So is a rewrite that leaves the last 4 KB that were read just as they were.
+- What's written and truncated away before it can be read is lost, as is a file that takes the log's name and loses it again between two polls, about a quarter of a second apart.
 - At the start, a missing file is waited for, and any other that can't be read ends the program with 1. Only regular files are followed.
+- Of a line that's half written at the start, only the last 4 KB are taken in.
+- Logs are read as UTF-8. Patterns don't match in a UTF-16 log, and a byte order mark is part of the first line.
 - A log is called by its file name, without .log or .txt, and with folders or a number if two would sound the same. A name's case doesn't matter in a request.
 - Colors are ignored in patterns and lines alike, and in both a tab or another control character is a space.
 - Colors and a leading timestamp aren't spoken, and a run of four or more of one sign is said as one. A line that's empty or only spaces is "blank".

@@ -12,7 +12,9 @@ You'll hear phrases like these:
     server: urgent, ERROR no database
     build: 240 skipped, 12 outdated. linking 80%
 
-A log is named whenever it changes. "now" begins the words that differ from the line that you just heard, and "same" means that none do. Neither comes straight after a log's name, so a line that itself begins with one of them, or with a log's name, always has its own log named first. Files are followed by name from their ends, through truncation, rotation and removal. If a file is replaced by a copy that begins with all its old lines, those are only counted, as in "2 repeated". A copy that's trimmed, or still incomplete when it takes the log's name, is read out as a new log, and so is whatever a truncation leaves.
+A log is named whenever it changes. "now" begins the words that differ from the line that you just heard, with "without" or "instead of" before ones that are gone, and "same" means that none differ. A line that follows a log's name is always said in full. So the log is also named before a line that itself begins with "now", "same" or a log's name.
+
+Files are followed by name from their ends, through truncation, rotation and removal. If a file is replaced by a copy that begins with all its old lines, those are only counted, as in "2 repeated". A copy that's trimmed, edited, or still incomplete when it takes the log's name, is read out as a new log, and so is whatever a truncation leaves. A file that's rewritten in place within a few milliseconds, with the same last 4 KB, goes unnoticed.
 
 ## Options
 - `--say COMMAND` is a shell command that's run for each phrase, and gets it as its input. It's best if it ends when the speech does, as `spd-say -w -e` does. Without it, phrases are printed at speaking pace, for a screen reader.
@@ -24,7 +26,7 @@ A log is named whenever it changes. "now" begins the words that differ from the 
 A pattern matches anywhere in a line, in either case. It isn't a regular expression: star is any text, question mark is one character, a bar separates choices, caret and dollar are the line's start and end, and a backslash makes any of those literal.
 
 ## Requests
-Type one and press Enter. The first letters are enough.
+Type one and press Enter. The first letters are enough, but `l`, `s` and `h` alone mean `last`, `skipped` and `hush`.
 
 - `last`, or just Enter: the original of the last line spoken. `last 3` goes further back.
 - `skipped`: the first line that the last summary counted. `skipped 2` goes further back.
@@ -48,7 +50,7 @@ The proofs begin where a line has been read from its file, and end where a phras
 - There's always a next phrase while a line is still to be told. A phrase that summarizes lines has their counts in it.
 - A line only counts as told once its phrase has ended without being cut short, and the speech command, if there is one, has exited with 0. On the way out, a phrase that's printed on standard error counts too.
 - When following ends, even with an error, no line that was read is left untold. That doesn't cover a panic or a kill.
-- Only your own pattern excludes a line, and a progress message only supersedes one on the same topic.
+- Only your own pattern excludes a line, and a progress message only supersedes one on the same topic. Lines whose numbers or paths differ can be on the same topic, so use `-u` for a failure that only shows in a number.
 
 **Urgent lines go first.**
 - A line that matches an urgent pattern is never treated as excluded or as progress.
@@ -71,6 +73,6 @@ Reading the files through truncation and replacement, recognizing a copy, matchi
 
 - src/listener.tests works out each line of a generated session from the spoken text, and times the phrases.
 - src/sessions.tests runs the whole program while its logs are written, truncated, rotated and copied. Each line has to be told once, and to come back when it's asked for.
-- The scripts in test/ use real files and processes, and a flood of a million lines.
+- The scripts in test/ use real files and processes, a flood of a million lines, and a backlog of half a million.
 
 The tests use stand-ins for a speech program, and it hasn't been tried with a real one. The socket's other user is simulated.
