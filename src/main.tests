@@ -123,6 +123,55 @@ test "a build that's run again and fails in just the same way isn't passed over"
   })
 }
 
+// Follows build.log alone, with speech so quick that nothing is skipped.
+fn with_quick_speech(text: Str, options: Str, scene: fn(HostProcess)) {
+  scenarios.run(main, autostart: false, files: [("build.log", text)], () => {
+    earshot = start_command("follow build.log --rate 100000 --backlog 1h {options}")
+    wait(1s)
+    scene(earshot)
+  })
+}
+
+// Truncates build.log and writes it again, too quickly for it to be seen empty.
+fn rewrite_log(text: Str) {
+  scenarios.main_host().run_function(() => {
+    {
+      file = io.open_to_write("build.log")
+      file.resize(0)
+      file.add(text)
+    } catch e {
+      panic("{e}")
+    }
+  })
+}
+
+test "a log that's rewritten with the same error is heard of each time" {
+  with_quick_speech("", "-u error", earshot => {
+    for count in 1..=3 {
+      rewrite_log("error: no database\n")
+      wait(1s)
+      expect phrases(earshot).size == count
+    }
+
+    expect phrases(earshot)
+      == ["build: urgent, error: no database", "1 urgent repeated", "1 urgent repeated"]
+  })
+}
+
+test "a report that's rewritten with one early line changed is new" {
+  passing = List.filled_by(600, index => "case {(index + 1).zero_pad(4)} PASS\n").join("")
+  with_quick_speech("", "-u fail -x pass", earshot => {
+    for report in [passing, passing.replace("0003 PASS", "0003 FAIL")] {
+      rewrite_log(report)
+      wait(1s)
+    }
+
+    expect phrases(earshot) == ["build: urgent, case 0003 FAIL", "build: file truncated"]
+    expect type_request(earshot, "line build 3") == "build line 3: case 0003 PASS\n"
+    expect type_request(earshot, "line build 603") == "build line 603: case 0003 FAIL\n"
+  })
+}
+
 // Has each phrase take this long to speak.
 fn set_speech(time: Duration, code: Int = 0) {
   Exec.scripts.clear()
