@@ -12,6 +12,7 @@ type Burst = Int where 1 <= it <= 8
 type Step =
   | write(Source, Sort, Burst)
   | truncate_after_half_line(Source, Sort)
+  | rewrite(Source)
   | rotate(Source)
   | replace_by_copy(Source, Sort)
   | hush
@@ -23,7 +24,7 @@ type Steps = List<Step> where it.size <= 10
 type Log {
   name: Text,
   in_file: List<Text> = [],
-  written: List<Text> = [],  // in order, with a copy's old lines again
+  written: List<Text> = [],  // in order, with a copy's or a rewrite's old lines again
 }
 
 fn Log.new_line(edit self, sort: Sort) -> Text {
@@ -49,6 +50,13 @@ fn take_step(step: Step, edit logs: [Log], earshot: HostProcess) {
       change_files(() => io.open_to_write("./{source.name}").add(half))
       change_files(() => io.open_to_write("./{source.name}").resize(0))
       logs[Int(source)].in_file.clear()
+    }
+    :rewrite(source) => {
+      edit log = logs[Int(source)]
+      log.written.extend(log.in_file)
+      text = log.in_file.map(line => "{line}\n").join("")
+      change_files(() => io.open_to_write("./{source.name}").write_at(0, text))
+      wait(500ms)  // If it grew any sooner, it would pass for an append.
     }
     :rotate(source) => {
       change_files(() => io.rename("./{source.name}", "rotated"))

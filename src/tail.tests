@@ -1,5 +1,5 @@
 import sim
-import system { FakeDisk }
+import system { FakeDisk, FileTime }
 import tasks
 
 with Fs, Disk, FileInfo, FileControl = FakeDisk.new()
@@ -64,6 +64,75 @@ test "a rewrite is noticed if it changes any of the last 4 KB" {
   rewrite("log", "b\n{ending}")
   expect tail.catch_up()[..2] == ["[truncated]", "b"]
 }
+
+fn touch(path: Path) {
+  file_details.set_metadata(io.open(path), modified: FileTime.of(Clock.now()))
+}
+
+// Returns all that's found in the next second.
+fn Tail.follow_for_a_second(edit self) -> List<Text> {
+  var found = @catch_up()
+  _ = tasks.sleep(1s)
+  found + @catch_up()
+}
+
+type Change =
+  | append
+  | slow_append
+  | touch
+  | chmod
+  | rewrite_same
+  | rewrite_line(at: u8, is_truncated_first: Bool)
+
+type Changes = List<Change> where it.size <= 5
+
+// The lines are long, so that a log may take several reads.
+test "each rewrite is told, and nothing else has an old line given out as new" (
+  count: LineCount,
+  from_start: Bool,
+  changes: Changes,
+) {
+  sim.set_max_delay(0ms)
+  var lines = List.filled_by(count, index => "{index} a {"x".repeat(20_000)}")
+  append("log", "{lines.join("\n")}\n")
+  var tail = follow(from_start)
+  expect tail.follow_for_a_second().size == if from_start { count } else { 0 }
+
+  for index, change in changes {
+    var expected = List<Text>()
+    match change {
+      :append | :slow_append => {
+        // Linux sets a file's time before its size, and the writer may be held up in between.
+        if change is :slow_append {
+          touch("log")
+          expect tail.catch_up().is_empty()
+          _ = tasks.sleep(300ms)
+          expect tail.catch_up().is_empty()
+        }
+
+        lines.push("{index} a")
+        append("log", "{index} a\n")
+        expected = ["{index} a"]
+      }
+      :chmod => file_details.chmod("log", 0o600)
+      :touch | :rewrite_same => {
+        if change is :touch { touch("log") } else { rewrite("log", io.read_text("log")) }
+        expected = lines.map(line => "[again {line}]")
+      }
+      :rewrite_line(at, is_truncated_first) => {
+        edit line = lines[at % lines.size]
+        line = if line.has('a') { line.replace("a", "b") } else { line.replace("b", "a") }
+        if is_truncated_first { rewrite("log", "") }
+        io.open_to_write("log").write_at(0, "{lines.join("\n")}\n")
+        expected = ["[truncated]"] + lines
+      }
+    }
+
+    expect tail.follow_for_a_second().map(brief) == expected.map(brief)
+  }
+}
+
+fn brief(found: Text) -> Text { found.trim_chars(ascii_set("x]")) }
 
 test "a line with no ending is given out once if its file is truncated" {
   append("log", "half")
