@@ -1,10 +1,6 @@
 # Notes
 
 ## Open questions
-- **Should a log that's rewritten with the same text be read again?** If `echo error > build.log` is
-  run twice, she hears nothing the second time, since the file is never seen empty. That's so of any
-  quick rewrite that leaves the last 4 KB that were read as they were. Going by the file's time would
-  catch it, but a `touch` would then have the whole log read again.
 - **May a progress message supersede one with other numbers or paths?** It does, so that
   "[4/10] Compiling b.c" withdraws a.c. But "test 4/10 exit code 0" then withdraws "test 3/10 exit
   code 1", and "3% full on /boot" withdraws "99% full on /var". Only `-u` protects those. The
@@ -40,11 +36,13 @@
 6. I can get any line back as it was written, even after its file is truncated or replaced.
 7. Truncating or replacing a log doesn't make me lose its new lines, or hear its old ones twice.
    The last open question says which old lines aren't recognized.
+8. When a log is rewritten, I hear its lines or their count, within the limits in README.md.
+9. A log that's only appended to or touched never has an old line read out again.
 
 ## Other rules
 - A carriage return ends a line. A line with no ending is taken after 2 quiet seconds, and if it then grows, all of it is taken again as a new line.
 - A replaced file is followed until it has been quiet for 5 minutes, or until it's the quietest of more than 100 of one log's. A file that's missing or unreadable is reported after 2 seconds, and one that appears is read from its start.
-- A copy's repeated lines get new line numbers, and excluded ones stay excluded. Of several copies that come during a flood, only the newest is read. A file that's renamed back within its 5 minutes is read on from where it was.
+- The repeated lines of a copy, a rewrite or a touch are all of the log's, even if it was followed from its end. They get new line numbers, and excluded ones stay excluded, so a rewrite that has no others is silent. Of several copies that come during a flood, only the newest is read. A file that's renamed back within its 5 minutes is read on from where it was.
 - What's written and truncated away before it can be read is lost, as is a file that takes the log's name and loses it again between two polls, about a quarter of a second apart.
 - At the start, a missing file is waited for, and any other that can't be read ends the program with 1. Only regular files are followed.
 - Of a line that's half written at the start, only the last 4 KB are taken in.

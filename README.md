@@ -14,7 +14,14 @@ You'll hear phrases like these:
 
 A log is named whenever it changes. "now" begins the words that differ from the line that you just heard, with "without" or "instead of" before ones that are gone, and "same" means that none differ. A line that follows a log's name is always said in full. So the log is also named before a line that itself begins with "now", "same" or a log's name.
 
-Files are followed by name from their ends, through truncation, rotation and removal. If a file is replaced by a copy that begins with all its old lines, those are only counted, as in "2 repeated". A copy that's trimmed, edited, or still incomplete when it takes the log's name, is read out as a new log, and so is whatever a truncation leaves. A file that's rewritten in place within a few milliseconds, with the same last 4 KB, goes unnoticed.
+Files are followed by name from their ends, through truncation, rotation and removal. If a file is replaced by a copy that begins with all its old lines, those are only counted, as in "2 repeated". A copy that's trimmed, edited, or still incomplete when it takes the log's name, is read out as a new log, and so is whatever a truncation leaves.
+
+A log that's rewritten in place to the same length is noticed, however quickly that's done. If its text differs anywhere, you hear "file truncated", and its lines are new. If it's the same, they're counted half a second later, as in "1 urgent repeated". `touch` gives that count too. These limits remain:
+- A rewrite that keeps the last 4 KB goes unnoticed if it leaves the file's time as it was, as it may within one tick of the disk's clock.
+- A rewrite passes for an append if it's longer, and keeps the last 4 KB that were read where they were. So does one of the same length, if the log grows before you've been told.
+- Rewrites that come within half a second of each other may give just one count.
+- A log that's followed from its end is read once in the background, at up to about 200 MB a second, to learn its text. Until that's done, a rewrite that only differs in the part that's left, and not in the last 4 KB, is counted as though it were the same.
+- An append sets the file's time before it adds its text. If it then fails, or is held up for half a second, it looks like `touch`, and gives the count.
 
 ## Options
 - `--say COMMAND` is a shell command that's run for each phrase, and gets it as its input. It's best if it ends when the speech does, as `spd-say -w -e` does. Without it, phrases are printed at speaking pace, for a screen reader.
@@ -69,10 +76,10 @@ The proofs begin where a line has been read from its file, and end where a phras
 Indexes, arithmetic and `require` lines that the compiler couldn't prove are checked as the program runs. If one fails, earshot stops with a panic, and doesn't say what was still waiting.
 
 ## What's only tested
-Reading the files through truncation and replacement, recognizing a copy, matching patterns, finding a progress message's topic, the wording of lines, the estimates of time, keeping and finding originals, the timing of speech and of interruptions, and signals.
+Reading the files through truncation and replacement, recognizing a copy or a rewrite, matching patterns, finding a progress message's topic, the wording of lines, the estimates of time, keeping and finding originals, the timing of speech and of interruptions, and signals.
 
 - src/listener.tests works out each line of a generated session from the spoken text, and times the phrases.
-- src/sessions.tests runs the whole program while its logs are written, truncated, rotated and copied. Each line has to be told once, and to come back when it's asked for.
-- The scripts in test/ use real files and processes, a flood of a million lines, and a backlog of half a million.
+- src/sessions.tests runs the whole program while its logs are written, truncated, rewritten, rotated and copied. Each line has to be told once, and to come back when it's asked for.
+- The scripts in test/ use real files and processes, appends to a 100 GB log, a flood of a million lines, and a backlog of half a million.
 
 The tests use stand-ins for a speech program, and it hasn't been tried with a real one. The socket's other user is simulated.

@@ -97,7 +97,8 @@ fn Follower.follow(edit self, edit requests: Requests) {
   while not @is_quitting and not tasks.is_canceled() {
     has_more = @read_logs()
     @speak()
-    pause = if has_more { 1ms } else { @time_to_next_round() }
+    is_surveying = @survey_logs()
+    pause = if has_more or is_surveying { 1ms } else { @time_to_next_round() }
     match edit requests {
       :typed(keyboard) => for text in @wait(pause, () => keyboard.wait()) { @handle_typed(text) }
       :called(switchboard) => for call in @wait(pause, () => switchboard.wait()) {
@@ -120,7 +121,15 @@ fn Follower.wait<R>(edit self, pause: Duration, wait_for_requests: fn() -> R) ->
 fn Follower.say_farewell(edit self, reading_time: Duration) {
   deadline = Clock.monotonic() + reading_time
   var has_unread = @read_logs()
-  while has_unread and Clock.monotonic() < deadline { has_unread = @read_logs() }
+  while Clock.monotonic() < deadline {
+    if not has_unread {
+      if not @tails.any(log => log.suspects_rewrite()) { break }
+      _ = tasks.sleep(poll_interval)
+    }
+
+    has_unread = @read_logs()
+  }
+
   for log in 0..@tails.size { @take_in(log, @tails[log].flush()) }
 
   @narrator.hush()
@@ -174,6 +183,16 @@ fn Follower.read_logs(edit self) -> Bool {
   }
 
   @save_originals()
+  has_more
+}
+
+// Surveys a piece of each log, and returns whether any has more.
+fn Follower.survey_logs(edit self) -> Bool {
+  var has_more = false
+  for edit log in @tails {
+    if log.survey() { has_more = true }
+  }
+
   has_more
 }
 

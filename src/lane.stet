@@ -18,7 +18,7 @@ pub type Reason = skipped | outdated | repeated
 pub data Summary {
   skipped: Size,
   outdated: Size,
-  repeated: Size = 0,  // in a copy of the file that they were first read from
+  repeated: Size = 0,  // in a copy or a rewrite of the file that they were first read from
   // The earliest of them.
   first_number: Size,
   first_arrival: Size,

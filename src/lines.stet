@@ -33,10 +33,13 @@ pub fn Splitter.push(edit self, bytes: [u8]) -> List<List<u8>> {
   lines
 }
 
+// Whether there's a line with no ending that hasn't been given out.
+pub fn Splitter.is_waiting(self) -> Bool { not @is_given_out and not @unfinished.is_empty() }
+
 // Returns the line that has no ending yet, unless it has been given out already. If it grows, all
 // of it is given out again, so that an urgent word isn't missed for having come in two halves.
 pub fn Splitter.flush(edit self) -> List<u8>? {
-  if @is_given_out or @unfinished.is_empty() { return none }
+  if not @is_waiting() { return none }
   @is_given_out = true
   @unfinished
 }

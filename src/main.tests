@@ -166,9 +166,26 @@ test "a report that's rewritten with one early line changed is new" {
       wait(1s)
     }
 
-    expect phrases(earshot) == ["build: urgent, case 0003 FAIL", "build: file truncated"]
+    expect phrases(earshot) == ["build: file truncated", "urgent, case 0003 FAIL"]
     expect type_request(earshot, "line build 3") == "build line 3: case 0003 PASS\n"
     expect type_request(earshot, "line build 603") == "build line 603: case 0003 FAIL\n"
+  })
+}
+
+test "a change at the start of a long log that was followed from its end is new" {
+  rest = "{"pass ".repeat(200)}\n".repeat(2_000)
+  with_quick_speech("a pass\n{rest}", "-u fail -x pass", earshot => {
+    rewrite_log("a fail\n{rest}")
+    wait(1s)
+    expect phrases(earshot) == ["build: file truncated", "urgent, a fail"]
+  })
+}
+
+test "on the way out, a rewrite that has only just happened is counted" {
+  with_quick_speech("error\n", "-u error", earshot => {
+    rewrite_log("error\n")
+    earshot.type_text("quit\n")
+    expect earshot.wait_for_exit(2s) == 0 and phrases(earshot) == ["build: 1 urgent repeated"]
   })
 }
 

@@ -72,7 +72,7 @@ pub fn Narrator.new(take names: List<Text>, pace: Pace) -> Narrator {
   Narrator { names, rate: pace.rate, urgent, ordinary }
 }
 
-// A repeat is a line from a copy of the log's old file. It's counted, and not read out again.
+// A repeat is a line that the log held before it was copied or rewritten. It's only counted.
 pub fn Narrator.receive(
   edit self,
   log: Size,

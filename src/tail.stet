@@ -1,6 +1,8 @@
 // Follows one log by its name, through truncation, replacement and removal.
+import crc
 import file_details
 import io
+import system { FileTime }
 import ./lines { Splitter }
 
 // One poll reads this much of a file, so that a flood in one log can't hold up the others.
@@ -9,6 +11,10 @@ const chunk_bytes = 256 << 10
 // This much of what was last read is read again each time. If it has changed, the file was
 // truncated, even though it may have grown past its old size since.
 const overlap_bytes = 4096
+
+// Linux sets a file's time before it adds to it, and the writer may be held up in between. So a
+// file only counts as rewritten with the same text if it doesn't grow for this long.
+const growth_wait = 500ms
 
 // How long a line waits for its ending before it's given out without one.
 const unfinished_wait = 2s
@@ -32,22 +38,40 @@ pub table Notice | words: Str {
   found          | "file found"
 }
 
-// A repeat is a line that was in the old file too, when a log is replaced by a copy of itself. It's
-// still given out, since a build that's run again may write just the same lines.
+// A repeat is a line that was there before, when a log is replaced by a copy of itself or rewritten
+// with the same text. It's still given out, since a build that's run again may write just the same
+// lines.
 pub type Event = line(List<u8>) | repeat(List<u8>) | notice(Notice)
 
 // What one poll found, in order. With `has_more`, poll again without waiting.
 pub data News { events: List<Event> = [], has_more: Bool = false }
+
+// Stands for the first `size` bytes of a file.
+type Checksum { size: Size = 0, sum: u64 = 0 }
+
+fn Checksum.add(edit self, bytes: [u8]) {
+  @sum = crc.crc64(@sum, bytes)
+  @size += bytes.size
+}
+
+// A file's time has changed and its size hasn't, so it may have been rewritten.
+type Suspicion { since: MonotonicTime, reread: Checksum = Checksum {} }
 
 // An open file, and how far it has been read.
 type Cursor {
   file: io.File,
   identity: io.Stat,
   last_growth: MonotonicTime,
+  // As they were at the last poll. Nothing past that size is read, or a rewrite could pass for the
+  // append that brought it there.
+  size: Size = 0,
+  modified: FileTime,
   offset: Size = 0,
   overlap: List<u8> = [],  // the bytes just before `offset`
   splitter: Splitter = Splitter.new(),
-  copied_size: Size = 0,  // how much of the file's start is a copy of the one that it replaced
+  copied_size: Size = 0,  // how much of the file's start is a copy of what the log held before
+  checksum: Checksum = Checksum {},  // of all that has been read or skipped, once it's surveyed
+  suspicion: Suspicion? = none,
 }
 
 // A file that has taken the log's name, and is waiting for the older ones to be read.
@@ -93,6 +117,23 @@ pub fn Tail.poll(edit self, now: MonotonicTime) -> News {
   if trouble != @trouble { news.events.push(:notice(trouble else :found)) }
   @trouble = trouble
   news
+}
+
+// Reads a piece of what was skipped at the start, so that a rewrite of it can be told from a touch.
+// Returns whether to call again without waiting. It's left until now so as not to delay new lines.
+pub fn Tail.survey(edit self) -> Bool {
+  edit cursor = @current else return false
+  if cursor.checksum.size >= cursor.offset { return false }
+
+  // If the file can't be read, the next poll reports that.
+  bytes = cursor.chunk_after(cursor.checksum, cursor.offset) catch _ { return false }
+  cursor.checksum.add(bytes)
+  not bytes.is_empty()
+}
+
+// Whether a later poll may count a rewrite that has already happened.
+pub fn Tail.suspects_rewrite(self) -> Bool {
+  @current?.suspicion is not none or @replaced.any(cursor => cursor.suspicion is not none)
 }
 
 // Gives out the lines that are still waiting for their endings.
@@ -146,6 +187,7 @@ fn Tail.move_on(edit self, now: MonotonicTime, edit news: News) {
     next = @replaced.remove(index)  // It was renamed back, and its old lines have been read.
   } else if edit @current is some(cursor) and next.is_copy_of(cursor, cursor.offset) {
     next.copied_size = cursor.offset
+    next.checksum = cursor.checksum
     cursor.flush(edit news)  // If this line gets its ending, it will be in the copy.
   }
 
@@ -173,13 +215,14 @@ fn Tail.close_quietest(edit self, edit news: News) {
 fn Cursor.open(path: Path, now: MonotonicTime) -> Cursor {
   file = file_details.open_regular_file(path)
   identity = file.stat()
-  Cursor { file, identity, last_growth: now }
+  Cursor { file, identity, last_growth: now, modified: identity.modified }
 }
 
 // Skips what's there already, but keeps the start of a line that's still being written.
 fn Cursor.skip_to_end(edit self) {
-  start = max(@file.size() - overlap_bytes, 0)
-  @overlap = @read_from(start, overlap_bytes)
+  @size = @identity.size
+  start = max(@size - overlap_bytes, 0)
+  @overlap = @read_from(start, @size - start)
   @offset = start + @overlap.size
   _ = @splitter.push(@overlap)
   _ = @splitter.flush()
@@ -207,25 +250,46 @@ fn Cursor.read_from(self, start: Int, max_bytes: Size) -> List<u8> {
   bytes
 }
 
-fn Cursor.read(edit self, now: MonotonicTime, edit news: News) {
-  is_repeat = @offset < @copied_size
-  wanted = if is_repeat { min(@copied_size - @offset, chunk_bytes) } else { chunk_bytes }
+// The next bytes to add to a checksum that's to stop at `end`.
+fn Cursor.chunk_after(self, checksum: Checksum, end: Size) -> List<u8> {
+  @read_from(checksum.size, min(end - checksum.size, chunk_bytes))
+}
 
-  // One read covers the old bytes and the new, so a truncation can't fall between the two.
-  bytes = @read_from(@offset - @overlap.size, @overlap.size + wanted) catch e {
+fn Cursor.read(edit self, now: MonotonicTime, edit news: News) {
+  @read_chunk(now, edit news) catch e {
     @flush_if_quiet(now, edit news)
     fail e
   }
+}
 
+fn Cursor.read_chunk(edit self, now: MonotonicTime, edit news: News) {
+  stat = @file.stat()
+  if stat.size < @size { return @restart(edit news) }
+  @note_change(stat, now)
+
+  is_repeat = @offset < @copied_size
+  end = if is_repeat { min(@copied_size, @size) } else { @size }
+
+  // One read covers the old bytes and the new, so a truncation can't fall between the two.
+  bytes = @read_from(@offset - @overlap.size, @overlap.size + min(end - @offset, chunk_bytes))
   added = bytes.strip_prefix(@overlap) else return @restart(edit news)
-  if added.is_empty() { return @flush_if_quiet(now, edit news) }
+  if added.is_empty() {
+    @flush_if_quiet(now, edit news)
+
+    // This waits for the end of the file, or a log that's often touched might never be read to it.
+    return @check_suspicion(now, edit news)
+  }
 
   for line in take @splitter.push(added) {
     news.events.push(if is_repeat { :repeat(line) } else { :line(line) })
   }
 
-  if added.size == wanted { news.has_more = true }
+  if @offset <= @checksum.size < @offset + added.size {
+    @checksum.add(added[@checksum.size - @offset..])
+  }
+
   @offset += added.size
+  if @offset < @size { news.has_more = true }
   @overlap = bytes.last_items(overlap_bytes)
   @last_growth = now
   if @offset == @copied_size and take @splitter.flush() is some(line) {
@@ -233,13 +297,49 @@ fn Cursor.read(edit self, now: MonotonicTime, edit news: News) {
   }
 }
 
+fn Cursor.note_change(edit self, stat: io.Stat, now: MonotonicTime) {
+  if stat.size > @size {
+    @suspicion = none
+  } else if stat.modified != @modified {
+    @suspicion = Suspicion { since: @suspicion?.since else now }
+  }
+
+  @size = stat.size
+  @modified = stat.modified
+}
+
+// Reads a piece of the file again, if it may have been rewritten. Its lines are new if its text
+// turns out to differ, and are otherwise repeats, since it may only have been touched.
+fn Cursor.check_suspicion(edit self, now: MonotonicTime, edit news: News) {
+  var suspicion = @suspicion else return
+  bytes = @chunk_after(suspicion.reread, @checksum.size)
+  suspicion.reread.add(bytes)
+  @suspicion = suspicion
+
+  if suspicion.reread.size < @checksum.size and not bytes.is_empty() {
+    news.has_more = true
+  } else if suspicion.reread != @checksum {
+    @restart(edit news)
+  } else if now - suspicion.since >= growth_wait and not @splitter.is_waiting() {
+    @copied_size = @offset
+    @rewind(edit news)
+  }
+}
+
 fn Cursor.restart(edit self, edit news: News) {
   @flush(edit news)
+  @rewind(edit news)
+  @size = 0
+  @copied_size = 0
+  @checksum = Checksum {}
+  news.events.push(:notice(:truncated))
+}
+
+fn Cursor.rewind(edit self, edit news: News) {
   @splitter = Splitter.new()
   @offset = 0
-  @copied_size = 0
   @overlap.clear()
-  news.events.push(:notice(:truncated))
+  @suspicion = none
   news.has_more = true
 }
 

@@ -66,12 +66,13 @@ test "a rewrite is noticed if it changes any of the last 4 KB" {
 }
 
 fn touch(path: Path) {
-  file_details.set_metadata(io.open(path), modified: FileTime.of(Clock.now()))
+  file_details.set_metadata(io.open_to_write(path), modified: FileTime.of(Clock.now()))
 }
 
 // Returns all that's found in the next second.
 fn Tail.follow_for_a_second(edit self) -> List<Text> {
   var found = @catch_up()
+  while @survey() {}
   _ = tasks.sleep(1s)
   found + @catch_up()
 }
@@ -133,6 +134,80 @@ test "each rewrite is told, and nothing else has an old line given out as new" (
 }
 
 fn brief(found: Text) -> Text { found.trim_chars(ascii_set("x]")) }
+
+test "a log that's rewritten again and again is counted while that goes on" {
+  append("log", "error\n")
+  var tail = follow(), found = List<Text>()
+  for _ in 0..7 {
+    _ = tasks.sleep(100ms)
+    rewrite("log", "error\n")
+    found.append(tail.catch_up())
+  }
+
+  expect found.has("[again error]")
+}
+
+test "until what was skipped has been surveyed, a rewrite of it is counted" {
+  ending = "x".repeat(5_000)
+  append("log", "a\n{ending}\n")
+  var tail = follow()
+  _ = tasks.sleep(1s)
+  rewrite("log", "b\n{ending}\n")
+  expect tail.catch_up().is_empty()
+  _ = tasks.sleep(1s)
+  expect tail.catch_up() == ["[again b]", "[again {ending}]"]
+}
+
+test "a rewrite is noticed while the log is still being read" {
+  filler = "{"x".repeat(2 * chunk_bytes)}\n"
+  append("log", "a\n{filler}{filler}")
+  var tail = follow(from_start: true)
+  expect tail.poll(Clock.monotonic()).events == [:line("a".bytes)]
+  _ = tasks.sleep(10ms)
+  rewrite("log", "b\n{filler}")
+  if each(true, false) { _ = tail.poll(Clock.monotonic()).has_more }
+  append("log", filler)
+  expect tail.follow_for_a_second().has("b")
+}
+
+test "a line that changes while its log's repeats are being counted is new" {
+  filler = "{"x".repeat(3 * chunk_bytes)}\n"
+  append("log", "{filler}a\n{filler}")
+  var tail = follow(from_start: true)
+  _ = tail.catch_up()
+  _ = tasks.sleep(1s)
+  if each(true, false) {
+    io.save("log", io.read("log"))
+  } else {
+    touch("log")
+    _ = tail.catch_up()
+    _ = tasks.sleep(1s)
+  }
+
+  expect tail.poll(Clock.monotonic()).has_more
+  _ = tasks.sleep(10ms)
+  rewrite("log", "{filler}b\n{filler}")
+  expect tail.follow_for_a_second().map(brief).last_items(4) == ["[truncated", "", "b", ""]
+}
+
+test "a touch doesn't have half a line given out early" {
+  append("log", "hal")
+  var tail = follow(from_start: true)
+  _ = tail.catch_up()
+  _ = tasks.sleep(10ms)
+  touch("log")
+  expect tail.follow_for_a_second().is_empty()
+  append("log", "f\n")
+  expect tail.follow_for_a_second() == ["half"]
+}
+
+test "a line with no ending is counted if its log is rewritten" {
+  append("log", "error")
+  var tail = follow(from_start: true)
+  expect tail.follow_for_a_second().is_empty()
+  rewrite("log", "error")
+  expect tail.follow_for_a_second() == ["error", "[again error]"]
+}
 
 test "a line with no ending is given out once if its file is truncated" {
   append("log", "half")

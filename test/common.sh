@@ -17,6 +17,16 @@ follow() {
   trap 'kill $earshot 2> /dev/null || true' EXIT
 }
 
+# Waits up to 60 seconds for the follower to answer on the socket `sock`.
+wait_until_following() {
+  for _ in $(seq 600); do
+    if "$PROGRAM" ask --socket sock status > /dev/null 2>&1; then return; fi
+    sleep 0.1
+  done
+  echo 'the follower never answered'
+  exit 1
+}
+
 expect_equal() {
   [ "$1" = "$2" ] || { echo "expected '$2', but got '$1'"; exit 1; }
 }
