@@ -189,6 +189,22 @@ test "on the way out, a rewrite that has only just happened is counted" {
   })
 }
 
+test "a bar that erases itself is heard as its progress" {
+  text = "downloading 10%\r      \rdownloading 20%\r\u{1b}[K\rdownloading 30%\r      \rdone\n"
+  with_quick_speech(text, "--from-start", earshot => {
+    wait(5s)
+    expect phrases(earshot) == ["build: 2 outdated. downloading 30%", "done"]
+    expect type_request(earshot, "line build 4") == "build line 4: done\n"
+  })
+}
+
+test "a blank line that ends in a carriage return and a line feed is heard" {
+  with_quick_speech("alpha\r\n  \r\n\r\nbeta\r\n", "--from-start", earshot => {
+    wait(5s)
+    expect phrases(earshot) == ["build: alpha", "blank", "blank", "beta"]
+  })
+}
+
 // Has each phrase take this long to speak.
 fn set_speech(time: Duration, code: Int = 0) {
   Exec.scripts.clear()
