@@ -24,6 +24,10 @@ test "the ending of a line that was given out isn't another line" {
 
 table Symbol | text: Str {
   letter     | "a"
+  space      | " "
+  tab        | "\t"
+  erase      | "\u{1b}[2K"
+  restore    | "\u{1b}8"
   feed       | "\n"
   carriage   | "\r"
   zero       | "\0"
@@ -32,4 +36,43 @@ table Symbol | text: Str {
 test "the lines don't depend on how the bytes were divided" (pieces: List<List<Symbol>>) {
   texts = pieces.map(piece => piece.map(symbol => symbol.text).join(""))
   expect split(texts.map(text => text[..])) == split([texts.join("")])
+}
+
+// The lines that she should get from a whole text, where "a" is the only word.
+fn lines_in(text: Str) -> List<Text> {
+  var lines = List<Text>()
+  for row in text.lines() {
+    (updates, last) = if row.cut_last('\r') is (before, some(after)) {
+      (before, after)
+    } else {
+      (row[..0], row)
+    }
+
+    lines.append(updates.split('\r').filter(part => part.has('a')).map(part => copy part))
+
+    // A terminal turns a CR LF into CR CR LF, which is still one ending.
+    latest = updates.split('\r').filter(part => not part.is_empty()).last()
+    if not (last.is_empty() and latest?.has('a') == true) { lines.push(last) }
+  }
+
+  lines
+}
+
+type WriteSize = Int where 1 <= it <= 8
+
+test "every word and every blank line is given out, and no erasure" (
+  parts: List<List<Symbol>>,
+  write_size: WriteSize,
+) {
+  updates = parts.map(part => part.first_items(3).map(symbol => symbol.text).join(""))
+  text = "{updates.join("\r").replace("\0", "")}\n"
+  var splitter = Splitter.new(), found = List<List<u8>>()
+  for piece in text.bytes.chunks(write_size) {
+    found.append(splitter.push(piece))
+
+    // However long the writer pauses here, the next byte may or may not be a line feed.
+    if piece.ends_with("\r") { expect splitter.flush() is none }
+  }
+
+  expect found.map(line => line.utf8_lossy()) == lines_in(text)
 }
