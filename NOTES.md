@@ -38,9 +38,11 @@
    The last open question says which old lines aren't recognized.
 8. When a log is rewritten, I hear its lines or their count, within the limits in README.md.
 9. A log that's only appended to or touched never has an old line read out again.
+10. Only an erasure goes untold, and it has no word in it.
 
 ## Other rules
-- A carriage return ends a line. A line with no ending is taken after 2 quiet seconds, and if it then grows, all of it is taken again as a new line.
+- A line with no ending is taken after 2 quiet seconds, and if it then grows, all of it is taken again as a new line. So spaces that wait that long for their carriage return are "blank".
+- In an erasure, a terminal code is an escape sequence or a control character. Several carriage returns and a line feed, straight after a line's text, are one ending.
 - A replaced file is followed until it has been quiet for 5 minutes, or until it's the quietest of more than 100 of one log's. A file that's missing or unreadable is reported after 2 seconds, and one that appears is read from its start.
 - The repeated lines of a copy, a rewrite or a touch are all of the log's, even if it was followed from its end. They get new line numbers, and excluded ones stay excluded, so a rewrite that has no others is silent. Of several copies that come during a flood, only the newest is read. A file that's renamed back within its 5 minutes is read on from where it was.
 - What's written and truncated away before it can be read is lost, as is a file that takes the log's name and loses it again between two polls, about a quarter of a second apart.

@@ -14,6 +14,8 @@ You'll hear phrases like these:
 
 A log is named whenever it changes. "now" begins the words that differ from the line that you just heard, with "without" or "instead of" before ones that are gone, and "same" means that none differ. A line that follows a log's name is always said in full. So the log is also named before a line that itself begins with "now", "same" or a log's name.
 
+A carriage return ends a line too. But text that holds only spaces, tabs and terminal codes, and ends in a carriage return with no line feed straight after it, is how a progress bar erases itself. That isn't a line, so it isn't spoken, counted or numbered.
+
 Files are followed by name from their ends, through truncation, rotation and removal. If a file is replaced by a copy that begins with all its old lines, those are only counted, as in "2 repeated". A copy that's trimmed, edited, or still incomplete when it takes the log's name, is read out as a new log, and so is whatever a truncation leaves.
 
 A log that's rewritten in place to the same length is noticed, however quickly that's done. If its text differs anywhere, you hear "file truncated", and its lines are new. If it's the same, they're counted half a second later, as in "1 urgent repeated". `touch` gives that count too. These limits remain:
@@ -76,7 +78,7 @@ The proofs begin where a line has been read from its file, and end where a phras
 Indexes, arithmetic and `require` lines that the compiler couldn't prove are checked as the program runs. If one fails, earshot stops with a panic, and doesn't say what was still waiting.
 
 ## What's only tested
-Reading the files through truncation and replacement, recognizing a copy or a rewrite, matching patterns, finding a progress message's topic, the wording of lines, the estimates of time, keeping and finding originals, the timing of speech and of interruptions, and signals.
+Reading the files through truncation and replacement, recognizing a copy or a rewrite, telling an erasure from a line, matching patterns, finding a progress message's topic, the wording of lines, the estimates of time, keeping and finding originals, the timing of speech and of interruptions, and signals.
 
 - src/listener.tests works out each line of a generated session from the spoken text, and times the phrases.
 - src/sessions.tests runs the whole program while its logs are written, truncated, rewritten, rotated and copied. Each line has to be told once, and to come back when it's asked for.

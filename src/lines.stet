@@ -1,4 +1,5 @@
 // Splits a log's bytes into lines, however the writes and reads happened to divide them.
+import ./wording
 
 const line_ends = ascii_set("\r\n")
 const padding = ascii_set("\0")
@@ -8,24 +9,34 @@ pub type Splitter {
   // True if nothing has been added since the last line was given out without its line feed. That
   // line feed, when it comes, then isn't a line of its own.
   is_given_out: Bool = false,
+  // What came before the last byte, if that was a carriage return and this has nothing to show.
+  // It's a blank line if the next byte is a line feed, and otherwise it was an erasure.
+  held_blank: List<u8> = [],
 }
 
 pub fn Splitter.new() -> Splitter { Splitter {} }
 
 // Returns the lines that these bytes finish. A carriage return ends a line too, since that's how a
-// progress bar writes each of its updates.
+// progress bar writes each of its updates. What the bar writes to erase one isn't a line.
 pub fn Splitter.push(edit self, bytes: [u8]) -> List<List<u8>> {
   var lines = List<List<u8>>(), rest = bytes
   while rest.find_in(line_ends) is some(end) {
     @add(rest[..end])
-    is_line_feed = rest[end] == '\n'
-    if not @is_given_out and (is_line_feed or not @unfinished.is_empty()) {
-      lines.push(replace(edit @unfinished, []))
+    text = replace(edit @unfinished, [])
+    held = replace(edit @held_blank, [])
+    if rest[end] == '\n' {
+      if not @is_given_out {
+        lines.push(if text.is_empty() { held } else { text })
+      }
+
+      @is_given_out = false
+    } else if wording.shows_nothing(text) {
+      @held_blank = text
+    } else {
+      if not @is_given_out { lines.push(text) }
       @is_given_out = true
     }
 
-    @unfinished.clear()
-    if is_line_feed { @is_given_out = false }
     rest = rest[end + 1..]
   }
 
@@ -45,6 +56,8 @@ pub fn Splitter.flush(edit self) -> List<u8>? {
 }
 
 fn Splitter.add(edit self, piece: [u8]) {
+  if not piece.is_empty() { @held_blank.clear() }
+
   // A writer that keeps its old offset after a truncation leaves a run of zeros before its text.
   text = if @unfinished.is_empty() { piece[piece.skip(0, padding)..] } else { piece }
   if text.is_empty() { return }

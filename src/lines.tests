@@ -6,6 +6,7 @@ fn split(pieces: [Str]) -> List<Text> {
 expect split(["a\nb\n\nc"]) == ["a", "b", ""]
 expect split(["a\r\n\r\nb\r", "\n"]) == ["a", "", "b"]
 expect split(["\r10%\r20%\r\r\ndone\n"]) == ["10%", "20%", "done"]
+expect split(["a\r  \r", "b\r \r", "\n\t\r"]) == ["a", "b", " "]
 expect split(["\0\0", "\0a\0b\n"]) == ["a\0b"]
 
 test "an unfinished line is given out once, and again in full if it grows" {

@@ -3,6 +3,7 @@ import unicode
 
 const escape: u8 = 0x1b
 const bell: u8 = 0x07
+const delete: u8 = 0x7f
 const time_chars = ascii_set("0123456789-:.,/+TZ[]")
 const amount_signs = ascii_set("+-~")
 
@@ -28,6 +29,22 @@ pub fn plain_text(line: [u8]) -> Text {
   }
 
   safe
+}
+
+// Whether the bytes are only spaces, tabs and terminal codes.
+pub fn shows_nothing(bytes: [u8]) -> Bool {
+  var rest = bytes
+  while rest.first() is some(first) {
+    if first > ' ' and first != delete { return false }
+    rest = match rest {
+      // These save, restore or move the cursor, or reset the terminal or its keypad.
+      [wording.escape, '7' | '8' | 'D' | 'E' | 'M' | 'c' | '=' | '>', ..] => rest[2..]
+      [wording.escape, ..] => after_escape(rest[1..])
+      else => rest[1..]
+    }
+  }
+
+  true
 }
 
 // Given what follows an escape character, returns what follows its whole sequence.

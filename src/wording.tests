@@ -5,6 +5,10 @@ expect plain_text("\u{1b}]8;;https://a.example\u{1b}\\link\u{1b}]8;;\u{7}!") == 
 expect plain_text("\u{1b}]never ends") == "]never ends"
 expect plain_text([0xff, 'a']) == "\u{fffd}a"
 
+expect shows_nothing(each("", " \t", "\u{1b}[2K\u{1b}[1A", "\u{1b}7 \u{1b}8", "\u{1b}(B\u{8}\u{f}"))
+expect not shows_nothing(each(" 7", "\u{1b}[K.", "\u{1b}]never ends", "\u{1b}ok", " é"))
+expect not shows_nothing([' ', 0xff])
+
 test "any bytes become text that's safe to print" (line: List<u8>) {
   expect not plain_text(line).chars.any(char => char.is_unsafe_to_print())
 }
