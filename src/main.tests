@@ -205,6 +205,14 @@ test "a blank line that ends in a carriage return and a line feed is heard" {
   })
 }
 
+test "she hears which of a line's numbers changed" {
+  text = "5 passed, 0 failed\n5 passed, 3 failed\n6 passed, 3 failed\n"
+  with_quick_speech(text, "--from-start", earshot => {
+    wait(5s)
+    expect phrases(earshot) == ["build: 5 passed, 0 failed", "now 3 failed", "now 6 passed,"]
+  })
+}
+
 // Has each phrase take this long to speak.
 fn set_speech(time: Duration, code: Int = 0) {
   Exec.scripts.clear()

@@ -22,6 +22,13 @@ expect after("Checking src/a/mod.rs", "Checking src/b/mod.rs") == "now b/mod.rs"
 expect after("Compiling the parser", "Linking the program") == "Linking the program"
 expect after("", "") == "blank"
 
+expect after("Tests run: 12, Failures: 1, Errors: 0", "Tests run: 12, Failures: 2, Errors: 0")
+  == "now Failures: 2,"
+
+expect after("db: up, cache: up, queue: up", "db: up, cache: down, queue: up") == "now cache: down,"
+expect after("GET /a 200 512", "GET /a 200 640") == "now 200 640"
+expect after("retry 1 failed", "retry 2 failed") == "now 2"
+
 test "a change at the end of a line that's too long to read is heard" {
   flags = "-Wall ".repeat(100)
   expect after("gcc {flags}a.c", "gcc {flags}b.c") == "now b.c"
