@@ -95,6 +95,66 @@ test "the changes account for every word that's gone, and no word is both gone a
   }
 }
 
+table Value | before: Str | after: Str {
+  count     | "0"         | "3"
+  other     | "12"        | "40"
+  state     | "up"        | "down"
+  result    | "ok"        | "7"
+  time      | "5"         | "1.5s"
+}
+
+table Separator | text: Str {
+  space         | ""
+  comma         | ","
+  semicolon     | ";"
+}
+
+// A name and a value, such as "cache up,".
+type Field { value: Value, is_changed: Bool, separator: Separator }
+type Fields = List<Field> where 1 <= it.size <= 5
+
+fn Field.new_value(self) -> Str {
+  if @is_changed { @value.after } else { @value.before }
+}
+
+test "a value that could be another field's is said with the words beside it, and no others" (
+  fields: Fields,
+  is_name_first: Bool,
+) {
+  var before = List<Text>(), words = List<Text>(), said = Set<Int>()
+  numbers = fields.count(field => field.new_value().to_u64() is not none)
+  for index, field in fields {
+    name = ["db", "cache", "queue", "web", "mail"][index]
+    ending = field.separator.text
+    pair = if is_name_first { "{name} _{ending}" } else { "_ {name}{ending}" }
+    before.push(pair.replace("_", field.value.before))
+    words.append(pair.replace("_", field.new_value()).words().map(word => copy word))
+    if not field.is_changed { continue }
+
+    at = 2 * index + if is_name_first { 1 } else { 0 }
+    said.add(at)
+    if (numbers > 1 and field.new_value().to_u64() is not none)
+        or fields.count(other => other.value == field.value) > 1 {
+      said.extend([2 * index, 2 * index + 1])
+      if is_name_first and field.separator is :space { said.add(at + 1) }
+      if not is_name_first and fields.get(index - 1)?.separator is some(:space) { said.add(at - 1) }
+    }
+  }
+
+  var runs = List<Text>()
+  for at, word in words {
+    if not said.has(at) { continue }
+    if said.has(at - 1) and not runs.is_empty() {
+      runs[runs.size - 1].add(" {word}")
+    } else {
+      runs.push(word)
+    }
+  }
+
+  expect after(before.join(" "), words.join(" "))
+    == if runs.is_empty() { "same" } else { "now {runs.join(", ")}" }
+}
+
 test "there's always something to say" (previous: Text, text: Text) {
   expect not after(previous, text).is_blank()
 }
