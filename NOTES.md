@@ -5,8 +5,6 @@
   "[4/10] Compiling b.c" withdraws a.c. But "test 4/10 exit code 0" then withdraws "test 3/10 exit
   code 1", and "3% full on /boot" withdraws "99% full on /var". Only `-u` protects those. The
   alternative is to supersede less, and leave the rest to `-p`.
-- **Should changed words say where they go?** They don't, to save time. So after "5 passed, 0 failed",
-  "now 3" could be either number, and she has to ask for the line.
 - **Should an urgent line wait for a phrase that can't be cut short?** Without `--say`, or with a
   command that returns at once, it waits out the last phrase's estimate, which can be over 20 seconds.
   Sending it sooner would queue it behind that phrase, or cut off one that has counted as heard.
@@ -55,6 +53,8 @@
 - A line is cut after about 60 words' time, with "and N more words", and a word after 60 bytes, with "etcetera". An answer is never cut or shortened.
 - Without `-p`, one line supersedes another if they only differ in their percentage or counter, in a drawn bar, and in numbers and paths after it. A date such as 01/09 before a time isn't a counter.
 - Lines are similar if at least half their words are the same, and neither has over 500. Words that are only gone are said after "without", and ones that give way to fewer words after "instead of". If one of those has only moved, the line is said in full.
+- A number, for saying a change's place, is a word of digits alone, perhaps with a comma or semicolon after it, and not part of a leading timestamp. Where as many words come as go, each replaces the one in its position, and otherwise each replaces them all.
+- The words beside a change are said before its "instead of", and aren't said for a "without". Changes that then meet are said as one, unless either names words that are gone.
 - After 30 silent seconds, an answer or an interruption, the next line is said in full with its log's name.
 - When the backlog is full, the log with the most waiting lines loses its oldest. Summaries, answers and news about files don't count toward the backlog.
 - An urgent line or an answer cuts an ordinary phrase short, and that phrase is queued again. After a spoken answer, ordinary lines wait 3 seconds.

@@ -12,7 +12,7 @@ You'll hear phrases like these:
     server: urgent, ERROR no database
     build: 240 skipped, 12 outdated. linking 80%
 
-A log is named whenever it changes. "now" begins the words that differ from the line that you just heard, with "without" or "instead of" before ones that are gone, and "same" means that none differ. A line that follows a log's name is always said in full. So the log is also named before a line that itself begins with "now", "same" or a log's name.
+A log is named whenever it changes. "now" begins the words that differ from the line that you just heard, with "without" or "instead of" before ones that are gone, and "same" means that none differ. If a changed word is one of several numbers, or replaces a word that the last line had more than once, the words on each side are said with it, as in "now 3 failed", but never across a comma or semicolon. A line that follows a log's name is always said in full. So the log is also named before a line that itself begins with "now", "same" or a log's name.
 
 A carriage return ends a line too. But text that holds only spaces, tabs and terminal codes, and ends in a carriage return with no line feed straight after it, is how a progress bar erases itself. That isn't a line, so it isn't spoken, counted or numbered.
 
@@ -67,7 +67,7 @@ The proofs begin where a line has been read from its file, and end where a phras
 
 **You know what you're hearing.**
 - A phrase with a log's line or summary begins with that log's name, unless the last phrase was from that log and was heard to its end. News about a file always does.
-- A line is said in full, or else as changes from the line that ended the last phrase, if that was from the same log and was heard to its end. It's only "same" if it has the same words. Splitting a line into words, and finding the ones that changed, are only tested.
+- A line is said in full, or else as changes from the line that ended the last phrase, if that was from the same log and was heard to its end. It's only "same" if it has the same words. Splitting a line into words, and finding the ones that changed and the ones to say beside them, are only tested.
 
 **The queue stays short.**
 - After each line that's queued, the estimated time of the waiting lines of its kind fits their backlog, or else each log is down to one line, or two urgent ones. The estimate allows for every waiting line, and the new line is never the one skipped. That the estimates are close, and that the options set the backlogs, are only tested.

@@ -13,6 +13,8 @@ const max_word_bytes = 60
 // Longer lines are never compared, since that would take time from reading the logs.
 const max_compared_words = 500
 
+const separators = ascii_set(",;")
+
 pub type WordsPerMinute = Int where it >= 1
 
 pub fn speaking_time(phrase: Str, rate: WordsPerMinute) -> Duration {
@@ -35,7 +37,7 @@ pub fn in_full(text: Str) -> Text {
 }
 
 // Returns what to say to someone who has just heard `previous`. For a similar line, that's "now"
-// and the words that changed.
+// and the words that changed, with those beside them if she couldn't otherwise place them.
 pub fn after(previous: Str, text: Str) -> Text {
   // "same" is never said of a line whose words differ, nor "now" of one whose words don't.
   claim result == in_full(text)
@@ -55,23 +57,18 @@ pub fn after(previous: Str, text: Str) -> Text {
   if 2 * kept < max(before.size, words.size) { return in_full(text) }
   if has_moved_word(edits) { return in_full(text) }
 
-  var changed: List<Text> = []
-  for index, change in edits {
-    changed.append(change.spoken_words())
-    if index + 1 < edits.size { changed[changed.size - 1].add(",") }
-  }
-
-  "now {join_briefly(changed, word => copy word)}"
+  "now {join_briefly(spoken_changes(edits, before, words), word => copy word)}"
 }
 
-// One place where two lines differ.
-type Edit { removed: List<Str> = [], added: List<Str> = [] }
+// One place where two lines differ. `at` is how many of the new line's words come before it.
+type Edit { at: Size, removed: List<Str> = [], added: List<Str> = [] }
 
 fn edits_between(before: [Str], words: [Str]) -> List<Edit> {
-  var edits = List<Edit>(), is_in_edit = false
+  var edits = List<Edit>(), is_in_edit = false, at = 0
   for change in diff.items(before, words) {
-    if change is not :same(_, _) and not is_in_edit { edits.push(Edit {}) }
+    if change is not :same(_, _) and not is_in_edit { edits.push(Edit { at }) }
     is_in_edit = change is not :same(_, _)
+    if change is not :removed(_) { at += 1 }
     match change {
       :same(_, _) => {}
       :removed(index) => edits[edits.size - 1].removed.push(before[index])
@@ -93,14 +90,58 @@ fn has_moved_word(edits: [Edit]) -> Bool {
   })
 }
 
-fn Edit.spoken_words(self) -> List<Text> {
-  var spoken = @added.map(word => shorten_beside(word, @removed))
-  if @names_removed() {
-    spoken.push(if @added.is_empty() { "without" } else { "instead of" })
-    spoken.append(@removed.map(word => shorten_beside(word, @added)))
+fn spoken_changes(edits: [Edit], before: [Str], words: [Str]) -> List<Text> {
+  has_several_numbers = words.count(is_number) > 1
+  var spoken = List<Text>(), said_until = 0
+  for index, change in edits {
+    // Only the first and the last of its new words have an unchanged one beside them.
+    end = change.at + change.added.size
+    says_previous = change.at > said_until
+      and runs_on(words, change.at)
+      and change.needs_place(0, before, has_several_numbers)
+    says_next =
+      runs_on(words, end) and change.needs_place(change.added.size - 1, before, has_several_numbers)
+
+    // Changes that meet are said as one, unless that would blur which words are gone.
+    start = if says_previous { change.at - 1 } else { change.at }
+    if edits.get(index - 1) is some(last)
+        and (start > said_until or last.names_removed() or change.names_removed()) {
+      spoken[spoken.size - 1].add(",")
+    }
+
+    if says_previous { spoken.push(wording.shorten(words[start])) }
+    spoken.append(change.added.map(word => shorten_beside(word, change.removed)))
+    if says_next { spoken.push(wording.shorten(words[end])) }
+    said_until = if says_next { end + 1 } else { end }
+
+    if change.names_removed() {
+      spoken.push(if change.added.is_empty() { "without" } else { "instead of" })
+      spoken.append(change.removed.map(word => shorten_beside(word, change.added)))
+    }
   }
 
   spoken
+}
+
+// Whether it has a new word at this index, which could belong somewhere else in the line.
+fn Edit.needs_place(self, index: Int, before: [Str], has_several_numbers: Bool) -> Bool {
+  word = @added.get(index) else return false
+  replaced = if @removed.size == @added.size { @removed[index..=index] } else { @removed[..] }
+  (has_several_numbers and is_number(word))
+    or replaced.any(gone => before.count(other => bare(other) == bare(gone)) > 1)
+}
+
+fn bare(word: Str) -> Str { word.trim_chars(separators) }
+
+fn is_number(word: Str) -> Bool {
+  digits = word.strip_suffix(",") else word.trim_suffix(";")
+  not digits.is_empty() and digits.bytes.all(byte => byte.is_digit())
+}
+
+// Whether there are words on both sides of this position, with no comma or semicolon between them.
+fn runs_on(words: [Str], at: Int) -> Bool {
+  (some(left), some(right)) = (words.get(at - 1), words.get(at)) else return false
+  not separators.has(left[left.size - 1]) and not separators.has(right[0])
 }
 
 // Shortens a word, but not to what one of the others is shortened to.

@@ -9,7 +9,11 @@ expect in_full("hello ".repeat(100)) == "{"hello ".repeat(59)}hello, and 40 more
 expect in_full("x".repeat(99)) == "{"x".repeat(60)} etcetera"
 
 expect after("Compiling src/a.c with gcc", "Compiling src/b.c with gcc") == "now b.c"
-expect after("GET /a took 5 ms status 200", "GET /a took 9 ms status 500") == "now 9, 500"
+expect after("GET /a took 5ms with status 200", "GET /a took 9ms with status 500") == "now 9ms, 500"
+
+expect after("GET /a took 5 ms status 200", "GET /a took 9 ms status 500")
+  == "now took 9 ms status 500"
+
 expect after("the tests did pass", "the tests did not pass") == "now not"
 expect after("the tests did not pass", "the tests did pass") == "now without not"
 
@@ -28,6 +32,21 @@ expect after("Tests run: 12, Failures: 1, Errors: 0", "Tests run: 12, Failures: 
 expect after("db: up, cache: up, queue: up", "db: up, cache: down, queue: up") == "now cache: down,"
 expect after("GET /a 200 512", "GET /a 200 640") == "now 200 640"
 expect after("retry 1 failed", "retry 2 failed") == "now 2"
+
+expect after("job ran 1 of 2 in a row", "job ran 3 of 4 in a row") == "now ran 3 of 4 in"
+expect after("1 a b c 2", "3 a b c 4") == "now 3 a, c 4"
+expect after("read 2 of /a/b.c 1", "read 2 of /a/b.c 3") == "now b.c 3"
+expect after("a 1 ; 2 b", "a 3 ; 2 b") == "now a 3"
+expect after("Jan 9 07:04:01 retry 1 failed", "Jan 9 07:04:02 retry 2 failed") == "now 2"
+expect after("job 1 took 5ms", "job 2 took 5ms") == "now 2"
+expect after("job 1 has failed", "job 1 has 2 failed") == "now has 2 failed"
+expect after("db is up fast and web up", "db is down slow and web up") == "now is down slow"
+expect after("db up and web up now", "db up and web far down now") == "now web far down now"
+expect after("db not up and web not up", "db up and web not up") == "now without not"
+expect after("job 1 of 9 did not pass", "job 1 of 8 did pass") == "now of 8 did, without not"
+
+expect after("job 1 took under 5 ms in all", "job 1 took 9 ms in all")
+  == "now took 9 ms instead of under 5"
 
 test "a change at the end of a line that's too long to read is heard" {
   flags = "-Wall ".repeat(100)
@@ -57,18 +76,22 @@ fn hear(change: Str) -> Heard {
   Heard { added: added.words().list(), removed: removed.map(gone => gone.words().list()) }
 }
 
+// Whether the change can take the place of these words. With `has_neighbors`, its first and last
+// words may be ones that stayed.
+fn Heard.can_replace(self, words: [Str], has_neighbors: Bool) -> Bool {
+  gone = @removed else return words.size <= @added.size
+  first = @added.first_items(1)
+  last = @added.last_items(1)
+  words == gone or (has_neighbors and [first + gone, gone + last, first + gone + last].has(words))
+}
+
 // Whether these changes, made in order somewhere in `before`, can turn it into `words`.
-fn can_reach(before: [Str], changes: [Heard], words: [Str]) -> Bool {
+fn can_reach(before: [Str], changes: [Heard], words: [Str], has_neighbors: Bool) -> Bool {
   change = changes.first() else return before == words
   if words.first_items(change.added.size) == change.added {
     for size in 0..=before.size {
-      is_meant = if change.removed is some(gone) {
-        before[..size] == gone
-      } else {
-        size <= change.added.size
-      }
-
-      if is_meant and can_reach(before[size..], changes[1..], words[change.added.size..]) {
+      if change.can_replace(before[..size], has_neighbors)
+          and can_reach(before[size..], changes[1..], words[change.added.size..], has_neighbors) {
         return true
       }
     }
@@ -76,7 +99,7 @@ fn can_reach(before: [Str], changes: [Heard], words: [Str]) -> Bool {
 
   before.first() is some(first)
     and words.first() == first
-    and can_reach(before[1..], changes, words[1..])
+    and can_reach(before[1..], changes, words[1..], has_neighbors)
 }
 
 type Words = List<Word> where 1 <= it.size <= 6
@@ -85,11 +108,15 @@ test "the changes account for every word that's gone, and no word is both gone a
   previous: Words,
   next: Words,
 ) {
-  before = "paint the fence {previous.map(word => word.name).join(" ")} again"
-  line = "paint the fence {next.map(word => word.name).join(" ")} again"
+  // Between semicolons, only words that changed are said.
+  (gap, has_neighbors) = each(("; ", false), (" ", true))
+  before = "paint the fence{gap}{previous.map(word => word.name).join(gap)}{gap}again"
+  line = "paint the fence{gap}{next.map(word => word.name).join(gap)}{gap}again"
   said = after(before, line).strip_prefix("now ").map(rest => copy rest) else return
   changes = said.split_text(", ").map(hear)
-  expect can_reach(before.words().list(), changes, line.words().list())
+  expect can_reach(before.words().list(), changes, line.words().list(), has_neighbors)
+  if has_neighbors { return }  // A neighbor may be the same word as one that's gone from elsewhere.
+
   for change in changes {
     for gone in change.removed else [] { expect not changes.any(other => other.added.has(gone)) }
   }
