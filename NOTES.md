@@ -1,29 +1,7 @@
 # Notes
 
 ## Open questions
-- **May a progress message supersede one with other numbers or paths?** It does, so that
-  "[4/10] Compiling b.c" withdraws a.c. But "test 4/10 exit code 0" then withdraws "test 3/10 exit
-  code 1", and "3% full on /boot" withdraws "99% full on /var". Only `-u` protects those. The
-  alternative is to supersede less, and leave the rest to `-p`.
-- **Should an urgent line wait for a phrase that can't be cut short?** Without `--say`, or with a
-  command that returns at once, it waits out the last phrase's estimate, which can be over 20 seconds.
-  Sending it sooner would queue it behind that phrase, or cut off one that has counted as heard.
-- **Should earshot's counts and news have a cue of their own?** A line that reads "3 skipped",
-  "file truncated" or "urgent, ..." sounds just like them. A cue would make each of them longer.
-- **May a flood of urgent lines be counted instead of read?** The brief says that they're never
-  *silently* dropped, and also that the queue is short. So they have a longer queue of their own.
-  When that overflows, she hears a log's first ones, how many were skipped, and its newest.
-- **Does her own request go before an urgent line?** The brief says that urgent lines go first, so
-  it doesn't. The answer is printed at once, and spoken after them.
-- **What if a line matches both an urgent pattern and an exclusion?** It's urgent.
-- **Are the lines of a copied log old or new?** A copy can't be told from a build that was run again
-  and wrote the same lines. So they're counted ("2 repeated", "1 urgent repeated"), and neither read
-  out again nor passed over in silence.
-- **How far should rule 7 go to recognize old lines?** A replacement only counts as a copy if, when
-  its turn comes, it begins with all that the old file held. Any other file is read out as a new log,
-  and so is all that a truncation leaves. So she does hear old lines twice from a log that's trimmed,
-  edited, cut partway back or copied in slowly. Each looks like a new run that she'd want to hear.
-  She also does if she follows both app.log and app.log.1, which is the name that it's rotated to.
+None.
 
 ## Rules that must always hold
 1. An urgent line goes before everything else, and I'm told if one is ever skipped.
@@ -33,12 +11,20 @@
 5. When I hear only the changed words, they're changes from the line that I just heard.
 6. I can get any line back as it was written, even after its file is truncated or replaced.
 7. Truncating or replacing a log doesn't make me lose its new lines, or hear its old ones twice.
-   The last open question says which old lines aren't recognized.
+   The first two rules below say which old lines are recognized.
 8. When a log is rewritten, I hear its lines or their count, within the limits in README.md.
 9. A log that's only appended to or touched never has an old line read out again.
 10. Only an erasure goes untold, and it has no word in it.
 
 ## Other rules
+- A copied log's lines are counted ("2 repeated", "1 urgent repeated"), and neither read out again nor passed over in silence, since a copy can't be told from a build that was run again.
+- A replacement only counts as a copy if, when its turn comes, it begins with all that the old file held. Any other file is read out as a new log, and so is all that a truncation leaves. So old lines are heard twice from a log that's trimmed, edited, cut partway back or copied in slowly, or if both app.log and the name that it's rotated to are followed.
+- A progress message may supersede one with other numbers or paths. So "test 4/10 exit code 0" withdraws "test 3/10 exit code 1", and "3% full on /boot" withdraws "99% full on /var", unless `-u` matches those.
+- Without `--say`, or with a command that returns at once, an urgent line waits out the estimate of the phrase before it, which can be over 20 seconds.
+- Counts and news have no cue of their own. A line that reads "3 skipped", "file truncated" or "urgent, ..." sounds just like them.
+- Urgent lines have a longer queue of their own. When that overflows, she hears a log's first ones, how many were skipped, and its newest.
+- Her own request doesn't go before an urgent line. The answer is printed at once, and spoken after the urgent lines.
+- A line that matches both an urgent pattern and an exclusion is urgent.
 - A line with no ending is taken after 2 quiet seconds, and if it then grows, all of it is taken again as a new line. So spaces that wait that long for their carriage return are "blank".
 - In an erasure, a terminal code is an escape sequence or a control character. Several carriage returns and a line feed, straight after a line's text, are one ending.
 - A replaced file is followed until it has been quiet for 5 minutes, or until it's the quietest of more than 100 of one log's. A file that's missing or unreadable is reported after 2 seconds, and one that appears is read from its start.

@@ -12,7 +12,7 @@ You'll hear phrases like these:
     server: urgent, ERROR no database
     build: 240 skipped, 12 outdated. linking 80%
 
-A log is named whenever it changes. "now" begins the words that differ from the line that you just heard, with "without" or "instead of" before ones that are gone, and "same" means that none differ. If a changed word is one of several numbers, or replaces a word that the last line had more than once, the words on each side are said with it, as in "now 3 failed", but never across a comma or semicolon. A line that follows a log's name is always said in full. So the log is also named before a line that itself begins with "now", "same" or a log's name.
+A log is named whenever it changes. "now" begins the words that differ from the line that you just heard, with "without" or "instead of" before ones that are gone, and "same" means that none differ. If a changed word is one of several numbers, or replaces a word that the last line had more than once, the words on each side are said with it, as in "now 3 failed", but never across a comma or semicolon. A line that follows a log's name is always said in full. So the log is also named before a line that itself begins with "now", "same" or a log's name. Counts have no cue of their own, so a line such as "3 skipped" can sound like a count.
 
 A carriage return ends a line too. But text that holds only spaces, tabs and terminal codes, and ends in a carriage return with no line feed straight after it, is how a progress bar erases itself. That isn't a line, so it isn't spoken, counted or numbered.
 
@@ -26,7 +26,7 @@ A log that's rewritten in place to the same length is noticed, however quickly t
 - An append sets the file's time before it adds its text. If it then fails, or is held up for half a second, it looks like `touch`, and gives the count.
 
 ## Options
-- `--say COMMAND` is a shell command that's run for each phrase, and gets it as its input. It's best if it ends when the speech does, as `spd-say -w -e` does. Without it, phrases are printed at speaking pace, for a screen reader.
+- `--say COMMAND` is a shell command that's run for each phrase, and gets it as its input. It's best if it ends when the speech does, as `spd-say -w -e` does. Without it, phrases are printed at speaking pace, for a screen reader. A printed phrase can't be cut short, so without `--say` an urgent line waits for the phrase before it, which can take over 20 seconds.
 - `--rate WORDS` is your speech's words a minute, for estimating time. It's 180 by default.
 - `--backlog TIME` is how much speech may wait, 10s by default. `--urgent-backlog TIME` is the same for urgent lines, 1m by default.
 - `-u PATTERN` makes lines urgent, and `-x PATTERN` excludes them. `-p PATTERN` marks progress, where each line supersedes the last; percentages and counters such as 3/10 are recognized without it. Each can be repeated.
