@@ -21,7 +21,7 @@ Files are followed by name from their ends, through truncation, rotation and rem
 A log that's rewritten in place to the same length is noticed, however quickly that's done. If its text differs anywhere, you hear "file truncated", and its lines are new. If it's the same, they're counted half a second later, as in "1 urgent repeated". `touch` gives that count too. These limits remain:
 - A rewrite that keeps the last 4 KB goes unnoticed if it leaves the file's time as it was, as it may within one tick of the disk's clock.
 - A rewrite passes for an append if it's longer, and keeps the last 4 KB that were read where they were. So does one of the same length, if the log grows before you've been told.
-- Rewrites that come within half a second of each other may give just one count.
+- Rewrites that come within half a second of each other may give just one count. Excluded lines aren't counted, so the same text is silent if all its lines are excluded.
 - A log that's followed from its end is read once in the background, at up to about 200 MB a second, to learn its text. Until that's done, a rewrite that only differs in the part that's left, and not in the last 4 KB, is counted as though it were the same.
 - An append sets the file's time before it adds its text. If it then fails, or is held up for half a second, it looks like `touch`, and gives the count.
 
