@@ -15,6 +15,9 @@ None.
 8. When a log is rewritten, I hear its lines or their count, within the limits in README.md.
 9. A log that's only appended to or touched never has an old line read out again.
 10. Only an erasure goes untold, and it has no word in it.
+11. I never hear part of a message without being told how many lines were left out, and how many of those were urgent.
+12. Waiting for a message's end never loses a line, or holds one for more than a second.
+13. `message` gives exactly that message's lines, even after truncation.
 
 ## Other rules
 - A copied log's lines are counted ("2 repeated", "1 urgent repeated"), and neither read out again nor passed over in silence, since a copy can't be told from a build that was run again.
@@ -41,11 +44,16 @@ None.
 - Lines are similar if at least half their words are the same, and neither has over 500. Words that are only gone are said after "without", and ones that give way to fewer words after "instead of". If one of those has only moved, the line is said in full.
 - A number, for saying a change's place, is a word of digits alone, perhaps with a comma or semicolon after it, and not part of a leading timestamp. Where as many words come as go, each replaces the one in its position, and otherwise each replaces them all.
 - The words beside a change are said before its "instead of", and aren't said for a "without". Changes that then meet are said as one, unless either names words that are gone.
+- Only a real space or tab indents a line, and not another control character. An excluded line is never progress, so it can begin a message, and it counts toward a message's 1,000 lines.
+- A log is quiet when none of its files grows, so half a line keeps a message open. "file truncated", "file replaced", a repeated line and `hush` each complete a message, and other news doesn't.
+- A message is a traceback even if its "Traceback" line is excluded or isn't its first. If it has neither a closing line nor a `File` line, its second line still isn't said. Of several closing lines, the last is said.
+- While an urgent message is incomplete, news and spoken answers wait as ordinary phrases do, so a steady stream of urgent lines holds them all up. A phrase that has begun is only cut short once the message is complete.
+- "more lines" isn't a summary that `skipped` goes back to. `message here` gives an incomplete message as far as it has come, and a repeated line by itself.
 - After 30 silent seconds, an answer or an interruption, the next line is said in full with its log's name.
-- When the backlog is full, the log with the most waiting lines loses its oldest. Summaries, answers and news about files don't count toward the backlog.
+- When the backlog is full, the log with the most waiting messages loses its oldest, however many lines those have. Summaries, answers and news about files don't count toward the backlog.
 - An urgent line or an answer cuts an ordinary phrase short, and that phrase is queued again. After a spoken answer, ordinary lines wait 3 seconds.
 - If the speech command ends in under a quarter of a phrase's estimate, the next phrase waits out the estimate. If it takes four times the estimate and 10 seconds more, it has failed.
-- A failed phrase is tried again after 2 seconds. At every third failure in a row, it's printed on standard error and its line is counted as skipped. If the command has never worked, the program ends with 1.
+- A failed phrase is tried again after 2 seconds. At every third failure in a row, it's printed on standard error and all of its message is counted as skipped. If the command has never worked, the program ends with 1.
 - On `quit`, SIGINT, SIGTERM or SIGHUP, it reads on for up to 5 seconds, and says how many lines weren't heard, and whether more were left unread. Counts that can't be spoken within 15 seconds are printed on standard error.
 - If the temporary disk is full, originals stay in memory until there's room.
 - Only the same user may use the socket.
