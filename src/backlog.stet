@@ -1,9 +1,9 @@
-// The waiting lines of all the logs, kept within a budget of speaking time.
-import ./lane { Lane, Line, Turn, counted, covers }
+// The waiting messages of all the logs, kept within a budget of speaking time.
+import ./lane { Lane, Message, Turn, counted, covers }
 
-// A log's newest line always stays. With `first_and_newest`, lines are skipped from just before
-// it, since the first of many errors is usually the cause of the rest.
-pub table Keeps    | min_lines: Size {
+// A log's newest message always stays. With `first_and_newest`, messages are skipped from just
+// before it, since the first of many errors is usually the cause of the rest.
+pub table Keeps    | min_messages: Size {
   newest           | 1
   first_and_newest | 2
 }
@@ -32,9 +32,10 @@ spec fn size_of(current: Current?) -> Int {
   if current is some(it) { it.turn.size() } else { 0 }
 }
 
-// The lines fit the budget, or else each log is down to those that always stay.
+// The messages fit the budget, or else each log is down to those that always stay.
 pub spec fn Backlog.fits(self) -> Bool {
-  total_time(@lanes) <= @budget or every lane in @lanes { lane.lines.size <= @keeps.min_lines }
+  total_time(@lanes) <= @budget
+    or every lane in @lanes { lane.messages.size <= @keeps.min_messages }
 }
 
 pub fn Backlog.new(log_count: Size, budget: Duration, keeps: Keeps) -> Backlog {
@@ -45,29 +46,29 @@ pub fn Backlog.new(log_count: Size, budget: Duration, keeps: Keeps) -> Backlog {
 
 pub fn Backlog.is_waiting(self) -> Bool { @lanes.any(lane => not lane.is_empty()) }
 
-pub fn Backlog.add(edit self, log: Size, take line: Line) {
+pub fn Backlog.add(edit self, log: Size, take message: Message) {
   require log < @lanes.size
   claim @added == old @added + 1
   claim @fits()
 
-  // However many lines are skipped, the newest isn't.
-  claim @lanes[log].lines.last() == line
+  // However many messages are skipped, the newest isn't.
+  claim @lanes[log].messages.last() == message
 
-  @lanes[log].add(line)
+  @lanes[log].add(message)
   @added += 1
   trim(edit @lanes, @budget, @keeps)
 }
 
-pub fn Backlog.add_repeat(edit self, log: Size, line: Line) {
+pub fn Backlog.add_repeat(edit self, log: Size, message: Message) {
   require log < @lanes.size
   claim @added == old @added + 1
 
-  @lanes[log].add_repeat(line)
+  @lanes[log].add_repeat(message)
   @added += 1
 }
 
 fn total_time(lanes: [Lane]) -> Duration {
-  // No waiting line is left out.
+  // No waiting message is left out.
   claim covers(result, lanes.sum(lane => lane.least_micros()))
 
   var total = 0s
@@ -75,17 +76,20 @@ fn total_time(lanes: [Lane]) -> Duration {
   total
 }
 
-// Skips lines of whichever log has the most, so that a noisy log can't crowd out a quiet one.
+// Skips messages of whichever log has the most, so that a noisy log can't crowd out a quiet one.
 fn trim(edit lanes: [Lane], budget: Duration, keeps: Keeps) {
   claim owed(lanes) == old owed(lanes)
-  claim total_time(lanes) <= budget or every lane in lanes { lane.lines.size <= keeps.min_lines }
+  claim total_time(lanes) <= budget
+    or every lane in lanes { lane.messages.size <= keeps.min_messages }
   claim if old total_time(lanes) <= budget { lanes == old lanes }
-  claim every log in 0..lanes.size { lanes[log].lines.last() == (old lanes)[log].lines.last() }
+  claim every log in 0..lanes.size {
+    lanes[log].messages.last() == (old lanes)[log].messages.last()
+  }
 
   while total_time(lanes) > budget {
-    fullest = lanes.find_max_by(lane => lane.lines.size) else return
-    size = lanes[fullest].lines.size
-    if size <= keeps.min_lines { return }
+    fullest = lanes.find_max_by(lane => lane.messages.size) else return
+    size = lanes[fullest].messages.size
+    if size <= keeps.min_messages { return }
     lanes[fullest].withdraw(if keeps is :newest { 0 } else { size - 2 }, :skipped)
   }
 }
@@ -117,7 +121,7 @@ pub fn Backlog.finish(edit self, outcome: Outcome) {
   Current { log, turn } = @current.take() else return
   match outcome {
     :heard => {
-      if turn.line is not none { @spoken += 1 }
+      if turn.message is not none { @spoken += 1 }
       if turn.summary is some(summary) {
         @summarized += summary.skipped + summary.outdated + summary.repeated
       }

@@ -2,11 +2,11 @@
 fn Backlog.add_lines(edit self, log: Size, count: Size) {
   for _ in 0..count {
     number = @added + 1
-    @add(log, Line { number, arrival: number, text: "", time_alone: 2s, time_in_a_row: 1s })
+    @add(log, Message { number, arrival: number, text: "", time_alone: 2s, time_in_a_row: 1s })
   }
 }
 
-fn Backlog.numbers(self, log: Size) -> List<Size> { @lanes[log].lines.map(line => line.number) }
+fn Backlog.numbers(self, log: Size) -> List<Size> { @lanes[log].messages.map(line => line.number) }
 
 test "a flood leaves the newest lines that fit" {
   var backlog = Backlog.new(1, 5s, :newest)

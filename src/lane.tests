@@ -1,8 +1,8 @@
-fn line(number: Size, topic: Topic? = none) -> Line {
-  Line { number, arrival: number, text: "line {number}", topic }
+fn line(number: Size, topic: Topic? = none) -> Message {
+  Message { number, arrival: number, text: "line {number}", topic }
 }
 
-fn lane_of(lines: [Line]) -> Lane {
+fn lane_of(lines: [Message]) -> Lane {
   var lane = Lane.new()
   for item in lines { lane.add(item) }
   lane
@@ -12,28 +12,28 @@ const download: Topic = :pattern(0)
 
 test "a progress message withdraws only the one on its topic" {
   lane = lane_of([line(1, download), line(2), line(3, :pattern(1)), line(4), line(5, download)])
-  expect lane.lines.map(item => item.number) == [2, 3, 4, 5]
+  expect lane.messages.map(item => item.number) == [2, 3, 4, 5]
   expect lane.summary == Summary { skipped: 0, outdated: 1, first_number: 1, first_arrival: 1 }
 }
 
 test "a summary is given where the gap is" {
   var lane = lane_of([line(1), line(2), line(3)])
   lane.withdraw(1, :skipped)
-  expect lane.take_turn() == Turn { summary: none, line: line(1) }
+  expect lane.take_turn() == Turn { summary: none, message: line(1) }
   expect lane.waiting_since() == 2
-  expect lane.take_turn() is Turn { summary: some(Summary { skipped: 1, .. }), line: some(_) }
+  expect lane.take_turn() is Turn { summary: some(Summary { skipped: 1, .. }), message: some(_) }
   expect lane.is_empty()
 }
 
 test "an interrupted turn comes again, unless its progress has been superseded" {
   var lane = lane_of([line(1, download), line(2)])
   lane.retry(lane.take_turn())
-  expect lane.lines == [line(1, download), line(2)]
+  expect lane.messages == [line(1, download), line(2)]
 
   turn = lane.take_turn()
   lane.add(line(3, download))
   lane.retry(turn)
-  expect lane.lines == [line(2), line(3, download)] and lane.summary?.outdated == 1
+  expect lane.messages == [line(2), line(3, download)] and lane.summary?.outdated == 1
 }
 
 test "lines that are given up on are counted" {
@@ -43,6 +43,6 @@ test "lines that are given up on are counted" {
   lane.give_up(turn)
   expect lane.take_turn() == Turn {
     summary: Summary { skipped: 3, outdated: 0, first_number: 1, first_arrival: 1 },
-    line: none,
+    message: none,
   }
 }

@@ -1,6 +1,6 @@
 // Decides what she hears next. It knows nothing of files, clocks or the speech command.
 import ./backlog { Backlog, Outcome }
-import ./lane { Line, Summary, Turn }
+import ./lane { Message, Summary, Turn }
 import ./phrasing { WordsPerMinute }
 import ./tail { Notice }
 import ./triage { Kind }
@@ -93,30 +93,30 @@ pub fn Narrator.receive(
 
   // It waits as it came, behind its own log's lines. Nothing can supersede an urgent one.
   claim if kind is not :excluded and not is_repeat {
-    (if kind is :urgent { @urgent } else { @ordinary }).lanes[log].lines.last() is some(line)
-      and line.text == text
-      and line.number == number
-      and if kind is :progress(topic) { line.topic == topic } else { line.topic is none }
+    (if kind is :urgent { @urgent } else { @ordinary }).lanes[log].messages.last() is some(message)
+      and message.text == text
+      and message.number == number
+      and if kind is :progress(topic) { message.topic == topic } else { message.topic is none }
   }
 
   if kind is :excluded {
     @excluded += 1
   } else {
-    line = @timed_line(log, number, text, kind)
+    message = @timed_message(log, number, text, kind)
     edit backlog = if kind is :urgent { @urgent } else { @ordinary }
-    if is_repeat { backlog.add_repeat(log, line) } else { backlog.add(log, line) }
+    if is_repeat { backlog.add_repeat(log, message) } else { backlog.add(log, message) }
     @last_arrival = text
   }
 
   @received += 1
 }
 
-fn Narrator.timed_line(self, log: Size, number: Size, text: Str, kind: Kind) -> Line {
+fn Narrator.timed_message(self, log: Size, number: Size, text: Str, kind: Kind) -> Message {
   cue = urgency_cue(kind is :urgent)
   in_full = phrasing.in_full(text)
   in_a_row = phrasing.after(@last_arrival, text)
   time_alone = phrasing.speaking_time("{@names[log]}: {cue}{in_full}", @rate)
-  Line {
+  Message {
     number,
     arrival: @next_arrival(),
     text,
@@ -213,12 +213,12 @@ pub fn Narrator.begin(edit self) -> Text? {
   }
 
   // A line is said in full, or else as changes from the line of its log that she just heard.
-  claim if @speech is :urgent(log) | :ordinary(log) and @current_turn()?.line is some(line) {
+  claim if @speech is :urgent(log) | :ordinary(log) and @current_turn()?.message is some(message) {
     result is some(phrase)
       and if @source == log and @just_heard is some(previous) {
-        phrase.ends_with(phrasing.after(previous, line.text))
+        phrase.ends_with(phrasing.after(previous, message.text))
       } else {
-        phrase.ends_with(phrasing.in_full(line.text))
+        phrase.ends_with(phrasing.in_full(message.text))
       }
   }
 
@@ -249,7 +249,10 @@ pub fn Narrator.begin(edit self) -> Text? {
 }
 
 fn Narrator.remember(edit self, log: Size, turn: Turn) {
-  if turn.line is some(line) { note(edit @lines_said, Place { log, number: line.number }) }
+  if turn.message is some(message) {
+    note(edit @lines_said, Place { log, number: message.number })
+  }
+
   if turn.summary is some(summary) {
     note(edit @summaries_said, Place { log, number: summary.first_number })
   }
@@ -263,8 +266,8 @@ fn note(edit history: List<Place>, place: Place) {
 fn heading(name: Str) -> Text { "{name}: " }
 
 fn Narrator.announced(self, log: Size, turn: Turn, words: Str) -> Text {
-  is_lookalike =
-    turn.line is some(line) and @is_lookalike(@line_words(log, line), phrasing.in_full(line.text))
+  is_lookalike = turn.message is some(message)
+    and @is_lookalike(@message_words(log, message), phrasing.in_full(message.text))
   if @source == log and not is_lookalike { words } else { heading(@names[log]) + words }
 }
 
@@ -276,19 +279,19 @@ fn Narrator.is_lookalike(self, said: Str, in_full: Str) -> Bool {
       or @names.any(name => wording.begins_with_words(said, name)))
 }
 
-fn Narrator.line_words(self, log: Size, line: Line) -> Text {
+fn Narrator.message_words(self, log: Size, message: Message) -> Text {
   if @source == log and @just_heard is some(previous) {
-    phrasing.after(previous, line.text)
+    phrasing.after(previous, message.text)
   } else {
-    phrasing.in_full(line.text)
+    phrasing.in_full(message.text)
   }
 }
 
 fn Narrator.words_for(self, log: Size, turn: Turn, is_urgent: Bool) -> Text {
   var parts = List<Text>()
   if turn.summary is some(summary) { parts.push(summary_words(summary, is_urgent)) }
-  if turn.line is some(line) {
-    parts.push("{urgency_cue(is_urgent)}{@line_words(log, line)}")
+  if turn.message is some(message) {
+    parts.push("{urgency_cue(is_urgent)}{@message_words(log, message)}")
   }
 
   parts.join(". ")
@@ -339,8 +342,8 @@ pub fn Narrator.finish(edit self, outcome: Outcome) {
 
   // A summary, a notice or an answer leaves her no line to compare the next one with.
   claim @just_heard == match old @speech {
-    :urgent(_) if outcome is :heard => old @urgent.current?.turn.line?.text
-    :ordinary(_) if outcome is :heard => old @ordinary.current?.turn.line?.text
+    :urgent(_) if outcome is :heard => old @urgent.current?.turn.message?.text
+    :ordinary(_) if outcome is :heard => old @ordinary.current?.turn.message?.text
     else => none
   }
 
@@ -353,7 +356,7 @@ pub fn Narrator.finish(edit self, outcome: Outcome) {
     :nothing => {}
     :urgent(log) | :ordinary(log) => if ending is :heard {
       @source = log
-      @just_heard = @current_turn()?.line?.text
+      @just_heard = @current_turn()?.message?.text
     }
     :notice(waiting) => if ending is :heard {
       @source = waiting.log
