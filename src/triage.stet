@@ -6,6 +6,8 @@ pub data Rules {
   urgent: List<Pattern> = [],
   excluded: List<Pattern> = [],
   progress: List<Pattern> = [],
+  joins_lines: Bool = false,  // whether a message may have several
+  continuing: List<Pattern> = [],
 }
 
 // What a progress message is about: one of her patterns, or a topic that was found in it.
@@ -26,4 +28,11 @@ pub fn Rules.kind_of(self, text: Str) -> Kind {
   }
 
   if take progress.topic(text) is some(topic) { :progress(:found(topic)) } else { :ordinary }
+}
+
+pub fn Rules.continues(self, text: Str) -> Bool {
+  if @continuing.is_empty() { return false }
+
+  subject = Subject.new(text)
+  @continuing.any(rule => rule.matches(subject))
 }
