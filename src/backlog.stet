@@ -48,23 +48,23 @@ pub fn Backlog.is_waiting(self) -> Bool { @lanes.any(lane => not lane.is_empty()
 
 pub fn Backlog.add(edit self, log: Size, take message: Message) {
   require log < @lanes.size
-  claim @added == old @added + 1
+  claim @added == old @added + message.line_count()
   claim @fits()
 
   // However many messages are skipped, the newest isn't.
   claim @lanes[log].messages.last() == message
 
+  @added += message.line_count()
   @lanes[log].add(message)
-  @added += 1
   trim(edit @lanes, @budget, @keeps)
 }
 
 pub fn Backlog.add_repeat(edit self, log: Size, message: Message) {
   require log < @lanes.size
-  claim @added == old @added + 1
+  claim @added == old @added + message.line_count()
 
   @lanes[log].add_repeat(message)
-  @added += 1
+  @added += message.line_count()
 }
 
 fn total_time(lanes: [Lane]) -> Duration {
@@ -121,7 +121,11 @@ pub fn Backlog.finish(edit self, outcome: Outcome) {
   Current { log, turn } = @current.take() else return
   match outcome {
     :heard => {
-      if turn.message is not none { @spoken += 1 }
+      if turn.message is some(message) {
+        @spoken += message.lines_said()
+        @summarized += message.lines_left_out()
+      }
+
       if turn.summary is some(summary) {
         @summarized += summary.skipped + summary.outdated + summary.repeated
       }

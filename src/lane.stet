@@ -1,16 +1,25 @@
 // One log's waiting messages. A message leaves only by taking its turn, or by being counted.
+import ./draft { Rest }
 import ./triage { Topic }
 
 pub type Estimate = Duration where it >= 0s
 
+// The number, arrival and text are its first line's. Excluded lines are no part of it here.
 pub data Message {
   number: Size,   // its position in its log, from 1
   arrival: Size,  // its position among the lines of all the logs
   text: Text,
+  rest: Frozen<Rest>? = none,  // It's held apart, since a long queue is often moved up.
   topic: Topic? = none,
   time_alone: Estimate = 0s,     // how long it takes to say in full, with the log's name
   time_in_a_row: Estimate = 0s,  // and how long just after the message that arrived before it
 }
+
+pub fn Message.lines_said(self) -> Int { 1 + (@rest?.said.size else 0) }
+
+pub fn Message.lines_left_out(self) -> Int { @rest?.left_out else 0 }
+
+pub fn Message.line_count(self) -> Int { @lines_said() + @lines_left_out() }
 
 pub type Reason = skipped | outdated | repeated
 
@@ -32,7 +41,7 @@ pub spec fn counted(summary: Summary?) -> Int {
 }
 
 pub spec fn Turn.size(self) -> Int {
-  counted(@summary) + if @message is none { 0 } else { 1 }
+  counted(@summary) + if @message is some(message) { message.line_count() } else { 0 }
 }
 
 pub type Lane {
@@ -45,13 +54,15 @@ pub type Lane {
 pub fn Lane.new() -> Lane { Lane {} }
 
 // How many lines she has still to hear, or to hear about.
-pub spec fn Lane.owed(self) -> Int { @messages.size + counted(@summary) }
+pub spec fn Lane.owed(self) -> Int {
+  @messages.sum(message => message.line_count()) + counted(@summary)
+}
 
 pub fn Lane.is_empty(self) -> Bool { @messages.is_empty() and @summary is none }
 
 // Adds a message, and withdraws the progress message that it supersedes.
 pub fn Lane.add(edit self, take message: Message) {
-  claim @owed() == old @owed() + 1
+  claim @owed() == old @owed() + message.line_count()
   claim @messages.last() == message
   claim every kept in old @messages {
     if kept.topic is none or kept.topic != message.topic { @messages.has(kept) }
@@ -84,7 +95,7 @@ fn Lane.remove_message(edit self, index: Size) -> Message {
 
 // Counts a line that has been taken in before, without queueing it.
 pub fn Lane.add_repeat(edit self, message: Message) {
-  claim @owed() == old @owed() + 1 and @messages == old @messages
+  claim @owed() == old @owed() + message.line_count() and @messages == old @messages
 
   @count(summary_of(message, :repeated))
 }
@@ -109,10 +120,11 @@ pub fn Lane.skip_all(edit self) {
 }
 
 fn summary_of(message: Message, reason: Reason) -> Summary {
+  count = message.line_count()
   Summary {
-    skipped: if reason is :skipped { 1 } else { 0 },
-    outdated: if reason is :outdated { 1 } else { 0 },
-    repeated: if reason is :repeated { 1 } else { 0 },
+    skipped: if reason is :skipped { count } else { 0 },
+    outdated: if reason is :outdated { count } else { 0 },
+    repeated: if reason is :repeated { count } else { 0 },
     first_number: message.number,
     first_arrival: message.arrival,
   }
@@ -199,7 +211,8 @@ pub fn Lane.time(self) -> Duration {
 // How long the message at this index takes to say where it is, or 0 if there's none.
 fn micros_at(messages: [Message], index: Int) -> Int {
   message = messages.get(index) else return 0
-  is_in_a_row = index > 0 and messages[index - 1].arrival + 1 == message.arrival
+  is_in_a_row = messages.get(index - 1) is some(previous)
+    and previous.arrival + previous.line_count() == message.arrival
   (if is_in_a_row { message.time_in_a_row } else { message.time_alone }).micros()
 }
 

@@ -1,5 +1,6 @@
 // Decides what she hears next. It knows nothing of files, clocks or the speech command.
 import ./backlog { Backlog, Outcome }
+import ./draft { Draft, Line }
 import ./lane { Message, Summary, Turn }
 import ./phrasing { WordsPerMinute }
 import ./tail { Notice }
@@ -25,6 +26,7 @@ data WaitingNotice { log: Size, notice: Notice, arrival: Size }
 pub type Narrator {
   pub readonly names: List<Text>,
   rate: WordsPerMinute,
+  pub readonly drafts: List<Draft>,  // each log's incomplete message
   urgent: Backlog,
   ordinary: Backlog,
   notices: List<WaitingNotice> = [],  // oldest first, and at most one for each log
@@ -33,17 +35,19 @@ pub type Narrator {
   excluded: Size = 0,
   speech: Speech = :nothing,
   is_hushed: Bool = false,  // whether she has asked not to hear the rest of that
-  // Each line that was begun, and the first line of each summary, oldest first.
+  // The first line of each message that was begun, and of each summary, oldest first.
   pub readonly lines_said: List<Place> = [],
   pub readonly summaries_said: List<Place> = [],
   // The log that she takes the next words to be from, and the line of it that she just heard.
   source: Size? = none,
   just_heard: Text? = none,
-  // The line that arrived last, for estimating how much of the next one will be said.
-  last_arrival: Text = "",
+  // The message that was queued last, if it's one line, for estimating how much of the next one
+  // will be said.
+  last_arrival: Text? = none,
 }
   // With Backlog's own claim, this accounts for every line.
-  claim @received == @excluded + @urgent.added + @ordinary.added
+  claim @received == @excluded + held(@drafts) + @urgent.added + @ordinary.added
+  claim @drafts.size == @names.size
   claim @urgent.lanes.size == @names.size and @ordinary.lanes.size == @names.size
   claim (@urgent.current is not none) == (@speech is :urgent(_))
   claim (@ordinary.current is not none) == (@speech is :ordinary(_))
@@ -57,6 +61,8 @@ pub type Narrator {
     @urgent.budget == old @urgent.budget and @ordinary.budget == old @ordinary.budget
   }
 
+spec fn held(drafts: [Draft]) -> Int { drafts.sum(draft => draft.parts.size) }
+
 spec fn Narrator.told(self) -> Int {
   @urgent.spoken + @urgent.summarized + @ordinary.spoken + @ordinary.summarized
 }
@@ -69,10 +75,12 @@ pub fn Narrator.new(take names: List<Text>, pace: Pace) -> Narrator {
 
   urgent = Backlog.new(names.size, pace.urgent_backlog, :first_and_newest)
   ordinary = Backlog.new(names.size, pace.backlog, :newest)
-  Narrator { names, rate: pace.rate, urgent, ordinary }
+  drafts = List.filled(names.size, Draft.new())
+  Narrator { names, rate: pace.rate, drafts, urgent, ordinary }
 }
 
-// A repeat is a line that the log held before it was copied or rewritten. It's only counted.
+// Takes in a line that's a message by itself. A repeat is one that the log held before it was
+// copied or rewritten. It's only counted.
 pub fn Narrator.receive(
   edit self,
   log: Size,
@@ -96,13 +104,16 @@ pub fn Narrator.receive(
     (if kind is :urgent { @urgent } else { @ordinary }).lanes[log].messages.last() is some(message)
       and message.text == text
       and message.number == number
+      and message.rest is none
       and if kind is :progress(topic) { message.topic == topic } else { message.topic is none }
   }
 
   if kind is :excluded {
     @excluded += 1
   } else {
-    message = @timed_message(log, number, text, kind)
+    topic = if kind is :progress(its_topic) { some(its_topic) } else { none }
+    message =
+      @timed(log, Message { number, arrival: @next_arrival(), text, topic }, kind is :urgent)
     edit backlog = if kind is :urgent { @urgent } else { @ordinary }
     if is_repeat { backlog.add_repeat(log, message) } else { backlog.add(log, message) }
     @last_arrival = text
@@ -111,18 +122,45 @@ pub fn Narrator.receive(
   @received += 1
 }
 
-fn Narrator.timed_message(self, log: Size, number: Size, text: Str, kind: Kind) -> Message {
-  cue = urgency_cue(kind is :urgent)
-  in_full = phrasing.in_full(text)
-  in_a_row = phrasing.after(@last_arrival, text)
-  time_alone = phrasing.speaking_time("{@names[log]}: {cue}{in_full}", @rate)
+// Adds a line to its log's incomplete message, or begins one.
+pub fn Narrator.gather(edit self, log: Size, number: Size, take line: Line) {
+  require log < @names.size
+
+  if line.kind is :excluded { @excluded += 1 }
+  @drafts[log].add(number, line)
+  @received += 1
+  if @drafts[log].is_full() { @complete(log) }
+}
+
+// Queues the log's incomplete message, if it has one.
+pub fn Narrator.complete(edit self, log: Size) {
+  require log < @names.size
+
+  draft = @drafts[log]
+  if draft.line_count == 0 { return }
+  if draft.parts.first() is some(first) {
+    is_urgent = draft.is_urgent()
+    rest = draft.rest().map(chosen => Frozen.of(chosen))
+    untimed = Message { number: first.number, arrival: @next_arrival(), text: first.text, rest }
+    message = @timed(log, untimed, is_urgent)
+    @last_arrival = if message.rest is none { message.text } else { none }
+    edit backlog = if is_urgent { @urgent } else { @ordinary }
+    backlog.add(log, message)
+  }
+
+  @drafts[log] = Draft.new()
+}
+
+// Adds the estimates of how long it takes to say.
+fn Narrator.timed(self, log: Size, take message: Message, is_urgent: Bool) -> Message {
+  cue = urgency_cue(is_urgent)
+  alone = in_full(message)
+  in_a_row = words_after(@last_arrival, message)
+  time_alone = phrasing.speaking_time("{@names[log]}: {cue}{alone}", @rate)
   Message {
-    number,
-    arrival: @next_arrival(),
-    text,
-    topic: if kind is :progress(topic) { topic } else { none },
+    ..message,
     time_alone,
-    time_in_a_row: if @is_lookalike(in_a_row, in_full) {
+    time_in_a_row: if @is_lookalike(in_a_row, alone) {
       time_alone
     } else {
       phrasing.speaking_time("{cue}{in_a_row}", @rate)
@@ -136,6 +174,9 @@ fn Narrator.next_arrival(self) -> Size { @urgent.added + @ordinary.added }
 pub fn Narrator.notify(edit self, log: Size, notice: Notice) {
   require log < @names.size
   claim @source == old @source
+
+  // A message never spans two files or a truncation, and old lines come before the news.
+  if notice is :truncated | :replaced { @complete(log) }
 
   if @notices.find_where(waiting => waiting.log == log) is some(index) {
     @notices[index].notice = notice
@@ -155,6 +196,7 @@ pub fn Narrator.reply(edit self, take text: Text) {
 pub fn Narrator.hush(edit self) {
   claim @source == old @source and @told() == old @told()
 
+  for log in 0..@drafts.size { @complete(log) }
   @urgent.skip_all()
   @ordinary.skip_all()
   @answer = none
@@ -179,13 +221,19 @@ pub fn Narrator.is_speaking(self) -> Bool { @speech is not :nothing }
 pub fn Narrator.has_more(self) -> Bool {
   claim result or @has_told_all()
 
-  @is_speaking() or @has_pressing() or @ordinary.is_waiting() or not @notices.is_empty()
+  @is_speaking()
+    or @has_pressing()
+    or @ordinary.is_waiting()
+    or not @notices.is_empty()
+    or @drafts.any(draft => not draft.parts.is_empty())
 }
 
 // Whether an urgent line or an answer is waiting.
 pub fn Narrator.has_pressing(self) -> Bool { @urgent.is_waiting() or @answer is not none }
 
 pub fn Narrator.is_answering(self) -> Bool { @speech is :answer(_) }
+
+fn Narrator.awaits_urgent(self) -> Bool { @drafts.any(draft => draft.is_urgent()) }
 
 // Returns the next phrase, if there's anything to say. Call `finish` once it has ended.
 pub fn Narrator.begin(edit self) -> Text? {
@@ -229,6 +277,8 @@ pub fn Narrator.begin(edit self) -> Text? {
     return @announced(log, turn, @words_for(log, turn, is_urgent: true))
   }
 
+  if @awaits_urgent() { return none }
+
   if @answer.take() is some(text) {
     @speech = :answer(text)
     return text
@@ -266,8 +316,8 @@ fn note(edit history: List<Place>, place: Place) {
 fn heading(name: Str) -> Text { "{name}: " }
 
 fn Narrator.announced(self, log: Size, turn: Turn, words: Str) -> Text {
-  is_lookalike = turn.message is some(message)
-    and @is_lookalike(@message_words(log, message), phrasing.in_full(message.text))
+  is_lookalike =
+    turn.message is some(message) and @is_lookalike(@message_words(log, message), in_full(message))
   if @source == log and not is_lookalike { words } else { heading(@names[log]) + words }
 }
 
@@ -280,11 +330,21 @@ fn Narrator.is_lookalike(self, said: Str, in_full: Str) -> Bool {
 }
 
 fn Narrator.message_words(self, log: Size, message: Message) -> Text {
-  if @source == log and @just_heard is some(previous) {
-    phrasing.after(previous, message.text)
+  words_after(if @source == log { @just_heard } else { none }, message)
+}
+
+// What to say of a message to someone who has just heard `previous`.
+fn words_after(previous: Str?, message: Message) -> Text {
+  if previous is some(line) and message.rest is none {
+    phrasing.after(line, message.text)
   } else {
-    phrasing.in_full(message.text)
+    in_full(message)
   }
+}
+
+fn in_full(message: Message) -> Text {
+  first = phrasing.in_full(message.text)
+  if message.rest is some(rest) { first + rest.value.words() } else { first }
 }
 
 fn Narrator.words_for(self, log: Size, turn: Turn, is_urgent: Bool) -> Text {
@@ -356,7 +416,9 @@ pub fn Narrator.finish(edit self, outcome: Outcome) {
     :nothing => {}
     :urgent(log) | :ordinary(log) => if ending is :heard {
       @source = log
-      @just_heard = @current_turn()?.message?.text
+      if @current_turn()?.message is some(message) and message.rest is none {
+        @just_heard = message.text
+      }
     }
     :notice(waiting) => if ending is :heard {
       @source = waiting.log

@@ -7,18 +7,32 @@ fn narrator_with(backlog: Duration = 10s, urgent_backlog: Duration = 1m) -> Narr
   Narrator.new(["build", "server"], Pace { rate: 180, backlog, urgent_backlog })
 }
 
+fn kind_of(text: Str) -> Kind {
+  if text.starts_with("error") { return :urgent }
+  if progress.topic(text) is some(topic) { :progress(:found(topic)) } else { :ordinary }
+}
+
 fn Narrator.add(edit self, log: Size, lines: [Str]) {
+  for text in lines { @receive(log, @received + 1, text, kind_of(text)) }
+}
+
+fn Narrator.begin_message(edit self, log: Size, lines: [Str]) {
   for text in lines {
-    kind: Kind = if text.starts_with("error") {
-      :urgent
-    } else if progress.topic(text) is some(topic) {
-      :progress(:found(topic))
-    } else {
-      :ordinary
+    line = Line {
+      text,
+      kind: kind_of(text),
+      is_indented: true,
+      file: 0,
+      read_at: Clock.monotonic(),
     }
 
-    @receive(log, @received + 1, text, kind)
+    @gather(log, @received + 1, line)
   }
+}
+
+fn Narrator.add_message(edit self, log: Size, lines: [Str]) {
+  @begin_message(log, lines)
+  @complete(log)
 }
 
 fn Narrator.hear_all(edit self) -> List<Text> {
@@ -161,4 +175,85 @@ test "repeated lines are counted, and urgent ones as urgent" {
   narrator.add(build, ["copied 10%", "copied 20%"])
   expect narrator.hear_all() == ["build: 1 urgent repeated", "1 repeated, 1 outdated. copied 20%"]
   expect narrator.status() == "5 lines: 1 spoken, 3 counted, 1 excluded, 0 waiting"
+}
+
+test "a message of several lines is said in full, and so is the line after it" {
+  var narrator = narrator_with(backlog: 1m)
+  narrator.add(build, ["job a done"])
+  narrator.add_message(build, ["job b done", "job c done"])
+  narrator.add_message(build, ["job d done"])
+  narrator.add_message(build, ["job e done"])
+  expect narrator.hear_all()
+    == ["build: job a done", "job b done. job c done", "job d done", "now e"]
+}
+
+test "a message that begins like earshot's own words has its log named" {
+  var narrator = narrator_with()
+  narrator.add(build, ["start"])
+  narrator.add_message(build, ["server: refused", "twice"])
+  expect narrator.hear_all() == ["build: start", "build: server: refused. twice"]
+}
+
+test "a message takes only its phrase's time" {
+  var narrator = narrator_with(backlog: 5s)
+  narrator.add_message(build, List.filled(500, "step"))
+  narrator.add(build, ["done"])
+  expect narrator.hear_all() == ["build: step. step. 498 more lines", "done"]
+  expect narrator.status() == "501 lines: 3 spoken, 498 counted, 0 excluded, 0 waiting"
+}
+
+test "urgent messages are kept or skipped whole, and counted by their lines" {
+  var narrator = narrator_with(urgent_backlog: 0s)
+  narrator.add_message(build, ["a", "error a"])
+  narrator.add_message(build, ["b", "b", "b", "error b", "b", "b"])
+  narrator.add_message(build, ["error c", "c", "c"])
+  expect narrator.hear_all()
+    == ["build: urgent, a. error a", "6 urgent skipped. urgent, error c. c. 1 more line"]
+}
+
+test "a long message isn't skipped to make room for another log's many short ones" {
+  var narrator = narrator_with()
+  narrator.add_message(build, List.filled(50, "step"))
+  narrator.add(build, ["done"])
+  narrator.add(server, List.filled(40, "request"))
+  expect narrator.hear_all()[..2] == ["build: step. step. 48 more lines", "done"]
+}
+
+test "a message that's cut short is tried again or given up on as a whole" {
+  var narrator = narrator_with()
+  (outcome, phrase) =
+    each((Outcome.interrupted, "build: a. b. 1 more line"), (:abandoned, "build: 3 skipped"))
+  narrator.add_message(build, ["a", "b", "c"])
+  _ = narrator.begin()
+  narrator.finish(outcome)
+  expect narrator.hear_all() == [phrase]
+}
+
+test "only an urgent phrase begins while an urgent message is incomplete" {
+  var narrator = narrator_with()
+  narrator.add(server, ["ready", "error a"])
+  narrator.notify(server, :missing)
+  narrator.reply("the answer")
+  narrator.begin_message(build, ["linking", "error b"])
+  expect narrator.hear_all() == ["server: urgent, error a"] and narrator.has_more()
+  narrator.complete(build)
+  expect narrator.hear_all()
+    == ["build: urgent, linking. error b", "the answer", "server: ready", "server: file missing"]
+}
+
+test "hushing counts incomplete messages" {
+  var narrator = narrator_with()
+  narrator.begin_message(build, ["a", "error"])
+  narrator.begin_message(server, ["a", "b", "c"])
+  expect narrator.status() == "5 lines: 0 spoken, 0 counted, 0 excluded, 5 waiting"
+  narrator.hush()
+  expect narrator.hear_all() == ["build: 2 urgent skipped", "server: 3 skipped"]
+}
+
+test "a message is complete at its thousandth line" {
+  var narrator = narrator_with()
+  narrator.begin_message(build, List.filled(999, "step"))
+  expect narrator.begin() is none
+  narrator.begin_message(build, ["step", "another"])
+  expect narrator.hear_all() == ["build: step. step. 998 more lines"]
 }
