@@ -3,6 +3,7 @@ import io
 import tasks
 import ./archive { Archive }
 import ./control { Switchboard }
+import ./draft { Line }
 import ./keyboard { Keyboard }
 import ./narrator { Narrator }
 import ./originals { NotFound, Originals }
@@ -130,7 +131,7 @@ fn Follower.say_farewell(edit self, reading_time: Duration) {
     has_unread = @read_logs()
   }
 
-  for log in 0..@tails.size { @take_in(log, @tails[log].flush()) }
+  for log in 0..@tails.size { @take_in(log, @tails[log].flush(), Clock.monotonic()) }
 
   @narrator.hush()
   if has_unread {
@@ -168,8 +169,18 @@ fn Follower.print_unsaid(edit self) {
 }
 
 fn Follower.time_to_next_round(self) -> Duration {
-  until_quiet = @voice.quiet_from - Clock.monotonic()
-  if until_quiet > 0s { min(until_quiet, poll_interval) } else { poll_interval }
+  now = Clock.monotonic()
+  until_quiet = @voice.quiet_from - now
+  var pause = if until_quiet > 0s { min(until_quiet, poll_interval) } else { poll_interval }
+  for log in 0..@tails.size {
+    if @message_deadline(log) is some(deadline) { pause = min(pause, max(deadline - now, 0s)) }
+  }
+
+  pause
+}
+
+fn Follower.message_deadline(self, log: Size) -> MonotonicTime? {
+  @narrator.drafts[log].deadline(@tails[log].last_growth())
 }
 
 // Reads a piece of each log, and returns whether any has more.
@@ -177,8 +188,12 @@ fn Follower.read_logs(edit self) -> Bool {
   var has_more = false
   for log in 0..@tails.size {
     @wakeup.watch(@tails[log].path)
-    news = @tails[log].poll(Clock.monotonic())
-    @take_in(log, news)
+    now = Clock.monotonic()
+    news = @tails[log].poll(now)
+
+    // This follows the poll, so that a log isn't taken to be quiet just because it wasn't read.
+    if @message_deadline(log) is some(deadline) and now >= deadline { @narrator.complete(log) }
+    @take_in(log, news, now)
     has_more = has_more or news.has_more
   }
 
@@ -196,28 +211,48 @@ fn Follower.survey_logs(edit self) -> Bool {
   has_more
 }
 
-fn Follower.take_in(edit self, log: Size, news: News) {
+fn Follower.take_in(edit self, log: Size, news: News, now: MonotonicTime) {
   claim @narrator.received
     == old @narrator.received + news.events.count(event => event is not :notice(_))
 
   for event in news.events {
     match event {
-      :line(line) => @receive(log, line, is_repeat: false)
-      :repeat(line) => @receive(log, line, is_repeat: true)
+      :line(line, file) => @receive(log, line, file, now)
+      :repeat(line) => @receive_repeat(log, line)
       :notice(notice) => @narrator.notify(log, notice)
     }
   }
 }
 
-fn Follower.receive(edit self, log: Size, line: [u8], is_repeat: Bool) {
+fn Follower.receive(edit self, log: Size, bytes: [u8], file: Size, now: MonotonicTime) {
   claim before Narrator.receive(_, to_log, _, words, its_kind, _) {
-    to_log == log and words == wording.plain_text(line) and its_kind == (old @rules).kind_of(words)
+    to_log == log and words == wording.plain_text(bytes) and its_kind == (old @rules).kind_of(words)
   }
 
-  text = wording.plain_text(line)
+  text = wording.plain_text(bytes)
   kind = @rules.kind_of(text)
-  number = @originals.archives[log].add(line, kind is :urgent)
-  @narrator.receive(log, number, text, kind, is_repeat)
+  line = Line { text, kind, is_indented: wording.is_indented(bytes), file, read_at: now }
+  role = @narrator.drafts[log].role_of(line, @rules)
+  number = @originals.archives[log].add(bytes, line.kind is :urgent)
+  if role is not :continues { @narrator.complete(log) }
+  if role is :alone {
+    @narrator.receive(log, number, line.text, line.kind)
+  } else {
+    @narrator.gather(log, number, line)
+  }
+}
+
+// A repeat is never part of a longer message.
+fn Follower.receive_repeat(edit self, log: Size, bytes: [u8]) {
+  claim before Narrator.receive(_, to_log, _, words, its_kind, _) {
+    to_log == log and words == wording.plain_text(bytes) and its_kind == (old @rules).kind_of(words)
+  }
+
+  text = wording.plain_text(bytes)
+  kind = @rules.kind_of(text)
+  number = @originals.archives[log].add(bytes, kind is :urgent)
+  @narrator.complete(log)
+  @narrator.receive(log, number, text, kind, is_repeat: true)
 }
 
 // A full disk is when the logs matter most, so it doesn't stop the speech.

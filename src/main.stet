@@ -25,6 +25,8 @@ data Follow {
   urgent: List<cli.AnyText>,  // say matching lines first
   exclude: List<cli.AnyText>,  // never say matching lines, unless they're urgent
   progress: List<cli.AnyText>,  // a matching line supersedes the one before
+  messages: Bool,  // hear a message of several lines as one
+  continues: List<cli.AnyText>,  // a matching line continues a message. This implies -m
   rate: WordsPerMinute = 180,  // how fast the speech is, in words a minute
   backlog: Budget = 10s,  // how much speech may wait
   urgent_backlog: Budget = 1m,  // how much urgent speech may wait
@@ -48,6 +50,8 @@ Follow is cli.Cli {
   urgent as "-u --urgent PATTERN"
   exclude as "-x --exclude PATTERN"
   progress as "-p --progress PATTERN"
+  messages as "-m --messages"
+  continues as "-c --continues PATTERN"
   socket as "--socket PATH"
   rate as "-r --rate WORDS"
 }
@@ -65,6 +69,8 @@ fn follow(files: Files, options: Follow) {
     urgent: parse_patterns(options.urgent),
     excluded: parse_patterns(options.exclude),
     progress: parse_patterns(options.progress),
+    joins_lines: options.messages or not options.continues.is_empty(),
+    continuing: parse_patterns(options.continues),
   }
 
   pace = Pace {

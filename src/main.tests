@@ -622,3 +622,207 @@ test "each of a repeated option's patterns counts" {
     expect phrases(earshot) == ["build: urgent, error", "urgent, fatal", "ready"]
   })
 }
+
+const traceback_lines: [Str] = [
+  "Traceback (most recent call last):",
+  `  File "/srv/app/orders.py", line 88, in create`,
+  "    total = price(cart)",
+  `  File "/srv/app/pricing.py", line 12, in price`,
+  `    return cart["items"]`,
+  "KeyError: 'items'",
+]
+
+fn with_traceback(options: Str, scene: fn(HostProcess)) {
+  text = "GET /health 200\n{traceback_lines.join("\n")}\nready\n"
+  with_quick_speech(text, "--from-start -u error {options}", earshot => {
+    wait(5s)
+    scene(earshot)
+  })
+}
+
+test "a traceback is heard as where it happened and what went wrong" {
+  with_traceback(each("-m", "--messages"), earshot => {
+    expect phrases(earshot) == [
+      `build: urgent, Traceback (most recent call last):. File "pricing.py", line 12, in price. `
+        + "KeyError: 'items'. 3 more lines",
+      "GET /health 200",
+      "ready",
+    ]
+
+    expect type_request(earshot, "status")
+      == "8 lines: 5 spoken, 3 counted, 0 excluded, 0 waiting\n"
+    expect type_request(earshot, "last 3") == "build line 2: Traceback (most recent call last):\n"
+  })
+}
+
+test "an excluded line holds a message together, but isn't said or counted" {
+  with_traceback("-m -x pricing", earshot => {
+    expect phrases(earshot)[0]
+      == `build: urgent, Traceback (most recent call last):. File "orders.py", line 88, in create. `
+        + "KeyError: 'items'. 2 more lines"
+  })
+}
+
+test "unless she asks for messages, each line is one" {
+  with_traceback("-x pricing", earshot => {
+    expect phrases(earshot)[0] == "build: urgent, KeyError: 'items'" and phrases(earshot).size == 7
+  })
+}
+
+test "a line that matches her pattern continues a message" {
+  text = """
+    cc -c src/lexer.c
+    src/lexer.c:42:9: error: 'cnt' undeclared
+       42 |   cnt++;
+          |   ^~~
+    src/lexer.c:42:9: note: declared here
+    src/lexer.c:57:3: error: 'tok' undeclared
+       57 |   tok++;
+
+    """
+  option = each("-c", "-c other --continues")
+  with_quick_speech(text, "--from-start {option} ': note: ' -u error", earshot => {
+    wait(5s)
+    expect phrases(earshot) == [
+      "build: urgent, lexer.c:42:9: error: 'cnt' undeclared. 42 | cnt++;. 2 more lines",
+      "urgent, lexer.c:57:3: error: 'tok' undeclared. 57 | tok++;",
+      "cc -c lexer.c",
+    ]
+  })
+}
+
+test "a message's first three urgent lines are said, and any others are counted as urgent" {
+  failures = ["a", "b", "c", "d", "e"].map(name => "\tcase {name} FAIL\n").join("")
+  text = "suite login\n\tsetup ok\n{failures}\tteardown ok\n"
+  with_quick_speech(text, "--from-start -m -u fail", earshot => {
+    expect phrases(earshot) == [
+      "build: urgent, suite login. setup ok. case a FAIL. case b FAIL. case c FAIL. "
+        + "3 more lines, 2 urgent",
+    ]
+
+    expect type_request(earshot, "last") == "build line 1: suite login\n"
+    expect type_request(earshot, "next urgent") == "build line 3:  case a FAIL\n"
+  })
+}
+
+test "a message is skipped as a whole" {
+  text = "alpha\n one\n two\nbeta\n three\n four\ngamma\n"
+  scenarios.run(main, autostart: false, files: [("build.log", text)], () => {
+    earshot = start_command("follow build.log --rate 100000 --from-start -m --backlog 0s")
+    wait(5s)
+    expect phrases(earshot) == ["build: 3 skipped. beta. three. 1 more line", "gamma"]
+    expect type_request(earshot, "skipped") == "build line 1: alpha\n"
+  })
+}
+
+test "progress and blank lines are messages by themselves" {
+  text = "copying 10%\ncopying 20%\n  from cache\n\n  after the gap\n  at 50% full\n"
+  with_quick_speech(text, "--from-start -m", earshot => {
+    wait(5s)
+    expect phrases(earshot)
+      == ["build: 1 outdated. copying 20%", "from cache", "blank", "after the gap. at 50% full"]
+  })
+}
+
+test "a message is complete once its log has been quiet for a quarter of a second" {
+  with_quick_speech("", "-m -u error", earshot => {
+    wait(each(30ms, 130ms))
+    append("build.log", "error: no database\n")
+    wait(240ms)
+    expect phrases(earshot).is_empty()
+    wait(30ms)
+    expect phrases(earshot) == ["build: urgent, error: no database"]
+    wait(730ms)
+    append("build.log", "  retrying\n")
+    wait(1s)
+    expect phrases(earshot)[1..] == ["retrying"]
+  })
+}
+
+test "a log isn't quiet while a line is being written" {
+  with_quick_speech("", "-m", earshot => {
+    for piece in ["one\n", "  t", "wo", "\n"] {
+      append("build.log", piece)
+      wait(200ms)
+    }
+
+    wait(1s)
+    expect phrases(earshot) == ["build: one. two"]
+  })
+}
+
+test "a message that never ends is heard a second at a time" {
+  with_quick_speech("", "-m -u error", earshot => {
+    started = Clock.monotonic()
+    append("build.log", "error: flood\n")
+    for _ in 0..100 {
+      wait(50ms)
+      append("build.log", "  frame\n")
+      if Clock.monotonic() - started > 1020ms {
+        expect earshot.stdout().starts_with("build: urgent, error: flood. frame. ")
+      }
+    }
+
+    wait(5s)
+    parts = earshot.stdout().replace("\n", ". ").split_text(". ").map(part => copy part)
+    counted = parts.sum(part => part.cut(' ').0.to_int() else 0)
+    expect 1 + parts.count(part => part == "frame") + counted == 101
+  })
+}
+
+test "on the way out, an incomplete message is counted" {
+  with_quick_speech("", "-m -u error", earshot => {
+    append("build.log", "error: late\n  one\n  two\n")
+    wait(each(0ms, 100ms))
+    earshot.type_text("quit\n")
+    expect earshot.wait_for_exit(5s) == 0 and phrases(earshot) == ["build: 3 urgent skipped"]
+  })
+}
+
+test "a message doesn't span a truncation, a new file or a copy's repeated lines" {
+  (change, text, expected) = each(
+    ("rewrite", "  new\n", "build: file truncated\nnew"),
+    ("replace", "  new\n", "build: file replaced\nnew"),
+    ("replace", "one\n  two\n  new\n", "build: file replaced\n2 repeated. new"),
+  )
+
+  with_quick_speech("", "-m", earshot => {
+    append("build.log", "one\n  two\n")
+    wait(50ms)
+    if change == "rewrite" { rewrite_log(text) } else { replace_file("build.log", text) }
+    wait(5s)
+    expect earshot.stdout() == "build: one. two\n{expected}\n"
+  })
+}
+
+test "a rotated file's late lines and the new file's are never one message" {
+  with_quick_speech("", "-m", earshot => {
+    scenarios.main_host()
+      .run_function(() => io.rename("build.log", "rotated") catch e { panic("{e}") })
+    replace_file("build.log", "")
+    wait(1s)
+    append("rotated", "late\n  one\n")
+    append("build.log", "  two\n  three\n")
+    wait(5s)
+    expect phrases(earshot) == ["build: file replaced", "late. one", "two. three"]
+  })
+}
+
+test "two logs that write at once each have their own message" {
+  with_logs(() => {
+    earshot = start("-m -u error")
+    for (build, server) in [
+      ("linking\n", "error\n"),
+      ("  one\n", "  two\n"),
+      ("done\n", "  three\n"),
+    ] {
+      append("server.log", server)
+      append("build.log", build)
+      wait(100ms)
+    }
+
+    wait(20s)
+    expect phrases(earshot)
+      == ["server: urgent, error. two. 1 more line", "build: linking. one", "done"]
+  })
+}

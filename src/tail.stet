@@ -40,8 +40,8 @@ pub table Notice | words: Str {
 
 // A repeat is a line that was there before, when a log is replaced by a copy of itself or rewritten
 // with the same text. It's still given out, since a build that's run again may write just the same
-// lines.
-pub type Event = line(List<u8>) | repeat(List<u8>) | notice(Notice)
+// lines. A line's `file` tells apart the files that have had the log's name.
+pub type Event = line(List<u8>, file: Size) | repeat(List<u8>) | notice(Notice)
 
 // What one poll found, in order. With `has_more`, poll again without waiting.
 pub data News { events: List<Event> = [], has_more: Bool = false }
@@ -61,6 +61,7 @@ type Suspicion { since: MonotonicTime, reread: Checksum = Checksum {} }
 type Cursor {
   file: io.File,
   identity: io.Stat,
+  serial: Size,  // which of the log's files it is
   last_growth: MonotonicTime,
   // As they were at the last poll. Nothing past that size is read, or a rewrite could pass for the
   // append that brought it there.
@@ -82,6 +83,7 @@ pub type Tail {
   current: Cursor? = none,
   replaced: List<Cursor> = [],
   successors: Deque<Successor> = Deque(),  // oldest first
+  last_serial: Size = 0,
   last_readable: MonotonicTime,
   trouble: Notice? = none,  // why the log can't be read, once she has been told
 }
@@ -89,7 +91,7 @@ pub type Tail {
 
 // Starts at the end of the file, unless `from_start`. A missing file is waited for.
 pub fn Tail.open(path: Path, from_start: Bool, now: MonotonicTime) -> Tail {
-  var cursor = Cursor.open(path, now) catch io.Error { reason: :missing, .. } {
+  var cursor = Cursor.open(path, 0, now) catch io.Error { reason: :missing, .. } {
     return Tail { path, last_readable: now }
   }
 
@@ -136,6 +138,13 @@ pub fn Tail.suspects_rewrite(self) -> Bool {
   @current?.suspicion is not none or @replaced.any(cursor => cursor.suspicion is not none)
 }
 
+// When any of its files was last seen to grow.
+pub fn Tail.last_growth(self) -> MonotonicTime {
+  var latest = @current?.last_growth else MonotonicTime.distant_past()
+  for cursor in @replaced { latest = max(latest, cursor.last_growth) }
+  latest
+}
+
 // Gives out the lines that are still waiting for their endings.
 pub fn Tail.flush(edit self) -> News {
   var news = News {}
@@ -161,7 +170,8 @@ fn Tail.follow_name(edit self, now: MonotonicTime) {
   newest = @successors.last()?.cursor.identity else @current?.identity
   if newest is some(identity) and identity.is_same_file(named) { return }
 
-  cursor = Cursor.open(@path, now)
+  cursor = Cursor.open(@path, @last_serial + 1, now)
+  @last_serial = cursor.serial
   is_renamed_back = @has_open(cursor.identity)
 
   // Otherwise, a long log that's copied often would fall further and further behind.
@@ -212,10 +222,10 @@ fn Tail.close_quietest(edit self, edit news: News) {
   _ = @replaced.remove(index)
 }
 
-fn Cursor.open(path: Path, now: MonotonicTime) -> Cursor {
+fn Cursor.open(path: Path, serial: Size, now: MonotonicTime) -> Cursor {
   file = file_details.open_regular_file(path)
   identity = file.stat()
-  Cursor { file, identity, last_growth: now, modified: identity.modified }
+  Cursor { file, identity, serial, last_growth: now, modified: identity.modified }
 }
 
 // Skips what's there already, but keeps the start of a line that's still being written.
@@ -281,7 +291,7 @@ fn Cursor.read_chunk(edit self, now: MonotonicTime, edit news: News) {
   }
 
   for line in take @splitter.push(added) {
-    news.events.push(if is_repeat { :repeat(line) } else { :line(line) })
+    news.events.push(if is_repeat { :repeat(line) } else { :line(line, @serial) })
   }
 
   if @offset <= @checksum.size < @offset + added.size {
@@ -348,5 +358,5 @@ fn Cursor.flush_if_quiet(edit self, now: MonotonicTime, edit news: News) {
 }
 
 fn Cursor.flush(edit self, edit news: News) {
-  if take @splitter.flush() is some(line) { news.events.push(:line(line)) }
+  if take @splitter.flush() is some(line) { news.events.push(:line(line, @serial)) }
 }

@@ -16,7 +16,7 @@ fn follow(from_start: Bool = false) -> Tail { Tail.open("log", from_start, Clock
 // A notice or a repeat is in brackets.
 fn describe(event: Event) -> Text {
   match event {
-    :line(line) => line.utf8_lossy()
+    :line(line, _) => line.utf8_lossy()
     :repeat(line) => "[again {line.utf8_lossy()}]"
     :notice(notice) => "[{notice.name}]"
   }
@@ -162,7 +162,7 @@ test "a rewrite is noticed while the log is still being read" {
   filler = "{"x".repeat(2 * chunk_bytes)}\n"
   append("log", "a\n{filler}{filler}")
   var tail = follow(from_start: true)
-  expect tail.poll(Clock.monotonic()).events == [:line("a".bytes)]
+  expect tail.poll(Clock.monotonic()).events == [:line("a".bytes, 0)]
   _ = tasks.sleep(10ms)
   rewrite("log", "b\n{filler}")
   if each(true, false) { _ = tail.poll(Clock.monotonic()).has_more }

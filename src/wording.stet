@@ -31,6 +31,13 @@ pub fn plain_text(line: [u8]) -> Text {
   safe
 }
 
+// Whether the line begins with a space or a tab, colors aside.
+pub fn is_indented(line: [u8]) -> Bool {
+  var rest = line
+  while rest.first() == escape { rest = after_escape(rest[1..]) }
+  rest is [' ' | '\t', ..]
+}
+
 // Whether the bytes are only spaces, tabs and terminal codes.
 pub fn shows_nothing(bytes: [u8]) -> Bool {
   var rest = bytes

@@ -93,3 +93,6 @@ test "each path or URL in a word is shortened by itself" (pieces: List<Piece>) {
 test "shortening never lengthens a word or removes it" (word: Text) {
   expect shorten(word).size <= word.size and shorten(word).is_empty() == word.is_empty()
 }
+
+expect is_indented(each(" a", "\ta", "\u{1b}[0m\u{1b}[31m a"))
+expect not is_indented(each("", "a b", "\u{1b}[31ma", "\u{7}a", "\u{c}a", "\u{a0}a"))
