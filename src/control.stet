@@ -1,6 +1,7 @@
 // A Unix socket for her requests, so that a hotkey can make one from any window.
 //
-// A caller sends one line. It gets back the answer, if there is one, and then a line feed.
+// A caller sends one line. It gets back the answer, if there is one, and then a line feed. An
+// answer may have several lines, so the connection is closed after the last.
 import conns { Conns }
 import error
 import net
@@ -93,5 +94,7 @@ pub fn ask(path: Path, request: Str) -> List<u8> {
 
   var lines = streams.LineReader.new(system.no_limit)
   if not connection.next_line(edit lines) { fail error.other("the follower didn't answer") }
-  lines.line()
+  var answer = copy lines.line()
+  while connection.next_line(edit lines) { answer.extend(concat(["\n", lines.line()])) }
+  answer
 }

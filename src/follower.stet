@@ -233,7 +233,7 @@ fn Follower.receive(edit self, log: Size, bytes: [u8], file: Size, now: Monotoni
   kind = @rules.kind_of(text)
   line = Line { text, kind, is_indented: wording.is_indented(bytes), file, read_at: now }
   role = @narrator.drafts[log].role_of(line, @rules)
-  number = @originals.archives[log].add(bytes, line.kind is :urgent)
+  number = @originals.archives[log].add(bytes, line.kind is :urgent, role is :continues)
   if role is not :continues { @narrator.complete(log) }
   if role is :alone {
     @narrator.receive(log, number, line.text, line.kind)
@@ -270,17 +270,23 @@ fn Follower.save_originals(edit self) {
 }
 
 fn Follower.handle_typed(edit self, text: Str) {
-  reply = wording.plain_text(@answer(text) else return)
-  io.write_stdout("{reply}\n")
+  reply = @answer(text) else return
+  io.write_stdout("{wording.plain_lines(reply).join("\n")}\n")
 
   // Without a speech command, printing it was saying it.
-  if @voice.has_command() { @narrator.reply(reply) } else { @narrator.forget_context() }
+  if @voice.has_command() { @narrator.reply(as_spoken(reply)) } else { @narrator.forget_context() }
 }
 
 fn Follower.handle_called(edit self, text: Str) -> List<u8> {
   reply = @answer(text) else return []
-  @narrator.reply(wording.plain_text(reply))
+  @narrator.reply(as_spoken(reply))
   reply
+}
+
+// An answer of several lines is a heading, and then a message's.
+fn as_spoken(answer: [u8]) -> Text {
+  lines = wording.plain_lines(answer)
+  if lines.size == 1 { lines[0] } else { "{lines[0]} {lines[1..].join(". ")}" }
 }
 
 // Carries out a request, and returns its answer if it has one.
@@ -301,14 +307,18 @@ fn Follower.answer(edit self, text: Str) -> List<u8>? {
 }
 
 fn Follower.original(edit self, lookup: request.Lookup) -> List<u8> {
-  (place, line) = @originals.look_up(lookup, @narrator) catch e {
+  (place, lines) = @originals.look_up(lookup, @narrator) catch e {
     return match e {
       NotFound(missing) => missing.why.bytes
       io.Error(failure) => "that line can't be read back: {failure}".bytes
     }
   }
 
-  concat(["{@narrator.names[place.log]} line {place.number}: ", line])
+  name = @narrator.names[place.log]
+  if lines is [line] { return concat(["{name} line {place.number}: ", line]) }
+
+  last_number = place.number + lines.size - 1
+  concat(["{name} lines {place.number} to {last_number}:\n", lines.join("\n")])
 }
 
 fn Follower.speak(edit self) {

@@ -632,6 +632,8 @@ const traceback_lines: [Str] = [
   "KeyError: 'items'",
 ]
 
+fn traceback_answer() -> Text { "build lines 2 to 7:\n{traceback_lines.join("\n")}\n" }
+
 fn with_traceback(options: Str, scene: fn(HostProcess)) {
   text = "GET /health 200\n{traceback_lines.join("\n")}\nready\n"
   with_quick_speech(text, "--from-start -u error {options}", earshot => {
@@ -652,6 +654,10 @@ test "a traceback is heard as where it happened and what went wrong" {
     expect type_request(earshot, "status")
       == "8 lines: 5 spoken, 3 counted, 0 excluded, 0 waiting\n"
     expect type_request(earshot, "last 3") == "build line 2: Traceback (most recent call last):\n"
+    expect type_request(earshot, "message") == "build line 8: ready\n"
+    expect type_request(earshot, "message 3") == traceback_answer()
+    expect type_request(earshot, "next") == "build line 8: ready\n"
+    expect type_request(earshot, "message 4") == type_request(earshot, "last 4")
   })
 }
 
@@ -660,6 +666,11 @@ test "an excluded line holds a message together, but isn't said or counted" {
     expect phrases(earshot)[0]
       == `build: urgent, Traceback (most recent call last):. File "orders.py", line 88, in create. `
         + "KeyError: 'items'. 2 more lines"
+
+    expect type_request(earshot, "message 3") == traceback_answer()
+    rewrite_log("")
+    wait(5s)
+    expect type_request(earshot, "message 3") == traceback_answer()
   })
 }
 
@@ -702,6 +713,7 @@ test "a message's first three urgent lines are said, and any others are counted 
 
     expect type_request(earshot, "last") == "build line 1: suite login\n"
     expect type_request(earshot, "next urgent") == "build line 3:  case a FAIL\n"
+    expect type_request(earshot, "message here") == "build lines 1 to 8:\n{text.replace("\t", " ")}"
   })
 }
 
@@ -712,6 +724,7 @@ test "a message is skipped as a whole" {
     wait(5s)
     expect phrases(earshot) == ["build: 3 skipped. beta. three. 1 more line", "gamma"]
     expect type_request(earshot, "skipped") == "build line 1: alpha\n"
+    expect type_request(earshot, "message here") == "build lines 1 to 3:\nalpha\n one\n two\n"
   })
 }
 
@@ -824,5 +837,36 @@ test "two logs that write at once each have their own message" {
     wait(20s)
     expect phrases(earshot)
       == ["server: urgent, error. two. 1 more line", "build: linking. one", "done"]
+  })
+}
+
+test "a message is given exactly over the socket, made plain for a terminal, and spoken whole" {
+  with_logs(() => {
+    set_speech(1s)
+    _ = start("-m -x debug --say espeak --socket sock")
+    text = "debug \u{1b}]broken\n\tat /src/a.c\u{7}\n \u{1b}[1mend\n"
+    append("build.log", text)
+    wait(5s)
+    expect run_command("ask --socket sock message").stdout == "build lines 1 to 3:\n{text}"
+    wait(5s)
+    expect attempts()
+      == ["build: at a.c. end", "build lines 1 to 3: debug ]broken.  at /src/a.c .  end"]
+
+    caller = start_command("ask --socket sock message", has_terminal: true)
+    expect caller.wait_for_exit(5s) == 0
+    expect caller.terminal_output().lines()
+      == ["build lines 1 to 3:", "debug ]broken", " at /src/a.c ", " end"]
+    expect run_command("ask --socket sock last").stdout == "build line 2: \tat /src/a.c\u{7}\n"
+  })
+}
+
+test "a caller that asks to quit doesn't wait for the last counts to be spoken" {
+  with_logs(() => {
+    set_speech(4s)
+    earshot = start("--say espeak --socket sock")
+    append("build.log", "one\ntwo\n")
+    wait(1s)
+    expect start_command("ask --socket sock quit").wait_for_exit(1s) == 0
+    expect earshot.exit_code() is none
   })
 }

@@ -1,5 +1,5 @@
-// Finds the original line that she asks for.
-import ./archive { Archive }
+// Finds the original lines that she asks for.
+import ./archive { Archive, Span }
 import ./names
 import ./narrator { Narrator, Place }
 import ./request { Direction, Lookup, Ordinal }
@@ -14,24 +14,32 @@ pub type Originals {
 
 pub fn Originals.new(take archives: List<Archive>) -> Originals { Originals { archives } }
 
-pub fn Originals.look_up(edit self, lookup: Lookup, narrator: Narrator) -> (Place, List<u8>) {
+// Returns the lines, and the place of the first.
+pub fn Originals.look_up(edit self, lookup: Lookup, narrator: Narrator) -> (Place, List<List<u8>>) {
   place = @place_of(lookup, narrator)
   archive = @archives[place.log]
-  line = archive.line(place.number) else fail NotFound {
+  span = if lookup is :message(_) | :message_here {
+    archive.message_at(place.number)
+  } else {
+    Span { first: place.number, last: place.number }
+  }
+
+  lines = archive.lines(span) else fail NotFound {
     why: "{narrator.names[place.log]} has {archive.line_count.with_noun("line", "lines")}",
   }
 
-  @bookmark = place
-  (place, line)
+  @bookmark = Place { log: place.log, number: span.last }
+  (Place { log: place.log, number: span.first }, lines)
 }
 
 fn Originals.place_of(self, lookup: Lookup, narrator: Narrator) -> Place {
   match lookup {
-    :said(back) => from_end(narrator.lines_said, back, "line", "lines")
+    :said(back) | :message(back) => from_end(narrator.lines_said, back, "line", "lines")
     :summarized(back) => from_end(narrator.summaries_said, back, "summary", "summaries")
     :numbered(name, number) => Place { log: log_named(name, narrator.names), number }
+    :message_here => @here(narrator)
     :beside(direction, only_urgent) => {
-      start = @bookmark else from_end(narrator.lines_said, 1, "line", "lines")
+      start = @here(narrator)
       number = neighbor(@archives[start.log], start.number, direction, only_urgent)
         else fail NotFound {
           why: "no {direction.name} {if only_urgent { "urgent " } else { "" }}line",
@@ -40,6 +48,10 @@ fn Originals.place_of(self, lookup: Lookup, narrator: Narrator) -> Place {
       Place { log: start.log, number }
     }
   }
+}
+
+fn Originals.here(self, narrator: Narrator) -> Place {
+  @bookmark else from_end(narrator.lines_said, 1, "line", "lines")
 }
 
 fn from_end(history: [Place], back: Ordinal, singular: Str, plural: Str) -> Place {

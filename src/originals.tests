@@ -18,8 +18,8 @@ fn answers(requests: [Str]) -> List<Text> {
 
   requests.map(text => {
     some(:original(lookup)) = request.parse(text) else panic("it asks for a line")
-    (_, line) = originals.look_up(lookup, teller) catch NotFound(e) { return e.why }
-    line.utf8_lossy()
+    (_, lines) = originals.look_up(lookup, teller) catch NotFound(e) { return e.why }
+    lines.map(line => line.utf8_lossy()).join("\n")
   })
 }
 
@@ -32,4 +32,8 @@ expect answers(["p u", "p u", "p u", "n u"])
 
 expect answers(["line api out 1", "previous"]) == ["one", "no previous line"]
 expect answers(["line api out 9223372036854775807"]) == ["api out has 5 lines"]
+
+expect answers(["message here", "message 3", "message 4", "message here"])
+  == ["five", "two!", "3 lines said so far", "two!"]
+
 expect answers(["line 1"]) == ["name one of these logs: build, api out"]

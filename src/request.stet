@@ -1,21 +1,24 @@
 // What she can ask for.
 
-pub const help: Text = "Ask for last, or skipped, with a number to go further back; "
+pub const help: Text = "Ask for last, skipped, or message, with a number to go further back; "
+  + "message here, for all of the one that you asked about; "
   + "line, with a log's name and a number; next, or previous, with urgent to pass over the rest; "
   + "hush; status; or quit."
 
 // A word may be cut short, and then means the first of these that it begins.
-type Verb = last | next | previous | skipped | hush | line | status | help | quit
+type Verb = last | next | previous | skipped | hush | line | message | status | help | quit
 
 pub type Ordinal = Int where it >= 1
 pub type Direction = next | previous
 
-// A way to name an original line.
+// A way to name an original line, or all the lines of a message.
 pub type Lookup =
   | said(back: Ordinal)
   | summarized(back: Ordinal)
   | numbered(log_name: Text, number: Ordinal)
   | beside(Direction, only_urgent: Bool)
+  | message(back: Ordinal)
+  | message_here
 
 pub type Request = original(Lookup) | hush | status | help | quit
 
@@ -34,6 +37,9 @@ pub fn parse(text: Str) -> Request? {
       number = try ordinal(try rest.last())
       :original(:numbered(rest[..rest.size - 1].join(" "), number))
     }
+    :message if rest is [word] and "here".starts_with(word.lower_ascii()) =>
+      :original(:message_here)
+    :message => :original(:message(try how_far_back(rest)))
     _ if not rest.is_empty() => none
     :hush => :hush
     :status => :status

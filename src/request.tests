@@ -4,6 +4,10 @@ expect parse("line api out 17") == :original(:numbered("api out", 17))
 expect parse("li 17") == :original(:numbered("", 17))
 expect parse("n") == :original(:beside(:next, false))
 expect parse("p u") == :original(:beside(:previous, true))
+expect parse("m") == :original(:message(1)) and parse("message 2") == :original(:message(2))
+expect parse(each("message here", "m H")) == :original(:message_here)
+expect parse(each("message 0", "message there", "message here 2")) is none
+expect help.contains("message")
 expect parse("h") == :hush and parse("help") == :help and parse("st") == :status
 
 test "anything else isn't understood" {

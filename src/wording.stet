@@ -31,6 +31,9 @@ pub fn plain_text(line: [u8]) -> Text {
   safe
 }
 
+// Each line is made plain by itself, so that a broken escape sequence can't swallow the next.
+pub fn plain_lines(lines: [u8]) -> List<Text> { lines.split('\n').map(line => plain_text(line)) }
+
 // Whether the line begins with a space or a tab, colors aside.
 pub fn is_indented(line: [u8]) -> Bool {
   var rest = line
