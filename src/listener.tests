@@ -1,5 +1,6 @@
 // Checks the rules from the listener's side. All that she goes by is the text of the phrases that
 // she hears to their end.
+import ./draft { Line }
 import ./narrator { Narrator, Pace }
 import ./phrasing
 import ./triage { Kind }
@@ -25,6 +26,9 @@ fn Sighting.text(self) -> Text {
 
 type Sightings = List<Sighting> where 1 <= it.size <= 4
 
+// The lines of one message.
+type Sorts = List<Sort> where 2 <= it.size <= 8
+
 // Lines that read like earshot's own words.
 table Lookalike | text: Str {
   from_build    | "build: up"
@@ -37,6 +41,7 @@ type Step =
   | write(Source, Sort, Burst)
   | write_similar(Source, Sort, Sightings)
   | write_lookalike(Source, Sort, Lookalike)
+  | write_message(Source, Sorts)
   | repeat(Source, Sort)
   | truncate(Source)
   | ask
@@ -47,7 +52,8 @@ type Step =
   | give_up
   | long_silence
 
-type Written { text: Text, source: Source, sort: Sort, is_repeat: Bool }
+// `message` is the index of its message's first line. All of an urgent message's lines are urgent.
+type Written { text: Text, source: Source, sort: Sort, is_repeat: Bool, message: Int }
 
 type Session {
   narrator: Narrator,
@@ -70,15 +76,30 @@ fn Session.write(
   is_repeat: Bool = false,
 ) {
   text = words else "{source.name}-{sort.name}-{@written.size}"
-  kind: Kind = match sort {
+  @written.push(Written { text, source, sort, is_repeat, message: @written.size })
+  @narrator.receive(source.index, @written.size, text, kind_of(sort), is_repeat)
+}
+
+fn kind_of(sort: Sort) -> Kind {
+  match sort {
     :urgent => :urgent
     :ordinary => :ordinary
     :progress => :progress(:pattern(0))
     :excluded => :excluded
   }
+}
 
-  @written.push(Written { text, source, sort, is_repeat })
-  @narrator.receive(source.index, @written.size, text, kind, is_repeat)
+fn Session.write_message(edit self, source: Source, sorts: Sorts) {
+  message = @written.size
+  for own in sorts {
+    text = "{source.name}-{own.name}-{@written.size}"
+    sort = if own is not :excluded and sorts.has(:urgent) { Sort.urgent } else { own }
+    @written.push(Written { text, source, sort, is_repeat: false, message })
+    line = Line { text, kind: kind_of(own), is_indented: true, file: 0, read_at: Clock.monotonic() }
+    @narrator.gather(source.index, @written.size, line)
+  }
+
+  @narrator.complete(source.index)
 }
 
 fn Session.untold(self, source: Source, is_urgent: Bool) -> Int {
@@ -130,7 +151,34 @@ fn Session.hear(edit self) {
   }
 
   if rest == "file truncated" { return }
-  @take_in_line(understood(rest.trim_prefix("urgent, "), previous), rest.starts_with("urgent, "))
+  pieces = rest.trim_prefix("urgent, ").split_text(". ").map(piece => copy piece)
+  @take_in_line(understood(pieces[0], previous), rest.starts_with("urgent, "))
+  @take_in_rest(pieces[1..], rest.starts_with("urgent, "))
+}
+
+// Each of the message's other lines has to be said or counted, and an urgent one as urgent.
+fn Session.take_in_rest(edit self, pieces: [Text], is_urgent: Bool) {
+  place = @narrator.lines_said.last() else panic("a line was said")
+  message = @written[place.number - 1].message
+  var unsaid = @written[place.number..]
+    .filter(line => line.message == message and line.sort is not :excluded)
+    .map(line => line.text)
+  @told.get_or_insert((@source, is_urgent), 0) += unsaid.size
+  if not pieces.is_empty() { @last_line = none }
+
+  for piece in pieces {
+    if unsaid.find(piece) is some(index) {
+      _ = unsaid.remove(index)
+    } else {
+      urgent = unsaid.count(text => text.contains("urgent"))
+      more = unsaid.size.with_noun("more line", "more lines")
+      expect not unsaid.is_empty()
+        and piece == if urgent > 0 { "{more}, {urgent} urgent" } else { more }
+      unsaid.clear()
+    }
+  }
+
+  expect unsaid.is_empty()
 }
 
 fn Session.take_in_count(edit self, words: Str) {
@@ -185,6 +233,7 @@ fn listen(steps: [Step]) -> List<Text> {
         session.write(source, sort, sighting.text())
       }
       :write_lookalike(source, sort, line) => session.write(source, sort, copy line.text)
+      :write_message(source, sorts) => session.write_message(source, sorts)
       :repeat(source, sort) => session.write(source, sort, is_repeat: true)
       :truncate(source) => session.narrator.notify(source.index, :truncated)
       :ask => session.narrator.reply("an answer")
