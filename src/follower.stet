@@ -229,6 +229,12 @@ fn Follower.receive(edit self, log: Size, bytes: [u8], file: Size, now: Monotoni
     to_log == log and words == wording.plain_text(bytes) and its_kind == (old @rules).kind_of(words)
   }
 
+  claim before Narrator.gather(_, to_log, _, its_line) {
+    to_log == log
+      and its_line.text == wording.plain_text(bytes)
+      and its_line.kind == (old @rules).kind_of(its_line.text)
+  }
+
   text = wording.plain_text(bytes)
   kind = @rules.kind_of(text)
   line = Line { text, kind, is_indented: wording.is_indented(bytes), file, read_at: now }

@@ -125,6 +125,9 @@ pub fn Narrator.receive(
 // Adds a line to its log's incomplete message, or begins one.
 pub fn Narrator.gather(edit self, log: Size, number: Size, take line: Line) {
   require log < @names.size
+  claim @received == old @received + 1 and @told() == old @told()
+  claim @excluded == old @excluded + if line.kind is :excluded { 1 } else { 0 }
+  claim if line.kind is :urgent { @drafts[log].is_urgent() or @urgent.is_waiting() }
 
   if line.kind is :excluded { @excluded += 1 }
   @drafts[log].add(number, line)
@@ -135,6 +138,21 @@ pub fn Narrator.gather(edit self, log: Size, number: Size, take line: Line) {
 // Queues the log's incomplete message, if it has one.
 pub fn Narrator.complete(edit self, log: Size) {
   require log < @names.size
+  claim @received == old @received and @excluded == old @excluded and @told() == old @told()
+  claim @drafts[log].line_count == 0
+
+  // It waits whole, behind its own log's messages, and is urgent if any of its lines is.
+  spec whole = (old @drafts)[log]
+  claim if whole.is_urgent() { @urgent.is_waiting() }
+  claim if whole.parts.first() is some(first) {
+    queue = if whole.is_urgent() { @urgent } else { @ordinary }
+    queue.fits()
+      and queue.lanes[log].messages.last() is some(message)
+      and message.text == first.text
+      and message.number == first.number
+      and message.topic is none
+      and message.rest?.value == whole.rest()
+  }
 
   draft = @drafts[log]
   if draft.line_count == 0 { return }
@@ -195,6 +213,7 @@ pub fn Narrator.reply(edit self, take text: Text) {
 // Skips all that's being spoken or is waiting. She's still told how many lines that was.
 pub fn Narrator.hush(edit self) {
   claim @source == old @source and @told() == old @told()
+  claim held(@drafts) == 0
 
   for log in 0..@drafts.size { @complete(log) }
   @urgent.skip_all()
@@ -239,12 +258,19 @@ fn Narrator.awaits_urgent(self) -> Bool { @drafts.any(draft => draft.is_urgent()
 pub fn Narrator.begin(edit self) -> Text? {
   require not @is_speaking()
   claim if old @urgent.is_waiting() { result is not none and @speech is :urgent(_) }
-  claim if old @ordinary.is_waiting() { result is not none }
+  claim if old @ordinary.is_waiting() and not @awaits_urgent() { result is not none }
+  claim @drafts == old @drafts
   claim @source == old @source and @told() == old @told()
 
-  // It's never silent while a line is untold, and says nothing else while an urgent one is.
-  claim if result is none { @has_told_all() }
+  // It's only silent while a line is untold if a message is incomplete. It says nothing else while
+  // an urgent line is untold.
+  claim if result is none and not @awaits_urgent() {
+    @received == @excluded + @told() + held(@drafts)
+  }
+
+  claim if result is none and held(@drafts) == 0 { @has_told_all() }
   claim if @speech is not :urgent(_) { @urgent.added == @urgent.spoken + @urgent.summarized }
+  claim if @awaits_urgent() { result is none or @speech is :urgent(_) }
 
   // The lines that will count as summarized are the ones that the phrase counts.
   claim if @current_turn()?.summary is some(summary) {
@@ -261,9 +287,12 @@ pub fn Narrator.begin(edit self) -> Text? {
   }
 
   // A line is said in full, or else as changes from the line of its log that she just heard.
+  // Several are said in full, and end with the count of the others.
   claim if @speech is :urgent(log) | :ordinary(log) and @current_turn()?.message is some(message) {
     result is some(phrase)
-      and if @source == log and @just_heard is some(previous) {
+      and if message.rest is some(rest) {
+        phrase.ends_with(phrasing.in_full(message.text) + rest.value.words())
+      } else if @source == log and @just_heard is some(previous) {
         phrase.ends_with(phrasing.after(previous, message.text))
       } else {
         phrase.ends_with(phrasing.in_full(message.text))
@@ -400,10 +429,11 @@ pub fn Narrator.finish(edit self, outcome: Outcome) {
     else => none
   }
 
-  // A summary, a notice or an answer leaves her no line to compare the next one with.
+  // A summary, a notice, an answer or a message of several lines leaves her no line to compare the
+  // next one with.
   claim @just_heard == match old @speech {
-    :urgent(_) if outcome is :heard => old @urgent.current?.turn.message?.text
-    :ordinary(_) if outcome is :heard => old @ordinary.current?.turn.message?.text
+    :urgent(_) if outcome is :heard => only_line(old @urgent.current?.turn.message)
+    :ordinary(_) if outcome is :heard => only_line(old @ordinary.current?.turn.message)
     else => none
   }
 
@@ -432,6 +462,10 @@ pub fn Narrator.finish(edit self, outcome: Outcome) {
   @ordinary.finish(ending)
   @speech = :nothing
   @is_hushed = false
+}
+
+spec fn only_line(message: Message?) -> Text? {
+  if message is some(it) and it.rest is none { it.text } else { none }
 }
 
 fn Narrator.current_turn(self) -> Turn? { @urgent.current?.turn else @ordinary.current?.turn }
