@@ -30,16 +30,39 @@ A log that's rewritten in place to the same length is noticed, however quickly t
 - `--rate WORDS` is your speech's words a minute, for estimating time. It's 180 by default.
 - `--backlog TIME` is how much speech may wait, 10s by default. `--urgent-backlog TIME` is the same for urgent lines, 1m by default.
 - `-u PATTERN` makes lines urgent, and `-x PATTERN` excludes them. `-p PATTERN` marks progress, where each line supersedes the last; percentages and counters such as 3/10 are recognized without it. Each can be repeated.
+- `-m` has a message of several lines heard as one. `-c PATTERN` marks lines that continue a message. It can be repeated, and implies `-m`.
 - `--from-start` takes in what the files already hold.
 
 A pattern matches anywhere in a line, in either case. It isn't a regular expression: star is any text, question mark is one character, a bar separates choices, caret and dollar are the line's start and end, and a backslash makes any of those literal.
 
+## Messages of several lines
+Without `-m` or `-c`, each line is a message. With them, a line continues the message of its log's previous line if, colors aside:
+- it begins with a space or a tab, or matches `-c`, as a compiler's notes would with `-c ': note: '`; or
+- it closes a traceback, by being the first unindented line since one that ends in "Traceback (most recent call last):".
+
+Indentation is only a guess. A tool that indents unrelated lines has them joined, and if another writer's line lands in the middle of a message, the rest is joined to that line. A blank line is always a message by itself. So is progress, but a line that continues a message isn't progress. A message never spans two files or a truncation, and repeated lines are counted singly.
+
+A message is queued once it's complete: when a line comes that doesn't continue it, its log is quiet for a quarter of a second, a second has passed since its first line was read, or it has 1,000 lines. The next line then begins another.
+
+Excluded lines hold a message together, but aren't said or counted in it. If one line is left, it's said like any other. Several are one phrase, which has these lines in full, in the order written:
+- the first;
+- the second, or for a traceback, instead, its closing line and its last line that begins with `File "`;
+- the first three that match `-u`.
+
+Any others are counted at the end, and the line after such a phrase is said in full:
+
+    build: urgent, Traceback (most recent call last):. File "pricing.py", line 12, in price. KeyError: 'items'. 3 more lines
+    urgent, suite login. setup ok. case a FAIL. case b FAIL. case c FAIL. 3 more lines, 2 urgent
+
+If any line matches `-u`, the whole message is urgent, and no ordinary phrase begins while it's incomplete. A message takes only its phrase's time in the backlog, and waits, is skipped or is tried again as a whole. Counts are still of lines, so a skipped urgent message of six is "6 urgent skipped". `status` has the "more lines" as counted. `hush` and quitting count incomplete messages too.
+
 ## Requests
 Type one and press Enter. The first letters are enough, but `l`, `s` and `h` alone mean `last`, `skipped` and `hush`.
 
-- `last`, or just Enter: the original of the last line spoken. `last 3` goes further back.
+- `last`, or just Enter: the original of the last line spoken, or of a message's first. `last 3` goes further back, by messages.
+- `message`: all the originals of the last message spoken, excluded ones too, after a heading such as "build lines 2 to 7:". `message 2` goes further back. `message here` gives the one that holds the line that you last asked for, even if it was skipped. `next` and `previous` then step from its last line.
 - `skipped`: the first line that the last summary counted. `skipped 2` goes further back.
-- `next` and `previous`: step from the line that you last asked for. `next urgent` and `previous urgent` pass over the rest.
+- `next` and `previous`: step from the line that you last asked for. `next urgent` and `previous urgent` stop only at lines that match `-u`.
 - `line build 17`: a line by its number, counted from when earshot started.
 - `hush`: skip all that's waiting, and just say how much that was.
 - `status`, `help` and `quit`.
@@ -56,21 +79,25 @@ The proofs begin where a line has been read from its file, and end where a phras
 
 **No line goes missing.**
 - Each line that's read is always counted as just one of: spoken, summarized, excluded, or still to be told. The proof is of the totals, and that each count is said under the right log is only tested.
-- There's always a next phrase while a line is still to be told. A phrase that summarizes lines has their counts in it.
+- There's always a next phrase while a line is still to be told, unless a message is incomplete. A phrase that summarizes lines has their counts in it.
 - A line only counts as told once its phrase has ended without being cut short, and the speech command, if there is one, has exited with 0. On the way out, a phrase that's printed on standard error counts too.
-- When following ends, even with an error, no line that was read is left untold. That doesn't cover a panic or a kill.
+- When following ends, even with an error, no line that was read is left untold, even in an incomplete message. That doesn't cover a panic or a kill.
 - Only your own pattern excludes a line, and a progress message only supersedes one on the same topic. Lines whose numbers or paths differ can be on the same topic, so use `-u` for a failure that only shows in a number.
 
 **Urgent lines go first.**
 - A line that matches an urgent pattern is never treated as excluded or as progress.
-- While any urgent line is still to be told, the next phrase is an urgent one. If urgent lines were skipped or repeated, their count has the word "urgent".
+- While any urgent line is still to be told, even in an incomplete message, no other kind of phrase begins. If urgent lines were skipped or repeated, their count has the word "urgent".
 
 **You know what you're hearing.**
 - A phrase with a log's line or summary begins with that log's name, unless the last phrase was from that log and was heard to its end. News about a file always does.
 - A line is said in full, or else as changes from the line that ended the last phrase, if that was from the same log and was heard to its end. It's only "same" if it has the same words. Splitting a line into words, and finding the ones that changed and the ones to say beside them, are only tested.
 
+**You're told what a message leaves out.**
+- The lines that a message's phrase says, and those that it counts at the end, add up to all that aren't excluded. The same goes for its urgent lines. Which lines belong to a message, and which of them are said, are only tested.
+- A message's deadline is at most a second after its first line was read, however many more come. That it's then queued on time is only tested.
+
 **The queue stays short.**
-- After each line that's queued, the estimated time of the waiting lines of its kind fits their backlog, or else each log is down to one line, or two urgent ones. The estimate allows for every waiting line, and the new line is never the one skipped. That the estimates are close, and that the options set the backlogs, are only tested.
+- After each message that's queued, the estimated time of the waiting messages of its kind fits their backlog, or else each log is down to one message, or two urgent ones. The estimate allows for every waiting message, and the new one is never the one skipped. That the estimates are close, and that the options set the backlogs, are only tested.
 
 **The socket is yours.** The follower only takes on a caller that the system says is the same user. That `ask` checks the follower in turn is only tested.
 
@@ -78,10 +105,11 @@ The proofs begin where a line has been read from its file, and end where a phras
 Indexes, arithmetic and `require` lines that the compiler couldn't prove are checked as the program runs. If one fails, earshot stops with a panic, and doesn't say what was still waiting.
 
 ## What's only tested
-Reading the files through truncation and replacement, recognizing a copy or a rewrite, telling an erasure from a line, matching patterns, finding a progress message's topic, the wording of lines, the estimates of time, keeping and finding originals, the timing of speech and of interruptions, and signals.
+Reading the files through truncation and replacement, recognizing a copy or a rewrite, telling an erasure from a line, matching patterns, finding a progress message's topic, the wording of lines, the estimates of time, keeping and finding originals and whole messages, the timing of speech and of interruptions, and signals.
 
 - src/listener.tests works out each line of a generated session from the spoken text, and times the phrases.
 - src/sessions.tests runs the whole program while its logs are written, truncated, rewritten, rotated and copied. Each line has to be told once, and to come back when it's asked for.
-- The scripts in test/ use real files and processes, appends to a 100 GB log, a flood of a million lines, and a backlog of half a million.
+- src/messages.tests compares the whole program's phrases and answers with a plain model of messages, on generated logs.
+- The scripts in test/ use real files and processes, appends to a 100 GB log, floods of a million lines with and without `-m`, and a backlog of half a million.
 
 The tests use stand-ins for a speech program, and it hasn't been tried with a real one. The socket's other user is simulated.
