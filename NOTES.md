@@ -1,7 +1,7 @@
 # Notes
 
 ## Open questions
-None.
+- Should `mute` silence a log's urgent lines too? Its ticket says that I hear none of the log's lines or counts, but doesn't name rule 1. So for now, urgent lines and their counts are still said, and go first.
 
 ## Rules that must always hold
 1. An urgent line goes before everything else, and I'm told if one is ever skipped.
@@ -18,6 +18,9 @@ None.
 11. I never hear part of a message without being told how many lines were left out, and how many of those were urgent.
 12. Waiting for a message's end never loses a line, or holds one for more than a second.
 13. `message` gives exactly that message's lines, even after truncation.
+14. The lines that I miss while a log is muted take none of the other logs' backlog.
+15. I can get any line or message of a muted log back as it was written.
+16. Once I unmute a log, I hear its new lines as before.
 
 ## Other rules
 - A copied log's lines are counted ("2 repeated", "1 urgent repeated"), and neither read out again nor passed over in silence, since a copy can't be told from a build that was run again.
@@ -52,6 +55,9 @@ None.
 - After 30 silent seconds, an answer or an interruption, the next line is said in full with its log's name.
 - When the backlog is full, the log with the most waiting messages loses its oldest, however many lines those have. Summaries, answers and news about files don't count toward the backlog.
 - An urgent line or an answer cuts an ordinary phrase short, and that phrase is queued again. After a spoken answer, ordinary lines wait 3 seconds.
+- By rule 1, muting doesn't touch urgent lines, the messages that hold them, or their counts. By rule 2, quitting says a muted log's count.
+- Muting a log cuts its ordinary phrase short, and that phrase's lines are missed. So is a message that's completed while the log is muted, even by `hush`. What's only read after unmuting isn't missed, whenever it was written.
+- Other logs' lines that are already waiting when a log is muted keep their estimates, which may allow for a log's name that's no longer needed.
 - If the speech command ends in under a quarter of a phrase's estimate, the next phrase waits out the estimate. If it takes four times the estimate and 10 seconds more, it has failed.
 - A failed phrase is tried again after 2 seconds. At every third failure in a row, it's printed on standard error and all of its message is counted as skipped. If the command has never worked, the program ends with 1.
 - On `quit`, SIGINT, SIGTERM or SIGHUP, it reads on for up to 5 seconds, and says how many lines weren't heard, and whether more were left unread. Counts that can't be spoken within 15 seconds are printed on standard error.
