@@ -1,5 +1,5 @@
 // The waiting messages of all the logs, kept within a budget of speaking time.
-import ./lane { Lane, Message, Turn, counted, covers }
+import ./lane { Lane, Message, Reason, Turn, counted, covers }
 
 // A log's newest message always stays. With `first_and_newest`, messages are skipped from just
 // before it, since the first of many errors is usually the cause of the rest.
@@ -44,10 +44,11 @@ pub fn Backlog.new(log_count: Size, budget: Duration, keeps: Keeps) -> Backlog {
   Backlog { budget, keeps, lanes: List.filled(log_count, Lane.new()) }
 }
 
-pub fn Backlog.is_waiting(self) -> Bool { @lanes.any(lane => not lane.is_empty()) }
+// Whether there's anything to say now, which a muted log's count isn't.
+pub fn Backlog.is_waiting(self) -> Bool { @lanes.any(lane => lane.wants_turn()) }
 
 pub fn Backlog.add(edit self, log: Size, take message: Message) {
-  require log < @lanes.size
+  require log < @lanes.size, not @lanes[log].is_muted
   claim @added == old @added + message.line_count()
   claim @fits()
 
@@ -59,11 +60,11 @@ pub fn Backlog.add(edit self, log: Size, take message: Message) {
   trim(edit @lanes, @budget, @keeps)
 }
 
-pub fn Backlog.add_repeat(edit self, log: Size, message: Message) {
+pub fn Backlog.add_to_count(edit self, log: Size, message: Message, reason: Reason) {
   require log < @lanes.size
   claim @added == old @added + message.line_count()
 
-  @lanes[log].add_repeat(message)
+  @lanes[log].add_to_count(message, reason)
   @added += message.line_count()
 }
 
@@ -94,12 +95,13 @@ fn trim(edit lanes: [Lane], budget: Duration, keeps: Keeps) {
   }
 }
 
-// Returns the log that has waited longest, and since when.
+// Returns the unmuted log that has waited longest, and since when.
 pub fn Backlog.next_log(self) -> (Size, Size)? {
   claim (result is not none) == @is_waiting()
-  claim if result is some((log, _)) { log < @lanes.size and not @lanes[log].is_empty() }
+  claim if result is some((log, _)) { log < @lanes.size and @lanes[log].wants_turn() }
 
-  log = try @lanes.find_min_by(lane => (lane.is_empty(), lane.waiting_since() else 0))
+  log = try @lanes.find_min_by(lane => (not lane.wants_turn(), lane.waiting_since() else 0))
+  if not @lanes[log].wants_turn() { return none }
   (log, try @lanes[log].waiting_since())
 }
 
@@ -140,4 +142,16 @@ pub fn Backlog.finish(edit self, outcome: Outcome) {
 
 pub fn Backlog.skip_all(edit self) {
   for log in 0..@lanes.size { @lanes[log].skip_all() }
+}
+
+pub fn Backlog.mute(edit self, log: Size) {
+  require log < @lanes.size
+
+  @lanes[log].mute()
+}
+
+pub fn Backlog.unmute(edit self, log: Size) {
+  require log < @lanes.size
+
+  @lanes[log].unmute()
 }

@@ -47,3 +47,14 @@ test "two flooding logs take turns" {
 
   expect turns == [0, 1, 0, 1]
 }
+
+test "a muted log gives up its time and its turns, and has its place back when it's unmuted" {
+  var backlog = Backlog.new(2, 5s, :newest)
+  backlog.add_lines(0, 4)
+  backlog.mute(0)
+  expect not backlog.is_waiting() and backlog.next_log() is none
+  backlog.add_lines(1, 4)
+  expect backlog.numbers(1) == [5, 6, 7, 8] and backlog.next_log() == (1, 5)
+  backlog.unmute(0)
+  expect backlog.next_log() == (0, 1) and backlog.lanes[0].summary?.skipped == 4
+}

@@ -47,9 +47,11 @@ pub spec fn Turn.size(self) -> Int {
 pub type Lane {
   pub readonly messages: List<Message> = [],
   pub readonly summary: Summary? = none,
-  micros: Int = 0,  // how long the messages would take to say
+  pub readonly is_muted: Bool = false,  // If so, it only counts lines, and takes no turns.
+  micros: Int = 0,                      // how long the messages would take to say
 }
   claim @micros == total_micros(@messages)
+  claim if @is_muted { @messages.is_empty() }
 
 pub fn Lane.new() -> Lane { Lane {} }
 
@@ -60,8 +62,11 @@ pub spec fn Lane.owed(self) -> Int {
 
 pub fn Lane.is_empty(self) -> Bool { @messages.is_empty() and @summary is none }
 
+pub fn Lane.wants_turn(self) -> Bool { not @is_muted and not @is_empty() }
+
 // Adds a message, and withdraws the progress message that it supersedes.
 pub fn Lane.add(edit self, take message: Message) {
+  require not @is_muted
   claim @owed() == old @owed() + message.line_count()
   claim @messages.last() == message
   claim every kept in old @messages {
@@ -74,7 +79,7 @@ pub fn Lane.add(edit self, take message: Message) {
 
 // A message's time depends on the one before it, so these two also change that of the one after.
 fn Lane.insert_message(edit self, index: Size, take message: Message) {
-  require index <= @messages.size
+  require index <= @messages.size, not @is_muted
   claim @messages == (old @messages)[..index] + [message] + (old @messages)[index..]
 
   @micros -= micros_at(@messages, index)
@@ -93,11 +98,11 @@ fn Lane.remove_message(edit self, index: Size) -> Message {
   message
 }
 
-// Counts a line that has been taken in before, without queueing it.
-pub fn Lane.add_repeat(edit self, message: Message) {
+// Counts a message's lines, without queueing it.
+pub fn Lane.add_to_count(edit self, message: Message, reason: Reason) {
   claim @owed() == old @owed() + message.line_count() and @messages == old @messages
 
-  @count(summary_of(message, :repeated))
+  @count(summary_of(message, reason))
 }
 
 fn Lane.find_topic(self, topic: Topic?) -> Size? {
@@ -118,6 +123,13 @@ pub fn Lane.skip_all(edit self) {
 
   while not @messages.is_empty() { @withdraw(@messages.size - 1, :skipped) }
 }
+
+pub fn Lane.mute(edit self) {
+  @skip_all()
+  @is_muted = true
+}
+
+pub fn Lane.unmute(edit self) { @is_muted = false }
 
 fn summary_of(message: Message, reason: Reason) -> Summary {
   count = message.line_count()
@@ -164,15 +176,17 @@ pub fn Lane.take_turn(edit self) -> Turn {
   Turn { summary: if is_due { @summary.take() } else { none }, message: message }
 }
 
-// Takes back a turn that she didn't hear to its end, so that it's tried again.
+// Takes back a turn that she didn't hear to its end, so that it's tried again. If the lane has
+// been muted since, it's only counted.
 pub fn Lane.retry(edit self, take turn: Turn) {
   claim @owed() == old @owed() + turn.size()
-  claim if turn.message is some(message) {
+  claim if turn.message is some(message) and not @is_muted {
     if message.topic is none or every newer in old @messages { newer.topic != message.topic } {
       @messages == [message] + old @messages
     }
   }
 
+  if @is_muted { return @give_up(turn) }
   if turn.summary is some(summary) { @count(summary) }
   message = take turn.message else return
   if @find_topic(message.topic) is none {

@@ -46,3 +46,14 @@ test "lines that are given up on are counted" {
     message: none,
   }
 }
+
+test "muting counts what's waiting and a turn that's cut short, and keeps what was outdated" {
+  var lane = lane_of([line(1), line(2, download), line(3, download), line(4)])
+  turn = lane.take_turn()
+  lane.mute()
+  lane.retry(turn)
+  expect lane.messages.is_empty() and not lane.wants_turn()
+  lane.unmute()
+  expect lane.wants_turn()
+  expect lane.summary == Summary { skipped: 3, outdated: 1, first_number: 1, first_arrival: 1 }
+}

@@ -115,7 +115,12 @@ pub fn Narrator.receive(
     message =
       @timed(log, Message { number, arrival: @next_arrival(), text, topic }, kind is :urgent)
     edit backlog = if kind is :urgent { @urgent } else { @ordinary }
-    if is_repeat { backlog.add_repeat(log, message) } else { backlog.add(log, message) }
+    if is_repeat {
+      backlog.add_to_count(log, message, :repeated)
+    } else {
+      backlog.add(log, message)
+    }
+
     @last_arrival = text
   }
 
