@@ -7,7 +7,7 @@ pub type Estimate = Duration where it >= 0s
 // The number, arrival and text are its first line's. Excluded lines are no part of it here.
 pub data Message {
   number: Size,   // its position in its log, from 1
-  arrival: Size,  // its position among the lines of all the logs
+  arrival: Size,  // its position among the lines of all the logs, where a missed one takes no room
   text: Text,
   rest: Frozen<Rest>? = none,  // It's held apart, since a long queue is often moved up.
   topic: Topic? = none,
@@ -172,7 +172,7 @@ pub fn Lane.take_turn(edit self) -> Turn {
 
   if @messages.is_empty() { return Turn { summary: @summary.take(), message: none } }
   message = @remove_message(0)
-  is_due = @summary is some(summary) and summary.first_arrival < message.arrival
+  is_due = @summary is some(summary) and summary.first_arrival <= message.arrival
   Turn { summary: if is_due { @summary.take() } else { none }, message: message }
 }
 

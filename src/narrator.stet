@@ -44,6 +44,9 @@ pub type Narrator {
   // The message that was queued last, if it's one line, for estimating how much of the next one
   // will be said.
   last_arrival: Text? = none,
+  // A missed line changes neither this nor the last arrival. If it parted two lines of another log,
+  // the second would be allowed more time than it takes.
+  next_arrival: Size = 0,
 }
   // With Backlog's own claim, this accounts for every line.
   claim @received == @excluded + held(@drafts) + @urgent.added + @ordinary.added
@@ -110,10 +113,12 @@ pub fn Narrator.receive(
 
   if kind is :excluded {
     @excluded += 1
+  } else if @misses(log, kind is :urgent) {
+    missed = Message { number, arrival: @next_arrival, text }
+    @ordinary.add_to_count(log, missed, if is_repeat { :repeated } else { :skipped })
   } else {
     topic = if kind is :progress(its_topic) { some(its_topic) } else { none }
-    message =
-      @timed(log, Message { number, arrival: @next_arrival(), text, topic }, kind is :urgent)
+    message = @timed(log, Message { number, arrival: @next_arrival, text, topic }, kind is :urgent)
     edit backlog = if kind is :urgent { @urgent } else { @ordinary }
     if is_repeat {
       backlog.add_to_count(log, message, :repeated)
@@ -122,6 +127,7 @@ pub fn Narrator.receive(
     }
 
     @last_arrival = text
+    @next_arrival += 1
   }
 
   @received += 1
@@ -140,7 +146,7 @@ pub fn Narrator.gather(edit self, log: Size, number: Size, take line: Line) {
   if @drafts[log].is_full() { @complete(log) }
 }
 
-// Queues the log's incomplete message, if it has one.
+// Queues the log's incomplete message if it has one, or counts it if it's missed.
 pub fn Narrator.complete(edit self, log: Size) {
   require log < @names.size
   claim @received == old @received and @excluded == old @excluded and @told() == old @told()
@@ -164,15 +170,24 @@ pub fn Narrator.complete(edit self, log: Size) {
   if draft.parts.first() is some(first) {
     is_urgent = draft.is_urgent()
     rest = draft.rest().map(chosen => Frozen.of(chosen))
-    untimed = Message { number: first.number, arrival: @next_arrival(), text: first.text, rest }
-    message = @timed(log, untimed, is_urgent)
-    @last_arrival = if message.rest is none { message.text } else { none }
-    edit backlog = if is_urgent { @urgent } else { @ordinary }
-    backlog.add(log, message)
+    untimed = Message { number: first.number, arrival: @next_arrival, text: first.text, rest }
+    if @misses(log, is_urgent) {
+      @ordinary.add_to_count(log, untimed, :skipped)
+    } else {
+      message = @timed(log, untimed, is_urgent)
+      @last_arrival = if message.rest is none { message.text } else { none }
+      @next_arrival += message.line_count()
+      edit backlog = if is_urgent { @urgent } else { @ordinary }
+      backlog.add(log, message)
+    }
   }
 
   @drafts[log] = Draft.new()
 }
+
+// Whether a message is only counted, for her to hear about once its log is unmuted. An urgent one
+// can't wait for that.
+fn Narrator.misses(self, log: Size, is_urgent: Bool) -> Bool { @is_muted(log) and not is_urgent }
 
 // Adds the estimates of how long it takes to say.
 fn Narrator.timed(self, log: Size, take message: Message, is_urgent: Bool) -> Message {
@@ -191,8 +206,6 @@ fn Narrator.timed(self, log: Size, take message: Message, is_urgent: Bool) -> Me
   }
 }
 
-fn Narrator.next_arrival(self) -> Size { @urgent.added + @ordinary.added }
-
 // Queues news about a log's file, in place of any that hasn't been spoken yet.
 pub fn Narrator.notify(edit self, log: Size, notice: Notice) {
   require log < @names.size
@@ -204,7 +217,7 @@ pub fn Narrator.notify(edit self, log: Size, notice: Notice) {
   if @notices.find_where(waiting => waiting.log == log) is some(index) {
     @notices[index].notice = notice
   } else {
-    @notices.push(WaitingNotice { log, notice, arrival: @next_arrival() })
+    @notices.push(WaitingNotice { log, notice, arrival: @next_arrival })
   }
 }
 
@@ -227,12 +240,43 @@ pub fn Narrator.hush(edit self) {
   @is_hushed = @is_speaking()
 }
 
+// Skips the log's ordinary lines, even those being spoken, and holds their count until `unmute`.
+pub fn Narrator.mute(edit self, log: Size) {
+  require log < @names.size
+
+  @ordinary.mute(log)
+  if @speech == :ordinary(log) { @is_hushed = true }
+}
+
+pub fn Narrator.unmute(edit self, log: Size) {
+  require log < @names.size
+
+  @ordinary.unmute(log)
+}
+
+pub fn Narrator.unmute_all(edit self) {
+  for log in 0..@names.size { @unmute(log) }
+}
+
+fn Narrator.is_muted(self, log: Size) -> Bool { @ordinary.lanes[log].is_muted }
+
+pub fn Narrator.muted_names(self) -> List<Text> {
+  var muted = List<Text>()
+  for log, name in @names {
+    if @is_muted(log) { muted.push(name) }
+  }
+
+  muted
+}
+
 pub fn Narrator.status(self) -> Text {
   spoken = @urgent.spoken + @ordinary.spoken
   counted = @urgent.summarized + @ordinary.summarized
   waiting = @received - spoken - counted - @excluded
   total = @received.with_noun("line", "lines")
-  "{total}: {spoken} spoken, {counted} counted, {@excluded} excluded, {waiting} waiting"
+  counts = "{total}: {spoken} spoken, {counted} counted, {@excluded} excluded, {waiting} waiting"
+  muted = @muted_names()
+  if muted.is_empty() { counts } else { "{counts}. Muted: {muted.join(", ")}" }
 }
 
 fn urgency_cue(is_urgent: Bool) -> Str {
@@ -241,13 +285,13 @@ fn urgency_cue(is_urgent: Bool) -> Str {
 
 pub fn Narrator.is_speaking(self) -> Bool { @speech is not :nothing }
 
-// Whether anything is being spoken, or is waiting to be.
+// Whether anything is being spoken, or is waiting to be, even for its log to be unmuted.
 pub fn Narrator.has_more(self) -> Bool {
   claim result or @has_told_all()
 
   @is_speaking()
     or @has_pressing()
-    or @ordinary.is_waiting()
+    or @ordinary.lanes.any(lane => not lane.is_empty())
     or not @notices.is_empty()
     or @drafts.any(draft => not draft.parts.is_empty())
 }

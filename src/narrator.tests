@@ -257,3 +257,82 @@ test "a message is complete at its thousandth line" {
   narrator.begin_message(build, ["step", "another"])
   expect narrator.hear_all() == ["build: step. step. 998 more lines"]
 }
+
+test "muting cuts its log's phrase short, and counts it even if the log is unmuted at once" {
+  var narrator = narrator_with()
+  narrator.add(server, ["one", "two"])
+  _ = narrator.begin()
+  narrator.mute(build)
+  expect not narrator.should_interrupt()
+  narrator.mute(server)
+  narrator.unmute(server)
+  expect narrator.should_interrupt()
+  narrator.finish(:interrupted)
+  expect narrator.hear_all() == ["server: 2 skipped"]
+}
+
+test "missed progress is skipped, but repeated and already outdated lines keep their words" {
+  var narrator = narrator_with()
+  narrator.add(server, ["copied 10%", "copied 20%"])
+  narrator.mute(server)
+  narrator.add(server, ["copied 30%", "copied 40%"])
+  narrator.receive(server, 5, "one", :ordinary, is_repeat: true)
+  narrator.mute(server)
+  narrator.hush()
+  expect narrator.hear_all().is_empty()
+  expect narrator.status() == "5 lines: 0 spoken, 0 counted, 0 excluded, 5 waiting. Muted: server"
+  narrator.unmute(server)
+  expect narrator.hear_all() == ["server: 1 repeated, 3 skipped, 1 outdated"]
+}
+
+test "the count of missed lines comes before the log's new ones" {
+  var narrator = narrator_with()
+  narrator.mute(server)
+  narrator.add(server, ["job a done"])
+  narrator.unmute(server)
+  narrator.add(server, ["job b done", "job c done"])
+  expect narrator.hear_all() == ["server: 1 skipped. job b done", "now c"]
+}
+
+test "a message is only missed if it's completed while its log is muted" {
+  var narrator = narrator_with()
+  narrator.begin_message(server, ["a", "b"])
+  narrator.mute(server)
+  narrator.add_message(server, ["c"])
+  narrator.begin_message(server, ["d"])
+  narrator.unmute(server)
+  narrator.add_message(server, ["e"])
+  expect narrator.hear_all() == ["server: 3 skipped. d. e"]
+}
+
+test "a muted log's urgent lines, messages and counts still go first" {
+  var narrator = narrator_with()
+  narrator.add(build, ["start"])
+  narrator.add(server, ["error a", "one"])
+  _ = narrator.begin()
+  narrator.mute(server)
+  expect not narrator.should_interrupt()
+  narrator.finish(:heard)
+  narrator.add_message(server, ["two", "error b"])
+  narrator.receive(server, 6, "error a", :urgent, is_repeat: true)
+  expect narrator.hear_all() == ["urgent, two. error b", "1 urgent repeated", "build: start"]
+  narrator.unmute_all()
+  expect narrator.hear_all() == ["server: 1 skipped"]
+}
+
+test "missed lines that come between another log's similar ones take none of its budget" {
+  var narrator = narrator_with()
+  narrator.mute(server)
+  sort = each("line", "repeat", "message")
+  for name in ["a", "b", "c", "d"] {
+    narrator.add(build, ["Compiling the module {name} with no warnings"])
+    if sort == "message" {
+      narrator.add_message(server, ["GET", "200"])
+    } else {
+      narrator.receive(server, 1, "GET", :ordinary, is_repeat: sort == "repeat")
+    }
+  }
+
+  expect narrator.hear_all()
+    == ["build: Compiling the module a with no warnings", "now b", "now c", "now d"]
+}
