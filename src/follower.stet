@@ -118,7 +118,7 @@ fn Follower.wait<R>(edit self, pause: Duration, wait_for_requests: fn() -> R) ->
   )
 }
 
-// Counts every line that's waiting or unread, and says the counts.
+// Counts every line that's waiting or unread, and says the counts, even those of muted logs.
 fn Follower.say_farewell(edit self, reading_time: Duration) {
   deadline = Clock.monotonic() + reading_time
   var has_unread = @read_logs()
@@ -134,6 +134,7 @@ fn Follower.say_farewell(edit self, reading_time: Duration) {
   for log in 0..@tails.size { @take_in(log, @tails[log].flush(), Clock.monotonic()) }
 
   @narrator.hush()
+  @narrator.unmute_all()
   if has_unread {
     Log.line("earshot: stopping before the end of the logs")
     @narrator.reply("stopping before the end of the logs")
@@ -161,6 +162,7 @@ fn Follower.print_unsaid(edit self) {
   }
 
   @narrator.hush()
+  @narrator.unmute_all()
   @narrator.finish(:abandoned)
   while @narrator.begin() is some(phrase) {
     io.print_error("not spoken: {phrase}")
@@ -299,6 +301,8 @@ fn as_spoken(answer: [u8]) -> Text {
 fn Follower.answer(edit self, text: Str) -> List<u8>? {
   match request.parse(text) else :help {
     :original(lookup) => @original(lookup)
+    :mute(log_name) => (@mute(log_name) catch NotFound(e) { e.why }).into_bytes()
+    :unmute(log_name) => (@unmute(log_name) catch NotFound(e) { e.why }).into_bytes()
     :status => @narrator.status().into_bytes()
     :help => request.help.bytes
     :hush => {
@@ -310,6 +314,30 @@ fn Follower.answer(edit self, text: Str) -> List<u8>? {
       return none
     }
   }
+}
+
+// With no name, it mutes the log of the last line that was said.
+fn Follower.mute(edit self, log_name: Text?) -> Text {
+  log = match log_name {
+    some(name) => originals.log_named(name, @narrator.names)
+    none => originals.last_said(@narrator).log
+  }
+
+  @narrator.mute(log)
+  "{@narrator.names[log]} muted"
+}
+
+// With no name, it unmutes every log.
+fn Follower.unmute(edit self, log_name: Text?) -> Text {
+  if log_name is some(name) {
+    log = originals.log_named(name, @narrator.names)
+    @narrator.unmute(log)
+    return "{@narrator.names[log]} unmuted"
+  }
+
+  muted = @narrator.muted_names()
+  @narrator.unmute_all()
+  if muted.is_empty() { "nothing is muted" } else { "{muted.join(", ")} unmuted" }
 }
 
 fn Follower.original(edit self, lookup: request.Lookup) -> List<u8> {

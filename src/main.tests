@@ -870,3 +870,128 @@ test "a caller that asks to quit doesn't wait for the last counts to be spoken" 
     expect earshot.exit_code() is none
   })
 }
+
+// Follows two empty logs. Unless the options set the pace, it's so quick that nothing is skipped.
+fn with_empty_logs(options: Str, scene: fn(HostProcess)) {
+  pace = if options.contains("--rate") { "" } else { "--rate 100000" }
+  backlog = if options.contains("--backlog") { "" } else { "--backlog 1h" }
+  scenarios.run(main, autostart: false, files: [("build.log", ""), ("server.log", "")], () => {
+    scene(start("{pace} {backlog} {options}"))
+  })
+}
+
+// Returns what's printed in the few seconds after the change.
+fn printed_after(process: HostProcess, change: fn()) -> Text {
+  printed = process.stdout().size
+  change()
+  wait(5s)
+  process.stdout()[printed..]
+}
+
+fn requests(count: Size) -> Text {
+  List.filled_by(count, index => "GET /{index + 1} 200\n").join("")
+}
+
+test "a muted log is still read and numbered, and she hears how much she missed" {
+  with_empty_logs("", earshot => {
+    expect type_request(earshot, "mute server") == "server muted\n"
+    append("server.log", "GET /a 200\nGET /b 200\nGET /c 200\n")
+    append("build.log", "linking\n")
+    wait(5s)
+    expect phrases(earshot)[1..] == ["build: linking"]
+    expect type_request(earshot, "status")
+      == "4 lines: 1 spoken, 0 counted, 0 excluded, 3 waiting. Muted: server\n"
+    expect type_request(earshot, "line server 2") == "server line 2: GET /b 200\n"
+    expect type_request(earshot, "unmute server") == "server unmuted\nserver: 3 skipped\n"
+    expect type_request(earshot, "skipped") == "server line 1: GET /a 200\n"
+    expect type_request(earshot, "status")
+      == "4 lines: 1 spoken, 3 counted, 0 excluded, 0 waiting\n"
+  })
+}
+
+test "muting and unmuting are answered, with or without a log's name" {
+  with_empty_logs("", earshot => {
+    expect type_request(earshot, "mute") == "0 lines said so far\n"
+    expect printed_after(earshot, () => append("server.log", "ready\n")) == "server: ready\n"
+    for (text, answer) in [
+      ("mute", "server muted"),
+      ("mu server", "server muted"),
+      ("mute BUILD", "build muted"),
+      ("mute db", "name one of these logs: build, server"),
+      ("unmute db", "name one of these logs: build, server"),
+      ("status", "1 line: 1 spoken, 0 counted, 0 excluded, 0 waiting. Muted: build, server"),
+      ("m", "server line 1: ready"),
+      ("u", "build, server unmuted"),
+      ("unmute", "nothing is muted"),
+      ("unmute server", "server unmuted"),
+    ] {
+      expect type_request(earshot, text) == "{answer}\n"
+    }
+  })
+}
+
+test "missed progress is skipped, and hush leaves the count for later" {
+  with_empty_logs("-x debug", earshot => {
+    _ = type_request(earshot, "mute server")
+    lines = "debug on\ncopying 10%\ncopying 20%\ndone\n"
+    expect printed_after(earshot, () => append("server.log", lines)) == ""
+    expect type_request(earshot, "hush") == ""
+    expect type_request(earshot, "unmute") == "server unmuted\nserver: 3 skipped\n"
+    expect type_request(earshot, "skipped") == "server line 2: copying 10%\n"
+    expect type_request(earshot, "status")
+      == "4 lines: 0 spoken, 3 counted, 1 excluded, 0 waiting\n"
+  })
+}
+
+test "a muted log's truncation is announced, and its messages can still be had" {
+  with_empty_logs("-m", earshot => {
+    _ = type_request(earshot, "mute server")
+    append("server.log", "alpha\n one\n two\nbeta\n")
+    wait(1s)
+    scenarios.main_host().edit_disk(disk => { disk.files["server.log"] = [] })
+    wait(5s)
+    expect phrases(earshot)[1..] == ["server: file truncated"]
+    expect type_request(earshot, "line server 2") == "server line 2:  one\n"
+    expect type_request(earshot, "message here") == "server lines 1 to 3:\nalpha\n one\n two\n"
+    expect type_request(earshot, "unmute server") == "server unmuted\nserver: 4 skipped\n"
+    expect printed_after(earshot, () => append("server.log", "gamma\n")) == "gamma\n"
+  })
+}
+
+test "a muted log's flood takes none of another log's backlog" {
+  with_empty_logs("--rate 300 --backlog 10s", earshot => {
+    _ = type_request(earshot, "mute server")
+    append("build.log", "one\ntwo\nthree\n")
+    append("server.log", requests(100_000))
+    wait(10s)
+    expect phrases(earshot)[1..] == ["build: one", "two", "three"]
+    expect type_request(earshot, "unmute") == "server unmuted\nserver: 100000 skipped\n"
+  })
+}
+
+test "muting skips the lines that were waiting" {
+  with_empty_logs("--rate 300", earshot => {
+    append("server.log", requests(50))
+    wait(100ms)
+    expect phrases(earshot) == ["server: GET /1 200"]
+    expect type_request(earshot, "mute server") == "server muted\n"
+    expect type_request(earshot, "unmute server") == "server unmuted\nserver: 49 skipped\n"
+    expect type_request(earshot, "status")
+      == "50 lines: 1 spoken, 49 counted, 0 excluded, 0 waiting\n"
+  })
+}
+
+test "on the way out, a muted log's count is said, or else printed" {
+  with_logs(() => {
+    set_speech(1s)
+    earshot = start("--say espeak")
+    _ = type_request(earshot, "mute server")
+    append("server.log", "one\ntwo\nno line feed yet")
+    wait(1s)
+    is_working = each(true, false)
+    if not is_working { set_speech(0s, code: 1) }
+    earshot.type_text("quit\n")
+    expect earshot.wait_for_exit(5s) == 0 and attempts() == ["server muted", "server: 3 skipped"]
+    expect earshot.stderr().contains("not spoken: server: 3 skipped\n") == not is_working
+  })
+}

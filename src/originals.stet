@@ -50,9 +50,9 @@ fn Originals.place_of(self, lookup: Lookup, narrator: Narrator) -> Place {
   }
 }
 
-fn Originals.here(self, narrator: Narrator) -> Place {
-  @bookmark else from_end(narrator.lines_said, 1, "line", "lines")
-}
+fn Originals.here(self, narrator: Narrator) -> Place { @bookmark else last_said(narrator) }
+
+pub fn last_said(narrator: Narrator) -> Place { from_end(narrator.lines_said, 1, "line", "lines") }
 
 fn from_end(history: [Place], back: Ordinal, singular: Str, plural: Str) -> Place {
   history.get(history.size - back)
@@ -60,7 +60,7 @@ fn from_end(history: [Place], back: Ordinal, singular: Str, plural: Str) -> Plac
 }
 
 // The name may be left out if there's only one log.
-fn log_named(name: Str, logs: [Text]) -> Size {
+pub fn log_named(name: Str, logs: [Text]) -> Size {
   if name.is_empty() and logs.size == 1 { return 0 }
   logs.find_where(other => names.sound_of(other) == names.sound_of(name))
     else fail NotFound { why: "name one of these logs: {logs.join(", ")}" }

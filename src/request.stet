@@ -3,10 +3,22 @@
 pub const help: Text = "Ask for last, skipped, or message, with a number to go further back; "
   + "message here, for all of the one that you asked about; "
   + "line, with a log's name and a number; next, or previous, with urgent to pass over the rest; "
-  + "hush; status; or quit."
+  + "mute, or unmute, with a log's name; hush; status; or quit."
 
 // A word may be cut short, and then means the first of these that it begins.
-type Verb = last | next | previous | skipped | hush | line | message | status | help | quit
+type Verb =
+  | last
+  | next
+  | previous
+  | skipped
+  | hush
+  | line
+  | message
+  | mute
+  | unmute
+  | status
+  | help
+  | quit
 
 pub type Ordinal = Int where it >= 1
 pub type Direction = next | previous
@@ -20,7 +32,14 @@ pub type Lookup =
   | message(back: Ordinal)
   | message_here
 
-pub type Request = original(Lookup) | hush | status | help | quit
+pub type Request =
+  | original(Lookup)
+  | mute(log_name: Text?)
+  | unmute(log_name: Text?)
+  | hush
+  | status
+  | help
+  | quit
 
 // Returns none if it isn't understood. An empty request asks for the last line.
 pub fn parse(text: Str) -> Request? {
@@ -40,6 +59,8 @@ pub fn parse(text: Str) -> Request? {
     :message if rest is [word] and "here".starts_with(word.lower_ascii()) =>
       :original(:message_here)
     :message => :original(:message(try how_far_back(rest)))
+    :mute => :mute(name_in(rest))
+    :unmute => :unmute(name_in(rest))
     _ if not rest.is_empty() => none
     :hush => :hush
     :status => :status
@@ -49,6 +70,10 @@ pub fn parse(text: Str) -> Request? {
 }
 
 fn ordinal(word: Str) -> Ordinal? { Ordinal.of(try word.to_int()) }
+
+fn name_in(words: [Str]) -> Text? {
+  if words.is_empty() { none } else { words.join(" ") }
+}
 
 fn how_far_back(words: [Str]) -> Ordinal? {
   match words {

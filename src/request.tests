@@ -8,6 +8,9 @@ expect parse("m") == :original(:message(1)) and parse("message 2") == :original(
 expect parse(each("message here", "m H")) == :original(:message_here)
 expect parse(each("message 0", "message there", "message here 2")) is none
 expect help.contains("message")
+expect parse("mu") == :mute(none) and parse("Mute api  out") == :mute("api out")
+expect parse("u") == :unmute(none) and parse("unmute api 2") == :unmute("api 2")
+expect help.contains(each(" mute", " unmute"))
 expect parse("h") == :hush and parse("help") == :help and parse("st") == :status
 
 test "anything else isn't understood" {
