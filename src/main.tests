@@ -995,3 +995,61 @@ test "on the way out, a muted log's count is said, or else printed" {
     expect earshot.stderr().contains("not spoken: server: 3 skipped\n") == not is_working
   })
 }
+
+test "a muted log's urgent lines are still said" {
+  with_empty_logs("-u error", earshot => {
+    _ = type_request(earshot, "mute server")
+    expect printed_after(earshot, () => append("server.log", "one\nerror\ntwo\n"))
+      == "server: urgent, error\n"
+    expect type_request(earshot, "unmute") == "server unmuted\nserver: 2 skipped\n"
+  })
+}
+
+test "a phrase that's cut short by muting its log isn't said again" {
+  with_logs(() => {
+    set_speech(2s)
+    _ = start("--say espeak --socket sock")
+    append("server.log", "one\ntwo\n")
+    append("build.log", "linking\n")
+    wait(3s)
+    expect run_command("ask --socket sock mute").stdout == "server muted\n"
+    wait(1m)
+    expect attempts() == ["build: linking", "server: one", "server muted"]
+    expect run_command("ask --socket sock unmute").stdout == "server unmuted\n"
+    wait(1m)
+    expect attempts()[3..] == ["server unmuted", "server: 2 skipped"]
+  })
+}
+
+test "a message that's incomplete when she unmutes is heard" {
+  with_empty_logs("-m", earshot => {
+    _ = type_request(earshot, "mute server")
+    append("server.log", "alpha\nbeta\n one\n")
+    wait(100ms)
+    expect type_request(earshot, "unmute") == "server unmuted\nserver: 1 skipped\nbeta. one\n"
+  })
+}
+
+test "muting and unmuting don't move the line that she steps from" {
+  with_empty_logs("", earshot => {
+    append("build.log", "one\ntwo\n")
+    append("server.log", "ready\n")
+    wait(5s)
+    _ = type_request(earshot, "line build 1")
+    expect type_request(earshot, "mute\nunmute\nnext")
+      == "server muted\nserver unmuted\nbuild line 2: two\n"
+  })
+}
+
+test "several callers at once each mute or unmute their own log" {
+  with_empty_logs("--socket sock", _ => {
+    _ = run_command("ask --socket sock mute server")
+    callers = ["mute build", "unmute server", "mute build"].map(
+      text => start_command("ask --socket sock {text}")
+    )
+    expect callers.all(caller => caller.wait_for_exit(5s) == 0)
+    expect callers.map(caller => caller.stdout())
+      == ["build muted\n", "server unmuted\n", "build muted\n"]
+    expect run_command("ask --socket sock status").stdout.ends_with(" waiting. Muted: build\n")
+  })
+}
