@@ -46,6 +46,8 @@ type Step =
   | truncate(Source)
   | ask
   | hush
+  | mute(Source)
+  | unmute(Source)
   | hear
   | hear_all
   | fail_once
@@ -59,6 +61,9 @@ type Session {
   narrator: Narrator,
   written: List<Written> = [],
   phrase: Text? = none,
+  muted: Set<Text> = Set(),
+  // By log, how many lines had been written when it was last unmuted.
+  missed_until: Map<Text, Int> = Map(),
   // What she has gathered.
   source: Text = "",
   last_line: Text? = none,  // if the last phrase ended in one
@@ -100,6 +105,17 @@ fn Session.write_message(edit self, source: Source, sorts: Sorts) {
   }
 
   @narrator.complete(source.index)
+}
+
+fn Session.mute(edit self, source: Source) {
+  @narrator.mute(source.index)
+  @muted.add(source.name)
+}
+
+fn Session.unmute(edit self, source: Source) {
+  @narrator.unmute(source.index)
+  if @muted.has(source.name) { @missed_until[source.name] = @written.size }
+  @muted.retain(name => name != source.name)
 }
 
 fn Session.untold(self, source: Source, is_urgent: Bool) -> Int {
@@ -184,6 +200,7 @@ fn Session.take_in_rest(edit self, pieces: [Text], is_urgent: Bool) {
 fn Session.take_in_count(edit self, words: Str) {
   count = words.cut(' ').0.to_int() else panic("a count begins with its number")
   expect count > 0
+  expect words.contains("urgent") or not @muted.has(@source)
   @told.get_or_insert((@source, words.contains("urgent")), 0) += count
 }
 
@@ -211,6 +228,8 @@ fn Session.take_in_line(edit self, text: Text, is_urgent: Bool) {
   expect place.log == original.source.index and is_urgent == (original.sort is :urgent)
   expect original.sort is not :excluded and not original.is_repeat
   expect @heard.add(place.number)
+  expect is_urgent
+    or (not @muted.has(@source) and place.number > (@missed_until.get(@source) else 0))
   @told.get_or_insert((@source, is_urgent), 0) += 1
   @last_line = text
 }
@@ -238,6 +257,8 @@ fn listen(steps: [Step]) -> List<Text> {
       :truncate(source) => session.narrator.notify(source.index, :truncated)
       :ask => session.narrator.reply("an answer")
       :hush => session.narrator.hush()
+      :mute(source) => session.mute(source)
+      :unmute(source) => session.unmute(source)
       :hear => session.hear()
       :hear_all => session.hear_all()
       :fail_once => session.lose_phrase(is_last_try: false)
@@ -254,6 +275,12 @@ fn listen(steps: [Step]) -> List<Text> {
   session.hear_all()
   for source in Source.all {
     expect session.untold(source, is_urgent: true) == 0
+    if session.muted.has(source.name) {
+      session.unmute(source)
+      session.react()
+      session.hear_all()
+    }
+
     expect session.untold(source, is_urgent: false) == 0
   }
 
@@ -283,6 +310,35 @@ test "whatever comes between two similar lines, she understands the second" (
   one: Step = :write_similar(:build, :ordinary, [first])
   other: Step = :write_similar(:build, each(Sort.ordinary, :urgent), [second])
   _ = listen([one, :hear] + between.first_items(3) + [other])
+}
+
+// The same step, but with the server's lines excluded unless they're urgent.
+fn Step.silenced(self) -> Step {
+  match self {
+    :write(:server, sort, count) if sort is not :urgent => :write(:server, :excluded, count)
+    :write_similar(:server, sort, lines) if sort is not :urgent =>
+      :write_similar(:server, :excluded, lines)
+    :write_lookalike(:server, sort, _) | :repeat(:server, sort) if sort is not :urgent =>
+      :write(:server, :excluded, 1)
+    :write_message(:server, sorts) if not sorts.has(:urgent) =>
+      :write_message(:server, sorts.map(_ => Sort.excluded))
+    else => self
+  }
+}
+
+test "while a log is muted, she hears just what she would if its lines were excluded" (
+  rounds: List<(Sighting, Step)>,
+) {
+  request: Step = :write(:server, :ordinary, 1)
+  var steps: List<Step> = [request]
+  for (sighting, step) in rounds {
+    steps.extend([:write_similar(:build, :ordinary, [sighting]), request])
+    if step is not :mute(_) | :unmute(_) { steps.push(step) }
+  }
+
+  // The last phrase is the count, once the log is unmuted.
+  heard = listen([Step.mute(:server)] + steps)
+  expect heard[..heard.size - 1] == listen(steps.map(step => step.silenced()))
 }
 
 // Times the phrases that are really said, where the backlog goes by estimates made beforehand.

@@ -16,6 +16,8 @@ type Step =
   | rotate(Source)
   | replace_by_copy(Source, Sort)
   | hush
+  | mute(Source)
+  | unmute(Source)
   | pause
 
 type Steps = List<Step> where it.size <= 10
@@ -70,6 +72,8 @@ fn take_step(step: Step, edit logs: [Log], earshot: HostProcess) {
       change_files(() => io.save("./{source.name}", "{log.in_file.join("\n")}\n"))
     }
     :hush => earshot.type_text("hush\n")
+    :mute(source) => earshot.type_text("mute {source.name}\n")
+    :unmute(source) => earshot.type_text("unmute {source.name}\n")
     :pause => wait(3s)
   }
 }
@@ -80,7 +84,7 @@ fn lines_told(phrases: [Str]) -> Map<(Text, Bool), Int> {
   for phrase in phrases {
     (before, after) = phrase.cut_text(": ")
     if after is not none { source = before }
-    if source.contains(" line ") { continue }  // It's an answer.
+    if source.contains(" line ") or phrase.ends_with("muted") { continue }  // It's an answer.
 
     for part in (after else before).replace("urgent, ", "").replace(". ", ", ").split_text(", ") {
       if part.cut(' ').0.to_int() is some(count) {
