@@ -25,6 +25,12 @@ pub type Backlog {
   // No line goes missing: it has been heard or heard about, or else it's still to be.
   claim @added == @spoken + @summarized + owed(@lanes) + size_of(@current)
   claim if @current is some(current) { current.log < @lanes.size }
+  claim every method except [mute, unmute] { has_same_muted(@lanes, old @lanes) }
+
+pub spec fn has_same_muted(lanes: [Lane], others: [Lane]) -> Bool {
+  lanes.size == others.size
+    and every log in 0..lanes.size { lanes[log].is_muted == others[log].is_muted }
+}
 
 spec fn owed(lanes: [Lane]) -> Int { lanes.sum(lane => lane.owed()) }
 
@@ -40,6 +46,7 @@ pub spec fn Backlog.fits(self) -> Bool {
 
 pub fn Backlog.new(log_count: Size, budget: Duration, keeps: Keeps) -> Backlog {
   claim result.lanes.size == log_count and result.added == 0 and result.current is none
+  claim every lane in result.lanes { not lane.is_muted }
 
   Backlog { budget, keeps, lanes: List.filled(log_count, Lane.new()) }
 }
@@ -79,7 +86,7 @@ fn total_time(lanes: [Lane]) -> Duration {
 
 // Skips messages of whichever log has the most, so that a noisy log can't crowd out a quiet one.
 fn trim(edit lanes: [Lane], budget: Duration, keeps: Keeps) {
-  claim owed(lanes) == old owed(lanes)
+  claim owed(lanes) == old owed(lanes) and has_same_muted(lanes, old lanes)
   claim total_time(lanes) <= budget
     or every lane in lanes { lane.messages.size <= keeps.min_messages }
   claim if old total_time(lanes) <= budget { lanes == old lanes }

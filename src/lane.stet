@@ -52,6 +52,7 @@ pub type Lane {
 }
   claim @micros == total_micros(@messages)
   claim if @is_muted { @messages.is_empty() }
+  claim every method except [mute, unmute] { @is_muted == old @is_muted }
 
 pub fn Lane.new() -> Lane { Lane {} }
 
@@ -125,6 +126,8 @@ pub fn Lane.skip_all(edit self) {
 }
 
 pub fn Lane.mute(edit self) {
+  claim @is_muted and @owed() == old @owed()
+
   @skip_all()
   @is_muted = true
 }

@@ -1,5 +1,5 @@
 // Decides what she hears next. It knows nothing of files, clocks or the speech command.
-import ./backlog { Backlog, Outcome }
+import ./backlog { Backlog, Outcome, has_same_muted }
 import ./draft { Draft, Line }
 import ./lane { Message, Summary, Turn }
 import ./phrasing { WordsPerMinute }
@@ -56,6 +56,12 @@ pub type Narrator {
   claim (@ordinary.current is not none) == (@speech is :ordinary(_))
   claim if @speech is :urgent(log) { @urgent.current?.log == log }
   claim if @speech is :ordinary(log) { @ordinary.current?.log == log }
+  // Muting never holds an urgent line back, and an ordinary phrase doesn't go on past it.
+  claim every lane in @urgent.lanes { not lane.is_muted }
+  claim if @speech is :ordinary(log) and @ordinary.lanes[log].is_muted { @is_hushed }
+  claim every method except [mute, unmute, unmute_all] {
+    has_same_muted(@ordinary.lanes, old @ordinary.lanes)
+  }
   // Only the end of a phrase changes what she's taken to have heard, unless that's forgotten.
   claim every method except [finish, forget_context] {
     @source == old @source and @just_heard == old @just_heard
@@ -70,11 +76,31 @@ spec fn Narrator.told(self) -> Int {
   @urgent.spoken + @urgent.summarized + @ordinary.spoken + @ordinary.summarized
 }
 
+// How many lines are held for logs that are muted.
+spec fn Narrator.missed(self) -> Int {
+  @ordinary.lanes.sum(lane => if lane.is_muted { lane.owed() } else { 0 })
+}
+
+spec fn Narrator.has_muted(self) -> Bool {
+  any lane in @ordinary.lanes { lane.is_muted }
+}
+
+// The waiting messages are as they were, and so is all that the next one's time depends on.
+spec fn Narrator.has_same_queues(self, before: Narrator) -> Bool {
+  @urgent == before.urgent
+    and @next_arrival == before.next_arrival
+    and @last_arrival == before.last_arrival
+    and every log in 0..@names.size {
+      @ordinary.lanes.get(log)?.messages == before.ordinary.lanes.get(log)?.messages
+    }
+}
+
 // No line is left that she has neither heard, heard about nor excluded.
 pub spec fn Narrator.has_told_all(self) -> Bool { @received == @excluded + @told() }
 
 pub fn Narrator.new(take names: List<Text>, pace: Pace) -> Narrator {
   claim result.ordinary.budget == pace.backlog and result.urgent.budget == pace.urgent_backlog
+  claim not result.has_muted()
 
   urgent = Backlog.new(names.size, pace.urgent_backlog, :first_and_newest)
   ordinary = Backlog.new(names.size, pace.backlog, :newest)
@@ -100,10 +126,16 @@ pub fn Narrator.receive(
   claim @urgent.added == old @urgent.added + if kind is :urgent { 1 } else { 0 }
 
   claim if kind is :urgent and not is_repeat { @urgent.fits() }
-  claim if kind is :ordinary | :progress(_) and not is_repeat { @ordinary.fits() }
+  claim if kind is :ordinary | :progress(_) and not is_repeat and not @is_muted(log) {
+    @ordinary.fits()
+  }
+
+  // A line that she misses takes no time from any other.
+  spec is_missed = (old @ordinary).lanes[log].is_muted and kind is :ordinary | :progress(_)
+  claim if is_missed { @has_same_queues(old self) }
 
   // It waits as it came, behind its own log's lines. Nothing can supersede an urgent one.
-  claim if kind is not :excluded and not is_repeat {
+  claim if kind is not :excluded and not is_repeat and not is_missed {
     (if kind is :urgent { @urgent } else { @ordinary }).lanes[log].messages.last() is some(message)
       and message.text == text
       and message.number == number
@@ -155,7 +187,9 @@ pub fn Narrator.complete(edit self, log: Size) {
   // It waits whole, behind its own log's messages, and is urgent if any of its lines is.
   spec whole = (old @drafts)[log]
   claim if whole.is_urgent() { @urgent.is_waiting() }
-  claim if whole.parts.first() is some(first) {
+  spec is_missed = (old @ordinary).lanes[log].is_muted and not whole.is_urgent()
+  claim if is_missed { @has_same_queues(old self) }
+  claim if whole.parts.first() is some(first) and not is_missed {
     queue = if whole.is_urgent() { @urgent } else { @ordinary }
     queue.fits()
       and queue.lanes[log].messages.last() is some(message)
@@ -233,7 +267,12 @@ pub fn Narrator.hush(edit self) {
   claim @source == old @source and @told() == old @told()
   claim held(@drafts) == 0
 
-  for log in 0..@drafts.size { @complete(log) }
+  for log in 0..@drafts.size {
+    invariant every draft in @drafts[..log] { draft.parts.is_empty() }
+
+    @complete(log)
+  }
+
   @urgent.skip_all()
   @ordinary.skip_all()
   @answer = none
@@ -243,6 +282,11 @@ pub fn Narrator.hush(edit self) {
 // Skips the log's ordinary lines, even those being spoken, and holds their count until `unmute`.
 pub fn Narrator.mute(edit self, log: Size) {
   require log < @names.size
+  claim @is_muted(log) and @ordinary.lanes[log].messages.is_empty() and @told() == old @told()
+  claim @urgent == old @urgent
+  claim every other in 0..@names.size {
+    if other != log { @ordinary.lanes[other] == (old @ordinary.lanes)[other] }
+  }
 
   @ordinary.mute(log)
   if @speech == :ordinary(log) { @is_hushed = true }
@@ -250,11 +294,17 @@ pub fn Narrator.mute(edit self, log: Size) {
 
 pub fn Narrator.unmute(edit self, log: Size) {
   require log < @names.size
+  claim not @is_muted(log) and @told() == old @told()
+  claim every other in 0..@names.size {
+    if other != log { @ordinary.lanes[other] == (old @ordinary.lanes)[other] }
+  }
 
   @ordinary.unmute(log)
 }
 
 pub fn Narrator.unmute_all(edit self) {
+  claim not @has_muted()
+
   for log in 0..@names.size { @unmute(log) }
 }
 
@@ -311,15 +361,18 @@ pub fn Narrator.begin(edit self) -> Text? {
   claim @drafts == old @drafts
   claim @source == old @source and @told() == old @told()
 
-  // It's only silent while a line is untold if a message is incomplete. It says nothing else while
-  // an urgent line is untold.
+  // It's only silent while a line is untold if a message is incomplete, or its log is muted. It
+  // says nothing else while an urgent line is untold.
   claim if result is none and not @awaits_urgent() {
-    @received == @excluded + @told() + held(@drafts)
+    @received == @excluded + @told() + held(@drafts) + @missed()
   }
 
-  claim if result is none and held(@drafts) == 0 { @has_told_all() }
+  claim if result is none and held(@drafts) == 0 and not @has_muted() { @has_told_all() }
   claim if @speech is not :urgent(_) { @urgent.added == @urgent.spoken + @urgent.summarized }
   claim if @awaits_urgent() { result is none or @speech is :urgent(_) }
+
+  // Of a muted log's lines and counts, only urgent ones are said.
+  claim if @speech is :ordinary(log) { not @is_muted(log) }
 
   // The lines that will count as summarized are the ones that the phrase counts.
   claim if @current_turn()?.summary is some(summary) {
@@ -462,6 +515,7 @@ fn summary_words(summary: Summary, is_urgent: Bool) -> Text {
 pub fn Narrator.should_interrupt(self) -> Bool {
   claim if @urgent.is_waiting() and @is_speaking() and @speech is not :urgent(_) { result }
   claim if @speech is :urgent(_) and not @is_hushed { not result }
+  claim if @speech is :ordinary(log) and @is_muted(log) { result }
 
   match @speech {
     :nothing => false
