@@ -57,7 +57,7 @@ Any others are counted at the end, and the line after such a phrase is said in f
 If any line matches `-u`, the whole message is urgent, and no ordinary phrase begins while it's incomplete. A message takes only its phrase's time in the backlog, and waits, is skipped or is tried again as a whole. Counts are still of lines, so a skipped urgent message of six is "6 urgent skipped". `status` has the "more lines" as counted. `hush` and quitting count incomplete messages too.
 
 ## Requests
-Type one and press Enter. The first letters are enough, but `l`, `s` and `h` alone mean `last`, `skipped` and `hush`.
+Type one and press Enter. The first letters are enough, but `l`, `s`, `h` and `m` alone mean `last`, `skipped`, `hush` and `message`.
 
 - `last`, or just Enter: the original of the last line spoken, or of a message's first. `last 3` goes further back, by messages.
 - `message`: all the originals of the last message spoken, excluded ones too, after a heading such as "build lines 2 to 7:". `message 2` goes further back. `message here` gives the one that holds the line that you last asked for, even if it was skipped. `next` and `previous` then step from its last line.
@@ -65,7 +65,11 @@ Type one and press Enter. The first letters are enough, but `l`, `s` and `h` alo
 - `next` and `previous`: step from the line that you last asked for. `next urgent` and `previous urgent` stop only at lines that match `-u`.
 - `line build 17`: a line by its number, counted from when earshot started.
 - `hush`: skip all that's waiting, and just say how much that was.
+- `mute server`: stop hearing a log's lines and counts, even those that are waiting. `mute` alone mutes the log of the line that `last` would give.
+- `unmute server`: hear how much you missed, as in "server: 240 skipped", and then its new lines. `unmute` alone unmutes every log.
 - `status`, `help` and `quit`.
+
+A muted log is still read and numbered, so you can ask for any of its lines or messages, and news about its file is still said. **So are its urgent lines, their messages and their counts,** since those always go first. The lines that you miss take none of the backlog. They're counted as skipped, progress too, unless they're excluded, repeated or were already outdated. A message that's still incomplete when you unmute isn't missed. `status` has missed lines as waiting, and ends as in ". Muted: build, server". `hush` leaves their count for later, but quitting says it.
 
 For a hotkey, or to run in the background, use a socket in place of the keyboard:
 
@@ -79,14 +83,14 @@ The proofs begin where a line has been read from its file, and end where a phras
 
 **No line goes missing.**
 - Each line that's read is always counted as just one of: spoken, summarized, excluded, or still to be told. The proof is of the totals, and that each count is said under the right log is only tested.
-- There's always a next phrase while a line is still to be told, unless a message is incomplete. A phrase that summarizes lines has their counts in it.
+- There's always a next phrase while a line is still to be told, unless a message is incomplete or the line's log is muted. A phrase that summarizes lines has their counts in it.
 - A line only counts as told once its phrase has ended without being cut short, and the speech command, if there is one, has exited with 0. On the way out, a phrase that's printed on standard error counts too.
-- When following ends, even with an error, no line that was read is left untold, even in an incomplete message. That doesn't cover a panic or a kill.
+- When following ends, even with an error, no line that was read is left untold, even in an incomplete message or a muted log. That doesn't cover a panic or a kill.
 - Only your own pattern excludes a line, and a progress message only supersedes one on the same topic. Lines whose numbers or paths differ can be on the same topic, so use `-u` for a failure that only shows in a number.
 
 **Urgent lines go first.**
 - A line that matches an urgent pattern is never treated as excluded or as progress.
-- While any urgent line is still to be told, even in an incomplete message, no other kind of phrase begins. If urgent lines were skipped or repeated, their count has the word "urgent".
+- While any urgent line is still to be told, even in an incomplete message or a muted log, no other kind of phrase begins. If urgent lines were skipped or repeated, their count has the word "urgent".
 
 **You know what you're hearing.**
 - A phrase with a log's line or summary begins with that log's name, unless the last phrase was from that log and was heard to its end. News about a file always does.
@@ -95,6 +99,11 @@ The proofs begin where a line has been read from its file, and end where a phras
 **You're told what a message leaves out.**
 - The lines that a message's phrase says, and those that it counts at the end, add up to all that aren't excluded. The same goes for its urgent lines. Which lines belong to a message, and which of them are said, are only tested.
 - A message's deadline is at most a second after its first line was read, however many more come. That it's then queued on time is only tested.
+
+**A muted log is quiet.**
+- While a log is muted, no phrase with its lines or counts begins, unless they're urgent.
+- It has no messages in the ordinary queue, and a line that you miss neither joins a queue nor pushes another out.
+- Once it's unmuted, its new lines are queued like any others. Which log a request names, the answers, and whether a missed line is called skipped or repeated, are only tested.
 
 **The queue stays short.**
 - After each message that's queued, the estimated time of the waiting messages of its kind fits their backlog, or else each log is down to one message, or two urgent ones. The estimate allows for every waiting message, and the new one is never the one skipped. That the estimates are close, and that the options set the backlogs, are only tested.
@@ -107,9 +116,9 @@ Indexes, arithmetic and `require` lines that the compiler couldn't prove are che
 ## What's only tested
 Reading the files through truncation and replacement, recognizing a copy or a rewrite, telling an erasure from a line, matching patterns, finding a progress message's topic, the wording of lines, the estimates of time, keeping and finding originals and whole messages, the timing of speech and of interruptions, and signals.
 
-- src/listener.tests works out each line of a generated session from the spoken text, and times the phrases.
-- src/sessions.tests runs the whole program while its logs are written, truncated, rewritten, rotated and copied. Each line has to be told once, and to come back when it's asked for.
+- src/listener.tests works out each line of a generated session from the spoken text, and times the phrases. It also checks that a muted log leaves all else just as it would be if its lines were excluded.
+- src/sessions.tests runs the whole program while its logs are written, truncated, rewritten, rotated, copied and muted. Each line has to be told once, and to come back when it's asked for.
 - src/messages.tests compares the whole program's phrases and answers with a plain model of messages, on generated logs.
-- The scripts in test/ use real files and processes, appends to a 100 GB log, floods of a million lines with and without `-m`, and a backlog of half a million.
+- The scripts in test/ use real files and processes, appends to a 100 GB log, floods of a million lines with and without `-m` and in a muted log, and a backlog of half a million.
 
 The tests use stand-ins for a speech program, and it hasn't been tried with a real one. The socket's other user is simulated.
