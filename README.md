@@ -79,7 +79,9 @@ For a hotkey, or to run in the background, use a socket in place of the keyboard
 The originals are kept in a private, unnamed file in `$TMPDIR` or /tmp, which grows with the logs until earshot exits.
 
 ## What's proved
-The proofs begin where a line has been read from its file, and end where a phrase is handed to the speech command or printed.
+The proofs begin where a line has been read from its file and taken in, and end where a phrase is handed to the speech command or printed. Two gaps apply to all the rules below:
+- Nothing is proved of a line that hasn't been read yet. Even an urgent one waits for all that's before it in its file, and other phrases are said meanwhile.
+- Patterns and speech both use a line's text without its colors and terminal codes. Taking those out is only tested, and so are matching a pattern and what each option sets.
 
 **No line goes missing.**
 - Each line that's read is always counted as just one of: spoken, summarized, excluded, or still to be told. The proof is of the totals, and that each count is said under the right log is only tested.
@@ -93,8 +95,9 @@ The proofs begin where a line has been read from its file, and end where a phras
 - While any urgent line is still to be told, even in an incomplete message or a muted log, no other kind of phrase begins. If urgent lines were skipped or repeated, their count has the word "urgent".
 
 **You know what you're hearing.**
-- A phrase with a log's line or summary begins with that log's name, unless the last phrase was from that log and was heard to its end. News about a file always does.
-- A line is said in full, or else as changes from the line that ended the last phrase, if that was from the same log and was heard to its end. It's only "same" if it has the same words. Splitting a line into words, and finding the ones that changed and the ones to say beside them, are only tested.
+- A phrase with a log's line or summary begins with that log's name, unless the last phrase was from that log and was heard to its end. News about a file always does. Choosing the names is only tested, and so is naming the log before a line that begins like another log's name.
+- A line is only said as changes if the last phrase ended with a line of the same log, and was heard to its end. The changes are from that line, and it's only "same" if it has the same words, a leading timestamp aside.
+- Any other line is said in full, which still shortens paths, drops a leading timestamp and cuts a long line. Which words you hear, whether in full or as changes, is only tested.
 
 **You're told what a message leaves out.**
 - The lines that a message's phrase says, and those that it counts at the end, add up to all that aren't excluded. The same goes for its urgent lines. Which lines belong to a message, and which of them are said, are only tested.
@@ -102,11 +105,12 @@ The proofs begin where a line has been read from its file, and end where a phras
 
 **A muted log is quiet.**
 - While a log is muted, no phrase with its lines or counts begins, unless they're urgent.
-- It has no messages in the ordinary queue, and a line that you miss neither joins a queue nor pushes another out.
+- It has no messages in the ordinary queue. An ordinary message that comes while it's muted is only counted, and pushes no other out. Those that were waiting when you muted it may still leave the other logs a little less room.
 - Once it's unmuted, its new lines are queued like any others. Which log a request names, the answers, and whether a missed line is called skipped or repeated, are only tested.
 
 **The queue stays short.**
-- After each message that's queued, the estimated time of the waiting messages of its kind fits their backlog, or else each log is down to one message, or two urgent ones. The estimate allows for every waiting message, and the new one is never the one skipped. That the estimates are close, and that the options set the backlogs, are only tested.
+- Urgent and ordinary messages each have a queue. After a message joins one, that queue's estimated time fits its backlog, or else each log is down to the few messages that it always keeps. The estimate allows for every waiting message, and the new one is never the one skipped.
+- That a log keeps just one ordinary message or two urgent ones, and that the estimates are close, are only tested.
 
 **The socket is yours.** The follower only takes on a caller that the system says is the same user. That `ask` checks the follower in turn is only tested.
 
@@ -114,7 +118,7 @@ The proofs begin where a line has been read from its file, and end where a phras
 Indexes, arithmetic and `require` lines that the compiler couldn't prove are checked as the program runs. If one fails, earshot stops with a panic, and doesn't say what was still waiting.
 
 ## What's only tested
-Reading the files through truncation and replacement, recognizing a copy or a rewrite, telling an erasure from a line, matching patterns, finding a progress message's topic, the wording of lines, the estimates of time, keeping and finding originals and whole messages, the timing of speech and of interruptions, and signals.
+Reading the files through truncation and replacement, recognizing a copy or a rewrite, telling an erasure from a line, taking out terminal codes, matching patterns, naming the logs, finding a progress message's topic, the wording of lines, the estimates of time, keeping and finding originals and whole messages, the timing of speech and of interruptions, and signals.
 
 - src/listener.tests works out each line of a generated session from the spoken text, and times the phrases. It also checks that a muted log leaves all else just as it would be if its lines were excluded.
 - src/sessions.tests runs the whole program while its logs are written, truncated, rewritten, rotated, copied and muted. Each line has to be told once, and to come back when it's asked for.
