@@ -1053,3 +1053,43 @@ test "several callers at once each mute or unmute their own log" {
     expect run_command("ask --socket sock status").stdout.ends_with(" waiting. Muted: build\n")
   })
 }
+
+// Appends the text to build.log, and returns the phrases that follow.
+fn heard_after(process: HostProcess, text: Str) -> List<Text> {
+  printed_after(process, () => append("build.log", text)).lines().map(line => copy line)
+}
+
+test "a line that's older than an urgent one doesn't sound like a recovery" {
+  with_quick_speech("", "-u down", earshot => {
+    expect heard_after(earshot, "cache c2 is up\ncache c1 is up\ncache c1 is DOWN\n")
+      == ["build: urgent, cache c1 is DOWN", "earlier, cache c2 is up", "earlier, now c1"]
+    expect heard_after(earshot, "cache c1 is up\n") == ["cache c1 is up"]
+    expect heard_after(earshot, "database db1 is DOWN\ndatabase db1 is up\n")
+      == ["urgent, database db1 is DOWN", "now up"]
+  })
+}
+
+test "a line that's cut short is earlier if the urgent one is from its own log" {
+  with_logs(() => {
+    set_speech(1500ms)
+    _ = start("--say espeak -u failed --rate 200 --backlog 1h")
+    for (log, line, urgent) in [
+      ("build", "nightly build of main passed", "nightly build of main FAILED"),
+      ("server", "ready", "upload failed"),
+    ] {
+      append("./{log}.log", "{line}\n")
+      wait(100ms)
+      append("build.log", "{urgent}\n")
+      wait(10s)
+    }
+
+    expect attempts() == [
+      "build: nightly build of main passed",
+      "build: urgent, nightly build of main FAILED",
+      "earlier, nightly build of main passed",
+      "server: ready",
+      "build: urgent, upload failed",
+      "server: ready",
+    ]
+  })
+}
