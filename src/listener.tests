@@ -1,7 +1,7 @@
 // Checks the rules from the listener's side. All that she goes by is the text of the phrases that
 // she hears to their end.
 import ./draft { Line }
-import ./narrator { Narrator, Pace }
+import ./narrator { Narrator, Pace, Place }
 import ./phrasing
 import ./triage { Kind }
 
@@ -66,7 +66,9 @@ type Session {
   missed_until: Map<Text, Int> = Map(),
   // What she has gathered.
   source: Text = "",
-  last_line: Text? = none,  // if the last phrase ended in one
+  last_line: Text? = none,         // if the last phrase ended in one
+  was_earlier: Bool = false,       // whether that was called earlier
+  urgent_begun: Set<Int> = Set(),  // even if the speech command then failed
   heard: Set<Int> = Set(),
   told: Map<(Text, Bool), Int> = Map(),  // by log, and whether urgent
   transcript: List<Text> = [],
@@ -130,10 +132,13 @@ fn Session.untold(self, source: Source, is_urgent: Bool) -> Int {
 fn Session.react(edit self) {
   if @narrator.should_interrupt() { @lose_phrase(is_last_try: false) }
   if @phrase is none { @phrase = @narrator.begin() }
+  if @phrase?.contains("urgent, ") == true { @urgent_begun.add(@last_place().number) }
   if Source.all.any(source => @untold(source, is_urgent: true) > 0) {
     expect @phrase is some(phrase) and phrase.contains("urgent")
   }
 }
+
+fn Session.last_place(self) -> Place { @narrator.lines_said.last() else panic("a line was said") }
 
 fn Session.lose_phrase(edit self, is_last_try: Bool) {
   if @phrase.take() is none { return }
@@ -167,14 +172,28 @@ fn Session.hear(edit self) {
   }
 
   if rest == "file truncated" { return }
-  pieces = rest.trim_prefix("urgent, ").split_text(". ").map(piece => copy piece)
+  is_earlier = rest.starts_with("earlier, ")
+  expect is_earlier == @follows_newer_urgent()
+  if is_earlier != @was_earlier { previous = none }
+  @was_earlier = is_earlier
+
+  words = rest.strip_prefix("urgent, ") else rest.trim_prefix("earlier, ")
+  pieces = words.split_text(". ").map(piece => copy piece)
   @take_in_line(understood(pieces[0], previous), rest.starts_with("urgent, "))
   @take_in_rest(pieces[1..], rest.starts_with("urgent, "))
 }
 
+// Whether the last line said was written before an urgent one of its log that was said first.
+fn Session.follows_newer_urgent(self) -> Bool {
+  place = @last_place()
+  @urgent_begun.any(number => {
+    number > place.number and @written[number - 1].source.index == place.log
+  })
+}
+
 // Each of the message's other lines has to be said or counted, and an urgent one as urgent.
 fn Session.take_in_rest(edit self, pieces: [Text], is_urgent: Bool) {
-  place = @narrator.lines_said.last() else panic("a line was said")
+  place = @last_place()
   message = @written[place.number - 1].message
   var unsaid = @written[place.number..]
     .filter(line => line.message == message and line.sort is not :excluded)
@@ -222,7 +241,7 @@ fn understood(said: Str, previous: Text?) -> Text {
 
 // What she understood has to be the line that she would get by asking for the last one.
 fn Session.take_in_line(edit self, text: Text, is_urgent: Bool) {
-  place = @narrator.lines_said.last() else panic("a line was said")
+  place = @last_place()
   original = @written[place.number - 1]
   expect text == original.text and @source == original.source.name
   expect place.log == original.source.index and is_urgent == (original.sort is :urgent)
@@ -310,6 +329,19 @@ test "whatever comes between two similar lines, she understands the second" (
   one: Step = :write_similar(:build, :ordinary, [first])
   other: Step = :write_similar(:build, each(Sort.ordinary, :urgent), [second])
   _ = listen([one, :hear] + between.first_items(3) + [other])
+}
+
+test "she can tell which of some similar lines are older than an urgent one" (
+  older: Sightings,
+  urgent: Sightings,
+  between: List<Step>,
+  newer: Sightings,
+) {
+  var steps: List<Step> = [:write_similar(:build, :ordinary, older)]
+  steps.push(:write_similar(each(Source.all), :urgent, urgent))
+  steps.extend(between.first_items(3))
+  steps.push(:write_similar(:build, each(Sort.ordinary, :urgent), newer))
+  _ = listen(steps)
 }
 
 // The same step, but with the server's lines excluded unless they're urgent.

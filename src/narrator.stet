@@ -95,6 +95,11 @@ spec fn Narrator.has_same_queues(self, before: Narrator) -> Bool {
     }
 }
 
+// Whether a later line of the same log has been said.
+spec fn is_overtaken(said: [Place], log: Size, number: Int) -> Bool {
+  any place in said { place.log == log and place.number > number }
+}
+
 // No line is left that she has neither heard, heard about nor excluded.
 pub spec fn Narrator.has_told_all(self) -> Bool { @received == @excluded + @told() }
 
@@ -386,6 +391,13 @@ pub fn Narrator.begin(edit self) -> Text? {
 
   claim if @speech is :notice(waiting) {
     result is some(phrase) and phrase.starts_with("{@names[waiting.log]}: ")
+  }
+
+  // An ordinary line never passes for newer than one that went before it.
+  claim if @speech is :ordinary(log) and @current_turn()?.message is some(message) {
+    if is_overtaken(old @lines_said, log, message.number) {
+      result is some(phrase) and phrase.contains("earlier, ")
+    }
   }
 
   // A line is said in full, or else as changes from the line of its log that she just heard.
