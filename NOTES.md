@@ -1,7 +1,7 @@
 # Notes
 
 ## Open questions
-- Should `mute` silence a log's urgent lines too? Its ticket says that I hear none of the log's lines or counts, but doesn't name rule 1. So for now, urgent lines and their counts are still said, and go first.
+None.
 
 ## Rules that must always hold
 1. An urgent line goes before everything else, and I'm told if one is ever skipped.
@@ -21,13 +21,15 @@
 14. The lines that I miss while a log is muted take none of the other logs' backlog.
 15. I can get any line or message of a muted log back as it was written.
 16. Once I unmute a log, I hear its new lines as before.
+17. I can always tell when a line is older than an urgent one that I've heard from its log.
 
 ## Other rules
 - A copied log's lines are counted ("2 repeated", "1 urgent repeated"), and neither read out again nor passed over in silence, since a copy can't be told from a build that was run again.
 - A replacement only counts as a copy if, when its turn comes, it begins with all that the old file held. Any other file is read out as a new log, and so is all that a truncation leaves. So old lines are heard twice from a log that's trimmed, edited, cut partway back or copied in slowly, or if both app.log and the name that it's rotated to are followed.
 - A progress message may supersede one with other numbers or paths. So "test 4/10 exit code 0" withdraws "test 3/10 exit code 1", and "3% full on /boot" withdraws "99% full on /var", unless `-u` matches those.
 - Without `--say`, or with a command that returns at once, an urgent line waits out the estimate of the phrase before it, which can be over 20 seconds.
-- Counts and news have no cue of their own. A line that reads "3 skipped", "file truncated" or "urgent, ..." sounds just like them.
+- Counts and news have no cue of their own. A line that reads "3 skipped", "file truncated", "urgent, ..." or "earlier, ..." sounds just like them.
+- For "earlier", a log's lines are as old as their numbers say. An urgent line makes the older ones earlier once its phrase has begun, even if the speech command then fails, and a count of urgent lines doesn't. Lines that were waiting keep their estimates, so they may overrun the backlog a little.
 - Urgent lines have a longer queue of their own. When that overflows, she hears a log's first ones, how many were skipped, and its newest.
 - Her own request doesn't go before an urgent line. The answer is printed at once, and spoken after the urgent lines.
 - A line that matches both an urgent pattern and an exclusion is urgent.
@@ -55,7 +57,7 @@
 - After 30 silent seconds, an answer or an interruption, the next line is said in full with its log's name.
 - When the backlog is full, the log with the most waiting messages loses its oldest, however many lines those have. Summaries, answers and news about files don't count toward the backlog.
 - An urgent line or an answer cuts an ordinary phrase short, and that phrase is queued again. After a spoken answer, ordinary lines wait 3 seconds.
-- By rule 1, muting doesn't touch urgent lines, the messages that hold them, or their counts. By rule 2, quitting says a muted log's count.
+- Muting doesn't touch urgent lines, the messages that hold them, or their counts. By rule 2, quitting says a muted log's count.
 - Muting a log cuts its ordinary phrase short, and that phrase's lines are missed. So is a message that's completed while the log is muted, even by `hush`. What's only read after unmuting isn't missed, whenever it was written.
 - Other logs' lines that are already waiting when a log is muted keep their estimates, which may allow for a log's name that's no longer needed.
 - If the speech command ends in under a quarter of a phrase's estimate, the next phrase waits out the estimate. If it takes four times the estimate and 10 seconds more, it has failed.

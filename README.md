@@ -14,6 +14,8 @@ You'll hear phrases like these:
 
 A log is named whenever it changes. "now" begins the words that differ from the line that you just heard, with "without" or "instead of" before ones that are gone, and "same" means that none differ. If a changed word is one of several numbers, or replaces a word that the last line had more than once, the words on each side are said with it, as in "now 3 failed", but never across a comma or semicolon. A line that follows a log's name is always said in full. So the log is also named before a line that itself begins with "now", "same" or a log's name. Counts have no cue of their own, so a line such as "3 skipped" can sound like a count.
 
+Urgent lines overtake others. An ordinary line or message that's said after a newer urgent one of its own log has "earlier," before it, as in "urgent, db1 is DOWN" and then "earlier, db1 is up". Changes are only said between two earlier lines, or two that aren't.
+
 A carriage return ends a line too. But text that holds only spaces, tabs and terminal codes, and ends in a carriage return with no line feed straight after it, is how a progress bar erases itself. That isn't a line, so it isn't spoken, counted or numbered.
 
 Files are followed by name from their ends, through truncation, rotation and removal. If a file is replaced by a copy that begins with all its old lines, those are only counted, as in "2 repeated". A copy that's trimmed, edited, or still incomplete when it takes the log's name, is read out as a new log, and so is whatever a truncation leaves.
@@ -96,8 +98,9 @@ The proofs begin where a line has been read from its file and taken in, and end 
 
 **You know what you're hearing.**
 - A phrase with a log's line or summary begins with that log's name, unless the last phrase was from that log and was heard to its end. News about a file always does. Choosing the names is only tested, and so is naming the log before a line that begins like another log's name.
-- A line is only said as changes if the last phrase ended with a line of the same log, and was heard to its end. The changes are from that line, and it's only "same" if it has the same words, a leading timestamp aside.
+- A line is only said as changes if the last phrase ended with a line of the same log, and was heard to its end. Either both lines were overtaken by a newer one, or neither was. The changes are from that line, and it's only "same" if it has the same words, a leading timestamp aside.
 - Any other line is said in full, which still shortens paths, drops a leading timestamp and cuts a long line. Which words you hear, whether in full or as changes, is only tested.
+- An ordinary line or message that's said after a newer line of its log has "earlier," in its phrase. That no other is called earlier, and that urgent lines keep their order, are only tested.
 
 **You're told what a message leaves out.**
 - The lines that a message's phrase says, and those that it counts at the end, add up to all that aren't excluded. The same goes for its urgent lines. Which lines belong to a message, and which of them are said, are only tested.

@@ -39,7 +39,7 @@ test "colors don't hide an urgent line from its pattern" {
     earshot = start("-u ^error:")
     append("build.log", "fine\n\u{1b}[31merror\u{1b}[0m: no\n")
     wait(10s)
-    expect phrases(earshot) == ["build: urgent, error: no", "fine"]
+    expect phrases(earshot) == ["build: urgent, error: no", "earlier, fine"]
   })
 }
 
@@ -48,7 +48,7 @@ test "a pattern may have a tab, as the log's line does" {
     earshot = start("-u 'FAIL\tpkg'")
     append("build.log", "fine\nFAIL\tpkg/a\n")
     wait(10s)
-    expect phrases(earshot) == ["build: urgent, FAIL pkg/a", "fine"]
+    expect phrases(earshot) == ["build: urgent, FAIL pkg/a", "earlier, fine"]
   })
 }
 
@@ -577,7 +577,7 @@ test "after an answer, only an urgent line is said straight away" {
     wait(100ms)
     expect attempts()[1..] == ["build: urgent, error"]
     wait(3s)
-    expect attempts()[2..] == ["fine"]
+    expect attempts()[2..] == ["earlier, fine"]
   })
 }
 
@@ -619,7 +619,7 @@ test "each of a repeated option's patterns counts" {
     earshot = start("-u error -u fatal -x debug -x trace")
     append("build.log", "debug\nready\ntrace\nerror\nfatal\n")
     wait(20s)
-    expect phrases(earshot) == ["build: urgent, error", "urgent, fatal", "ready"]
+    expect phrases(earshot) == ["build: urgent, error", "urgent, fatal", "earlier, ready"]
   })
 }
 
@@ -647,7 +647,7 @@ test "a traceback is heard as where it happened and what went wrong" {
     expect phrases(earshot) == [
       `build: urgent, Traceback (most recent call last):. File "pricing.py", line 12, in price. `
         + "KeyError: 'items'. 3 more lines",
-      "GET /health 200",
+      "earlier, GET /health 200",
       "ready",
     ]
 
@@ -697,7 +697,7 @@ test "a line that matches her pattern continues a message" {
     expect phrases(earshot) == [
       "build: urgent, lexer.c:42:9: error: 'cnt' undeclared. 42 | cnt++;. 2 more lines",
       "urgent, lexer.c:57:3: error: 'tok' undeclared. 57 | tok++;",
-      "cc -c lexer.c",
+      "earlier, cc -c lexer.c",
     ]
   })
 }

@@ -83,8 +83,14 @@ fn said_of(message: [Written]) -> List<Written> {
   lines.filter(line => chosen.has(line))
 }
 
-fn phrase_of(message: [Written], just_heard: Text?) -> Text {
-  cue = if errors(message).is_empty() { "" } else { "urgent, " }
+// Whether it's an ordinary message that's said after a newer urgent one.
+fn is_earlier(message: [Written], said_before: [List<Written>]) -> Bool {
+  errors(message).is_empty()
+    and said_before.any(other => errors(other).any(line => line.number > message[0].number))
+}
+
+fn phrase_of(message: [Written], is_old: Bool, just_heard: Text?) -> Text {
+  cue = if is_old { "earlier, " } else if errors(message).is_empty() { "" } else { "urgent, " }
   if included(message) is [line] and just_heard is some(previous) {
     return "{cue}{phrasing.after(previous, line.text)}"
   }
@@ -129,8 +135,13 @@ test "she hears each message as the model says, and can get all of it back" (bur
     }
 
     var expected = if spoken.is_empty() { "" } else { "build: " }, just_heard: Text? = none
-    for message in spoken {
-      expected.add("{phrase_of(message, just_heard)}\n")
+    for index, message in spoken {
+      is_old = is_earlier(message, spoken[..index])
+      if index > 0 and is_old != is_earlier(spoken[index - 1], spoken[..index - 1]) {
+        just_heard = none
+      }
+
+      expected.add("{phrase_of(message, is_old, just_heard)}\n")
       just_heard = if included(message) is [line] { line.text } else { none }
     }
 

@@ -23,6 +23,8 @@ type Speech =
 // `arrival` is that of the first line that came after it.
 data WaitingNotice { log: Size, notice: Notice, arrival: Size }
 
+data HeardLine { text: Text, is_earlier: Bool }
+
 pub type Narrator {
   pub readonly names: List<Text>,
   rate: WordsPerMinute,
@@ -38,9 +40,10 @@ pub type Narrator {
   // The first line of each message that was begun, and of each summary, oldest first.
   pub readonly lines_said: List<Place> = [],
   pub readonly summaries_said: List<Place> = [],
+  newest_said: List<Size>,  // for each log, the highest of its numbers in `lines_said`, or 0
   // The log that she takes the next words to be from, and the line of it that she just heard.
   source: Size? = none,
-  just_heard: Text? = none,
+  just_heard: HeardLine? = none,
   // The message that was queued last, if it's one line, for estimating how much of the next one
   // will be said.
   last_arrival: Text? = none,
@@ -50,7 +53,8 @@ pub type Narrator {
 }
   // With Backlog's own claim, this accounts for every line.
   claim @received == @excluded + held(@drafts) + @urgent.added + @ordinary.added
-  claim @drafts.size == @names.size
+  claim @drafts.size == @names.size and @newest_said.size == @names.size
+  claim is_newest_of(@newest_said, @lines_said)
   claim @urgent.lanes.size == @names.size and @ordinary.lanes.size == @names.size
   claim (@urgent.current is not none) == (@speech is :urgent(_))
   claim (@ordinary.current is not none) == (@speech is :ordinary(_))
@@ -100,6 +104,12 @@ spec fn is_overtaken(said: [Place], log: Size, number: Int) -> Bool {
   any place in said { place.log == log and place.number > number }
 }
 
+spec fn is_newest_of(newest: [Size], said: [Place]) -> Bool {
+  every place in said {
+    place.log < newest.size and place.number <= newest[place.log]
+  } and every log, number in newest { number == 0 or said.has(Place { log, number }) }
+}
+
 // No line is left that she has neither heard, heard about nor excluded.
 pub spec fn Narrator.has_told_all(self) -> Bool { @received == @excluded + @told() }
 
@@ -110,7 +120,8 @@ pub fn Narrator.new(take names: List<Text>, pace: Pace) -> Narrator {
   urgent = Backlog.new(names.size, pace.urgent_backlog, :first_and_newest)
   ordinary = Backlog.new(names.size, pace.backlog, :newest)
   drafts = List.filled(names.size, Draft.new())
-  Narrator { names, rate: pace.rate, drafts, urgent, ordinary }
+  newest_said = List.filled(names.size, Size(0))
+  Narrator { names, rate: pace.rate, drafts, urgent, ordinary, newest_said }
 }
 
 // Takes in a line that's a message by itself. A repeat is one that the log held before it was
@@ -228,9 +239,9 @@ pub fn Narrator.complete(edit self, log: Size) {
 // can't wait for that.
 fn Narrator.misses(self, log: Size, is_urgent: Bool) -> Bool { @is_muted(log) and not is_urgent }
 
-// Adds the estimates of how long it takes to say.
+// Adds the estimates of how long it takes to say. They stand even if it's later overtaken.
 fn Narrator.timed(self, log: Size, take message: Message, is_urgent: Bool) -> Message {
-  cue = urgency_cue(is_urgent)
+  cue = cue_for(is_urgent, is_earlier: false)
   alone = in_full(message)
   in_a_row = words_after(@last_arrival, message)
   time_alone = phrasing.speaking_time("{@names[log]}: {cue}{alone}", @rate)
@@ -334,8 +345,15 @@ pub fn Narrator.status(self) -> Text {
   if muted.is_empty() { counts } else { "{counts}. Muted: {muted.join(", ")}" }
 }
 
-fn urgency_cue(is_urgent: Bool) -> Str {
-  if is_urgent { "urgent, " } else { "" }
+fn cue_for(is_urgent: Bool, is_earlier: Bool) -> Str {
+  if is_urgent { "urgent, " } else if is_earlier { "earlier, " } else { "" }
+}
+
+// Whether a newer line of its log has gone before it, as only an urgent one can.
+fn Narrator.is_earlier(self, log: Size, message: Message) -> Bool {
+  claim result == is_overtaken(@lines_said, log, message.number)
+
+  message.number < @newest_said[log]
 }
 
 pub fn Narrator.is_speaking(self) -> Bool { @speech is not :nothing }
@@ -400,14 +418,15 @@ pub fn Narrator.begin(edit self) -> Text? {
     }
   }
 
-  // A line is said in full, or else as changes from the line of its log that she just heard.
-  // Several are said in full, and end with the count of the others.
+  // A line is said in full, or else as changes from the line of its log that she just heard, if
+  // both or neither were overtaken. Several are said in full, and end with the count of the others.
   claim if @speech is :urgent(log) | :ordinary(log) and @current_turn()?.message is some(message) {
+    is_earlier = is_overtaken(@lines_said, log, message.number)
     result is some(phrase)
       and if message.rest is some(rest) {
         phrase.ends_with(phrasing.in_full(message.text) + rest.value.words())
-      } else if @source == log and @just_heard is some(previous) {
-        phrase.ends_with(phrasing.after(previous, message.text))
+      } else if @source == log and @just_heard is some(line) and line.is_earlier == is_earlier {
+        phrase.ends_with(phrasing.after(line.text, message.text))
       } else {
         phrase.ends_with(phrasing.in_full(message.text))
       }
@@ -444,6 +463,7 @@ pub fn Narrator.begin(edit self) -> Text? {
 fn Narrator.remember(edit self, log: Size, turn: Turn) {
   if turn.message is some(message) {
     note(edit @lines_said, Place { log, number: message.number })
+    @newest_said[log] = max(@newest_said[log], message.number)
   }
 
   if turn.summary is some(summary) {
@@ -473,7 +493,11 @@ fn Narrator.is_lookalike(self, said: Str, in_full: Str) -> Bool {
 }
 
 fn Narrator.message_words(self, log: Size, message: Message) -> Text {
-  words_after(if @source == log { @just_heard } else { none }, message)
+  if @source == log and @just_heard is some(line) and line.is_earlier == @is_earlier(log, message) {
+    words_after(line.text, message)
+  } else {
+    in_full(message)
+  }
 }
 
 // What to say of a message to someone who has just heard `previous`.
@@ -494,7 +518,7 @@ fn Narrator.words_for(self, log: Size, turn: Turn, is_urgent: Bool) -> Text {
   var parts = List<Text>()
   if turn.summary is some(summary) { parts.push(summary_words(summary, is_urgent)) }
   if turn.message is some(message) {
-    parts.push("{urgency_cue(is_urgent)}{@message_words(log, message)}")
+    parts.push("{cue_for(is_urgent, @is_earlier(log, message))}{@message_words(log, message)}")
   }
 
   parts.join(". ")
@@ -547,8 +571,8 @@ pub fn Narrator.finish(edit self, outcome: Outcome) {
   // A summary, a notice, an answer or a message of several lines leaves her no line to compare the
   // next one with.
   claim @just_heard == match old @speech {
-    :urgent(_) if outcome is :heard => only_line(old @urgent.current?.turn.message)
-    :ordinary(_) if outcome is :heard => only_line(old @ordinary.current?.turn.message)
+    :urgent(log) | :ordinary(log) if outcome is :heard =>
+      only_line(@lines_said, log, (old self).current_turn()?.message)
     else => none
   }
 
@@ -562,7 +586,7 @@ pub fn Narrator.finish(edit self, outcome: Outcome) {
     :urgent(log) | :ordinary(log) => if ending is :heard {
       @source = log
       if @current_turn()?.message is some(message) and message.rest is none {
-        @just_heard = message.text
+        @just_heard = HeardLine { text: message.text, is_earlier: @is_earlier(log, message) }
       }
     }
     :notice(waiting) => if ending is :heard {
@@ -579,8 +603,10 @@ pub fn Narrator.finish(edit self, outcome: Outcome) {
   @is_hushed = false
 }
 
-spec fn only_line(message: Message?) -> Text? {
-  if message is some(it) and it.rest is none { it.text } else { none }
+spec fn only_line(said: [Place], log: Size, message: Message?) -> HeardLine? {
+  it = try message
+  if it.rest is not none { return none }
+  HeardLine { text: it.text, is_earlier: is_overtaken(said, log, it.number) }
 }
 
 fn Narrator.current_turn(self) -> Turn? { @urgent.current?.turn else @ordinary.current?.turn }

@@ -98,7 +98,22 @@ test "an urgent line interrupts an ordinary one, which is then said again" {
   narrator.add(build, ["error one"])
   expect narrator.should_interrupt()
   narrator.finish(:interrupted)
-  expect narrator.hear_all() == ["build: urgent, error one", "start"]
+  expect narrator.hear_all() == ["build: urgent, error one", "earlier, start"]
+}
+
+test "an urgent line isn't said as changes from an earlier one" {
+  var narrator = narrator_with()
+  narrator.add(build, ["ok in job a", "error in job a"])
+  expect narrator.hear_all() == ["build: urgent, error in job a", "earlier, ok in job a"]
+  narrator.add(build, ["error in job b"])
+  expect narrator.hear_all() == ["urgent, error in job b"]
+}
+
+test "a count of repeated urgent lines doesn't make a line earlier" {
+  var narrator = narrator_with()
+  narrator.add(build, ["recovered"])
+  narrator.receive(build, 2, "error", :urgent, is_repeat: true)
+  expect narrator.hear_all() == ["build: 1 urgent repeated", "recovered"]
 }
 
 test "urgent lines that don't fit are counted as urgent" {
@@ -132,7 +147,7 @@ test "an answer interrupts an ordinary line, but waits for an urgent one" {
   expect narrator.should_interrupt()
   narrator.finish(:interrupted)
   narrator.add(build, ["error"])
-  expect narrator.hear_all() == ["build: urgent, error", "the answer", "build: start"]
+  expect narrator.hear_all() == ["build: urgent, error", "the answer", "build: earlier, start"]
 }
 
 test "an answer that's cut short is said again" {
@@ -237,8 +252,12 @@ test "only an urgent phrase begins while an urgent message is incomplete" {
   narrator.begin_message(build, ["linking", "error b"])
   expect narrator.hear_all() == ["server: urgent, error a"] and narrator.has_more()
   narrator.complete(build)
-  expect narrator.hear_all()
-    == ["build: urgent, linking. error b", "the answer", "server: ready", "server: file missing"]
+  expect narrator.hear_all() == [
+    "build: urgent, linking. error b",
+    "the answer",
+    "server: earlier, ready",
+    "server: file missing",
+  ]
 }
 
 test "hushing counts incomplete messages" {

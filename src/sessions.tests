@@ -86,7 +86,8 @@ fn lines_told(phrases: [Str]) -> Map<(Text, Bool), Int> {
     if after is not none { source = before }
     if source.contains(" line ") or phrase.ends_with("muted") { continue }  // It's an answer.
 
-    for part in (after else before).replace("urgent, ", "").replace(". ", ", ").split_text(", ") {
+    words = (after else before).replace("urgent, ", "").replace("earlier, ", "")
+    for part in words.replace(". ", ", ").split_text(", ") {
       if part.cut(' ').0.to_int() is some(count) {
         told.get_or_insert((source, part.contains("urgent")), 0) += count
       } else if not part.starts_with("file ") {

@@ -27,7 +27,7 @@ echo 'slow /src/a.c $(touch injected)' >> build.log
 hear 'begun: build: slow a.c'
 echo 'error: no' >> build.log
 hear 'urgent, error: no'
-hear 'said: slow a.c'
+hear 'said: earlier, slow a.c'
 expect_equal "$("$PROGRAM" ask --socket sock line build 1)" \
   'build line 1: slow /src/a.c $(touch injected)'
 hear 'build line 1: slow /src/a.c'
