@@ -1093,3 +1093,15 @@ test "a line that's cut short is earlier if the urgent one is from its own log" 
     ]
   })
 }
+
+test "a short escape sequence leaves nothing in a line" {
+  with_quick_speech("", "-u ^error", earshot => {
+    expect heard_after(earshot, "\u{1b}75 tests failed\n") == ["build: 5 tests failed"]
+    expect heard_after(earshot, "\u{1b}8error 1 in parser\n") == ["urgent, error 1 in parser"]
+    expect heard_after(earshot, "\u{1b}cerror: watch stopped\n") == ["urgent, error: watch stopped"]
+    expect heard_after(earshot, "\u{1b}M\r").is_empty()
+    expect type_request(earshot, "line build 1") == "build line 1: 5 tests failed\n"
+    expect type_request(earshot, "line build 2") == "build line 2: error 1 in parser\n"
+    expect type_request(earshot, "status").starts_with("3 lines: ")
+  })
+}
