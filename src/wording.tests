@@ -9,6 +9,69 @@ expect shows_nothing(each("", " \t", "\u{1b}[2K\u{1b}[1A", "\u{1b}7 \u{1b}8", "\
 expect not shows_nothing(each(" 7", "\u{1b}[K.", "\u{1b}]never ends", "\u{1b}ok", " é"))
 expect not shows_nothing([' ', 0xff])
 
+// The forms of escape sequence in ECMA-35 and ECMA-48, and the title that screen and tmux take.
+type Sequence =
+  | simple(intermediates: List<Intermediate>, final: Final)
+  | control(parameters: List<Parameter>, intermediates: List<Intermediate>, final: ControlFinal)
+  | string(Opener, contents: Text)
+  | title_with_bell(contents: Text)
+
+type Intermediate = u8 where 0x20 <= it <= 0x2f
+type Parameter = u8 where 0x30 <= it <= 0x3f
+type Final = u8 where 0x30 <= it <= 0x7e
+type ControlFinal = u8 where 0x40 <= it <= 0x7e
+
+table Opener | sign: Str {
+  system     | "]"
+  device     | "P"
+  general    | "X"
+  privacy    | "^"
+  program    | "_"
+  title      | "k"
+}
+
+fn Sequence.bytes(self) -> List<u8> {
+  var bytes: List<u8> = [0x1b]
+  match self {
+    :simple(intermediates, final) => {
+      for byte in intermediates { bytes.push(byte) }
+      bytes.push(final)
+
+      // These only open a sequence, so they get the shortest ending.
+      if bytes[1] == '[' { bytes.push('m') }
+      if "]PX^_k".has(bytes[1]) { bytes.extend("\u{1b}\\") }
+    }
+    :control(parameters, intermediates, final) => {
+      bytes.push('[')
+      for byte in parameters { bytes.push(byte) }
+      for byte in intermediates { bytes.push(byte) }
+      bytes.push(final)
+    }
+    :string(opener, contents) => bytes.extend("{opener.sign}{printable(contents)}\u{1b}\\")
+    :title_with_bell(contents) => bytes.extend("]{printable(contents)}\u{7}")
+  }
+
+  bytes
+}
+
+fn printable(text: Str) -> Text { text.bytes.filter(byte => byte >= ' ').utf8_lossy() }
+
+test "no part of any escape sequence is text, and it takes no text with it" (
+  sequences: List<Sequence>,
+) {
+  codes = sequences.map(sequence => sequence.bytes()).join([])
+  text = each("5 tests failed", "error", "[é]")
+  expect plain_text(concat([codes, text, codes])) == text
+  expect shows_nothing(codes) and not shows_nothing(concat([codes, text]))
+  expect is_indented(concat([codes, " ", text])) and not is_indented(concat([codes, text]))
+}
+
+test "a sequence that's broken off isn't text, and doesn't take the next one's end" {
+  start = "\u{1b}{each("", "[", "[31", "[?1;", "(", "]", "P", "_")}"
+  expect plain_text("5{start}") == "5" and plain_text("{start}\u{1b}[0m5") == "5"
+  expect plain_text("{start}échec") == "échec"
+}
+
 test "any bytes become text that's safe to print" (line: List<u8>) {
   expect not plain_text(line).chars.any(char => char.is_unsafe_to_print())
 }
