@@ -16,6 +16,8 @@ A log is named whenever it changes. "now" begins the words that differ from the 
 
 Urgent lines overtake others. An ordinary line or message that's said after a newer urgent one of its own log has "earlier," before it, as in "urgent, db1 is DOWN" and then "earlier, db1 is up". Changes are only said between two earlier lines, or two that aren't.
 
+No part of an escape sequence is text, whether in speech, in an answer or for a pattern. Only `ask` gives a line's exact bytes, when they aren't going to a terminal.
+
 A carriage return ends a line too. But text that holds only spaces, tabs and terminal codes, and ends in a carriage return with no line feed straight after it, is how a progress bar erases itself. That isn't a line, so it isn't spoken, counted or numbered.
 
 Files are followed by name from their ends, through truncation, rotation and removal. If a file is replaced by a copy that begins with all its old lines, those are only counted, as in "2 repeated". A copy that's trimmed, edited, or still incomplete when it takes the log's name, is read out as a new log, and so is whatever a truncation leaves.

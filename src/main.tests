@@ -850,12 +850,12 @@ test "a message is given exactly over the socket, made plain for a terminal, and
     expect run_command("ask --socket sock message").stdout == "build lines 1 to 3:\n{text}"
     wait(5s)
     expect attempts()
-      == ["build: at a.c. end", "build lines 1 to 3: debug ]broken.  at /src/a.c .  end"]
+      == ["build: at a.c. end", "build lines 1 to 3: debug broken.  at /src/a.c .  end"]
 
     caller = start_command("ask --socket sock message", has_terminal: true)
     expect caller.wait_for_exit(5s) == 0
     expect caller.terminal_output().lines()
-      == ["build lines 1 to 3:", "debug ]broken", " at /src/a.c ", " end"]
+      == ["build lines 1 to 3:", "debug broken", " at /src/a.c ", " end"]
     expect run_command("ask --socket sock last").stdout == "build line 2: \tat /src/a.c\u{7}\n"
   })
 }

@@ -11,7 +11,8 @@ const months: [Str] = [
   "Jan", "Feb", "Mar", "Apr", "May", "Jun", "Jul", "Aug", "Sep", "Oct", "Nov", "Dec",
 ]
 
-// Returns the line as text, without its colors, and with a space for each control character.
+// Returns the line as text, without its escape sequences, and with a space for each control
+// character.
 pub fn plain_text(line: [u8]) -> Text {
   var visible = List<u8>(), rest = line
   while rest.find(escape) is some(start) {
@@ -46,12 +47,7 @@ pub fn shows_nothing(bytes: [u8]) -> Bool {
   var rest = bytes
   while rest.first() is some(first) {
     if first > ' ' and first != delete { return false }
-    rest = match rest {
-      // These save, restore or move the cursor, or reset the terminal or its keypad.
-      [wording.escape, '7' | '8' | 'D' | 'E' | 'M' | 'c' | '=' | '>', ..] => rest[2..]
-      [wording.escape, ..] => after_escape(rest[1..])
-      else => rest[1..]
-    }
+    rest = if first == escape { after_escape(rest[1..]) } else { rest[1..] }
   }
 
   true
@@ -59,18 +55,27 @@ pub fn shows_nothing(bytes: [u8]) -> Bool {
 
 // Given what follows an escape character, returns what follows its whole sequence.
 fn after_escape(bytes: [u8]) -> [u8] {
-  end = match bytes {
-    ['[', ..] => bytes[1..].find_where(byte => byte is '@'..='~').map(at => at + 2)
-    // A title or a link ends at a bell, or at another escape sequence.
-    [']', ..] => bytes
-      .find_where(byte => byte == bell or byte == escape)
-      .map(at => if bytes[at] == bell { at + 1 } else { at })
-    ['(', _, ..] => 2
-    ['\\', ..] => 1
-    else => none
+  match bytes {
+    ['[', ..] => after_parameters(bytes[1..], byte => byte < '@' and byte != escape)
+    [']' | 'P' | 'X' | '^' | '_' | 'k', ..] => after_string(bytes[0], bytes[1..])
+    else => after_parameters(bytes, byte => byte is ' '..='/')
   }
+}
 
-  bytes[(end else 0)..]
+// Skips a sequence's parameters, and the byte that ends them unless it was broken off.
+fn after_parameters(bytes: [u8], is_parameter: fn(u8) -> Bool) -> [u8] {
+  end = bytes.find_where(byte => not is_parameter(byte)) else bytes.size
+  if bytes.get(end) is some(' '..='~') { bytes[end + 1..] } else { bytes[end..] }
+}
+
+// Skips a title, a link or the like. If it never ends, it's left as text, which may be urgent.
+fn after_string(opener: u8, bytes: [u8]) -> [u8] {
+  end = bytes.find_where(byte => byte == escape or (byte == bell and opener == ']'))
+    else return bytes
+  if bytes[end] == bell { return bytes[end + 1..] }
+
+  // Only screen and tmux take ESC k to begin a title, so it has to end like one.
+  if opener == 'k' and bytes.get(end + 1) != '\\' { bytes } else { bytes[end..] }
 }
 
 // Returns the words, apart from a date and time at the start, which would differ on every line.

@@ -2,7 +2,9 @@ import sim
 
 expect plain_text("\u{1b}[1;31merror\u{1b}(B\u{1b}[m:\tcafé\u{7}") == "error: café "
 expect plain_text("\u{1b}]8;;https://a.example\u{1b}\\link\u{1b}]8;;\u{7}!") == "link!"
-expect plain_text("\u{1b}]never ends") == "]never ends"
+expect plain_text("\u{1b}]never ends") == "never ends"
+expect plain_text("\u{1b}kerror\u{1b}[m") == "error"
+expect plain_text("\u{1b}[3\u{0}1ma\u{1b}\terror") == "a error"
 expect plain_text([0xff, 'a']) == "\u{fffd}a"
 
 expect shows_nothing(each("", " \t", "\u{1b}[2K\u{1b}[1A", "\u{1b}7 \u{1b}8", "\u{1b}(B\u{8}\u{f}"))
