@@ -1105,3 +1105,16 @@ test "a short escape sequence leaves nothing in a line" {
     expect type_request(earshot, "status").starts_with("3 lines: ")
   })
 }
+
+test "text isn't run together across a cursor movement" {
+  with_quick_speech("", "-u ^error", earshot => {
+    expect heard_after(earshot, "passed 5\u{1b}[20G3 failed\n") == ["build: passed 5 3 failed"]
+    redraw = "\u{1b}[2K\u{1b}[1G"
+    expect heard_after(earshot, "{redraw}fetched 1{redraw}fetched 2{redraw}error no network\n")
+      == ["urgent, error no network", "earlier, fetched 1", "earlier, now 2"]
+    expect heard_after(earshot, "\u{1b}[31mred\u{1b}[m\u{1b}[K: one\n") == ["red: one"]
+    expect type_request(earshot, "status")
+      == "5 lines: 5 spoken, 0 counted, 0 excluded, 0 waiting\n"
+    expect type_request(earshot, "line 1") == "build line 1: passed 5 3 failed\n"
+  })
+}
