@@ -77,3 +77,32 @@ test "every word and every blank line is given out, and no erasure" (
 
   expect found.map(line => line.utf8_lossy()) == lines_in(text)
 }
+
+type FirstColumn = Int where 0 <= it <= 2
+
+// Returns the text of each line, when the writer pauses for long after each write.
+fn taken_with_pauses(writes: [Text]) -> List<Text> {
+  var splitter = Splitter.new(), found = List<List<u8>>()
+  for bytes in writes {
+    found.append(splitter.push(bytes))
+    if splitter.flush() is some(line) { found.push(line) }
+  }
+
+  found.map(line => line.utf8_lossy())
+}
+
+test "a move to the first column is a carriage return, however its bytes are divided" (
+  parts: List<(List<Symbol>, FirstColumn)>,
+  write_size: WriteSize,
+) {
+  var with_codes = List<Text>(), with_returns = List<Text>()
+  for (symbols, column) in parts {
+    text = symbols.first_items(3).map(symbol => symbol.text).join("")
+    with_codes.extend([text, "\u{1b}[{["", "0", "1"][column]}G"])
+    with_returns.extend([text, "\r"])
+  }
+
+  pieces = with_codes.join("").bytes.chunks(write_size).map(piece => piece.utf8_lossy())
+  expect split(pieces.map(piece => piece[..])) == split([with_returns.join("")])
+  expect taken_with_pauses(with_codes) == taken_with_pauses(with_returns)
+}

@@ -74,6 +74,60 @@ test "a sequence that's broken off isn't text, and doesn't take the next one's e
   expect plain_text("{start}échec") == "échec"
 }
 
+// Each is what follows an escape character.
+const moving: [Str] = [
+  "[A", "[2B", "[10C", "[D", "[E", "[1F", "[20G", "[H", "[3;7H", "[2I", "[L", "[M", "[S", "[T",
+  "[Y", "[Z", "[5`", "[5a", "[5d", "[5e", "[3;7f", "[j", "[k", "[1;24r", "[u", "[?6h", "[?6l",
+  "[?1048l", "[?1049h", "[?1049l", "6", "8", "9", "D", "E", "M", "c",
+]
+
+const staying: [Str] = [
+  "[m",
+  "[1;31m",
+  "(B",
+  "(A",
+  "[K",
+  "[2K",
+  "[2J",
+  "[3X",
+  "[P",
+  "[s",
+  "7",
+  "=",
+  "H",
+  "[?25l",
+  "[>1u",
+  "[2 q",
+  "]0;A\u{7}",
+]
+
+type Stroke = write | space | move(u8) | stay(u8)
+
+test "a code is a space just where it moves the cursor between two pieces of text" (
+  strokes: List<Stroke>,
+) {
+  var line = "", expected = ""
+  for index, stroke in strokes {
+    line.add(match stroke {
+      :write => "5"
+      :space => " "
+      :move(pick) => "\u{1b}{moving[pick % moving.size]}"
+      :stay(pick) => "\u{1b}{staying[pick % staying.size]}"
+    })
+
+    is_between = strokes[..index].has(:write) and strokes[index..].has(:write)
+    if stroke is :write { expected.add("5") }
+    if stroke is :space or (stroke is :move(_) and is_between) { expected.add(" ") }
+  }
+
+  expect plain_text(line) == expected
+}
+
+test "each code that moves the cursor parts two numbers, and no other does" {
+  for code in moving { expect plain_text("5\u{1b}{code}3") == "5 3" }
+  for code in staying { expect plain_text("5\u{1b}{code}3") == "53" }
+}
+
 test "any bytes become text that's safe to print" (line: List<u8>) {
   expect not plain_text(line).chars.any(char => char.is_unsafe_to_print())
 }
