@@ -22,7 +22,7 @@ None.
 15. I can get any line or message of a muted log back as it was written.
 16. Once I unmute a log, I hear its new lines as before.
 17. I can always tell when a line is older than an urgent one that I've heard from its log.
-18. No part of a terminal code is spoken.
+18. No part of a terminal code is spoken, and text that the cursor moved apart is never joined.
 
 ## Other rules
 - A copied log's lines are counted ("2 repeated", "1 urgent repeated"), and neither read out again nor passed over in silence, since a copy can't be told from a build that was run again.
@@ -44,6 +44,7 @@ None.
 - Logs are read as UTF-8. Patterns don't match in a UTF-16 log, and a byte order mark is part of the first line.
 - A log is called by its file name, without .log or .txt, and with folders or a number if two would sound the same. A name's case doesn't matter in a request.
 - Escape sequences are ignored in patterns and lines alike, and in both a tab or another control character is a space. By rule 6, `ask` still gives a line's exact bytes, unless they're going to a terminal.
+- Spaces aren't text for a movement of the cursor to part, and nor is an answer's heading. Several movements in a row are a space each.
 - An escape sequence begins with ESC, and ends with its line at the latest. If a title, a link or the like never ends, only its first two bytes are dropped, so that it can't hide an urgent line.
 - Colors and a leading timestamp aren't spoken, and a run of four or more of one sign is said as one. A line that's empty or only spaces is "blank".
 - A line is cut after about 60 words' time, with "and N more words", and a word after 60 bytes, with "etcetera". An answer is never cut or shortened.

@@ -18,6 +18,13 @@ Urgent lines overtake others. An ordinary line or message that's said after a ne
 
 No part of an escape sequence is text, whether in speech, in an answer or for a pattern. Only `ask` gives a line's exact bytes, when they aren't going to a terminal.
 
+A code that moves the cursor is a space if the line has text on both sides of it, and otherwise nothing. These count as moving:
+- `ESC [`, any numbers, and one of `A B C D E F G H I Y Z a d e f j k` or a backquote, which move it by or to a place; `L M S T r`, which insert, delete or scroll lines, or set the scrolling region; or `u`, which restores it.
+- `ESC 6`, `ESC 9`, `ESC D`, `ESC E` and `ESC M`, which move it one step, `ESC 8`, which restores it, and `ESC c`, which resets the terminal.
+- `ESC [?6h`, `ESC [?6l`, `ESC [?1048l`, `ESC [?1049h` and `ESC [?1049l`, which change its origin or the screen, or restore it.
+
+Colors, erasing and all other sequences part nothing. A tab, a backspace or another control character is always a space. `ESC [G`, `ESC [0G` and `ESC [1G` act just as a carriage return does.
+
 A carriage return ends a line too. But text that holds only spaces, tabs and terminal codes, and ends in a carriage return with no line feed straight after it, is how a progress bar erases itself. That isn't a line, so it isn't spoken, counted or numbered.
 
 Files are followed by name from their ends, through truncation, rotation and removal. If a file is replaced by a copy that begins with all its old lines, those are only counted, as in "2 repeated". A copy that's trimmed, edited, or still incomplete when it takes the log's name, is read out as a new log, and so is whatever a truncation leaves.

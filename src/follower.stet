@@ -279,7 +279,7 @@ fn Follower.save_originals(edit self) {
 
 fn Follower.handle_typed(edit self, text: Str) {
   reply = @answer(text) else return
-  io.write_stdout("{wording.plain_lines(reply).join("\n")}\n")
+  io.write_stdout("{wording.plain_answer(reply).join("\n")}\n")
 
   // Without a speech command, printing it was saying it.
   if @voice.has_command() { @narrator.reply(as_spoken(reply)) } else { @narrator.forget_context() }
@@ -293,7 +293,7 @@ fn Follower.handle_called(edit self, text: Str) -> List<u8> {
 
 // An answer of several lines is a heading, and then a message's.
 fn as_spoken(answer: [u8]) -> Text {
-  lines = wording.plain_lines(answer)
+  lines = wording.plain_answer(answer)
   if lines.size == 1 { lines[0] } else { "{lines[0]} {lines[1..].join(". ")}" }
 }
 

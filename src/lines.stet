@@ -4,6 +4,9 @@ import ./wording
 const line_ends = ascii_set("\r\n")
 const padding = ascii_set("\0")
 
+// These move the cursor to the first column, and so are taken as carriage returns.
+const return_codes: [Str] = ["\u{1b}[G", "\u{1b}[0G", "\u{1b}[1G"]
+
 pub type Splitter {
   unfinished: List<u8> = [],
   // True if nothing has been added since the last line was given out without its line feed. That
@@ -12,6 +15,7 @@ pub type Splitter {
   // What came before the last byte, if that was a carriage return and this has nothing to show.
   // It's a blank line if the next byte is a line feed, and otherwise it was an erasure.
   held_blank: List<u8> = [],
+  held_code: List<u8> = [],  // the last bytes, if they may be the start of a return code
 }
 
 pub fn Splitter.new() -> Splitter { Splitter {} }
@@ -19,7 +23,8 @@ pub fn Splitter.new() -> Splitter { Splitter {} }
 // Returns the lines that these bytes finish. A carriage return ends a line too, since that's how a
 // progress bar writes each of its updates. What the bar writes to erase one isn't a line.
 pub fn Splitter.push(edit self, bytes: [u8]) -> List<List<u8>> {
-  var lines = List<List<u8>>(), rest = bytes
+  with_returns = @with_returns(bytes)
+  var lines = List<List<u8>>(), rest = with_returns[..]
   while rest.find_in(line_ends) is some(end) {
     @add(rest[..end])
     text = replace(edit @unfinished, [])
@@ -44,6 +49,19 @@ pub fn Splitter.push(edit self, bytes: [u8]) -> List<List<u8>> {
   lines
 }
 
+// Replaces each return code with a carriage return, and holds back one that may be incomplete.
+fn Splitter.with_returns(edit self, bytes: [u8]) -> List<u8> {
+  var text = replace(edit @held_code, [])
+  text.extend(bytes)
+  last_escape = text.find_last(0x1b) else return text
+  if return_codes.any(code => code.bytes[..code.size - 1].starts_with(text[last_escape..])) {
+    @held_code = text.split_off(last_escape)
+  }
+
+  for code in return_codes { text = text.replace(code, "\r") }
+  text
+}
+
 // Whether there's a line with no ending that hasn't been given out.
 pub fn Splitter.is_waiting(self) -> Bool { not @is_given_out and not @unfinished.is_empty() }
 
@@ -52,7 +70,7 @@ pub fn Splitter.is_waiting(self) -> Bool { not @is_given_out and not @unfinished
 pub fn Splitter.flush(edit self) -> List<u8>? {
   if not @is_waiting() { return none }
   @is_given_out = true
-  @unfinished
+  @unfinished + @held_code
 }
 
 fn Splitter.add(edit self, piece: [u8]) {

@@ -16,6 +16,13 @@ test "an unfinished line is given out once, and again in full if it grows" {
   expect splitter.push("OR\n") == ["ERROR".bytes]
 }
 
+test "an unfinished line keeps the start of a code that may yet end it" {
+  var splitter = Splitter.new()
+  expect splitter.push("a\u{1b}[1").is_empty() and splitter.flush() == "a\u{1b}[1".bytes
+  (more, line) = each(("Gb\n", "b"), ("0Gb\n", "a\u{1b}[10Gb"))
+  expect splitter.push(more) == [line.bytes]
+}
+
 test "the ending of a line that was given out isn't another line" {
   var splitter = Splitter.new()
   _ = splitter.push("ready")

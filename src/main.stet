@@ -106,7 +106,7 @@ fn ask(words: [Text], options: Ask) {
   if answer.is_empty() { return }
 
   shown = if Terminal.is_terminal(:output) {
-    wording.plain_lines(answer).join("\n").into_bytes()
+    wording.plain_answer(answer).join("\n").into_bytes()
   } else {
     answer
   }

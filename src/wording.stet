@@ -7,21 +7,34 @@ const delete: u8 = 0x7f
 const time_chars = ascii_set("0123456789-:.,/+TZ[]")
 const amount_signs = ascii_set("+-~")
 
+// The parts of the sequences that begin with ESC [ and move the cursor.
+const number_chars = ascii_set("0123456789;")
+const moving_finals = ascii_set("ABCDEFGHILMSTYZ`adefjkru")
+const moving_modes: [Str] = ["6h", "6l", "1048l", "1049h", "1049l"]
+
 const months: [Str] = [
   "Jan", "Feb", "Mar", "Apr", "May", "Jun", "Jul", "Aug", "Sep", "Oct", "Nov", "Dec",
 ]
 
-// Returns the line as text, without its escape sequences, and with a space for each control
-// character.
+// Returns the line as text, without its escape sequences. Each control character is a space, and
+// so is each movement of the cursor that has text on both sides.
 pub fn plain_text(line: [u8]) -> Text {
-  var visible = List<u8>(), rest = line
+  var pieces = List<Text>(), visible = List<u8>(), rest = line
   while rest.find(escape) is some(start) {
     visible.extend(rest[..start])
-    rest = after_escape(rest[start + 1..])
+    code = rest[start + 1..]
+    rest = after_escape(code)
+    if moves_cursor(code[..code.size - rest.size]) {
+      pieces.push(safe_text(replace(edit visible, [])))
+    }
   }
 
   visible.extend(rest)
-  text = visible.utf8_lossy()
+  if pieces.is_empty() { safe_text(visible) } else { spaced(pieces + [safe_text(visible)]) }
+}
+
+fn safe_text(bytes: [u8]) -> Text {
+  text = bytes.utf8_lossy()
   if text.bytes.all(byte => byte is ' '..='~') { return text }
 
   var safe = ""
@@ -32,8 +45,37 @@ pub fn plain_text(line: [u8]) -> Text {
   safe
 }
 
-// Each line is made plain by itself, so that a broken escape sequence can't swallow the next.
-pub fn plain_lines(lines: [u8]) -> List<Text> { lines.split('\n').map(line => plain_text(line)) }
+// Puts a space between the pieces, but not before the first that has text, or after the last.
+fn spaced(pieces: [Text]) -> Text {
+  first = pieces.find_where(piece => not piece.is_blank()) else return pieces.join("")
+  last = pieces.find_last_where(piece => not piece.is_blank()) else panic("one has text")
+  pieces[..first].join("") + pieces[first..=last].join(" ") + pieces[last + 1..].join("")
+}
+
+// Takes a whole sequence, without its escape character. README.md lists these.
+fn moves_cursor(code: [u8]) -> Bool {
+  match code {
+    ['6' | '8' | '9' | 'D' | 'E' | 'M' | 'c'] => true
+    ['[', '?', ..] => moving_modes.any(mode => code[2..] == mode.bytes)
+    ['[', .., final] => moving_finals.has(final) and code.skip(1, number_chars) == code.size - 1
+    else => false
+  }
+}
+
+// Each line of an answer is made plain by itself, so that a broken escape sequence can't swallow
+// the next. So is its heading, which is no text of the line that follows it.
+pub fn plain_answer(answer: [u8]) -> List<Text> {
+  var lines = List<Text>()
+  for line in answer.split('\n') {
+    if lines.is_empty() and line.cut_bytes(": ") is (heading, some(original)) {
+      lines.push("{plain_text(heading)}: {plain_text(original)}")
+    } else {
+      lines.push(plain_text(line))
+    }
+  }
+
+  lines
+}
 
 // Whether the line begins with a space or a tab, colors aside.
 pub fn is_indented(line: [u8]) -> Bool {
