@@ -1118,3 +1118,18 @@ test "text isn't run together across a cursor movement" {
     expect type_request(earshot, "line 1") == "build line 1: passed 5 3 failed\n"
   })
 }
+
+test "numbers that are joined to a timestamp are heard" {
+  with_quick_speech("", "", earshot => {
+    for (line, phrase) in [
+      (`2027-01-09T07:04:01Z,200,0,"GET /orders"`, `build: 200,0, "GET /orders"`),
+      (`2027-01-09T07:04:02Z,500,17,"GET /orders"`, "now 500,17,"),
+      ("[07:04:01][200] GET /a", "[200] GET /a"),
+      ("[07:04:02][500] GET /a", "now [500]"),
+      ("2027-01-09 07:04:01,200 INFO ready", "INFO ready"),
+      ("2027-01-09 07:04:02,404,17,done", "404,17,done"),
+    ] {
+      expect heard_after(earshot, "{line}\n") == [phrase]
+    }
+  })
+}
