@@ -23,6 +23,7 @@ None.
 16. Once I unmute a log, I hear its new lines as before.
 17. I can always tell when a line is older than an urgent one that I've heard from its log.
 18. No part of a terminal code is spoken, and text that the cursor moved apart is never joined.
+19. A leading timestamp takes nothing else with it.
 
 ## Other rules
 - A copied log's lines are counted ("2 repeated", "1 urgent repeated"), and neither read out again nor passed over in silence, since a copy can't be told from a build that was run again.
@@ -47,6 +48,7 @@ None.
 - Spaces aren't text for a movement of the cursor to part, and nor is an answer's heading. Several movements in a row are a space each.
 - An escape sequence begins with ESC, and ends with its line at the latest. If a title, a link or the like never ends, only its first two bytes are dropped, so that it can't hide an urgent line.
 - Colors and a leading timestamp aren't spoken, and a run of four or more of one sign is said as one. A line that's empty or only spaces is "blank".
+- A timestamp may end in a fraction, a zone such as -05 or +05:30, and signs. If anything but a comma or `[` joins text to it, or text is joined to its front, it's said with the rest. A second timestamp is always said. What's joined by a comma or `[` can be progress, as any other text can.
 - A line is cut after about 60 words' time, with "and N more words", and a word after 60 bytes, with "etcetera". An answer is never cut or shortened.
 - Without `-p`, one line supersedes another if they only differ in their percentage or counter, in a drawn bar, and in numbers and paths after it. A date such as 01/09 before a time isn't a counter.
 - Lines are similar if at least half their words are the same, and neither has over 500. Words that are only gone are said after "without", and ones that give way to fewer words after "instead of". If one of those has only moved, the line is said in full.

@@ -4,7 +4,10 @@ import unicode
 const escape: u8 = 0x1b
 const bell: u8 = 0x07
 const delete: u8 = 0x7f
+const digits = ascii_set("0123456789")
 const time_chars = ascii_set("0123456789-:.,/+TZ[]")
+const signs_after_date = ascii_set("-:.,/+TZ[]")
+const signs_after_time = ascii_set("-:./+TZ]")
 const amount_signs = ascii_set("+-~")
 
 // The parts of the sequences that begin with ESC [ and move the cursor.
@@ -134,8 +137,7 @@ pub fn words_of(text: Str) -> List<Str> {
     words.push(rest)
   }
 
-  stamp_size = timestamp_size(words)
-  if stamp_size < words.size { words.remove_range(0, stamp_size) }
+  drop_timestamp(edit words)
   words
 }
 
@@ -146,32 +148,83 @@ pub fn begins_with_words(text: Str, words: Str) -> Bool {
     and not (text.get(start.size) is some(next) and (next.is_letter() or next.is_digit()))
 }
 
-// How many of the first words are a timestamp.
-fn timestamp_size(words: [Str]) -> Size {
-  match words {
-    [time, ..] if is_time(time) => 1
-    [date, time, ..] if is_date(date) and is_time(time) => 2
-    [month, day, time, ..] if months.has(month) and day.to_u64() is not none and is_time(time) => 3
-    else => 0
+// A timestamp stays if it's all there is.
+fn drop_timestamp(edit words: List<Str>) {
+  at = match words[..] {
+    [month, day, _, ..] if months.has(month) and is_short_number(day) => 2
+    [date, _, ..] if after_date(date.trim_prefix("[")) == "" => 1
+    [_, ..] => 0
+    [] => return
   }
+
+  joined = after_timestamp(words[at]) else return
+  if not joined.is_empty() {
+    words[at] = joined
+    words.remove_range(0, at)
+  } else if at + 1 < words.size {
+    words.remove_range(0, at + 1)
+  }
+}
+
+// Returns what a comma or a bracket joins to the word's timestamp, which may be nothing. If
+// anything else is joined to it, there's no telling where it ends, so that gives none.
+fn after_timestamp(word: Str) -> Str? {
+  rest = after_zone(after_fraction(try after_seconds(word)))
+  end = rest.skip(0, signs_after_time)
+  match rest.get(end) {
+    none | some('[') => rest[end..]
+    some(',') => rest[end + 1..]
+    else => none
+  }
+}
+
+pub fn is_time(word: Str) -> Bool {
+  word.skip(0, time_chars) == word.size and after_seconds(word) is not none
 }
 
 // Tells 07:04:01 and [2027-01-09T07:04:01.5Z] from 10.0.0.1:80: and 00:11:22:33:44:55.
-pub fn is_time(word: Str) -> Bool {
-  if word.skip(0, time_chars) < word.size { return false }
-  (start, some(rest)) = word.trim_prefix("[").cut(':') else return false
-  (date, hour) = unicode.split_suffix_where(start, char => char.is_digit())
-  if not date.is_empty() and not is_date(date.first_bytes(date.size - 1)) { return false }
+fn after_seconds(word: Str) -> Str? {
+  start = word.trim_prefix("[")
+  (hour, some(rest)) = (after_date(start) else start).cut(':') else return none
+  if not is_short_number(hour) { return none }
 
-  1 <= hour.size <= 2 and match rest.bytes {
-    [_, _, ':', _, _, ':', _, _, ':', ..] => false
-    ['0'..='5', '0'..='9', ':', '0'..='6', '0'..='9', ..] => true
-    else => false
+  match rest.bytes {
+    [_, _, ':', _, _, ':', _, _, ':', ..] => none
+    ['0'..='5', '0'..='9', ':', '0'..='6', '0'..='9', ..] => rest[5..]
+    else => none
   }
 }
 
-fn is_date(word: Str) -> Bool {
-  word.skip(0, time_chars) == word.size and (word.count("-") == 2 or word.count("/") == 2)
+fn is_short_number(text: Str) -> Bool { 1 <= text.size <= 2 and text.skip(0, digits) == text.size }
+
+// Skips a date such as 2027-01-09 or 1/9/27, and any signs that follow it.
+fn after_date(text: Str) -> Str? {
+  var rest = try after_digits(text)
+  sign = if rest.starts_with("/") { "/" } else { "-" }
+  for _ in 0..2 { rest = try after_digits(try rest.strip_prefix(sign)) }
+  rest[rest.skip(0, signs_after_date)..]
+}
+
+fn after_digits(text: Str) -> Str? {
+  end = text.skip(0, digits)
+  if end == 0 { none } else { text[end..] }
+}
+
+// Digits between two commas are a field of a row, and no fraction.
+fn after_fraction(text: Str) -> Str {
+  if text.bytes is not ['.' | ',' | ':', ..] { return text }
+  rest = after_digits(text[1..]) else return text
+  if text.starts_with(",") and rest.starts_with(",") { text } else { rest }
+}
+
+// Skips an offset such as +01, -0500 or +05:30.
+fn after_zone(text: Str) -> Str {
+  if text.bytes is not ['+' | '-', '0', '0'..='9', ..] | ['+' | '-', '1', '0'..='4', ..] {
+    return text
+  }
+
+  minutes = text[3..].trim_prefix(":")
+  if minutes.bytes is ['0'..='5', '0'..='9', ..] { minutes[2..] } else { text[3..] }
 }
 
 // Returns the word with each path cut to its file name, and each rule such as ===== to one sign.
