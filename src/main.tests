@@ -1,7 +1,9 @@
 // These tests run the real main on a simulated machine.
 import exec { Script }
+import file_details
 import net
 import streams
+import system { FileTime }
 import tasks
 import server/scenarios { HostProcess, read_file, run_command, start_command, wait, write_file }
 
@@ -1131,5 +1133,26 @@ test "numbers that are joined to a timestamp are heard" {
     ] {
       expect heard_after(earshot, "{line}\n") == [phrase]
     }
+  })
+}
+
+fn touch_log() {
+  scenarios.main_host().run_function(() => {
+    file_details.set_metadata(
+      io.open_to_write("build.log"),
+      modified: FileTime.of(Clock.now()),
+    ) catch e {
+      panic("{e}")
+    }
+  })
+}
+
+test "a large log's touch is only news, and a small one's lines are counted" {
+  set_time_limit(120s)
+  (count, phrase, number) = each((1_000_000, "file repeated", 1), (999, "999 repeated", 1_000))
+  with_quick_speech("request 00000000001\n".repeat(count), "-u fatal", earshot => {
+    expect printed_after(earshot, touch_log) == "build: {phrase}\n"
+    expect heard_after(earshot, "FATAL two\n") == ["urgent, FATAL two"]
+    expect type_request(earshot, "line build {number}") == "build line {number}: FATAL two\n"
   })
 }
