@@ -16,6 +16,9 @@ const overlap_bytes = 4096
 // file only counts as rewritten with the same text if it doesn't grow for this long.
 const growth_wait = 500ms
 
+// A longer repeat is only announced, since its lines would hold up the new ones behind them.
+const max_repeated_bytes = 10_000_000
+
 // How long a line waits for its ending before it's given out without one.
 const unfinished_wait = 2s
 
@@ -74,6 +77,7 @@ type Cursor {
   checksum: Checksum = Checksum {},  // of all that has been read or skipped, once it's surveyed
   suspicion: Suspicion? = none,
 }
+  claim @copied_size <= max_repeated_bytes
 
 // A file that has taken the log's name, and is waiting for the older ones to be read.
 type Successor { cursor: Cursor, is_renamed_back: Bool }

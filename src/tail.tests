@@ -412,6 +412,59 @@ test "a copy that's rewritten as soon as it's found has only new lines" {
   expect tail.catch_up() == ["[truncated]", "six"]
 }
 
+type Repetition = touch | rewrite | copy_over
+
+// Follows a log of ten lines and this many bytes from its end, and then has its text repeated.
+fn follow_repeated(size: Size, repetition: Repetition) -> Tail {
+  text = "{"{"x".repeat(999_999)}\n".repeat(9)}{"x".repeat(size - 9_000_001)}\n"
+  append("log", text)
+  var tail = follow()
+  while tail.survey() {}
+  _ = tasks.sleep(1s)
+  match repetition {
+    :touch => touch("log")
+    :rewrite => rewrite("log", text)
+    :copy_over => io.save("log", text)
+  }
+
+  tail
+}
+
+test "a repeat of ten million bytes is given out, and a longer one is only announced" {
+  set_time_limit(120s)
+  repetition = each(Repetition.all)
+  (size, count, event) = each((10_000_000, 10, "[again "), (10_000_001, 1, "[repeated"))
+  news = List<Text>.filled(count, event)
+  var tail = follow_repeated(size, repetition)
+  found = (tail.follow_for_a_second() + tail.follow_for_a_second()).map(brief)
+  expect found == if repetition is :copy_over { ["[replaced"] + news } else { news }
+  append("log", "new\n")
+  expect tail.follow_for_a_second() == ["new"]
+}
+
+test "a new line doesn't wait for a large repeat, whenever it comes" {
+  set_time_limit(120s)
+  var tail = follow_repeated(10_000_001, each(Repetition.all)), found = List<Text>()
+
+  // It takes 39 polls to read the log once.
+  for _ in 0..each(1, 20, 39, 45) {
+    found.append(tail.poll(Clock.monotonic()).events.map(describe))
+    _ = tasks.sleep(20ms)
+  }
+
+  if each(true, false) { io.rename("log", "log.1") }
+  append("log", "new\n")
+  for _ in 0..2 {
+    found.append(tail.poll(Clock.monotonic()).events.map(describe))
+  }
+
+  expect found.has("new")
+
+  found.append(tail.follow_for_a_second())
+  expect found.filter(event => event is not "[replaced]" | "[repeated]") == ["new"]
+  expect found.count(event => event == "[repeated]") <= 1
+}
+
 test "a missing file is reported once, and read from its start when it comes" {
   var tail = follow()
   expect tail.catch_up().is_empty()
