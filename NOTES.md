@@ -5,14 +5,14 @@ None.
 
 ## Rules that must always hold
 1. An urgent line goes before everything else, and I'm told if one is ever skipped.
-2. Every line is spoken, counted in a summary that's spoken, or excluded by my own rule.
+2. Every line is spoken, counted in a summary that's spoken, or excluded by my own rule. A repeat of more than 10,000,000 bytes is only told as "file repeated", even if it has urgent lines.
 3. I always hear the log's name before its text, when the log has changed.
 4. Speech doesn't fall behind: what's waiting fits the speaking time that I chose.
 5. When I hear only the changed words, they're changes from the line that I just heard.
 6. I can get any line back as it was written, even after its file is truncated or replaced.
 7. Truncating or replacing a log doesn't make me lose its new lines, or hear its old ones twice.
    The first two rules below say which old lines are recognized.
-8. When a log is rewritten, I hear its lines or their count, within the limits in README.md.
+8. When a log is rewritten, I hear its lines, their count or "file repeated", within the limits in README.md.
 9. A log that's only appended to or touched never has an old line read out again.
 10. Only an erasure goes untold, and it has no word in it.
 11. I never hear part of a message without being told how many lines were left out, and how many of those were urgent.
@@ -38,7 +38,8 @@ None.
 - A line with no ending is taken after 2 quiet seconds, and if it then grows, all of it is taken again as a new line. So spaces that wait that long for their carriage return are "blank".
 - In an erasure, a terminal code is an escape sequence or a control character. Several carriage returns and a line feed, straight after a line's text, are one ending.
 - A replaced file is followed until it has been quiet for 5 minutes, or until it's the quietest of more than 100 of one log's. A file that's missing or unreadable is reported after 2 seconds, and one that appears is read from its start.
-- The repeated lines of a copy, a rewrite or a touch are all of the log's, even if it was followed from its end. They get new line numbers, and excluded ones stay excluded, so a rewrite that has no others is silent. Of several copies that come during a flood, only the newest is read. A file that's renamed back within its 5 minutes is read on from where it was.
+- The repeated lines of a copy, a rewrite or a touch are all of the log's, even if it was followed from its end. If they're counted, they get new line numbers, and excluded ones stay excluded, so a rewrite that has no others is silent. Of several copies that come during a flood, only the newest is read. A file that's renamed back within its 5 minutes is read on from where it was.
+- A large copy is "file replaced" and then "file repeated". That's said even if the log is muted or all its lines are excluded, and other news never takes its place. If a large log is replaced while its touch or rewrite is being checked, the new file's lines don't wait for the check.
 - What's written and truncated away before it can be read is lost, as is a file that takes the log's name and loses it again between two polls, about a quarter of a second apart.
 - At the start, a missing file is waited for, and any other that can't be read ends the program with 1. Only regular files are followed.
 - Of a line that's half written at the start, only the last 4 KB are taken in.
@@ -55,7 +56,7 @@ None.
 - A number, for saying a change's place, is a word of digits alone, perhaps with a comma or semicolon after it, and not part of a leading timestamp. Where as many words come as go, each replaces the one in its position, and otherwise each replaces them all.
 - The words beside a change are said before its "instead of", and aren't said for a "without". Changes that then meet are said as one, unless either names words that are gone.
 - Only a real space or tab indents a line, and not another control character. An excluded line is never progress, so it can begin a message, and it counts toward a message's 1,000 lines.
-- A log is quiet when none of its files grows, so half a line keeps a message open. "file truncated", "file replaced", a repeated line and `hush` each complete a message, and other news doesn't.
+- A log is quiet when none of its files grows, so half a line keeps a message open. "file truncated", "file replaced", "file repeated", a repeated line and `hush` each complete a message, and other news doesn't.
 - A message is a traceback even if its "Traceback" line is excluded or isn't its first. If it has neither a closing line nor a `File` line, its second line still isn't said. Of several closing lines, the last is said.
 - While an urgent message is incomplete, news and spoken answers wait as ordinary phrases do, so a steady stream of urgent lines holds them all up. A phrase that has begun is only cut short once the message is complete.
 - "more lines" isn't a summary that `skipped` goes back to. `message here` gives an incomplete message as far as it has come, and a repeated line by itself.

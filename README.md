@@ -32,6 +32,8 @@ A carriage return ends a line too. But text that holds only spaces, tabs and ter
 Files are followed by name from their ends, through truncation, rotation and removal. If a file is replaced by a copy that begins with all its old lines, those are only counted, as in "2 repeated". A copy that's trimmed, edited, or still incomplete when it takes the log's name, is read out as a new log, and so is whatever a truncation leaves.
 
 A log that's rewritten in place to the same length is noticed, however quickly that's done. If its text differs anywhere, you hear "file truncated", and its lines are new. If it's the same, they're counted half a second later, as in "1 urgent repeated". `touch` gives that count too. These limits remain:
+- If a touch, a rewrite or a copy repeats more than 10,000,000 bytes, those lines aren't counted or numbered, even if they're urgent. You hear "file repeated" once instead, and then any new lines. That comes once the file has been checked, at up to about 200 MB a second. New lines don't wait for the check of a touch or a rewrite, but they do wait for a smaller repeat to be counted.
+- Checking a large copy may still hold up its new lines, and all else, since it's compared with the old file in one go.
 - A rewrite that keeps the last 4 KB goes unnoticed if it leaves the file's time as it was, as it may within one tick of the disk's clock.
 - A rewrite passes for an append if it's longer, and keeps the last 4 KB that were read where they were. So does one of the same length, if the log grows before you've been told.
 - Rewrites that come within half a second of each other may give just one count. Excluded lines aren't counted, so the same text is silent if all its lines are excluded.

@@ -23,6 +23,12 @@ type Speech =
 // `arrival` is that of the first line that came after it.
 data WaitingNotice { log: Size, notice: Notice, arrival: Size }
 
+// A log's newer news replaces its older. But a repeat stands for lines, so only another replaces
+// it.
+fn WaitingNotice.gives_way_to(self, log: Size, notice: Notice) -> Bool {
+  @log == log and (@notice is :repeated) == (notice is :repeated)
+}
+
 data HeardLine { text: Text, is_earlier: Bool }
 
 pub type Narrator {
@@ -31,7 +37,7 @@ pub type Narrator {
   pub readonly drafts: List<Draft>,  // each log's incomplete message
   urgent: Backlog,
   ordinary: Backlog,
-  notices: List<WaitingNotice> = [],  // oldest first, and at most one for each log
+  notices: List<WaitingNotice> = [],  // oldest first, and at most two for each log
   answer: Text? = none,               // to her latest request
   pub readonly received: Size = 0,
   excluded: Size = 0,
@@ -256,15 +262,15 @@ fn Narrator.timed(self, log: Size, take message: Message, is_urgent: Bool) -> Me
   }
 }
 
-// Queues news about a log's file, in place of any that hasn't been spoken yet.
+// Queues news about a log's file, in place of any that gives way to it.
 pub fn Narrator.notify(edit self, log: Size, notice: Notice) {
   require log < @names.size
   claim @source == old @source
 
   // A message never spans two files or a truncation, and old lines come before the news.
-  if notice is :truncated | :replaced { @complete(log) }
+  if notice is :truncated | :replaced | :repeated { @complete(log) }
 
-  if @notices.find_where(waiting => waiting.log == log) is some(index) {
+  if @notices.find_where(waiting => waiting.gives_way_to(log, notice)) is some(index) {
     @notices[index].notice = notice
   } else {
     @notices.push(WaitingNotice { log, notice, arrival: @next_arrival })
@@ -591,8 +597,9 @@ pub fn Narrator.finish(edit self, outcome: Outcome) {
     }
     :notice(waiting) => if ending is :heard {
       @source = waiting.log
-    } else if ending is :interrupted and not @notices.any(newer => newer.log == waiting.log) {
-      @notices.insert(0, waiting)
+    } else if ending is :interrupted {
+      is_stale = @notices.any(newer => waiting.gives_way_to(newer.log, newer.notice))
+      if not is_stale { @notices.insert(0, waiting) }
     }
     :answer(text) => if ending is :interrupted and @answer is none { @answer = text }
   }

@@ -131,6 +131,16 @@ test "news about a file comes between its old lines and its new ones" {
   expect narrator.hear_all() == ["build: job a done", "build: file replaced", "job b done"]
 }
 
+test "news of a repeat neither replaces other news nor gives way to it" {
+  var narrator = narrator_with()
+  for notice in [Notice.replaced, :repeated, :repeated] { narrator.notify(build, notice) }
+  _ = narrator.begin()
+  narrator.finish(:interrupted)
+  expect narrator.hear_all() == ["build: file replaced", "build: file repeated"]
+  for notice in [Notice.repeated, :truncated] { narrator.notify(build, notice) }
+  expect narrator.hear_all() == ["build: file repeated", "build: file truncated"]
+}
+
 test "interrupted news about a file is said again" {
   var narrator = narrator_with()
   narrator.notify(server, :unreadable)

@@ -36,6 +36,7 @@ const trouble_wait = 2s
 pub table Notice | words: Str {
   truncated      | "file truncated"
   replaced       | "file replaced"
+  repeated       | "file repeated"
   missing        | "file missing"
   unreadable     | "file unreadable"
   found          | "file found"
@@ -47,7 +48,11 @@ pub table Notice | words: Str {
 pub type Event = line(List<u8>, file: Size) | repeat(List<u8>) | notice(Notice)
 
 // What one poll found, in order. With `has_more`, poll again without waiting.
-pub data News { events: List<Event> = [], has_more: Bool = false }
+pub data News {
+  events: List<Event> = [],
+  has_more: Bool = false,
+  is_checking: Bool = false,  // whether a large file is being read again, which no line waits for
+}
 
 // Stands for the first `size` bytes of a file.
 type Checksum { size: Size = 0, sum: u64 = 0 }
@@ -116,6 +121,7 @@ pub fn Tail.poll(edit self, now: MonotonicTime) -> News {
   }
 
   if news.has_more { return news }  // An old file's lines come before a new one's.
+  news.has_more = news.is_checking
   @move_on(now, edit news) catch _ { trouble = :unreadable }
 
   if trouble is none { @last_readable = now }
@@ -196,13 +202,14 @@ fn Tail.has_open(self, file: io.Stat) -> Bool {
 
 // Moves on to the next file that had the log's name, if there is one.
 fn Tail.move_on(edit self, now: MonotonicTime, edit news: News) {
-  var next = take (@successors.pop_front() else return).cursor
+  var next = take (@successors.pop_front() else return).cursor, is_large_copy = false
   if @replaced.find_where(cursor => cursor.identity.is_same_file(next.identity)) is some(index) {
     next = @replaced.remove(index)  // It was renamed back, and its old lines have been read.
   } else if edit @current is some(cursor) and next.is_copy_of(cursor, cursor.offset) {
-    next.copied_size = cursor.offset
-    next.checksum = cursor.checksum
     cursor.flush(edit news)  // If this line gets its ending, it will be in the copy.
+    next.checksum = cursor.checksum
+    is_large_copy = cursor.is_large()
+    if is_large_copy { next.read_on_from(cursor) } else { next.copied_size = cursor.offset }
   }
 
   if take replace(edit @current, next) is some(previous) {
@@ -212,6 +219,7 @@ fn Tail.move_on(edit self, now: MonotonicTime, edit news: News) {
     @trouble = none
   }
 
+  if is_large_copy { news.events.push(:notice(:repeated)) }
   news.has_more = true
 
   // Until some of a copy has been read, nothing would show that it was truncated.
@@ -240,6 +248,16 @@ fn Cursor.skip_to_end(edit self) {
   @offset = start + @overlap.size
   _ = @splitter.push(@overlap)
   _ = @splitter.flush()
+}
+
+// Whether too much has been read for its lines to be repeated.
+fn Cursor.is_large(self) -> Bool { @offset > max_repeated_bytes }
+
+// Skips all that has been read of the file that this is a copy of.
+fn Cursor.read_on_from(edit self, original: Cursor) {
+  @offset = original.offset
+  @overlap = original.overlap
+  @splitter = original.splitter
 }
 
 // Whether this file begins with the first `size` bytes of the other. If either can't be read, it's
@@ -278,7 +296,7 @@ fn Cursor.read(edit self, now: MonotonicTime, edit news: News) {
 
 fn Cursor.read_chunk(edit self, now: MonotonicTime, edit news: News) {
   stat = @file.stat()
-  if stat.size < @size { return @restart(edit news) }
+  if stat.size < max(@size, @offset) { return @restart(edit news) }
   @note_change(stat, now)
 
   is_repeat = @offset < @copied_size
@@ -331,10 +349,19 @@ fn Cursor.check_suspicion(edit self, now: MonotonicTime, edit news: News) {
   @suspicion = suspicion
 
   if suspicion.reread.size < @checksum.size and not bytes.is_empty() {
-    news.has_more = true
+    if @is_large() { news.is_checking = true } else { news.has_more = true }
   } else if suspicion.reread != @checksum {
     @restart(edit news)
   } else if now - suspicion.since >= growth_wait and not @splitter.is_waiting() {
+    @repeat(edit news)
+  }
+}
+
+fn Cursor.repeat(edit self, edit news: News) {
+  if @is_large() {
+    @suspicion = none
+    news.events.push(:notice(:repeated))
+  } else {
     @copied_size = @offset
     @rewind(edit news)
   }

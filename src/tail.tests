@@ -465,6 +465,30 @@ test "a new line doesn't wait for a large repeat, whenever it comes" {
   expect found.count(event => event == "[repeated]") <= 1
 }
 
+test "a large copy is followed on from the old file's end, even in the middle of a line" {
+  set_time_limit(120s)
+  old_text = "{"x".repeat(max_repeated_bytes)}\nERR"
+  append("log", old_text)
+  var tail = follow()
+  io.save("log", old_text)
+  expect tail.poll(Clock.monotonic()).events.map(describe) == ["[replaced]", "[repeated]"]
+  if each(true, false) {
+    append("log", "OR\n")
+    expect tail.follow_for_a_second() == ["ERROR"]
+  } else {
+    rewrite("log", "six\n")
+    expect tail.follow_for_a_second() == ["[truncated]", "six"]
+  }
+}
+
+test "a large log that's rewritten with other text is new" {
+  set_time_limit(120s)
+  var tail = follow_repeated(10_000_001, :copy_over)
+  _ = tail.follow_for_a_second()
+  io.open_to_write("log").write_at(0, "a")
+  expect tail.follow_for_a_second().map(brief)[..2] == ["[truncated", "a"]
+}
+
 test "a missing file is reported once, and read from its start when it comes" {
   var tail = follow()
   expect tail.catch_up().is_empty()
