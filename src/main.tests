@@ -1156,3 +1156,26 @@ test "a large log's touch is only news, and a small one's lines are counted" {
     expect type_request(earshot, "line build {number}") == "build line {number}: FATAL two\n"
   })
 }
+
+fn numbered_words(count: Size) -> Text { List.filled_by(count, index => "w{index}").join(" ") }
+
+test "a long urgent line that's cut says what made it urgent" {
+  with_quick_speech("", "-u error", earshot => {
+    expect heard_after(earshot, "{numbered_words(70)} error a b c d e f g h i\n")
+      == ["build: urgent, {numbered_words(40)}, and 40 more words, matching error a b c d e f g"]
+    expect heard_after(earshot, "ready\n") == ["ready"]
+    expect heard_after(earshot, "error {numbered_words(70)}\n")
+      == ["urgent, error {numbered_words(40)}, and 30 more words"]
+  })
+}
+
+test "each of a message's lines that's cut says what made it urgent" {
+  with_quick_speech("", "-m -u error", earshot => {
+    long = numbered_words(70)
+    cut = "{numbered_words(40)}, and"
+    expect heard_after(earshot, "{long} error a\n {long}\n {long} error /src/b.c\n end\n") == [
+      "build: urgent, {cut} 32 more words, matching error a. {cut} 30 more words. "
+        + "{cut} 32 more words, matching error b.c. 1 more line",
+    ]
+  })
+}
