@@ -1179,3 +1179,29 @@ test "each of a message's lines that's cut says what made it urgent" {
     ]
   })
 }
+
+type Padding = Int where 0 <= it <= 90
+
+// An urgent line, with this many words before its error, which may end a word that's too long.
+type Buried { before: Padding, is_joined: Bool, is_indented: Bool, is_upper: Bool }
+type BuriedLines = List<Buried> where 1 <= it.size <= 3
+
+test "whatever comes before it, she hears what made each line urgent" (
+  lines: BuriedLines,
+  joins_lines: Bool,
+) {
+  var text = ""
+  for index, line in lines {
+    if line.is_indented { text.add("  ") }
+
+    // Half of the words are the same in each line, so that a line may be said as changes.
+    for at in 0..line.before { text.add("and w{at}-{index} ") }
+    if line.is_joined { text.add("é".repeat(40)) }
+    text.add("{if line.is_upper { "ERROR" } else { "error" }}-{index} in main\n")
+  }
+
+  with_quick_speech("", "-u fatal|error {if joins_lines { "-m" } else { "" }}", earshot => {
+    heard = heard_after(earshot, text).join(" ").lower_ascii()
+    for index in 0..lines.size { expect heard.count("error-{index}") == 1 }
+  })
+}
