@@ -51,6 +51,7 @@ None.
 - Colors and a leading timestamp aren't spoken, and a run of four or more of one sign is said as one. A line that's empty or only spaces is "blank".
 - A timestamp may end in a fraction, a zone such as -05 or +05:30, and signs. If anything but a comma or `[` joins text to it, or text is joined to its front, it's said with the rest. A second timestamp is always said. What's joined by a comma or `[` can be progress, as any other text can.
 - A line is cut after about 60 words' time, with "and N more words", and a word after 60 bytes, with "etcetera". An answer is never cut or shortened.
+- "matching" is also added to changes that are cut, but not to a line whose match is only lost to a shortened path or as unchanged. Its own paths are shortened too. The first match is the earliest of any `-u` pattern, without any stars that it begins with. "now", "etcetera" and "and N more words" never count as matching.
 - Without `-p`, one line supersedes another if they only differ in their percentage or counter, in a drawn bar, and in numbers and paths after it. A date such as 01/09 before a time isn't a counter.
 - Lines are similar if at least half their words are the same, and neither has over 500. Words that are only gone are said after "without", and ones that give way to fewer words after "instead of". If one of those has only moved, the line is said in full.
 - A number, for saying a change's place, is a word of digits alone, perhaps with a comma or semicolon after it, and not part of a leading timestamp. Where as many words come as go, each replaces the one in its position, and otherwise each replaces them all.

@@ -16,6 +16,8 @@ A log is named whenever it changes. "now" begins the words that differ from the 
 
 Urgent lines overtake others. An ordinary line or message that's said after a newer urgent one of its own log has "earlier," before it, as in "urgent, db1 is DOWN" and then "earlier, db1 is up". Changes are only said between two earlier lines, or two that aren't.
 
+A long line or word is cut. If the line matches `-u`, and what's said of it doesn't, it ends with up to eight words from where its first match begins, as in "and 43 more words, matching error: no such file". So does each line that's said of a message.
+
 A leading timestamp isn't spoken. If a comma or a `[` joins text to it, the line is said as though it began after that comma, or at that bracket. A comma and digits straight after the seconds are a fraction, unless another comma follows them at once.
 
 No part of an escape sequence is text, whether in speech, in an answer or for a pattern. Only `ask` gives a line's exact bytes, when they aren't going to a terminal.

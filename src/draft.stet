@@ -1,4 +1,5 @@
 // Gathers a log's lines into a message, and chooses which of them to say.
+import ./pattern { Pattern }
 import ./phrasing
 import ./triage { Kind, Rules }
 
@@ -139,17 +140,19 @@ fn Draft.landmarks(self) -> List<Size?> {
 }
 
 // What follows the words of the message's first line.
-pub fn Rest.words(self) -> Text {
-  claim every part in @said { result.contains(phrasing.in_full(part.text)) }
+pub fn Rest.words(self, urgent: [Pattern]) -> Text {
+  claim every part in @said { result.contains(phrasing.in_full(part.text, urgent)) }
   claim if @left_out > 0 { result.contains(". {@left_out} more line") }
   claim if @urgent_left_out > 0 { result.ends_with(", {@urgent_left_out} urgent") }
 
   var words = ""
   for index, part in @said {
-    invariant every earlier in @said[..index] { words.contains(phrasing.in_full(earlier.text)) }
+    invariant every earlier in @said[..index] {
+      words.contains(phrasing.in_full(earlier.text, urgent))
+    }
 
     words.add(". ")
-    words.add(phrasing.in_full(part.text))
+    words.add(phrasing.in_full(part.text, urgent))
   }
 
   if @left_out > 0 { words.add(". {@left_out} more line") }

@@ -1,5 +1,4 @@
 import tasks
-import ./pattern { Pattern }
 
 const traceback = "Traceback (most recent call last):"
 
@@ -55,7 +54,9 @@ test "a message waits for a quarter of a second's quiet, but no more than a seco
   expect Draft.new().deadline(last_growth: start) is none
 }
 
-fn after_first(texts: [Str]) -> Text? { draft_of(texts).rest().map(rest => rest.words()) }
+fn after_first(texts: [Str]) -> Text? {
+  draft_of(texts).rest().map(rest => rest.words(her_rules().urgent))
+}
 
 expect after_first(["a"]) is none and after_first(["debug", " a", " debug"]) is none
 expect after_first(["a", " /src/b.c"]) == ". b.c"

@@ -82,7 +82,7 @@ fn follow(files: Files, options: Follow) {
   log_names = names.spoken_names(files.map(file => copy file.text()))
   tails = files.map(file => Tail.open(file.path(), options.from_start, Clock.monotonic()))
   speaker = Voice.new(options.say, options.rate)
-  var running = Follower.new(tails, rules, Narrator.new(log_names, pace), speaker)
+  var running = Follower.new(tails, rules, Narrator.new(log_names, pace, rules.urgent), speaker)
   var requests: Requests = match options.socket {
     some(socket) => :called(Switchboard.listen(socket.path()))
     none => :typed(Keyboard.new())

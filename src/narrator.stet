@@ -2,6 +2,7 @@
 import ./backlog { Backlog, Outcome, has_same_muted }
 import ./draft { Draft, Line }
 import ./lane { Message, Summary, Turn }
+import ./pattern { Pattern }
 import ./phrasing { WordsPerMinute }
 import ./tail { Notice }
 import ./triage { Kind }
@@ -34,6 +35,7 @@ data HeardLine { text: Text, is_earlier: Bool }
 pub type Narrator {
   pub readonly names: List<Text>,
   rate: WordsPerMinute,
+  urgent_patterns: List<Pattern>,
   pub readonly drafts: List<Draft>,  // each log's incomplete message
   urgent: Backlog,
   ordinary: Backlog,
@@ -119,7 +121,11 @@ spec fn is_newest_of(newest: [Size], said: [Place]) -> Bool {
 // No line is left that she has neither heard, heard about nor excluded.
 pub spec fn Narrator.has_told_all(self) -> Bool { @received == @excluded + @told() }
 
-pub fn Narrator.new(take names: List<Text>, pace: Pace) -> Narrator {
+pub fn Narrator.new(
+  take names: List<Text>,
+  pace: Pace,
+  take urgent_patterns: List<Pattern> = [],
+) -> Narrator {
   claim result.ordinary.budget == pace.backlog and result.urgent.budget == pace.urgent_backlog
   claim not result.has_muted()
 
@@ -127,7 +133,7 @@ pub fn Narrator.new(take names: List<Text>, pace: Pace) -> Narrator {
   ordinary = Backlog.new(names.size, pace.backlog, :newest)
   drafts = List.filled(names.size, Draft.new())
   newest_said = List.filled(names.size, Size(0))
-  Narrator { names, rate: pace.rate, drafts, urgent, ordinary, newest_said }
+  Narrator { names, rate: pace.rate, urgent_patterns, drafts, urgent, ordinary, newest_said }
 }
 
 // Takes in a line that's a message by itself. A repeat is one that the log held before it was
@@ -248,8 +254,9 @@ fn Narrator.misses(self, log: Size, is_urgent: Bool) -> Bool { @is_muted(log) an
 // Adds the estimates of how long it takes to say. They stand even if it's later overtaken.
 fn Narrator.timed(self, log: Size, take message: Message, is_urgent: Bool) -> Message {
   cue = cue_for(is_urgent, is_earlier: false)
-  alone = in_full(message)
-  in_a_row = words_after(@last_arrival, message)
+  patterns = if is_urgent { @urgent_patterns[..] } else { [] }  // No other message matches one.
+  alone = in_full(message, patterns)
+  in_a_row = words_after(@last_arrival, message, patterns)
   time_alone = phrasing.speaking_time("{@names[log]}: {cue}{alone}", @rate)
   Message {
     ..message,
@@ -430,11 +437,13 @@ pub fn Narrator.begin(edit self) -> Text? {
     is_earlier = is_overtaken(@lines_said, log, message.number)
     result is some(phrase)
       and if message.rest is some(rest) {
-        phrase.ends_with(phrasing.in_full(message.text) + rest.value.words())
+        phrase.ends_with(
+          phrasing.in_full(message.text, @urgent_patterns) + rest.value.words(@urgent_patterns)
+        )
       } else if @source == log and @just_heard is some(line) and line.is_earlier == is_earlier {
-        phrase.ends_with(phrasing.after(line.text, message.text))
+        phrase.ends_with(phrasing.after(line.text, message.text, @urgent_patterns))
       } else {
-        phrase.ends_with(phrasing.in_full(message.text))
+        phrase.ends_with(phrasing.in_full(message.text, @urgent_patterns))
       }
   }
 
@@ -485,8 +494,8 @@ fn note(edit history: List<Place>, place: Place) {
 fn heading(name: Str) -> Text { "{name}: " }
 
 fn Narrator.announced(self, log: Size, turn: Turn, words: Str) -> Text {
-  is_lookalike =
-    turn.message is some(message) and @is_lookalike(@message_words(log, message), in_full(message))
+  is_lookalike = turn.message is some(message)
+    and @is_lookalike(@message_words(log, message), in_full(message, @urgent_patterns))
   if @source == log and not is_lookalike { words } else { heading(@names[log]) + words }
 }
 
@@ -500,24 +509,24 @@ fn Narrator.is_lookalike(self, said: Str, in_full: Str) -> Bool {
 
 fn Narrator.message_words(self, log: Size, message: Message) -> Text {
   if @source == log and @just_heard is some(line) and line.is_earlier == @is_earlier(log, message) {
-    words_after(line.text, message)
+    words_after(line.text, message, @urgent_patterns)
   } else {
-    in_full(message)
+    in_full(message, @urgent_patterns)
   }
 }
 
 // What to say of a message to someone who has just heard `previous`.
-fn words_after(previous: Str?, message: Message) -> Text {
+fn words_after(previous: Str?, message: Message, urgent: [Pattern]) -> Text {
   if previous is some(line) and message.rest is none {
-    phrasing.after(line, message.text)
+    phrasing.after(line, message.text, urgent)
   } else {
-    in_full(message)
+    in_full(message, urgent)
   }
 }
 
-fn in_full(message: Message) -> Text {
-  first = phrasing.in_full(message.text)
-  if message.rest is some(rest) { first + rest.value.words() } else { first }
+fn in_full(message: Message, urgent: [Pattern]) -> Text {
+  first = phrasing.in_full(message.text, urgent)
+  if message.rest is some(rest) { first + rest.value.words(urgent) } else { first }
 }
 
 fn Narrator.words_for(self, log: Size, turn: Turn, is_urgent: Bool) -> Text {

@@ -50,3 +50,23 @@ pub fn Subject.new(text: Str) -> Subject {
 pub fn Pattern.matches(self, subject: Subject) -> Bool {
   @choices.any(choice => glob.matches_wildcard(choice, subject.lower))
 }
+
+// Returns where the earliest match of any of the patterns begins in the line.
+pub fn first_match(patterns: [Pattern], line: Str) -> Size? {
+  // No line holds a line feed, so one after each choice ties it to the line's end.
+  lower = "{Subject.new(line).lower}\n"
+  starts = patterns.flat_map(pattern => {
+    pattern.choices.filter_map(choice => start_of("{choice}\n", lower))
+  })
+
+  // Folding keeps the number of characters, but not their sizes.
+  count = lower[..try starts.min()].char_count()
+  unicode.char_indices(line).get(count)?.0 else line.size
+}
+
+// The stars that a choice begins with are no part of its match.
+fn start_of(choice: Str, lower: Str) -> Size? {
+  stars = choice.skip(0, "*")
+  if stars > 0 { return glob.find_wildcard(choice[stars..], lower) }
+  if glob.matches_wildcard(choice, lower) { 0 } else { none }
+}

@@ -17,3 +17,27 @@ expect finds(`5\$`, "5$ each") and finds(`a\\|b`, "b")
 test "a choice that's empty or ends in a lone backslash is refused" {
   expect Pattern.parse(each("", "a|", "|a", "a||b", `a\`)) is none
 }
+
+fn from_first_match(sources: [Str], line: Str) -> Str? {
+  patterns = sources.map(source => Pattern.parse(source) else panic("the pattern is valid"))
+  line[try first_match(patterns, line)..]
+}
+
+expect from_first_match(["fatal", "warn|error"], "an Error, fatal") == "Error, fatal"
+expect from_first_match(["*disk*full"], "a disk, a disk full") == "disk, a disk full"
+
+expect from_first_match(["ok$"], "ok, not ok") == "ok"
+  and from_first_match(["^ok"], "not ok") is none
+
+expect from_first_match(["échec"], "\u{212a}\u{1e9e} ÉCHEC") == "ÉCHEC"
+expect from_first_match([`\*`], "a *b") == "*b"
+
+type Letter = a | b
+type Letters = List<Letter> where it.size <= 6
+
+test "the first match is at the first place that the pattern would match from" (letters: Letters) {
+  line = letters.map(letter => letter.name).join("")
+  source = each("ab", "a*b", "b?a", "ab$", "a*b$", "?$")
+  expect from_first_match([source], line)
+    == List.filled_by(line.size, at => line[at..]).first_where(rest => finds("^{source}", rest))
+}

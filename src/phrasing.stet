@@ -1,5 +1,6 @@
 // Decides what to say of a line, and estimates how long that takes.
 import diff
+import ./pattern { Pattern, Subject }
 import ./wording
 
 // Speech is measured in beats. A letter or a space is one, and an average word is six.
@@ -9,6 +10,10 @@ const pause_between_phrases = 250ms
 // The rest of a longer line or word is left for her to ask for.
 const max_line_beats = 60 * beats_per_word
 const max_word_bytes = 60
+const cut_word_ending = " etcetera"
+
+// This much is said from the match of an urgent pattern that would otherwise be cut off.
+const max_matching_words = 8
 
 // Longer lines are never compared, since that would take time from reading the logs.
 const max_compared_words = 500
@@ -30,17 +35,18 @@ fn beats(text: Str) -> Int {
   })
 }
 
-pub fn in_full(text: Str) -> Text {
+// `urgent` has her patterns, so that what made a line urgent is said even if the line is cut.
+pub fn in_full(text: Str, urgent: [Pattern] = []) -> Text {
   words = wording.words_of(text)
   if words.all(word => word.is_blank()) { return "blank" }  // Words only end at ASCII spaces.
-  join_briefly(words, word => wording.shorten(word))
+  excerpt(words, word => wording.shorten(word)).phrase(text, urgent)
 }
 
 // Returns what to say to someone who has just heard `previous`. For a similar line, that's "now"
 // and the words that changed, with those beside them if she couldn't otherwise place them.
-pub fn after(previous: Str, text: Str) -> Text {
+pub fn after(previous: Str, text: Str, urgent: [Pattern] = []) -> Text {
   // "same" is never said of a line whose words differ, nor "now" of one whose words don't.
-  claim result == in_full(text)
+  claim result == in_full(text, urgent)
     or if wording.words_of(previous) == wording.words_of(text) {
       result == "same"
     } else {
@@ -49,15 +55,19 @@ pub fn after(previous: Str, text: Str) -> Text {
 
   before = wording.words_of(previous)
   words = wording.words_of(text)
-  if words.is_empty() or max(before.size, words.size) > max_compared_words { return in_full(text) }
+  if words.is_empty() or max(before.size, words.size) > max_compared_words {
+    return in_full(text, urgent)
+  }
+
   if before == words { return "same" }
 
   edits = edits_between(before, words)
   kept = words.size - edits.sum(change => change.added.size)
-  if 2 * kept < max(before.size, words.size) { return in_full(text) }
-  if has_moved_word(edits) { return in_full(text) }
+  if 2 * kept < max(before.size, words.size) { return in_full(text, urgent) }
+  if has_moved_word(edits) { return in_full(text, urgent) }
 
-  "now {join_briefly(spoken_changes(edits, before, words), word => copy word)}"
+  changes = excerpt(spoken_changes(edits, before, words), word => copy word)
+  "now {changes.phrase(text, urgent)}"
 }
 
 // One place where two lines differ. `at` is how many of the new line's words come before it.
@@ -159,22 +169,55 @@ fn from_differing_folder(path: Str, other: Str) -> Text {
   path[slash + 1..]
 }
 
-// Joins as many words as one phrase has time for, and says if any are left out.
-// Only those are passed to `spoken_form`, since a line may have millions.
-fn join_briefly<W>(words: [W], spoken_form: fn(W) -> Text) -> Text {
-  var phrase = "", length = 0
+// As many of a line's words, or of its changes, as one phrase has time for.
+type Excerpt { said: Text = "", left_out: Size = 0, is_cut: Bool = false }
+
+// Only the words that there's time for are passed to `spoken_form`, since a line may have millions.
+fn excerpt<W>(words: [W], spoken_form: fn(W) -> Text) -> Excerpt {
+  var start = Excerpt {}, length = 0
   for index, written in words {
     if length >= max_line_beats {
-      return "{phrase}, and {(words.size - index).with_noun("more word", "more words")}"
+      return Excerpt { ..start, left_out: words.size - index, is_cut: true }
     }
 
     word = spoken_form(written)
-    start = word.first_bytes(max_word_bytes)
-    if index > 0 { phrase.push(' ') }
-    phrase.add(start)
-    if start.size < word.size { phrase.add(" etcetera") }
-    length += beats(start) + 1
+    length += beats(word.first_bytes(max_word_bytes)) + 1
+    if word.size > max_word_bytes { start.is_cut = true }
+    if index > 0 { start.said.push(' ') }
+    start.said.add(cut_short(word))
   }
 
-  phrase
+  start
+}
+
+fn cut_short(take word: Text) -> Text {
+  if word.size > max_word_bytes {
+    "{word.first_bytes(max_word_bytes)}{cut_word_ending}"
+  } else {
+    word
+  }
+}
+
+// Adds how many words are left out, and what made the line urgent if that's been cut off.
+fn Excerpt.phrase(take self, line: Str, urgent: [Pattern]) -> Text {
+  if not @is_cut { return @said }
+
+  var ending = ""
+  if @left_out > 0 {
+    ending.add(", and {@left_out.with_noun("more word", "more words")}")
+  }
+
+  if @unheard_match(line, urgent) is some(words) { ending.add(", matching {words}") }
+  @said + ending
+}
+
+fn Excerpt.unheard_match(self, line: Str, urgent: [Pattern]) -> Text? {
+  if urgent.is_empty() { return none }
+
+  heard = Subject.new(@said.replace(cut_word_ending, ""))
+  if urgent.any(rule => rule.matches(heard)) { return none }
+
+  words = wording.split_words(line[try pattern.first_match(urgent, line)..])
+  if words.is_empty() { return none }
+  words.first_items(max_matching_words).map(word => cut_short(wording.shorten(word))).join(" ")
 }

@@ -53,6 +53,31 @@ test "a change at the end of a line that's too long to read is heard" {
   expect after("gcc {flags}a.c", "gcc {flags}b.c") == "now b.c"
 }
 
+fn patterns(source: Str) -> List<Pattern> { [Pattern.parse(source) else panic("it's valid")] }
+
+test "what made a line urgent is only added if it was cut off" {
+  (long, cut) = ("x".repeat(99), "{"x".repeat(60)} etcetera")
+  error = patterns("error")
+  expect in_full("{long}Error: /a/b.c", error) == "{cut} b.c, matching Error: b.c"
+  expect in_full("{long} error", error) == "{cut} error"
+  expect in_full("{long} fine", error) == "{cut} fine"
+  expect in_full("/src/error/a.c", error) == "a.c"
+  expect in_full("{long} ", patterns(" $")) == cut
+  expect in_full("{long}error {"{long} ".repeat(9)}", error)
+    .ends_with("more words, matching error {List.filled(7, cut).join(" ")}")
+
+  expect after("{long}error in a", "{long}error in b", error) == "now b"
+  expect after("error in a", "error in {long}", error) == "now {cut}, matching error in {cut}"
+}
+
+test "earshot's own words don't pass for what made a line urgent" {
+  word = each("more", "etcetera", "now")
+  line = "a b {"x".repeat(99)} {"hello ".repeat(70)}{word}"
+  expect in_full(line, patterns(word)).ends_with(" more words, matching {word}")
+  expect after("a b c {word}", "a b {"x".repeat(99)} {word}", patterns(word))
+    .ends_with(" etcetera, matching {word}")
+}
+
 type Word = red | green | blue | black
 
 test "a word that wasn't in the last line is always said" (before: List<Word>, words: List<Word>) {

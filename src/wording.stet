@@ -125,6 +125,12 @@ fn after_string(opener: u8, bytes: [u8]) -> [u8] {
 
 // Returns the words, apart from a date and time at the start, which would differ on every line.
 pub fn words_of(text: Str) -> List<Str> {
+  var words = split_words(text)
+  drop_timestamp(edit words)
+  words
+}
+
+pub fn split_words(text: Str) -> List<Str> {
   var words = List<Str>()
   for word in text.words() {
     // Compact JSON has no spaces, so its fields are taken as words.
@@ -137,7 +143,6 @@ pub fn words_of(text: Str) -> List<Str> {
     words.push(rest)
   }
 
-  drop_timestamp(edit words)
   words
 }
 
