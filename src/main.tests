@@ -1205,3 +1205,10 @@ test "whatever comes before it, she hears what made each line urgent" (
     for index in 0..lines.size { expect heard.count("error-{index}") == 1 }
   })
 }
+
+test "a word that changed isn't said to be gone" {
+  with_quick_speech("", "", earshot => {
+    expect heard_after(earshot, "load 0 0 0\nload 1 0 0\nports up up\nports down up\n")
+      == ["build: load 0 0 0", "now load 1 0", "ports up up", "now ports down up"]
+  })
+}
