@@ -147,6 +147,22 @@ test "the changes account for every word that's gone, and no word is both gone a
   }
 }
 
+test "if one word alone has changed, that's all she hears of, whatever the others are" (
+  previous: Words,
+  place: u8,
+  changed: Word,
+) {
+  before = ["paint"] + previous.map(word => word.name)
+  at = 1 + place % previous.size
+  if before[at] == changed.name { return }
+
+  var words = copy before
+  words[at] = changed.name
+  needs_place = before.count(word => word == before[at]) > 1
+  said = if needs_place { words[at - 1..].first_items(3) } else { words[at..=at] }
+  expect after(before.join(" "), words.join(" ")) == "now {said.join(" ")}"
+}
+
 table Value | before: Str | after: Str {
   count     | "0"         | "3"
   other     | "12"        | "40"
