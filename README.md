@@ -12,7 +12,7 @@ You'll hear phrases like these:
     server: urgent, ERROR no database
     build: 240 skipped, 12 outdated. linking 80%
 
-A log is named whenever it changes. "now" begins the words that differ from the line that you just heard, with "without" or "instead of" before ones that are gone, and "same" means that none differ. If a changed word is one of several numbers, or replaces a word that the last line had more than once, the words on each side are said with it, as in "now 3 failed", but never across a comma or semicolon. A line that follows a log's name is always said in full. So the log is also named before a line that itself begins with "now", "same" or a log's name. Counts have no cue of their own, so a line such as "3 skipped" can sound like a count.
+A log is named whenever it changes. "now" begins the words that differ from the line that you just heard, with "without" or "instead of" before ones that are gone, and "same" means that none differ. If two lines have equally many words, and differ in one position alone, that's the only change. If a changed word is one of several numbers, or replaces a word that the last line had more than once, the words on each side are said with it, as in "now 3 failed", but never across a comma or semicolon. A line that follows a log's name is always said in full. So the log is also named before a line that itself begins with "now", "same" or a log's name. Counts have no cue of their own, so a line such as "3 skipped" can sound like a count.
 
 Urgent lines overtake others. An ordinary line or message that's said after a newer urgent one of its own log has "earlier," before it, as in "urgent, db1 is DOWN" and then "earlier, db1 is up". Changes are only said between two earlier lines, or two that aren't.
 

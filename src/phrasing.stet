@@ -74,6 +74,11 @@ pub fn after(previous: Str, text: Str, urgent: [Pattern] = []) -> Text {
 type Edit { at: Size, removed: List<Str> = [], added: List<Str> = [] }
 
 fn edits_between(before: [Str], words: [Str]) -> List<Edit> {
+  // Among equal words, a diff may as well add one here and remove one there.
+  if only_difference(before, words) is some(place) {
+    return [Edit { at: place, removed: [before[place]], added: [words[place]] }]
+  }
+
   var edits = List<Edit>(), is_in_edit = false, at = 0
   for change in diff.items(before, words) {
     if change is not :same(_, _) and not is_in_edit { edits.push(Edit { at }) }
@@ -87,6 +92,18 @@ fn edits_between(before: [Str], words: [Str]) -> List<Edit> {
   }
 
   edits
+}
+
+// If the lines have equally many words, and differ in one position alone, returns that.
+fn only_difference(before: [Str], words: [Str]) -> Size? {
+  if before.size != words.size { return none }
+  for at, word in words {
+    if word != before[at] {
+      return if before[at + 1..] == words[at + 1..] { at } else { none }
+    }
+  }
+
+  none
 }
 
 // A word that's simply gone can reverse the meaning, as "not" does. So the old words are named,
