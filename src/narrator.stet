@@ -494,6 +494,8 @@ fn note(edit history: List<Place>, place: Place) {
 fn heading(name: Str) -> Text { "{name}: " }
 
 fn Narrator.announced(self, log: Size, turn: Turn, words: Str) -> Text {
+  claim result.ends_with(words)
+
   is_lookalike = turn.message is some(message)
     and @is_lookalike(@message_words(log, message), in_full(message, @urgent_patterns))
   if @source == log and not is_lookalike { words } else { heading(@names[log]) + words }
@@ -530,6 +532,12 @@ fn in_full(message: Message, urgent: [Pattern]) -> Text {
 }
 
 fn Narrator.words_for(self, log: Size, turn: Turn, is_urgent: Bool) -> Text {
+  claim if turn.summary is some(summary) { result.contains(summary_words(summary, is_urgent)) }
+  claim if turn.message is some(message) { result.ends_with(@message_words(log, message)) }
+  claim if turn.message is some(message) and not is_urgent and @is_earlier(log, message) {
+    result.contains("earlier, ")
+  }
+
   var parts = List<Text>()
   if turn.summary is some(summary) { parts.push(summary_words(summary, is_urgent)) }
   if turn.message is some(message) {
