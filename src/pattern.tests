@@ -41,3 +41,12 @@ test "the first match is at the first place that the pattern would match from" (
   expect from_first_match([source], line)
     == List.filled_by(line.size, at => line[at..]).first_where(rest => finds("^{source}", rest))
 }
+
+test "a match begins at a whole character, whatever their sizes" (picks: List<u8>) {
+  line = picks.first_items(6).map(pick => ["a", "é", "€", "😀", "\u{212a}"][pick % 5]).join("")
+  source = each("a", "?a", "??a", "???a", "?*k", "k?$")
+  expect from_first_match([source], line)
+    == unicode.char_indices(line)
+      .map(((at, _)) => line[at..])
+      .first_where(rest => finds("^{source}", rest))
+}
