@@ -24,8 +24,7 @@ type Speech =
 // `arrival` is that of the first line that came after it.
 data WaitingNotice { log: Size, notice: Notice, arrival: Size }
 
-// A log's newer news replaces its older. But a repeat stands for lines, so only another replaces
-// it.
+// A log's newer news replaces its older. But news of a repeat stands for lines, so it's kept apart.
 fn WaitingNotice.gives_way_to(self, log: Size, notice: Notice) -> Bool {
   @log == log and (@notice is :repeated) == (notice is :repeated)
 }
@@ -541,7 +540,9 @@ fn Narrator.words_for(self, log: Size, turn: Turn, is_urgent: Bool) -> Text {
   var parts = List<Text>()
   if turn.summary is some(summary) { parts.push(summary_words(summary, is_urgent)) }
   if turn.message is some(message) {
-    parts.push("{cue_for(is_urgent, @is_earlier(log, message))}{@message_words(log, message)}")
+    cue = cue_for(is_urgent, @is_earlier(log, message))
+    parts.push("{cue}{@message_words(log, message)}")
+    prove parts.join(". ").contains(cue)
   }
 
   parts.join(". ")
