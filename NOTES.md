@@ -1,7 +1,8 @@
 # Notes
 
 ## Open questions
-None.
+- Should lines of equal length that differ in several positions be compared position by position too? The rule is only for one, so after "load 0 0 0 on a", "load 1 0 0 on b" is still "now load 1 0, without 0, b".
+- Should I hear "file repeated" if a large log grows while its touch or rewrite is being checked? For now I don't, just as a small one's count is dropped. But the check of 2 GB takes about 10 seconds.
 
 ## Rules that must always hold
 1. An urgent line goes before everything else, and I'm told if one is ever skipped.

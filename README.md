@@ -37,7 +37,7 @@ A log that's rewritten in place to the same length is noticed, however quickly t
 - If a touch, a rewrite or a copy repeats more than 10,000,000 bytes, those lines aren't counted or numbered, even if they're urgent. You hear "file repeated" once instead, and then any new lines. That comes once the file has been checked, at up to about 200 MB a second. New lines don't wait for the check of a touch or a rewrite, but they do wait for a smaller repeat to be counted.
 - Checking a large copy may still hold up its new lines, and all else, since it's compared with the old file in one go.
 - A rewrite that keeps the last 4 KB goes unnoticed if it leaves the file's time as it was, as it may within one tick of the disk's clock.
-- A rewrite passes for an append if it's longer, and keeps the last 4 KB that were read where they were. So does one of the same length, if the log grows before you've been told.
+- A rewrite passes for an append if it's longer, and keeps the last 4 KB that were read where they were. So does one of the same length, or a touch, if the log grows before you've been told.
 - Rewrites that come within half a second of each other may give just one count. Excluded lines aren't counted, so the same text is silent if all its lines are excluded.
 - A log that's followed from its end is read once in the background, at up to about 200 MB a second, to learn its text. Until that's done, a rewrite that only differs in the part that's left, and not in the last 4 KB, is counted as though it were the same.
 - An append sets the file's time before it adds its text. If it then fails, or is held up for half a second, it looks like `touch`, and gives the count.
@@ -98,7 +98,7 @@ The originals are kept in a private, unnamed file in `$TMPDIR` or /tmp, which gr
 ## What's proved
 The proofs begin where a line has been read from its file and taken in, and end where a phrase is handed to the speech command or printed. Two gaps apply to all the rules below:
 - Nothing is proved of a line that hasn't been read yet. Even an urgent one waits for all that's before it in its file, and other phrases are said meanwhile.
-- Patterns and speech both use a line's text without its colors and terminal codes. Taking those out is only tested, and so are matching a pattern and what each option sets.
+- Patterns and speech both use a line's text without its colors and terminal codes. Taking those out and parting text where the cursor moved are only tested, and so are matching a pattern and what each option sets.
 
 **No line goes missing.**
 - Each line that's read is always counted as just one of: spoken, summarized, excluded, or still to be told. The proof is of the totals, and that each count is said under the right log is only tested.
@@ -114,7 +114,7 @@ The proofs begin where a line has been read from its file and taken in, and end 
 **You know what you're hearing.**
 - A phrase with a log's line or summary begins with that log's name, unless the last phrase was from that log and was heard to its end. News about a file always does. Choosing the names is only tested, and so is naming the log before a line that begins like another log's name.
 - A line is only said as changes if the last phrase ended with a line of the same log, and was heard to its end. Either both lines were overtaken by a newer one, or neither was. The changes are from that line, and it's only "same" if it has the same words, a leading timestamp aside.
-- Any other line is said in full, which still shortens paths, drops a leading timestamp and cuts a long line. Which words you hear, whether in full or as changes, is only tested.
+- Any other line is said in full, which still shortens paths, drops a leading timestamp and cuts a long line. Which words you hear, whether in full or as changes, is only tested. So are where a timestamp ends, and what's added after "matching".
 - An ordinary line or message that's said after a newer line of its log has "earlier," in its phrase. That no other is called earlier, and that urgent lines keep their order, are only tested.
 
 **You're told what a message leaves out.**
@@ -128,7 +128,7 @@ The proofs begin where a line has been read from its file and taken in, and end 
 
 **The queue stays short.**
 - Urgent and ordinary messages each have a queue. After a message joins one, that queue's estimated time fits its backlog, or else each log is down to the few messages that it always keeps. The estimate allows for every waiting message, and the new one is never the one skipped.
-- That a log keeps just one ordinary message or two urgent ones, and that the estimates are close, are only tested.
+- That a log keeps just one ordinary message or two urgent ones, and that the estimates are close, are only tested. They don't allow for "earlier", which only comes once a line is waiting.
 
 **The socket is yours.** The follower only takes on a caller that the system says is the same user. That `ask` checks the follower in turn is only tested.
 
@@ -136,11 +136,11 @@ The proofs begin where a line has been read from its file and taken in, and end 
 Indexes, arithmetic and `require` lines that the compiler couldn't prove are checked as the program runs. If one fails, earshot stops with a panic, and doesn't say what was still waiting.
 
 ## What's only tested
-Reading the files through truncation and replacement, recognizing a copy or a rewrite, telling an erasure from a line, taking out terminal codes, matching patterns, naming the logs, finding a progress message's topic, the wording of lines, the estimates of time, keeping and finding originals and whole messages, the timing of speech and of interruptions, and signals.
+Reading the files through truncation and replacement, recognizing a copy or a rewrite, announcing a large one, telling an erasure from a line, taking out terminal codes, matching patterns, naming the logs, finding a progress message's topic, the wording of lines, the estimates of time, keeping and finding originals and whole messages, the timing of speech and of interruptions, and signals.
 
-- src/listener.tests works out each line of a generated session from the spoken text, and times the phrases. It also checks that a muted log leaves all else just as it would be if its lines were excluded.
+- src/listener.tests works out each line of a generated session from the spoken text, checks which are called earlier, and times the phrases. It also checks that a muted log leaves all else just as it would be if its lines were excluded.
 - src/sessions.tests runs the whole program while its logs are written, truncated, rewritten, rotated, copied and muted. Each line has to be told once, and to come back when it's asked for.
 - src/messages.tests compares the whole program's phrases and answers with a plain model of messages, on generated logs.
-- The scripts in test/ use real files and processes, appends to a 100 GB log, floods of a million lines with and without `-m` and in a muted log, and a backlog of half a million.
+- The scripts in test/ use real files and processes, appends to a 100 GB log, a touch and a copy of a 20 MB one, floods of a million lines with and without `-m` and in a muted log, and a backlog of half a million.
 
 The tests use stand-ins for a speech program, and it hasn't been tried with a real one. The socket's other user is simulated.
