@@ -1,9 +1,5 @@
 # Notes
 
-## Open questions
-- Should lines of equal length that differ in several positions be compared position by position too? The rule is only for one, so after "load 0 0 0 on a", "load 1 0 0 on b" is still "now load 1 0, without 0, b".
-- Should I hear "file repeated" if a large log grows while its touch or rewrite is being checked? For now I don't, just as a small one's count is dropped. But the check of 2 GB takes about 10 seconds.
-
 ## Rules that must always hold
 1. Once an urgent line has been read, it goes before everything else, and I'm told if one is ever skipped.
 2. Every line that's read is spoken, counted in a summary that's spoken, or excluded by my own rule. Only an erasure goes untold, and it has no word in it. A repeat of more than 10,000,000 bytes is at most told as "file repeated", even if it has urgent lines.
@@ -20,20 +16,13 @@
 13. A leading timestamp takes nothing else with it.
 
 ## Other rules
-- A replacement only counts as a copy if, when its turn comes, it begins with all that the old file held. Any other file is read out as a new log, and so is all that a truncation leaves. So old lines are heard twice from a log that's trimmed, edited, cut partway back or copied in slowly, or if both app.log and the name that it's rotated to are followed.
-- A progress message may supersede one with other numbers or paths. So "test 4/10 exit code 0" withdraws "test 3/10 exit code 1", and "3% full on /boot" withdraws "99% full on /var", unless `-u` matches those.
-- Without `--say`, or with a command that returns at once, an urgent line waits out the estimate of the phrase before it, which can be over 20 seconds.
-- Counts and news have no cue of their own. A line that reads "3 skipped", "file truncated", "urgent, ..." or "earlier, ..." sounds just like them.
-- For "earlier", a log's lines are as old as their numbers say. An urgent line makes the older ones earlier once its phrase has begun, even if the speech command then fails, and a count of urgent lines doesn't. Lines that were waiting keep their estimates, so they may overrun the backlog a little.
+- For "earlier", a log's lines are as old as their numbers say. An urgent line makes the older ones earlier once its phrase has begun, even if the speech command then fails, and a count of urgent lines doesn't.
 - A line with no ending is taken after 2 quiet seconds, and if it then grows, all of it is taken again as a new line. So spaces that wait that long for their carriage return are "blank".
 - In an erasure, a terminal code is an escape sequence or a control character. Several carriage returns and a line feed, straight after a line's text, are one ending.
-- A replaced file is followed until it has been quiet for 5 minutes, or until it's the quietest of more than 100 of one log's. A file that's missing or unreadable is reported after 2 seconds, and one that appears is read from its start.
-- The repeated lines of a copy, a rewrite or a touch are all of the log's, even if it was followed from its end. If they're counted, they get new line numbers. Of several copies that come during a flood, only the newest is read. A file that's renamed back within its 5 minutes is read on from where it was.
+- A file that's missing or unreadable is reported after 2 seconds, and one that appears is read from its start.
+- The repeated lines of a copy, a rewrite or a touch are all of the log's, even if it was followed from its end. If they're counted, they get new line numbers. Of several copies that come during a flood, only the newest is read. A replaced file that's renamed back while it's still followed is read on from where it was.
 - A large copy is "file replaced" and then "file repeated". That's said even if the log is muted or all its lines are excluded, and other news never takes its place. If a large log is replaced while its touch or rewrite is being checked, the new file's lines don't wait for the check.
-- What's written and truncated away before it can be read is lost, as is a file that takes the log's name and loses it again between two polls, about a quarter of a second apart.
 - At the start, a missing file is waited for, and any other that can't be read ends the program with 1. Only regular files are followed.
-- Of a line that's half written at the start, only the last 4 KB are taken in.
-- Logs are read as UTF-8. Patterns don't match in a UTF-16 log, and a byte order mark is part of the first line.
 - A log is called by its file name, without .log or .txt, and with folders or a number if two would sound the same. A name's case doesn't matter in a request.
 - A pattern is made plain just as a line is: its escape sequences are ignored, and a tab or another control character in it is a space.
 - Spaces aren't text for a movement of the cursor to part, and nor is an answer's heading. Several movements in a row are a space each.
@@ -53,9 +42,8 @@
 - After 30 silent seconds, an answer or an interruption, the next line is said in full with its log's name.
 - When the backlog is full, the log with the most waiting messages loses its oldest, however many lines those have. When the urgent backlog is, she hears a log's first urgent ones, how many were skipped, and its newest. Summaries, answers and news about files don't count toward the backlog.
 - An urgent line or an answer cuts an ordinary phrase short, and that phrase is queued again. An answer is printed at once, but spoken after the urgent lines. After a spoken answer, ordinary lines wait 3 seconds.
-- While an urgent message is incomplete, news and spoken answers wait as ordinary phrases do, so a steady stream of urgent lines holds them all up. A phrase that has begun is only cut short once the message is complete.
+- While an urgent message is incomplete, news and spoken answers wait as ordinary phrases do. A phrase that has begun is only cut short once the message is complete.
 - Muting a log cuts its ordinary phrase short, and that phrase's lines are missed. So is a message that's completed while the log is muted, even by `hush`. What's only read after unmuting isn't missed, whenever it was written.
-- Other logs' lines that are already waiting when a log is muted keep their estimates, which may allow for a log's name that's no longer needed.
 - If the speech command ends in under a quarter of a phrase's estimate, the next phrase waits out the estimate. If it takes four times the estimate and 10 seconds more, it has failed.
 - A failed phrase is tried again after 2 seconds. At every third failure in a row, it's printed on standard error and all of its message is counted as skipped. If the command has never worked, the program ends with 1.
 - On `quit`, SIGINT, SIGTERM or SIGHUP, it reads on for up to 5 seconds, and says how many lines weren't heard, and whether more were left unread. Counts that can't be spoken within 15 seconds are printed on standard error.

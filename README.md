@@ -12,7 +12,7 @@ You'll hear phrases like these:
     server: urgent, ERROR no database
     build: 240 skipped, 12 outdated. linking 80%
 
-A log is named whenever it changes. "now" begins the words that differ from the line that you just heard, with "without" or "instead of" before ones that are gone, and "same" means that none differ. If two lines have equally many words, and differ in one position alone, that's the only change. If a changed word is one of several numbers, or replaces a word that the last line had more than once, the words on each side are said with it, as in "now 3 failed", but never across a comma or semicolon. A line that follows a log's name is always said in full. So the log is also named before a line that itself begins with "now", "same" or a log's name. Counts have no cue of their own, so a line such as "3 skipped" can sound like a count.
+A log is named whenever it changes. "now" begins the words that differ from the line that you just heard, with "without" or "instead of" before ones that are gone, and "same" means that none differ. If two lines have equally many words, and differ in one position alone, that's the only change. If a changed word is one of several numbers, or replaces a word that the last line had more than once, the words on each side are said with it, as in "now 3 failed", but never across a comma or semicolon. A line that follows a log's name is always said in full. So the log is also named before a line, or a message's first line, that itself begins with "now", "same" or a log's name.
 
 Urgent lines overtake others. An ordinary line or message that's said after a newer urgent one of its own log has "earlier," before it, as in "urgent, db1 is DOWN" and then "earlier, db1 is up". Changes are only said between two earlier lines, or two that aren't.
 
@@ -31,19 +31,14 @@ Colors, erasing and all other sequences part nothing. A tab, a backspace or anot
 
 A carriage return ends a line too. But text that holds only spaces, tabs and terminal codes, and ends in a carriage return with no line feed straight after it, is how a progress bar erases itself. That isn't a line, so it isn't spoken, counted or numbered.
 
-Files are followed by name from their ends, through truncation, rotation and removal. If a file is replaced by a copy that begins with all its old lines, those are only counted, as in "2 repeated". A copy that's trimmed, edited, or still incomplete when it takes the log's name, is read out as a new log, and so is whatever a truncation leaves.
+Files are followed by name from their ends, through truncation, rotation and removal. If a file is replaced by a copy that begins with all its old lines, those are only counted, as in "2 repeated". Any other file is read out as a new log, and so is whatever a truncation leaves.
 
-A log that's rewritten in place to the same length is noticed, however quickly that's done. If its text differs anywhere, you hear "file truncated", and its lines are new. If it's the same, they're counted half a second later, as in "1 urgent repeated". `touch` gives that count too. These limits remain:
-- If a touch, a rewrite or a copy repeats more than 10,000,000 bytes, those lines aren't counted or numbered, even if they're urgent. You hear "file repeated" once instead, and then any new lines. That comes once the file has been checked, at up to about 200 MB a second. New lines don't wait for the check of a touch or a rewrite, but they do wait for a smaller repeat to be counted.
-- Checking a large copy may still hold up its new lines, and all else, since it's compared with the old file in one go.
-- A rewrite that keeps the last 4 KB goes unnoticed if it leaves the file's time as it was, as it may within one tick of the disk's clock.
-- A rewrite passes for an append if it's longer, and keeps the last 4 KB that were read where they were. So does one of the same length, or a touch, if the log grows before you've been told.
-- Rewrites that come within half a second of each other may give just one count. Excluded lines aren't counted, so the same text is silent if all its lines are excluded.
-- A log that's followed from its end is read once in the background, at up to about 200 MB a second, to learn its text. Until that's done, a rewrite that only differs in the part that's left, and not in the last 4 KB, is counted as though it were the same.
-- An append sets the file's time before it adds its text. If it then fails, or is held up for half a second, it looks like `touch`, and gives the count.
+A log that's rewritten in place to the same length is noticed too, within the limits below. If its text differs, you hear "file truncated", and its lines are new. If it's the same, they're counted half a second later, as in "1 urgent repeated". `touch` gives that count too.
+
+If a touch, a rewrite or a copy repeats more than 10,000,000 bytes, those lines aren't counted or numbered, even if they're urgent. You hear "file repeated" once instead, when the file has been checked, at up to about 200 MB a second.
 
 ## Options
-- `--say COMMAND` is a shell command that's run for each phrase, and gets it as its input. It's best if it ends when the speech does, as `spd-say -w -e` does. Without it, phrases are printed at speaking pace, for a screen reader. A printed phrase can't be cut short, so without `--say` an urgent line waits for the phrase before it, which can take over 20 seconds.
+- `--say COMMAND` is a shell command that's run for each phrase, and gets it as its input. It's best if it ends when the speech does, as `spd-say -w -e` does. Without it, phrases are printed at speaking pace, for a screen reader.
 - `--rate WORDS` is your speech's words a minute, for estimating time. It's 180 by default.
 - `--backlog TIME` is how much speech may wait, 10s by default. `--urgent-backlog TIME` is the same for urgent lines, 1m by default.
 - `-u PATTERN` makes lines urgent, and `-x PATTERN` excludes them. `-p PATTERN` marks progress, where each line supersedes the last; percentages and counters such as 3/10 are recognized without it. Each can be repeated.
@@ -57,7 +52,7 @@ Without `-m` or `-c`, each line is a message. With them, a line continues the me
 - it begins with a space or a tab, or matches `-c`, as a compiler's notes would with `-c ': note: '`; or
 - it closes a traceback, by being the first unindented line since one that ends in "Traceback (most recent call last):".
 
-Indentation is only a guess. A tool that indents unrelated lines has them joined, and if another writer's line lands in the middle of a message, the rest is joined to that line. A blank line is always a message by itself. So is progress, but a line that continues a message isn't progress. A message never spans two files or a truncation, and repeated lines are counted singly.
+A blank line is always a message by itself. So is progress, but a line that continues a message isn't progress. A message never spans two files or a truncation, and repeated lines are counted singly.
 
 A message is queued once it's complete: when a line comes that doesn't continue it, its log is quiet for a quarter of a second, a second has passed since its first line was read, or it has 1,000 lines. The next line then begins another.
 
@@ -95,6 +90,47 @@ For a hotkey, or to run in the background, use a socket in place of the keyboard
 
 The originals are kept in a private, unnamed file in `$TMPDIR` or /tmp, which grows with the logs until earshot exits.
 
+## Limits
+**Some lines are late.**
+- Without `--say`, or with a command that returns at once, a phrase can't be cut short. An urgent line then waits for the phrase before it, which can take over 20 seconds.
+- An urgent line with no ending isn't heard while it keeps growing.
+- A steady stream of urgent lines holds up all other phrases, even if its log is muted. With `-m`, it holds up spoken answers however quick the speech is.
+- Floods of very wide lines are slow to take in, and an urgent line waits behind them.
+- After a large log is truncated under a writer that doesn't append, new lines wait about 6 seconds for each GB that it held.
+- New lines wait for a repeat of up to 10,000,000 bytes to be counted, though not for the check of a larger touch or rewrite. Checking a large copy may hold up its new lines, and all else, since it's compared with the old file in one go.
+- A waiting line keeps the estimate that it came with. So lines that become "earlier" may overrun the backlog a little, and muting a log may leave the other logs a little less room until their waiting lines have been said.
+
+**Some lines and changes to files are missed.**
+- What's written and truncated away before it can be read is lost, with no count. So is a file that takes the log's name and loses it again within about a quarter of a second.
+- A replaced file is only followed until it has been quiet for 5 minutes, or until it's the quietest of more than 100 of one log's. You aren't told of what's written to it after that.
+- Of a line that's half written when earshot starts, only the last 4 KB are taken in.
+- A rewrite passes for an append if it's longer, and keeps the last 4 KB that were read where they were. So does one of the same length, or a touch, if the log grows before you've been told. A large log that grows during its check therefore gives no "file repeated".
+- A rewrite that keeps the last 4 KB goes unnoticed if it leaves the file's time as it was, as it may within one tick of the disk's clock.
+- Rewrites that come within half a second of each other may give just one count. Excluded lines aren't counted, so the same text is silent if all its lines are excluded.
+- A log that's followed from its end is read once in the background, at up to about 200 MB a second, to learn its text. Until that's done, a rewrite that only differs in the part that's left, and not in the last 4 KB, is counted as though it were the same.
+
+**Some lines are told twice.**
+- Old lines are read out again from a log that's trimmed, edited or cut partway back, or that's replaced by a copy that's still incomplete. That happens at every write to a log that was given its full size first. They're also read out again if you follow both app.log and the name that it's rotated to.
+- An append sets the file's time before it adds its text. If it then fails, or is held up for half a second, it looks like `touch`, and gives the count.
+- earshot follows its own output with no warning, so don't send that to a log that it follows.
+
+**Some lines are sorted wrongly.**
+- Progress may supersede a line with other numbers or paths. So "test 4/10 exit code 0" withdraws "test 3/10 exit code 1", and "3% full on /boot" withdraws "99% full on /var". Use `-u` for a failure that only shows in a number.
+- The dates in "1/9 07:04:01" and "01/09 07:04" pass for progress counters, so lines that begin with them may be withdrawn as outdated.
+- Logs are read as UTF-8. Patterns don't match in a UTF-16 log, and a byte order mark is part of the first line. Lines that only differ in bytes that aren't UTF-8 can be called "same".
+- A control character is a space even where a terminal shows nothing, so one that follows a color can keep a pattern from matching.
+- With `-m`, indentation is only a guess. A tool that indents unrelated lines has them joined, and if another writer's line lands in the middle of a message, the rest is joined to that line.
+
+**Some phrases are misleading.** Asking for the original line settles each of these.
+- Counts and news have no cue of their own. A line that reads "3 skipped", "file truncated", "urgent, ..." or "earlier, ..." sounds just like them, and one that begins with "[server]" may sound like that log's name.
+- A message's later line that begins with a log's name sounds like a change of log.
+- Lines that differ in several positions may still give "without" for a word that only changed. After "load 0 0 0 on a", "load 1 0 0 on b" is "now load 1 0, without 0, b".
+- A changed number that has a unit is said without the words beside it, as in "now 95MB".
+- A drawn bar that changes is said sign by sign.
+- Words joined to the front of a path are dropped with its folders, and four words joined by slashes are cut to the last, so "min/avg/max/mdev" is "mdev".
+- Four or more equal digits in a row are said as one, unless they're ASCII. A row of dots is said as one too, so before a number it can sound like a decimal point.
+- A sentence with no spaces is one word, so it's cut after 60 bytes, which is about 20 Japanese characters.
+
 ## What's proved
 The proofs begin where a line has been read from its file and taken in, and end where a phrase is handed to the speech command or printed. Two gaps apply to all the rules below:
 - Nothing is proved of a line that hasn't been read yet. Even an urgent one waits for all that's before it in its file, and other phrases are said meanwhile.
@@ -105,7 +141,7 @@ The proofs begin where a line has been read from its file and taken in, and end 
 - There's always a next phrase while a line is still to be told, unless a message is incomplete or the line's log is muted. A phrase that summarizes lines has their counts in it.
 - A line only counts as told once its phrase has ended without being cut short, and the speech command, if there is one, has exited with 0. On the way out, a phrase that's printed on standard error counts too.
 - When following ends, even with an error, no line that was read is left untold, even in an incomplete message or a muted log. That doesn't cover a panic or a kill.
-- Only your own pattern excludes a line, and a progress message only supersedes one on the same topic. Lines whose numbers or paths differ can be on the same topic, so use `-u` for a failure that only shows in a number.
+- Only your own pattern excludes a line, and a progress message only supersedes one on the same topic.
 
 **Urgent lines go first.**
 - A line that matches an urgent pattern is never treated as excluded or as progress.
