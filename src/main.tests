@@ -1,11 +1,13 @@
 // These tests run the real main on a simulated machine.
 import exec { Script }
-import file_details
 import net
 import streams
-import system { FileTime }
 import tasks
-import server/scenarios { HostProcess, read_file, run_command, start_command, wait, write_file }
+import server/scenarios { HostProcess, run_command, start_command, wait }
+import ./scene {
+  append, heard_after, phrases, printed_after, rename_file, replace_file, rewrite, touch,
+  type_request,
+}
 
 with scenarios
 
@@ -18,13 +20,6 @@ fn start(options: Str = "") -> HostProcess {
   wait(5s)
   process
 }
-
-fn append(path: Path, text: Str) {
-  scenarios.main_host()
-    .run_function(() => io.open_to_write(path).add(text) catch e { panic("{e}") })
-}
-
-fn phrases(process: HostProcess) -> List<Text> { process.stdout().lines().map(line => copy line) }
 
 test "new lines are said briefly, with the urgent one first" {
   with_logs(() => {
@@ -97,10 +92,6 @@ test "a truncation is announced" {
   })
 }
 
-fn replace_file(path: Path, text: Str) {
-  scenarios.main_host().run_function(() => io.save(path, text) catch e { panic("{e}") })
-}
-
 test "when a log is replaced by a longer copy, only the new line is read out" {
   with_logs(() => {
     earshot = start()
@@ -134,23 +125,10 @@ fn with_quick_speech(text: Str, options: Str, scene: fn(HostProcess)) {
   })
 }
 
-// Truncates build.log and writes it again, too quickly for it to be seen empty.
-fn rewrite_log(text: Str) {
-  scenarios.main_host().run_function(() => {
-    {
-      file = io.open_to_write("build.log")
-      file.resize(0)
-      file.add(text)
-    } catch e {
-      panic("{e}")
-    }
-  })
-}
-
 test "a log that's rewritten with the same error is heard of each time" {
   with_quick_speech("", "-u error", earshot => {
     for count in 1..=3 {
-      rewrite_log("error: no database\n")
+      rewrite("build.log", "error: no database\n")
       wait(1s)
       expect phrases(earshot).size == count
     }
@@ -164,7 +142,7 @@ test "a report that's rewritten with one early line changed is new" {
   passing = List.filled_by(600, index => "case {(index + 1).zero_pad(4)} PASS\n").join("")
   with_quick_speech("", "-u fail -x pass", earshot => {
     for report in [passing, passing.replace("0003 PASS", "0003 FAIL")] {
-      rewrite_log(report)
+      rewrite("build.log", report)
       wait(1s)
     }
 
@@ -177,7 +155,7 @@ test "a report that's rewritten with one early line changed is new" {
 test "a change at the start of a long log that was followed from its end is new" {
   rest = "{"pass ".repeat(200)}\n".repeat(2_000)
   with_quick_speech("a pass\n{rest}", "-u fail -x pass", earshot => {
-    rewrite_log("a fail\n{rest}")
+    rewrite("build.log", "a fail\n{rest}")
     wait(1s)
     expect phrases(earshot) == ["build: file truncated", "urgent, a fail"]
   })
@@ -185,7 +163,7 @@ test "a change at the start of a long log that was followed from its end is new"
 
 test "on the way out, a rewrite that has only just happened is counted" {
   with_quick_speech("error\n", "-u error", earshot => {
-    rewrite_log("error\n")
+    rewrite("build.log", "error\n")
     earshot.type_text("quit\n")
     expect earshot.wait_for_exit(2s) == 0 and phrases(earshot) == ["build: 1 urgent repeated"]
   })
@@ -300,14 +278,6 @@ test "each phrase gets its own three tries" {
       == ["build: one", "build: one", "build: one", "two", "build: two", "build: two"]
     expect not earshot.stderr().contains("not spoken")
   })
-}
-
-// Types a request, and returns what's printed in the next few seconds.
-fn type_request(process: HostProcess, text: Str) -> Text {
-  printed = process.stdout().size
-  process.type_text("{text}\n")
-  wait(5s)
-  process.stdout()[printed..]
 }
 
 test "she can ask for any original line, even once its file is gone" {
@@ -670,7 +640,7 @@ test "an excluded line holds a message together, but isn't said or counted" {
         + "KeyError: 'items'. 2 more lines"
 
     expect type_request(earshot, "message 3") == traceback_answer()
-    rewrite_log("")
+    rewrite("build.log", "")
     wait(5s)
     expect type_request(earshot, "message 3") == traceback_answer()
   })
@@ -804,7 +774,7 @@ test "a message doesn't span a truncation, a new file or a copy's repeated lines
   with_quick_speech("", "-m", earshot => {
     append("build.log", "one\n  two\n")
     wait(50ms)
-    if change == "rewrite" { rewrite_log(text) } else { replace_file("build.log", text) }
+    if change == "rewrite" { rewrite("build.log", text) } else { replace_file("build.log", text) }
     wait(5s)
     expect earshot.stdout() == "build: one. two\n{expected}\n"
   })
@@ -812,8 +782,7 @@ test "a message doesn't span a truncation, a new file or a copy's repeated lines
 
 test "a rotated file's late lines and the new file's are never one message" {
   with_quick_speech("", "-m", earshot => {
-    scenarios.main_host()
-      .run_function(() => io.rename("build.log", "rotated") catch e { panic("{e}") })
+    rename_file("build.log", "rotated")
     replace_file("build.log", "")
     wait(1s)
     append("rotated", "late\n  one\n")
@@ -880,14 +849,6 @@ fn with_empty_logs(options: Str, scene: fn(HostProcess)) {
   scenarios.run(main, autostart: false, files: [("build.log", ""), ("server.log", "")], () => {
     scene(start("{pace} {backlog} {options}"))
   })
-}
-
-// Returns what's printed in the few seconds after the change.
-fn printed_after(process: HostProcess, change: fn()) -> Text {
-  printed = process.stdout().size
-  change()
-  wait(5s)
-  process.stdout()[printed..]
 }
 
 fn requests(count: Size) -> Text {
@@ -1056,11 +1017,6 @@ test "several callers at once each mute or unmute their own log" {
   })
 }
 
-// Appends the text to build.log, and returns the phrases that follow.
-fn heard_after(process: HostProcess, text: Str) -> List<Text> {
-  printed_after(process, () => append("build.log", text)).lines().map(line => copy line)
-}
-
 test "a line that's older than an urgent one doesn't sound like a recovery" {
   with_quick_speech("", "-u down", earshot => {
     expect heard_after(earshot, "cache c2 is up\ncache c1 is up\ncache c1 is DOWN\n")
@@ -1136,22 +1092,11 @@ test "numbers that are joined to a timestamp are heard" {
   })
 }
 
-fn touch_log() {
-  scenarios.main_host().run_function(() => {
-    file_details.set_metadata(
-      io.open_to_write("build.log"),
-      modified: FileTime.of(Clock.now()),
-    ) catch e {
-      panic("{e}")
-    }
-  })
-}
-
 test "a large log's touch is only news, and a small one's lines are counted" {
   set_time_limit(120s)
   (count, phrase, number) = each((1_000_000, "file repeated", 1), (999, "999 repeated", 1_000))
   with_quick_speech("request 00000000001\n".repeat(count), "-u fatal", earshot => {
-    expect printed_after(earshot, touch_log) == "build: {phrase}\n"
+    expect printed_after(earshot, () => touch("build.log")) == "build: {phrase}\n"
     expect heard_after(earshot, "FATAL two\n") == ["urgent, FATAL two"]
     expect type_request(earshot, "line build {number}") == "build line {number}: FATAL two\n"
   })

@@ -1,8 +1,8 @@
 // Compares the real main with a plain model of messages, on generated logs.
-import io
 import server/scenarios { start_command, wait }
 import ./main
 import ./phrasing
+import ./scene { append }
 
 with scenarios
 
@@ -120,9 +120,7 @@ test "she hears each message as the model says, and can get all of it back" (bur
     for entries in bursts {
       lines = List.filled_by(entries.size, index => written(entries[index], line_count + index + 1))
       line_count += lines.size
-      text = lines.map(line => "{line.text}\n").join("")
-      scenarios.main_host()
-        .run_function(() => io.open_to_write("build").add(text) catch e { panic("{e}") })
+      append("build", lines.map(line => "{line.text}\n").join(""))
       wait(6s)
 
       messages = messages_of(lines)

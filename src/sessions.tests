@@ -2,6 +2,7 @@
 import io
 import server/scenarios { HostProcess, start_command, wait }
 import ./main
+import ./scene { append, change_files, rename_file, replace_file }
 
 with scenarios
 
@@ -36,21 +37,22 @@ fn Log.new_line(edit self, sort: Sort) -> Text {
   line
 }
 
-fn change_files(change: fn() fails io.Error) {
-  scenarios.main_host().run_function(() => change() catch e { panic("{e}") })
-  wait(300ms)  // What's gone before the next poll can't be read.
-}
+// What's gone before the next poll can't be read, so each change is given time to be seen.
+fn await_poll() { wait(300ms) }
 
 fn take_step(step: Step, edit logs: [Log], earshot: HostProcess) {
   match step {
     :write(source, sort, count) => {
       text = List.filled_by(count, _ => "{logs[Int(source)].new_line(sort)}\n").join("")
-      change_files(() => io.open_to_write("./{source.name}").add(text))
+      append("./{source.name}", text)
+      await_poll()
     }
     :truncate_after_half_line(source, sort) => {
       half = logs[Int(source)].new_line(sort)
-      change_files(() => io.open_to_write("./{source.name}").add(half))
+      append("./{source.name}", half)
+      await_poll()
       change_files(() => io.open_to_write("./{source.name}").resize(0))
+      await_poll()
       logs[Int(source)].in_file.clear()
     }
     :rewrite(source) => {
@@ -58,18 +60,22 @@ fn take_step(step: Step, edit logs: [Log], earshot: HostProcess) {
       log.written.extend(log.in_file)
       text = log.in_file.map(line => "{line}\n").join("")
       change_files(() => io.open_to_write("./{source.name}").write_at(0, text))
+      await_poll()
       wait(500ms)  // If it grew any sooner, it would pass for an append.
     }
     :rotate(source) => {
-      change_files(() => io.rename("./{source.name}", "rotated"))
-      change_files(() => io.save("./{source.name}", ""))
+      rename_file("./{source.name}", "rotated")
+      await_poll()
+      replace_file("./{source.name}", "")
+      await_poll()
       logs[Int(source)].in_file.clear()
     }
     :replace_by_copy(source, sort) => {
       edit log = logs[Int(source)]
       log.written.extend(log.in_file)
       _ = log.new_line(sort)
-      change_files(() => io.save("./{source.name}", "{log.in_file.join("\n")}\n"))
+      replace_file("./{source.name}", "{log.in_file.join("\n")}\n")
+      await_poll()
     }
     :hush => earshot.type_text("hush\n")
     :mute(source) => earshot.type_text("mute {source.name}\n")
