@@ -1,29 +1,17 @@
 // These tests run the real main on a simulated machine.
-import exec { Script }
 import net
 import streams
 import tasks
 import server/scenarios { HostProcess, run_command, start_command, wait }
 import ./scene {
-  append, heard_after, phrases, printed_after, rename_file, replace_file, rewrite, touch,
-  type_request,
+  attempts, build_log, quick, set_speech, two_logs, with_earshot, with_files, append, heard_after,
+  phrases, printed_after, rename_file, replace_file, rewrite, touch, type_request,
 }
 
 with scenarios
 
-fn with_logs(scene: fn()) {
-  scenarios.run(main, autostart: false, files: [("build.log", "old\n"), ("server.log", "")], scene)
-}
-
-fn start(options: Str = "") -> HostProcess {
-  process = start_command("follow build.log server.log {options}")
-  wait(5s)
-  process
-}
-
 test "new lines are said briefly, with the urgent one first" {
-  with_logs(() => {
-    earshot = start("-u error -x debug")
+  with_earshot("-u error -x debug", earshot => {
     append("build.log", "cc -c /src/app/a.c\ncc -c /src/app/b.c\ndebug: cache hit\n")
     append("server.log", "07:04:01 ERROR no database\n")
     wait(20s)
@@ -32,8 +20,7 @@ test "new lines are said briefly, with the urgent one first" {
 }
 
 test "colors don't hide an urgent line from its pattern" {
-  with_logs(() => {
-    earshot = start("-u ^error:")
+  with_earshot("-u ^error:", earshot => {
     append("build.log", "fine\n\u{1b}[31merror\u{1b}[0m: no\n")
     wait(10s)
     expect phrases(earshot) == ["build: urgent, error: no", "earlier, fine"]
@@ -41,8 +28,7 @@ test "colors don't hide an urgent line from its pattern" {
 }
 
 test "a pattern may have a tab, as the log's line does" {
-  with_logs(() => {
-    earshot = start("-u 'FAIL\tpkg'")
+  with_earshot("-u 'FAIL\tpkg'", earshot => {
     append("build.log", "fine\nFAIL\tpkg/a\n")
     wait(10s)
     expect phrases(earshot) == ["build: urgent, FAIL pkg/a", "earlier, fine"]
@@ -50,8 +36,7 @@ test "a pattern may have a tab, as the log's line does" {
 }
 
 test "phrases come no faster than they can be spoken" {
-  with_logs(() => {
-    earshot = start("--rate 60 --backlog 1m")
+  with_earshot("--rate 60 --backlog 1m", earshot => {
     append("build.log", "the first takes about six seconds\nsecond\n")
     wait(5s)
     expect phrases(earshot).size == 1
@@ -61,8 +46,7 @@ test "phrases come no faster than they can be spoken" {
 }
 
 test "after a long silence, a line is said in full with its log's name" {
-  with_logs(() => {
-    earshot = start()
+  with_earshot(earshot => {
     append("build.log", "job a done\n")
     (silence, expected) =
       each((28s, "now b"), (33s, "build: job b done"), (1m, "build: job b done"))
@@ -74,7 +58,7 @@ test "after a long silence, a line is said in full with its log's name" {
 }
 
 test "mistakes in the command line are refused" {
-  with_logs(() => {
+  with_files(two_logs(), () => {
     expect run_command("follow").exit_code == 2
     expect run_command("follow build.log --say=").stderr.contains("can't be blank")
     expect run_command("follow build.log --rate 0").exit_code == 2
@@ -84,8 +68,7 @@ test "mistakes in the command line are refused" {
 }
 
 test "a truncation is announced" {
-  with_logs(() => {
-    earshot = start()
+  with_earshot(earshot => {
     scenarios.main_host().edit_disk(disk => { disk.files["build.log"] = copy "again\n".bytes })
     wait(10s)
     expect phrases(earshot) == ["build: file truncated", "again"]
@@ -93,8 +76,7 @@ test "a truncation is announced" {
 }
 
 test "when a log is replaced by a longer copy, only the new line is read out" {
-  with_logs(() => {
-    earshot = start()
+  with_earshot(earshot => {
     append("server.log", "one\ntwo\n")
     wait(5s)
     replace_file("server.log", "one\ntwo\nthree\n")
@@ -105,8 +87,7 @@ test "when a log is replaced by a longer copy, only the new line is read out" {
 }
 
 test "a build that's run again and fails in just the same way isn't passed over" {
-  with_logs(() => {
-    earshot = start("-u error")
+  with_earshot("-u error", earshot => {
     append("server.log", "error\n")
     wait(5s)
     replace_file("server.log", "error\n")
@@ -116,17 +97,8 @@ test "a build that's run again and fails in just the same way isn't passed over"
   })
 }
 
-// Follows build.log alone, with speech so quick that nothing is skipped.
-fn with_quick_speech(text: Str, options: Str, scene: fn(HostProcess)) {
-  scenarios.run(main, autostart: false, files: [("build.log", text)], () => {
-    earshot = start_command("follow build.log --rate 100000 --backlog 1h {options}")
-    wait(1s)
-    scene(earshot)
-  })
-}
-
 test "a log that's rewritten with the same error is heard of each time" {
-  with_quick_speech("", "-u error", earshot => {
+  with_earshot("{quick} -u error", build_log(), earshot => {
     for count in 1..=3 {
       rewrite("build.log", "error: no database\n")
       wait(1s)
@@ -140,7 +112,7 @@ test "a log that's rewritten with the same error is heard of each time" {
 
 test "a report that's rewritten with one early line changed is new" {
   passing = List.filled_by(600, index => "case {(index + 1).zero_pad(4)} PASS\n").join("")
-  with_quick_speech("", "-u fail -x pass", earshot => {
+  with_earshot("{quick} -u fail -x pass", build_log(), earshot => {
     for report in [passing, passing.replace("0003 PASS", "0003 FAIL")] {
       rewrite("build.log", report)
       wait(1s)
@@ -154,7 +126,7 @@ test "a report that's rewritten with one early line changed is new" {
 
 test "a change at the start of a long log that was followed from its end is new" {
   rest = "{"pass ".repeat(200)}\n".repeat(2_000)
-  with_quick_speech("a pass\n{rest}", "-u fail -x pass", earshot => {
+  with_earshot("{quick} -u fail -x pass", build_log("a pass\n{rest}"), earshot => {
     rewrite("build.log", "a fail\n{rest}")
     wait(1s)
     expect phrases(earshot) == ["build: file truncated", "urgent, a fail"]
@@ -162,7 +134,7 @@ test "a change at the start of a long log that was followed from its end is new"
 }
 
 test "on the way out, a rewrite that has only just happened is counted" {
-  with_quick_speech("error\n", "-u error", earshot => {
+  with_earshot("{quick} -u error", build_log("error\n"), earshot => {
     rewrite("build.log", "error\n")
     earshot.type_text("quit\n")
     expect earshot.wait_for_exit(2s) == 0 and phrases(earshot) == ["build: 1 urgent repeated"]
@@ -171,7 +143,7 @@ test "on the way out, a rewrite that has only just happened is counted" {
 
 test "a bar that erases itself is heard as its progress" {
   text = "downloading 10%\r      \rdownloading 20%\r\u{1b}[K\rdownloading 30%\r      \rdone\n"
-  with_quick_speech(text, "--from-start", earshot => {
+  with_earshot("{quick} --from-start", build_log(text), earshot => {
     wait(5s)
     expect phrases(earshot) == ["build: 2 outdated. downloading 30%", "done"]
     expect type_request(earshot, "line build 4") == "build line 4: done\n"
@@ -179,7 +151,7 @@ test "a bar that erases itself is heard as its progress" {
 }
 
 test "a blank line that ends in a carriage return and a line feed is heard" {
-  with_quick_speech("alpha\r\n  \r\n\r\nbeta\r\n", "--from-start", earshot => {
+  with_earshot("{quick} --from-start", build_log("alpha\r\n  \r\n\r\nbeta\r\n"), earshot => {
     wait(5s)
     expect phrases(earshot) == ["build: alpha", "blank", "blank", "beta"]
   })
@@ -187,28 +159,14 @@ test "a blank line that ends in a carriage return and a line feed is heard" {
 
 test "she hears which of a line's numbers changed" {
   text = "5 passed, 0 failed\n5 passed, 3 failed\n6 passed, 3 failed\n"
-  with_quick_speech(text, "--from-start", earshot => {
+  with_earshot("{quick} --from-start", build_log(text), earshot => {
     wait(5s)
     expect phrases(earshot) == ["build: 5 passed, 0 failed", "now 3 failed", "now 6 passed,"]
   })
 }
 
-// Has each phrase take this long to speak.
-fn set_speech(time: Duration, code: Int = 0) {
-  Exec.scripts.clear()
-  Exec.register("sh", Script { steps: [:read_to_end, :sleep(time)], code })
-}
-
-// Every phrase that the speech command was given after the greeting, whether or not it finished.
-fn attempts() -> List<Text> {
-  expect Exec.stdin_of(0) == "following build, server\n"
-  List.filled_by(Exec.calls.size - 1, index => copy Exec.stdin_of(index + 1).trim())
-}
-
 test "each phrase is the speech command's input, and waits for the one before" {
-  with_logs(() => {
-    set_speech(3s)
-    _ = start("--say espeak")
+  with_earshot(speech: 3s, _ => {
     append("build.log", "$(reboot)\n!-!set rate 1\n")
     wait(2s)
     expect attempts() == ["build: $(reboot)"]
@@ -219,9 +177,7 @@ test "each phrase is the speech command's input, and waits for the one before" {
 }
 
 test "a speech command that returns at once is still fed at speaking pace" {
-  with_logs(() => {
-    set_speech(0s)
-    _ = start("--say spd-say --rate 60 --backlog 1m")
+  with_earshot("--rate 60 --backlog 1m", speech: 0s, _ => {
     append("build.log", "the first takes about six seconds\nsecond\n")
     wait(5s)
     expect attempts().size == 1
@@ -231,9 +187,7 @@ test "a speech command that returns at once is still fed at speaking pace" {
 }
 
 test "an urgent line cuts an ordinary phrase short" {
-  with_logs(() => {
-    set_speech(4s)
-    _ = start("--say espeak -u error")
+  with_earshot("-u error", speech: 4s, _ => {
     append("build.log", "linking\n")
     wait(1s)
     append("server.log", "error\n")
@@ -245,9 +199,7 @@ test "an urgent line cuts an ordinary phrase short" {
 }
 
 test "a phrase that fails three times is printed, and counted once speech works" {
-  with_logs(() => {
-    set_speech(1s)
-    earshot = start("--say espeak -u error")
+  with_earshot("-u error", speech: 1s, earshot => {
     if each(true, false) { set_speech(0s, code: 1) } else { set_speech(1h) }
     append("build.log", "error\n")
     wait(2m)
@@ -263,9 +215,7 @@ test "a phrase that fails three times is printed, and counted once speech works"
 }
 
 test "each phrase gets its own three tries" {
-  with_logs(() => {
-    set_speech(1s)
-    earshot = start("--say espeak")
+  with_earshot(speech: 1s, earshot => {
     for line in ["one", "two"] {
       set_speech(0s, code: 1)
       append("build.log", "{line}\n")
@@ -281,8 +231,7 @@ test "each phrase gets its own three tries" {
 }
 
 test "she can ask for any original line, even once its file is gone" {
-  with_logs(() => {
-    earshot = start("-x debug")
+  with_earshot("-x debug", earshot => {
     append("build.log", "debug: hidden\n07:04:01 cc /src/app/a.c\n")
     wait(5s)
     scenarios.remove_file("build.log")
@@ -297,9 +246,7 @@ test "she can ask for any original line, even once its file is gone" {
 }
 
 test "an answer is spoken as well as printed, and the log is then named again" {
-  with_logs(() => {
-    set_speech(2s)
-    earshot = start("--say espeak")
+  with_earshot(speech: 2s, earshot => {
     append("build.log", "cc /src/a.c\n")
     wait(5s)
     expect type_request(earshot, "last") == "build line 1: cc /src/a.c\n"
@@ -310,8 +257,7 @@ test "an answer is spoken as well as printed, and the log is then named again" {
 }
 
 test "hush skips what's waiting, and she can still step through the urgent lines" {
-  with_logs(() => {
-    earshot = start("-u error")
+  with_earshot("-u error", earshot => {
     append("build.log", "error a\none\nerror b\ntwo\nerror c\n")
     wait(100ms)
     expect type_request(earshot, "hush") == "2 urgent skipped\n2 skipped\n"
@@ -321,9 +267,8 @@ test "hush skips what's waiting, and she can still step through the urgent lines
 }
 
 test "a line's escape sequences never reach her terminal or her speech" {
-  with_logs(() => {
-    is_typed = each(true, false)
-    earshot = start(if is_typed { "" } else { "--socket sock" })
+  is_typed = each(true, false)
+  with_earshot(if is_typed { "" } else { "--socket sock" }, earshot => {
     append("build.log", "\u{1b}[2Jone\n")
     wait(5s)
     if is_typed {
@@ -340,8 +285,7 @@ test "a line's escape sequences never reach her terminal or her speech" {
 }
 
 test "an urgent line doesn't wait out the estimate of a long answer" {
-  with_logs(() => {
-    earshot = start("-u error --socket sock")
+  with_earshot("-u error --socket sock", earshot => {
     expect run_command("ask --socket sock help").exit_code == 0
     append("build.log", "error\n")
     wait(1s)
@@ -350,18 +294,14 @@ test "an urgent line doesn't wait out the estimate of a long answer" {
 }
 
 test "a log's name may be left out of a request if there's only one" {
-  with_logs(() => {
-    earshot = start_command("follow build.log --from-start")
-    wait(5s)
+  with_earshot("--from-start", build_log("old\n"), earshot => {
     expect type_request(earshot, "line 1") == "build line 1: old\n"
   })
 }
 
 test "a log is asked for by its name as it sounds, whatever its file's name has in it" {
   file = each("Build.log", "build\n.log", "\u{1b}[2Jbuild.log")
-  scenarios.run(main, autostart: false, files: [(file, "one\n")], () => {
-    earshot = start_command("follow '{file}' --from-start --socket sock")
-    wait(5s)
+  with_earshot("--from-start --socket sock", [(file, "one\n")], earshot => {
     expect earshot.stdout().lower_ascii() == "build: one\n"
     expect run_command("ask --socket sock line build 1").stdout.lower_ascii()
       == "build line 1: one\n"
@@ -369,8 +309,7 @@ test "a log is asked for by its name as it sounds, whatever its file's name has 
 }
 
 test "the logs are still followed after the input ends" {
-  with_logs(() => {
-    earshot = start()
+  with_earshot(earshot => {
     earshot.close_input()
     wait(1s)
     append("build.log", "done\n")
@@ -380,8 +319,7 @@ test "the logs are still followed after the input ends" {
 }
 
 test "a full disk doesn't stop the speech, or lose an original" {
-  with_logs(() => {
-    earshot = start("-x noise")
+  with_earshot("-x noise", earshot => {
     scenarios.main_host().edit_disk(disk => {
       disk.files["server.log"] = concat(["noise\n".repeat(20_000), "done\n"])
       disk.free_bytes = 0
@@ -395,7 +333,7 @@ test "a full disk doesn't stop the speech, or lose an original" {
 }
 
 test "a speech command that has never worked ends the program" {
-  with_logs(() => {
+  with_files(two_logs(), () => {
     set_speech(0s, code: 127)
     result = run_command("follow build.log --from-start -u old --say nonesuch")
     expect result.exit_code == 1
@@ -407,9 +345,7 @@ test "a speech command that has never worked ends the program" {
 }
 
 test "on the way out, she's told what she didn't hear" {
-  with_logs(() => {
-    set_speech(2s)
-    earshot = start("--say espeak -u error")
+  with_earshot("-u error", speech: 2s, earshot => {
     append("build.log", "error a\nerror b\nfine\n")
     wait(1s)
     append("server.log", "no line feed yet")
@@ -427,8 +363,7 @@ test "on the way out, she's told what she didn't hear" {
 }
 
 test "on the way out, a replaced file's line with no ending is counted" {
-  with_logs(() => {
-    earshot = start("-u error")
+  with_earshot("-u error", earshot => {
     append("build.log", "error with no line feed")
     wait(100ms)
     replace_file("build.log", "")
@@ -441,9 +376,7 @@ test "on the way out, a replaced file's line with no ending is counted" {
 }
 
 test "if speech fails or hangs on the way out, the counts are printed" {
-  with_logs(() => {
-    set_speech(2s)
-    earshot = start("--say espeak -u error")
+  with_earshot("-u error", speech: 2s, earshot => {
     append("build.log", "error a\nerror b\n")
     wait(1s)
     if each(true, false) { set_speech(0s, code: 1) } else { set_speech(1h) }
@@ -454,8 +387,7 @@ test "if speech fails or hangs on the way out, the counts are printed" {
 }
 
 test "several callers at once each get their own line, exactly as it was written" {
-  with_logs(() => {
-    earshot = start("--socket sock")
+  with_earshot("--socket sock", earshot => {
     append("build.log", "one\n\u{1b}[1mtwo\nthree\n")
     wait(1s)
     callers = [1, 2, 3].map(number => start_command("ask --socket sock line build {number}"))
@@ -474,8 +406,7 @@ test "several callers at once each get their own line, exactly as it was written
 const stranger = sockets.Credentials { process: 7, user: 1000, group: 0 }
 
 test "another user's request is neither answered nor carried out" {
-  with_logs(() => {
-    earshot = start("--socket sock")
+  with_earshot("--socket sock", earshot => {
     append("build.log", "private\n")
     wait(5s)
     Sockets.peer_credentials.answer_next(each(:known(stranger), :unknown))
@@ -487,8 +418,7 @@ test "another user's request is neither answered nor carried out" {
 }
 
 test "she doesn't send a request to another user's socket" {
-  with_logs(() => {
-    earshot = start("--socket sock")
+  with_earshot("--socket sock", earshot => {
     Sockets.peer_credentials.answer_next(:known(stranger))
     result = run_command("ask --socket sock quit")
     expect result.exit_code == 1 and result.stderr.contains("another user's")
@@ -515,8 +445,7 @@ fn call_socket(pieces: [Str]) -> Text {
 }
 
 test "a line is noticed without waiting for the next poll" {
-  with_logs(() => {
-    earshot = start()
+  with_earshot(earshot => {
     wait(each(30ms, 130ms))
     append("build.log", "done\n")
     wait(20ms)
@@ -525,8 +454,7 @@ test "a line is noticed without waiting for the next poll" {
 }
 
 test "each of several quick requests is answered, and the log is then named again" {
-  with_logs(() => {
-    earshot = start()
+  with_earshot(earshot => {
     append("build.log", "one\ntwo\n")
     wait(5s)
     expect type_request(earshot, "last\nprevious") == "build line 2: two\nbuild line 1: one\n"
@@ -537,9 +465,7 @@ test "each of several quick requests is answered, and the log is then named agai
 }
 
 test "after an answer, only an urgent line is said straight away" {
-  with_logs(() => {
-    set_speech(1s)
-    earshot = start("--say espeak -u error")
+  with_earshot("-u error", speech: 1s, earshot => {
     earshot.type_text("status\n")
     wait(500ms)
     append("build.log", "fine\n")
@@ -554,8 +480,7 @@ test "after an answer, only an urgent line is said straight away" {
 }
 
 // Floods a log, and returns how long it takes for its last line to be said.
-fn time_to_catch_up(options: Str, word: Str) -> Duration {
-  earshot = start("-u error {options}")
+fn time_to_catch_up(earshot: HostProcess, word: Str) -> Duration {
   append("build.log", List.filled_by(200, index => "{word}-{index + 100}\n").join(""))
   started = Clock.monotonic()
   expect scenarios.becomes_true(5m, () => earshot.stdout().contains("{word}-299"))
@@ -574,12 +499,13 @@ test "after a flood, speech is as far behind as she chose for that kind of line"
   (word, chosen) = each(("step", backlog), ("error", urgent_backlog))
 
   // The last line is timed to its start, and a whole line may just fail to fit.
-  with_logs(() => expect chosen - 4s < time_to_catch_up(options, word) <= chosen)
+  with_earshot("-u error {options}", earshot => {
+    expect chosen - 4s < time_to_catch_up(earshot, word) <= chosen
+  })
 }
 
 test "a line that matches her progress pattern supersedes the last one that did" {
-  with_logs(() => {
-    earshot = start("-p ^compiling -p ^fetching")
+  with_earshot("-p ^compiling -p ^fetching", earshot => {
     append("build.log", "Compiling serde\nFetching one\nready\nCompiling tokio\nFetching two\n")
     wait(20s)
     expect phrases(earshot) == ["build: 2 outdated. ready", "Compiling tokio", "Fetching two"]
@@ -587,8 +513,7 @@ test "a line that matches her progress pattern supersedes the last one that did"
 }
 
 test "each of a repeated option's patterns counts" {
-  with_logs(() => {
-    earshot = start("-u error -u fatal -x debug -x trace")
+  with_earshot("-u error -u fatal -x debug -x trace", earshot => {
     append("build.log", "debug\nready\ntrace\nerror\nfatal\n")
     wait(20s)
     expect phrases(earshot) == ["build: urgent, error", "urgent, fatal", "earlier, ready"]
@@ -608,7 +533,7 @@ fn traceback_answer() -> Text { "build lines 2 to 7:\n{traceback_lines.join("\n"
 
 fn with_traceback(options: Str, scene: fn(HostProcess)) {
   text = "GET /health 200\n{traceback_lines.join("\n")}\nready\n"
-  with_quick_speech(text, "--from-start -u error {options}", earshot => {
+  with_earshot("{quick} --from-start -u error {options}", build_log(text), earshot => {
     wait(5s)
     scene(earshot)
   })
@@ -664,7 +589,7 @@ test "a line that matches her pattern continues a message" {
 
     """
   option = each("-c", "-c other --continues")
-  with_quick_speech(text, "--from-start {option} ': note: ' -u error", earshot => {
+  with_earshot("{quick} --from-start {option} ': note: ' -u error", build_log(text), earshot => {
     wait(5s)
     expect phrases(earshot) == [
       "build: urgent, lexer.c:42:9: error: 'cnt' undeclared. 42 | cnt++;. 2 more lines",
@@ -677,7 +602,7 @@ test "a line that matches her pattern continues a message" {
 test "a message's first three urgent lines are said, and any others are counted as urgent" {
   failures = ["a", "b", "c", "d", "e"].map(name => "\tcase {name} FAIL\n").join("")
   text = "suite login\n\tsetup ok\n{failures}\tteardown ok\n"
-  with_quick_speech(text, "--from-start -m -u fail", earshot => {
+  with_earshot("{quick} --from-start -m -u fail", build_log(text), earshot => {
     expect phrases(earshot) == [
       "build: urgent, suite login. setup ok. case a FAIL. case b FAIL. case c FAIL. "
         + "3 more lines, 2 urgent",
@@ -691,8 +616,7 @@ test "a message's first three urgent lines are said, and any others are counted 
 
 test "a message is skipped as a whole" {
   text = "alpha\n one\n two\nbeta\n three\n four\ngamma\n"
-  scenarios.run(main, autostart: false, files: [("build.log", text)], () => {
-    earshot = start_command("follow build.log --rate 100000 --from-start -m --backlog 0s")
+  with_earshot("--rate 100000 --from-start -m --backlog 0s", build_log(text), earshot => {
     wait(5s)
     expect phrases(earshot) == ["build: 3 skipped. beta. three. 1 more line", "gamma"]
     expect type_request(earshot, "skipped") == "build line 1: alpha\n"
@@ -702,7 +626,7 @@ test "a message is skipped as a whole" {
 
 test "progress and blank lines are messages by themselves" {
   text = "copying 10%\ncopying 20%\n  from cache\n\n  after the gap\n  at 50% full\n"
-  with_quick_speech(text, "--from-start -m", earshot => {
+  with_earshot("{quick} --from-start -m", build_log(text), earshot => {
     wait(5s)
     expect phrases(earshot)
       == ["build: 1 outdated. copying 20%", "from cache", "blank", "after the gap. at 50% full"]
@@ -710,7 +634,7 @@ test "progress and blank lines are messages by themselves" {
 }
 
 test "a message is complete once its log has been quiet for a quarter of a second" {
-  with_quick_speech("", "-m -u error", earshot => {
+  with_earshot("{quick} -m -u error", build_log(), earshot => {
     wait(each(30ms, 130ms))
     append("build.log", "error: no database\n")
     wait(240ms)
@@ -725,7 +649,7 @@ test "a message is complete once its log has been quiet for a quarter of a secon
 }
 
 test "a log isn't quiet while a line is being written" {
-  with_quick_speech("", "-m", earshot => {
+  with_earshot("{quick} -m", build_log(), earshot => {
     for piece in ["one\n", "  t", "wo", "\n"] {
       append("build.log", piece)
       wait(200ms)
@@ -737,7 +661,7 @@ test "a log isn't quiet while a line is being written" {
 }
 
 test "a message that never ends is heard a second at a time" {
-  with_quick_speech("", "-m -u error", earshot => {
+  with_earshot("{quick} -m -u error", build_log(), earshot => {
     started = Clock.monotonic()
     append("build.log", "error: flood\n")
     for _ in 0..100 {
@@ -756,7 +680,7 @@ test "a message that never ends is heard a second at a time" {
 }
 
 test "on the way out, an incomplete message is counted" {
-  with_quick_speech("", "-m -u error", earshot => {
+  with_earshot("{quick} -m -u error", build_log(), earshot => {
     append("build.log", "error: late\n  one\n  two\n")
     wait(each(0ms, 100ms))
     earshot.type_text("quit\n")
@@ -771,7 +695,7 @@ test "a message doesn't span a truncation, a new file or a copy's repeated lines
     ("replace", "one\n  two\n  new\n", "build: file replaced\n2 repeated. new"),
   )
 
-  with_quick_speech("", "-m", earshot => {
+  with_earshot("{quick} -m", build_log(), earshot => {
     append("build.log", "one\n  two\n")
     wait(50ms)
     if change == "rewrite" { rewrite("build.log", text) } else { replace_file("build.log", text) }
@@ -781,7 +705,7 @@ test "a message doesn't span a truncation, a new file or a copy's repeated lines
 }
 
 test "a rotated file's late lines and the new file's are never one message" {
-  with_quick_speech("", "-m", earshot => {
+  with_earshot("{quick} -m", build_log(), earshot => {
     rename_file("build.log", "rotated")
     replace_file("build.log", "")
     wait(1s)
@@ -793,8 +717,7 @@ test "a rotated file's late lines and the new file's are never one message" {
 }
 
 test "two logs that write at once each have their own message" {
-  with_logs(() => {
-    earshot = start("-m -u error")
+  with_earshot("-m -u error", earshot => {
     for (build, server) in [
       ("linking\n", "error\n"),
       ("  one\n", "  two\n"),
@@ -812,9 +735,7 @@ test "two logs that write at once each have their own message" {
 }
 
 test "a message is given exactly over the socket, made plain for a terminal, and spoken whole" {
-  with_logs(() => {
-    set_speech(1s)
-    _ = start("-m -x debug --say espeak --socket sock")
+  with_earshot("-m -x debug --socket sock", speech: 1s, _ => {
     text = "debug \u{1b}]broken\n\tat /src/a.c\u{7}\n \u{1b}[1mend\n"
     append("build.log", text)
     wait(5s)
@@ -832,22 +753,11 @@ test "a message is given exactly over the socket, made plain for a terminal, and
 }
 
 test "a caller that asks to quit doesn't wait for the last counts to be spoken" {
-  with_logs(() => {
-    set_speech(4s)
-    earshot = start("--say espeak --socket sock")
+  with_earshot("--socket sock", speech: 4s, earshot => {
     append("build.log", "one\ntwo\n")
     wait(1s)
     expect start_command("ask --socket sock quit").wait_for_exit(1s) == 0
     expect earshot.exit_code() is none
-  })
-}
-
-// Follows two empty logs. Unless the options set the pace, it's so quick that nothing is skipped.
-fn with_empty_logs(options: Str, scene: fn(HostProcess)) {
-  pace = if options.contains("--rate") { "" } else { "--rate 100000" }
-  backlog = if options.contains("--backlog") { "" } else { "--backlog 1h" }
-  scenarios.run(main, autostart: false, files: [("build.log", ""), ("server.log", "")], () => {
-    scene(start("{pace} {backlog} {options}"))
   })
 }
 
@@ -856,7 +766,7 @@ fn requests(count: Size) -> Text {
 }
 
 test "a muted log is still read and numbered, and she hears how much she missed" {
-  with_empty_logs("", earshot => {
+  with_earshot(quick, earshot => {
     expect type_request(earshot, "mute server") == "server muted\n"
     append("server.log", "GET /a 200\nGET /b 200\nGET /c 200\n")
     append("build.log", "linking\n")
@@ -873,7 +783,7 @@ test "a muted log is still read and numbered, and she hears how much she missed"
 }
 
 test "muting and unmuting are answered, with or without a log's name" {
-  with_empty_logs("", earshot => {
+  with_earshot(quick, earshot => {
     expect type_request(earshot, "mute") == "0 lines said so far\n"
     expect printed_after(earshot, () => append("server.log", "ready\n")) == "server: ready\n"
     for (text, answer) in [
@@ -894,7 +804,7 @@ test "muting and unmuting are answered, with or without a log's name" {
 }
 
 test "missed progress is skipped, and hush leaves the count for later" {
-  with_empty_logs("-x debug", earshot => {
+  with_earshot("{quick} -x debug", earshot => {
     _ = type_request(earshot, "mute server")
     lines = "debug on\ncopying 10%\ncopying 20%\ndone\n"
     expect printed_after(earshot, () => append("server.log", lines)) == ""
@@ -907,7 +817,7 @@ test "missed progress is skipped, and hush leaves the count for later" {
 }
 
 test "a muted log's truncation is announced, and its messages can still be had" {
-  with_empty_logs("-m", earshot => {
+  with_earshot("{quick} -m", earshot => {
     _ = type_request(earshot, "mute server")
     append("server.log", "alpha\n one\n two\nbeta\n")
     wait(1s)
@@ -922,7 +832,7 @@ test "a muted log's truncation is announced, and its messages can still be had" 
 }
 
 test "a muted log's flood takes none of another log's backlog" {
-  with_empty_logs("--rate 300 --backlog 10s", earshot => {
+  with_earshot("--rate 300 --backlog 10s", earshot => {
     _ = type_request(earshot, "mute server")
     append("build.log", "one\ntwo\nthree\n")
     append("server.log", requests(100_000))
@@ -933,7 +843,7 @@ test "a muted log's flood takes none of another log's backlog" {
 }
 
 test "muting skips the lines that were waiting" {
-  with_empty_logs("--rate 300", earshot => {
+  with_earshot("--rate 300 --backlog 1h", earshot => {
     append("server.log", requests(50))
     wait(100ms)
     expect phrases(earshot) == ["server: GET /1 200"]
@@ -945,9 +855,7 @@ test "muting skips the lines that were waiting" {
 }
 
 test "on the way out, a muted log's count is said, or else printed" {
-  with_logs(() => {
-    set_speech(1s)
-    earshot = start("--say espeak")
+  with_earshot(speech: 1s, earshot => {
     _ = type_request(earshot, "mute server")
     append("server.log", "one\ntwo\nno line feed yet")
     wait(1s)
@@ -960,7 +868,7 @@ test "on the way out, a muted log's count is said, or else printed" {
 }
 
 test "a muted log's urgent lines are still said" {
-  with_empty_logs("-u error", earshot => {
+  with_earshot("{quick} -u error", earshot => {
     _ = type_request(earshot, "mute server")
     expect printed_after(earshot, () => append("server.log", "one\nerror\ntwo\n"))
       == "server: urgent, error\n"
@@ -969,9 +877,7 @@ test "a muted log's urgent lines are still said" {
 }
 
 test "a phrase that's cut short by muting its log isn't said again" {
-  with_logs(() => {
-    set_speech(2s)
-    _ = start("--say espeak --socket sock")
+  with_earshot("--socket sock", speech: 2s, _ => {
     append("server.log", "one\ntwo\n")
     append("build.log", "linking\n")
     wait(3s)
@@ -985,7 +891,7 @@ test "a phrase that's cut short by muting its log isn't said again" {
 }
 
 test "a message that's incomplete when she unmutes is heard" {
-  with_empty_logs("-m", earshot => {
+  with_earshot("{quick} -m", earshot => {
     _ = type_request(earshot, "mute server")
     append("server.log", "alpha\nbeta\n one\n")
     wait(100ms)
@@ -994,7 +900,7 @@ test "a message that's incomplete when she unmutes is heard" {
 }
 
 test "muting and unmuting don't move the line that she steps from" {
-  with_empty_logs("", earshot => {
+  with_earshot(quick, earshot => {
     append("build.log", "one\ntwo\n")
     append("server.log", "ready\n")
     wait(5s)
@@ -1005,7 +911,7 @@ test "muting and unmuting don't move the line that she steps from" {
 }
 
 test "several callers at once each mute or unmute their own log" {
-  with_empty_logs("--socket sock", _ => {
+  with_earshot("{quick} --socket sock", _ => {
     _ = run_command("ask --socket sock mute server")
     callers = ["mute build", "unmute server", "mute build"].map(
       text => start_command("ask --socket sock {text}")
@@ -1018,7 +924,7 @@ test "several callers at once each mute or unmute their own log" {
 }
 
 test "a line that's older than an urgent one doesn't sound like a recovery" {
-  with_quick_speech("", "-u down", earshot => {
+  with_earshot("{quick} -u down", build_log(), earshot => {
     expect heard_after(earshot, "cache c2 is up\ncache c1 is up\ncache c1 is DOWN\n")
       == ["build: urgent, cache c1 is DOWN", "earlier, cache c2 is up", "earlier, now c1"]
     expect heard_after(earshot, "cache c1 is up\n") == ["cache c1 is up"]
@@ -1028,9 +934,7 @@ test "a line that's older than an urgent one doesn't sound like a recovery" {
 }
 
 test "a line that's cut short is earlier if the urgent one is from its own log" {
-  with_logs(() => {
-    set_speech(1500ms)
-    _ = start("--say espeak -u failed --rate 200 --backlog 1h")
+  with_earshot("-u failed --rate 200 --backlog 1h", speech: 1500ms, _ => {
     for (log, line, urgent) in [
       ("build", "nightly build of main passed", "nightly build of main FAILED"),
       ("server", "ready", "upload failed"),
@@ -1053,7 +957,7 @@ test "a line that's cut short is earlier if the urgent one is from its own log" 
 }
 
 test "a short escape sequence leaves nothing in a line" {
-  with_quick_speech("", "-u ^error", earshot => {
+  with_earshot("{quick} -u ^error", build_log(), earshot => {
     expect heard_after(earshot, "\u{1b}75 tests failed\n") == ["build: 5 tests failed"]
     expect heard_after(earshot, "\u{1b}8error 1 in parser\n") == ["urgent, error 1 in parser"]
     expect heard_after(earshot, "\u{1b}cerror: watch stopped\n") == ["urgent, error: watch stopped"]
@@ -1065,7 +969,7 @@ test "a short escape sequence leaves nothing in a line" {
 }
 
 test "text isn't run together across a cursor movement" {
-  with_quick_speech("", "-u ^error", earshot => {
+  with_earshot("{quick} -u ^error", build_log(), earshot => {
     expect heard_after(earshot, "passed 5\u{1b}[20G3 failed\n") == ["build: passed 5 3 failed"]
     redraw = "\u{1b}[2K\u{1b}[1G"
     expect heard_after(earshot, "{redraw}fetched 1{redraw}fetched 2{redraw}error no network\n")
@@ -1078,7 +982,7 @@ test "text isn't run together across a cursor movement" {
 }
 
 test "numbers that are joined to a timestamp are heard" {
-  with_quick_speech("", "", earshot => {
+  with_earshot(quick, build_log(), earshot => {
     for (line, phrase) in [
       (`2027-01-09T07:04:01Z,200,0,"GET /orders"`, `build: 200,0, "GET /orders"`),
       (`2027-01-09T07:04:02Z,500,17,"GET /orders"`, "now 500,17,"),
@@ -1095,7 +999,7 @@ test "numbers that are joined to a timestamp are heard" {
 test "a large log's touch is only news, and a small one's lines are counted" {
   set_time_limit(120s)
   (count, phrase, number) = each((1_000_000, "file repeated", 1), (999, "999 repeated", 1_000))
-  with_quick_speech("request 00000000001\n".repeat(count), "-u fatal", earshot => {
+  with_earshot("{quick} -u fatal", build_log("request 00000000001\n".repeat(count)), earshot => {
     expect printed_after(earshot, () => touch("build.log")) == "build: {phrase}\n"
     expect heard_after(earshot, "FATAL two\n") == ["urgent, FATAL two"]
     expect type_request(earshot, "line build {number}") == "build line {number}: FATAL two\n"
@@ -1105,7 +1009,7 @@ test "a large log's touch is only news, and a small one's lines are counted" {
 fn numbered_words(count: Size) -> Text { List.filled_by(count, index => "w{index}").join(" ") }
 
 test "a long urgent line that's cut says what made it urgent" {
-  with_quick_speech("", "-u error", earshot => {
+  with_earshot("{quick} -u error", build_log(), earshot => {
     expect heard_after(earshot, "{numbered_words(70)} error a b c d e f g h i\n")
       == ["build: urgent, {numbered_words(40)}, and 40 more words, matching error a b c d e f g"]
     expect heard_after(earshot, "ready\n") == ["ready"]
@@ -1115,7 +1019,7 @@ test "a long urgent line that's cut says what made it urgent" {
 }
 
 test "each of a message's lines that's cut says what made it urgent" {
-  with_quick_speech("", "-m -u error", earshot => {
+  with_earshot("{quick} -m -u error", build_log(), earshot => {
     long = numbered_words(70)
     cut = "{numbered_words(40)}, and"
     expect heard_after(earshot, "{long} error a\n {long}\n {long} error /src/b.c\n end\n") == [
@@ -1145,14 +1049,15 @@ test "whatever comes before it, she hears what made each line urgent" (
     text.add("{if line.is_upper { "ERROR" } else { "error" }}-{index} in main\n")
   }
 
-  with_quick_speech("", "-u fatal|error {if joins_lines { "-m" } else { "" }}", earshot => {
+  options = "{quick} -u fatal|error {if joins_lines { "-m" } else { "" }}"
+  with_earshot(options, build_log(), earshot => {
     heard = heard_after(earshot, text).join(" ").lower_ascii()
     for index in 0..lines.size { expect heard.count("error-{index}") == 1 }
   })
 }
 
 test "a word that changed isn't said to be gone" {
-  with_quick_speech("", "", earshot => {
+  with_earshot(quick, build_log(), earshot => {
     expect heard_after(earshot, "load 0 0 0\nload 1 0 0\nports up up\nports down up\n")
       == ["build: load 0 0 0", "now load 1 0", "ports up up", "now ports down up"]
   })

@@ -1,8 +1,7 @@
 // Compares the real main with a plain model of messages, on generated logs.
-import server/scenarios { start_command, wait }
-import ./main
+import server/scenarios { wait }
 import ./phrasing
-import ./scene { append }
+import ./scene { append, quick, with_earshot }
 
 with scenarios
 
@@ -112,10 +111,7 @@ fn answer_of(message: [Written]) -> Text {
 }
 
 test "she hears each message as the model says, and can get all of it back" (bursts: Bursts) {
-  scenarios.run(main.main, autostart: false, files: [("build", "")], () => {
-    earshot = start_command("follow build --rate 100000 --backlog 1h -c note -u error -x debug")
-    wait(1s)
-
+  with_earshot("{quick} -c note -u error -x debug", [("build", "")], earshot => {
     var all = List<List<Written>>(), spoken = List<List<Written>>(), line_count = 0
     for entries in bursts {
       lines = List.filled_by(entries.size, index => written(entries[index], line_count + index + 1))

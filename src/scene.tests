@@ -1,8 +1,49 @@
 // Helpers for the tests that run the real main on a simulated machine.
+import exec { Script }
 import file_details
 import io
 import system { FileTime }
-import server/scenarios { HostProcess, wait }
+import server/scenarios { HostProcess, start_command, wait }
+import ./main
+
+with scenarios
+
+// Options that make speech so quick that nothing is skipped.
+pub const quick = "--rate 100000 --backlog 1h"
+
+// Each log's path, and what it holds at first.
+pub type Logs = List<(Text, Text)>
+
+pub fn two_logs() -> Logs { [("build.log", "old\n"), ("server.log", "")] }
+
+pub fn build_log(text: Str = "") -> Logs { [("build.log", text)] }
+
+// Runs the scene once earshot is following the logs. With `speech`, it has a speech command that
+// takes that long for each phrase, and has finished its greeting. Otherwise it prints the phrases.
+pub fn with_earshot(
+  options: Str = "",
+  logs: Logs = two_logs(),
+  speech: Duration? = none,
+  scene: fn(HostProcess),
+) {
+  with_files(logs, () => {
+    var command = "follow {logs.map(((path, _)) => "'{path}'").join(" ")} {options}"
+    if speech is some(time) {
+      set_speech(time)
+      command.add(" --say espeak")
+    }
+
+    earshot = start_command(command)
+    wait(1s + (speech else 0s))
+    scene(earshot)
+  })
+}
+
+// Runs the scene with nothing started, for a test of a command that ends by itself.
+pub fn with_files(logs: Logs, scene: fn()) {
+  files = logs.map(((path, text)) => (path[..], text.bytes))
+  scenarios.run(main.main, autostart: false, files: files, scene)
+}
 
 // Makes a change on the machine, as another program would.
 pub fn change_files(change: fn() fails io.Error) {
@@ -52,3 +93,15 @@ pub fn heard_after(process: HostProcess, text: Str) -> List<Text> {
 }
 
 fn lines_of(text: Str) -> List<Text> { text.lines().map(line => copy line) }
+
+// Has each phrase take this long to speak.
+pub fn set_speech(time: Duration, code: Int = 0) {
+  Exec.scripts.clear()
+  Exec.register("sh", Script { steps: [:read_to_end, :sleep(time)], code })
+}
+
+// Every phrase that the speech command was given after the greeting, whether or not it finished.
+pub fn attempts() -> List<Text> {
+  expect Exec.stdin_of(0) == "following build, server\n"
+  List.filled_by(Exec.calls.size - 1, index => copy Exec.stdin_of(index + 1).trim())
+}

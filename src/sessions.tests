@@ -1,8 +1,7 @@
 // Runs the real main on generated sessions, from the files to the printed phrases.
 import io
-import server/scenarios { HostProcess, start_command, wait }
-import ./main
-import ./scene { append, change_files, rename_file, replace_file }
+import server/scenarios { HostProcess, wait }
+import ./scene { append, change_files, rename_file, replace_file, with_earshot }
 
 with scenarios
 
@@ -109,11 +108,8 @@ fn lines_told(phrases: [Str]) -> Map<(Text, Bool), Int> {
 test "whatever happens to the logs, she's told of each line once and can get it back" (
   steps: Steps,
 ) {
-  scenarios.run(main.main, autostart: false, files: [("build", ""), ("server", "")], () => {
-    earshot = start_command(
-      "follow build server -u error -x debug --rate 400 --backlog 3s --urgent-backlog 5s"
-    )
-    wait(1s)
+  options = "-u error -x debug --rate 400 --backlog 3s --urgent-backlog 5s"
+  with_earshot(options, [("build", ""), ("server", "")], earshot => {
     var logs = Source.all.map(source => Log { name: source.name })
     for step in steps { take_step(step, edit logs, earshot) }
 
