@@ -175,8 +175,8 @@ Indexes, arithmetic and `require` lines that the compiler couldn't prove are che
 Reading the files through truncation and replacement, recognizing a copy or a rewrite, announcing a large one, telling an erasure from a line, taking out terminal codes, matching patterns, naming the logs, finding a progress message's topic, the wording of lines, the estimates of time, keeping and finding originals and whole messages, the timing of speech and of interruptions, and signals.
 
 - src/listener.tests works out each line of a generated session from the spoken text, checks which are called earlier, and times the phrases. It also checks that a muted log leaves all else just as it would be if its lines were excluded.
-- src/sessions.tests runs the whole program while its logs are written, truncated, rewritten, rotated, copied and muted. Each line has to be told once, and to come back when it's asked for.
-- src/messages.tests compares the whole program's phrases and answers with a plain model of messages, on generated logs.
+- src/scenes/sessions.tests runs the whole program while its logs are written, truncated, rewritten, rotated, copied and muted. Each line has to be told once, and to come back when it's asked for.
+- src/scenes/message_model.tests compares the whole program's phrases and answers with a plain model of messages, on generated logs.
 - The scripts in test/ use real files and processes, appends to a 100 GB log, a touch and a copy of a 20 MB one, floods of a million lines with and without `-m` and in a muted log, and a backlog of half a million.
 
 The tests use stand-ins for a speech program, and it hasn't been tried with a real one. The socket's other user is simulated.

@@ -3,7 +3,7 @@ import net
 import streams
 import tasks
 import server/scenarios { HostProcess, run_command, start_command, wait }
-import ./scene {
+import ./scenes/helpers {
   attempts, build_log, quick, set_speech, two_logs, with_earshot, with_files, append, heard_after,
   phrases, printed_after, rename_file, replace_file, rewrite, touch, type_request,
 }

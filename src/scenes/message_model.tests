@@ -1,7 +1,7 @@
 // Compares the real main with a plain model of messages, on generated logs.
 import server/scenarios { wait }
-import ./phrasing
-import ./scene { append, quick, with_earshot }
+import /src/phrasing
+import ./helpers { append, quick, with_earshot }
 
 with scenarios
 

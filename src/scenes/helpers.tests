@@ -1,10 +1,10 @@
-// Helpers for the tests that run the real main on a simulated machine.
+// The tests in this folder run the real main on a simulated machine, and share these helpers.
 import exec { Script }
 import file_details
 import io
 import system { FileTime }
 import server/scenarios { HostProcess, start_command, wait }
-import ./main
+import /src/main
 
 with scenarios
 

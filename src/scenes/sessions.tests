@@ -1,7 +1,7 @@
 // Runs the real main on generated sessions, from the files to the printed phrases.
 import io
 import server/scenarios { HostProcess, wait }
-import ./scene { append, change_files, rename_file, replace_file, with_earshot }
+import ./helpers { append, change_files, rename_file, replace_file, with_earshot }
 
 with scenarios
 
