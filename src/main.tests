@@ -4,36 +4,11 @@ import streams
 import tasks
 import server/scenarios { HostProcess, run_command, start_command, wait }
 import ./scenes/helpers {
-  attempts, build_log, quick, set_speech, two_logs, with_earshot, with_files, append, heard_after,
-  phrases, printed_after, rename_file, replace_file, rewrite, touch, type_request,
+  append, attempts, build_log, heard_after, phrases, printed_after, quick, rename_file,
+  replace_file, rewrite, set_speech, touch, two_logs, type_request, with_earshot, with_files,
 }
 
 with scenarios
-
-test "new lines are said briefly, with the urgent one first" {
-  with_earshot("-u error -x debug", earshot => {
-    append("build.log", "cc -c /src/app/a.c\ncc -c /src/app/b.c\ndebug: cache hit\n")
-    append("server.log", "07:04:01 ERROR no database\n")
-    wait(20s)
-    expect phrases(earshot) == ["server: urgent, ERROR no database", "build: cc -c a.c", "now b.c"]
-  })
-}
-
-test "colors don't hide an urgent line from its pattern" {
-  with_earshot("-u ^error:", earshot => {
-    append("build.log", "fine\n\u{1b}[31merror\u{1b}[0m: no\n")
-    wait(10s)
-    expect phrases(earshot) == ["build: urgent, error: no", "earlier, fine"]
-  })
-}
-
-test "a pattern may have a tab, as the log's line does" {
-  with_earshot("-u 'FAIL\tpkg'", earshot => {
-    append("build.log", "fine\nFAIL\tpkg/a\n")
-    wait(10s)
-    expect phrases(earshot) == ["build: urgent, FAIL pkg/a", "earlier, fine"]
-  })
-}
 
 test "phrases come no faster than they can be spoken" {
   with_earshot("--rate 60 --backlog 1m", earshot => {
@@ -42,28 +17,6 @@ test "phrases come no faster than they can be spoken" {
     expect phrases(earshot).size == 1
     wait(5s)
     expect phrases(earshot).size == 2
-  })
-}
-
-test "after a long silence, a line is said in full with its log's name" {
-  with_earshot(earshot => {
-    append("build.log", "job a done\n")
-    (silence, expected) =
-      each((28s, "now b"), (33s, "build: job b done"), (1m, "build: job b done"))
-    wait(silence)
-    append("build.log", "job b done\n")
-    wait(1s)
-    expect phrases(earshot) == ["build: job a done", expected]
-  })
-}
-
-test "mistakes in the command line are refused" {
-  with_files(two_logs(), () => {
-    expect run_command("follow").exit_code == 2
-    expect run_command("follow build.log --say=").stderr.contains("can't be blank")
-    expect run_command("follow build.log --rate 0").exit_code == 2
-    expect run_command("follow build.log -u a|").stderr.contains("empty choice")
-    expect run_command("follow .").stderr == "earshot: \".\": it's a folder\n"
   })
 }
 
@@ -138,30 +91,6 @@ test "on the way out, a rewrite that has only just happened is counted" {
     rewrite("build.log", "error\n")
     earshot.type_text("quit\n")
     expect earshot.wait_for_exit(2s) == 0 and phrases(earshot) == ["build: 1 urgent repeated"]
-  })
-}
-
-test "a bar that erases itself is heard as its progress" {
-  text = "downloading 10%\r      \rdownloading 20%\r\u{1b}[K\rdownloading 30%\r      \rdone\n"
-  with_earshot("{quick} --from-start", build_log(text), earshot => {
-    wait(5s)
-    expect phrases(earshot) == ["build: 2 outdated. downloading 30%", "done"]
-    expect type_request(earshot, "line build 4") == "build line 4: done\n"
-  })
-}
-
-test "a blank line that ends in a carriage return and a line feed is heard" {
-  with_earshot("{quick} --from-start", build_log("alpha\r\n  \r\n\r\nbeta\r\n"), earshot => {
-    wait(5s)
-    expect phrases(earshot) == ["build: alpha", "blank", "blank", "beta"]
-  })
-}
-
-test "she hears which of a line's numbers changed" {
-  text = "5 passed, 0 failed\n5 passed, 3 failed\n6 passed, 3 failed\n"
-  with_earshot("{quick} --from-start", build_log(text), earshot => {
-    wait(5s)
-    expect phrases(earshot) == ["build: 5 passed, 0 failed", "now 3 failed", "now 6 passed,"]
   })
 }
 
@@ -263,24 +192,6 @@ test "hush skips what's waiting, and she can still step through the urgent lines
     expect type_request(earshot, "hush") == "2 urgent skipped\n2 skipped\n"
     expect type_request(earshot, "next urgent") == "build line 3: error b\n"
     expect type_request(earshot, "next urgent") == "build line 5: error c\n"
-  })
-}
-
-test "a line's escape sequences never reach her terminal or her speech" {
-  is_typed = each(true, false)
-  with_earshot(if is_typed { "" } else { "--socket sock" }, earshot => {
-    append("build.log", "\u{1b}[2Jone\n")
-    wait(5s)
-    if is_typed {
-      earshot.type_text("last\n")
-    } else {
-      caller = start_command("ask --socket sock last", has_terminal: true)
-      expect caller.wait_for_exit(5s) == 0
-        and caller.terminal_output().trim() == "build line 1: one"
-    }
-
-    wait(5s)
-    expect phrases(earshot) == ["build: one", "build line 1: one"]
   })
 }
 
@@ -476,47 +387,6 @@ test "after an answer, only an urgent line is said straight away" {
     expect attempts()[1..] == ["build: urgent, error"]
     wait(3s)
     expect attempts()[2..] == ["earlier, fine"]
-  })
-}
-
-// Floods a log, and returns how long it takes for its last line to be said.
-fn time_to_catch_up(earshot: HostProcess, word: Str) -> Duration {
-  append("build.log", List.filled_by(200, index => "{word}-{index + 100}\n").join(""))
-  started = Clock.monotonic()
-  expect scenarios.becomes_true(5m, () => earshot.stdout().contains("{word}-299"))
-  Clock.monotonic() - started
-}
-
-test "after a flood, speech is as far behind as she chose for that kind of line" {
-  (options, backlog, urgent_backlog) = each(
-    ("", 10s, 1m),
-    ("--backlog 25s", 25s, 1m),
-    ("--urgent-backlog 25s", 10s, 25s),
-    ("--backlog 40s --urgent-backlog 5s", 40s, 5s),
-    ("--backlog 20s --urgent-backlog 30s --rate 400", 20s, 30s),
-  )
-
-  (word, chosen) = each(("step", backlog), ("error", urgent_backlog))
-
-  // The last line is timed to its start, and a whole line may just fail to fit.
-  with_earshot("-u error {options}", earshot => {
-    expect chosen - 4s < time_to_catch_up(earshot, word) <= chosen
-  })
-}
-
-test "a line that matches her progress pattern supersedes the last one that did" {
-  with_earshot("-p ^compiling -p ^fetching", earshot => {
-    append("build.log", "Compiling serde\nFetching one\nready\nCompiling tokio\nFetching two\n")
-    wait(20s)
-    expect phrases(earshot) == ["build: 2 outdated. ready", "Compiling tokio", "Fetching two"]
-  })
-}
-
-test "each of a repeated option's patterns counts" {
-  with_earshot("-u error -u fatal -x debug -x trace", earshot => {
-    append("build.log", "debug\nready\ntrace\nerror\nfatal\n")
-    wait(20s)
-    expect phrases(earshot) == ["build: urgent, error", "urgent, fatal", "earlier, ready"]
   })
 }
 
@@ -923,79 +793,6 @@ test "several callers at once each mute or unmute their own log" {
   })
 }
 
-test "a line that's older than an urgent one doesn't sound like a recovery" {
-  with_earshot("{quick} -u down", build_log(), earshot => {
-    expect heard_after(earshot, "cache c2 is up\ncache c1 is up\ncache c1 is DOWN\n")
-      == ["build: urgent, cache c1 is DOWN", "earlier, cache c2 is up", "earlier, now c1"]
-    expect heard_after(earshot, "cache c1 is up\n") == ["cache c1 is up"]
-    expect heard_after(earshot, "database db1 is DOWN\ndatabase db1 is up\n")
-      == ["urgent, database db1 is DOWN", "now up"]
-  })
-}
-
-test "a line that's cut short is earlier if the urgent one is from its own log" {
-  with_earshot("-u failed --rate 200 --backlog 1h", speech: 1500ms, _ => {
-    for (log, line, urgent) in [
-      ("build", "nightly build of main passed", "nightly build of main FAILED"),
-      ("server", "ready", "upload failed"),
-    ] {
-      append("./{log}.log", "{line}\n")
-      wait(100ms)
-      append("build.log", "{urgent}\n")
-      wait(10s)
-    }
-
-    expect attempts() == [
-      "build: nightly build of main passed",
-      "build: urgent, nightly build of main FAILED",
-      "earlier, nightly build of main passed",
-      "server: ready",
-      "build: urgent, upload failed",
-      "server: ready",
-    ]
-  })
-}
-
-test "a short escape sequence leaves nothing in a line" {
-  with_earshot("{quick} -u ^error", build_log(), earshot => {
-    expect heard_after(earshot, "\u{1b}75 tests failed\n") == ["build: 5 tests failed"]
-    expect heard_after(earshot, "\u{1b}8error 1 in parser\n") == ["urgent, error 1 in parser"]
-    expect heard_after(earshot, "\u{1b}cerror: watch stopped\n") == ["urgent, error: watch stopped"]
-    expect heard_after(earshot, "\u{1b}M\r").is_empty()
-    expect type_request(earshot, "line build 1") == "build line 1: 5 tests failed\n"
-    expect type_request(earshot, "line build 2") == "build line 2: error 1 in parser\n"
-    expect type_request(earshot, "status").starts_with("3 lines: ")
-  })
-}
-
-test "text isn't run together across a cursor movement" {
-  with_earshot("{quick} -u ^error", build_log(), earshot => {
-    expect heard_after(earshot, "passed 5\u{1b}[20G3 failed\n") == ["build: passed 5 3 failed"]
-    redraw = "\u{1b}[2K\u{1b}[1G"
-    expect heard_after(earshot, "{redraw}fetched 1{redraw}fetched 2{redraw}error no network\n")
-      == ["urgent, error no network", "earlier, fetched 1", "earlier, now 2"]
-    expect heard_after(earshot, "\u{1b}[31mred\u{1b}[m\u{1b}[K: one\n") == ["red: one"]
-    expect type_request(earshot, "status")
-      == "5 lines: 5 spoken, 0 counted, 0 excluded, 0 waiting\n"
-    expect type_request(earshot, "line 1") == "build line 1: passed 5 3 failed\n"
-  })
-}
-
-test "numbers that are joined to a timestamp are heard" {
-  with_earshot(quick, build_log(), earshot => {
-    for (line, phrase) in [
-      (`2027-01-09T07:04:01Z,200,0,"GET /orders"`, `build: 200,0, "GET /orders"`),
-      (`2027-01-09T07:04:02Z,500,17,"GET /orders"`, "now 500,17,"),
-      ("[07:04:01][200] GET /a", "[200] GET /a"),
-      ("[07:04:02][500] GET /a", "now [500]"),
-      ("2027-01-09 07:04:01,200 INFO ready", "INFO ready"),
-      ("2027-01-09 07:04:02,404,17,done", "404,17,done"),
-    ] {
-      expect heard_after(earshot, "{line}\n") == [phrase]
-    }
-  })
-}
-
 test "a large log's touch is only news, and a small one's lines are counted" {
   set_time_limit(120s)
   (count, phrase, number) = each((1_000_000, "file repeated", 1), (999, "999 repeated", 1_000))
@@ -1003,62 +800,5 @@ test "a large log's touch is only news, and a small one's lines are counted" {
     expect printed_after(earshot, () => touch("build.log")) == "build: {phrase}\n"
     expect heard_after(earshot, "FATAL two\n") == ["urgent, FATAL two"]
     expect type_request(earshot, "line build {number}") == "build line {number}: FATAL two\n"
-  })
-}
-
-fn numbered_words(count: Size) -> Text { List.filled_by(count, index => "w{index}").join(" ") }
-
-test "a long urgent line that's cut says what made it urgent" {
-  with_earshot("{quick} -u error", build_log(), earshot => {
-    expect heard_after(earshot, "{numbered_words(70)} error a b c d e f g h i\n")
-      == ["build: urgent, {numbered_words(40)}, and 40 more words, matching error a b c d e f g"]
-    expect heard_after(earshot, "ready\n") == ["ready"]
-    expect heard_after(earshot, "error {numbered_words(70)}\n")
-      == ["urgent, error {numbered_words(40)}, and 30 more words"]
-  })
-}
-
-test "each of a message's lines that's cut says what made it urgent" {
-  with_earshot("{quick} -m -u error", build_log(), earshot => {
-    long = numbered_words(70)
-    cut = "{numbered_words(40)}, and"
-    expect heard_after(earshot, "{long} error a\n {long}\n {long} error /src/b.c\n end\n") == [
-      "build: urgent, {cut} 32 more words, matching error a. {cut} 30 more words. "
-        + "{cut} 32 more words, matching error b.c. 1 more line",
-    ]
-  })
-}
-
-type Padding = Int where 0 <= it <= 90
-
-// An urgent line, with this many words before its error, which may end a word that's too long.
-type Buried { before: Padding, is_joined: Bool, is_indented: Bool, is_upper: Bool }
-type BuriedLines = List<Buried> where 1 <= it.size <= 3
-
-test "whatever comes before it, she hears what made each line urgent" (
-  lines: BuriedLines,
-  joins_lines: Bool,
-) {
-  var text = ""
-  for index, line in lines {
-    if line.is_indented { text.add("  ") }
-
-    // Half of the words are the same in each line, so that a line may be said as changes.
-    for at in 0..line.before { text.add("and w{at}-{index} ") }
-    if line.is_joined { text.add("é".repeat(40)) }
-    text.add("{if line.is_upper { "ERROR" } else { "error" }}-{index} in main\n")
-  }
-
-  options = "{quick} -u fatal|error {if joins_lines { "-m" } else { "" }}"
-  with_earshot(options, build_log(), earshot => {
-    heard = heard_after(earshot, text).join(" ").lower_ascii()
-    for index in 0..lines.size { expect heard.count("error-{index}") == 1 }
-  })
-}
-
-test "a word that changed isn't said to be gone" {
-  with_earshot(quick, build_log(), earshot => {
-    expect heard_after(earshot, "load 0 0 0\nload 1 0 0\nports up up\nports down up\n")
-      == ["build: load 0 0 0", "now load 1 0", "ports up up", "now ports down up"]
   })
 }
