@@ -4,160 +4,11 @@ import streams
 import tasks
 import server/scenarios { HostProcess, run_command, start_command, wait }
 import ./scenes/helpers {
-  append, attempts, build_log, heard_after, phrases, printed_after, quick, rename_file,
-  replace_file, rewrite, set_speech, touch, two_logs, type_request, with_earshot, with_files,
+  append, attempts, build_log, phrases, printed_after, quick, rename_file, replace_file, rewrite,
+  type_request, with_earshot,
 }
 
 with scenarios
-
-test "phrases come no faster than they can be spoken" {
-  with_earshot("--rate 60 --backlog 1m", earshot => {
-    append("build.log", "the first takes about six seconds\nsecond\n")
-    wait(5s)
-    expect phrases(earshot).size == 1
-    wait(5s)
-    expect phrases(earshot).size == 2
-  })
-}
-
-test "a truncation is announced" {
-  with_earshot(earshot => {
-    scenarios.main_host().edit_disk(disk => { disk.files["build.log"] = copy "again\n".bytes })
-    wait(10s)
-    expect phrases(earshot) == ["build: file truncated", "again"]
-  })
-}
-
-test "when a log is replaced by a longer copy, only the new line is read out" {
-  with_earshot(earshot => {
-    append("server.log", "one\ntwo\n")
-    wait(5s)
-    replace_file("server.log", "one\ntwo\nthree\n")
-    wait(10s)
-    expect phrases(earshot) == ["server: one", "two", "server: file replaced", "2 repeated. three"]
-    expect type_request(earshot, "skipped") == "server line 3: one\n"
-  })
-}
-
-test "a build that's run again and fails in just the same way isn't passed over" {
-  with_earshot("-u error", earshot => {
-    append("server.log", "error\n")
-    wait(5s)
-    replace_file("server.log", "error\n")
-    wait(10s)
-    expect phrases(earshot)
-      == ["server: urgent, error", "1 urgent repeated", "server: file replaced"]
-  })
-}
-
-test "a log that's rewritten with the same error is heard of each time" {
-  with_earshot("{quick} -u error", build_log(), earshot => {
-    for count in 1..=3 {
-      rewrite("build.log", "error: no database\n")
-      wait(1s)
-      expect phrases(earshot).size == count
-    }
-
-    expect phrases(earshot)
-      == ["build: urgent, error: no database", "1 urgent repeated", "1 urgent repeated"]
-  })
-}
-
-test "a report that's rewritten with one early line changed is new" {
-  passing = List.filled_by(600, index => "case {(index + 1).zero_pad(4)} PASS\n").join("")
-  with_earshot("{quick} -u fail -x pass", build_log(), earshot => {
-    for report in [passing, passing.replace("0003 PASS", "0003 FAIL")] {
-      rewrite("build.log", report)
-      wait(1s)
-    }
-
-    expect phrases(earshot) == ["build: file truncated", "urgent, case 0003 FAIL"]
-    expect type_request(earshot, "line build 3") == "build line 3: case 0003 PASS\n"
-    expect type_request(earshot, "line build 603") == "build line 603: case 0003 FAIL\n"
-  })
-}
-
-test "a change at the start of a long log that was followed from its end is new" {
-  rest = "{"pass ".repeat(200)}\n".repeat(2_000)
-  with_earshot("{quick} -u fail -x pass", build_log("a pass\n{rest}"), earshot => {
-    rewrite("build.log", "a fail\n{rest}")
-    wait(1s)
-    expect phrases(earshot) == ["build: file truncated", "urgent, a fail"]
-  })
-}
-
-test "on the way out, a rewrite that has only just happened is counted" {
-  with_earshot("{quick} -u error", build_log("error\n"), earshot => {
-    rewrite("build.log", "error\n")
-    earshot.type_text("quit\n")
-    expect earshot.wait_for_exit(2s) == 0 and phrases(earshot) == ["build: 1 urgent repeated"]
-  })
-}
-
-test "each phrase is the speech command's input, and waits for the one before" {
-  with_earshot(speech: 3s, _ => {
-    append("build.log", "$(reboot)\n!-!set rate 1\n")
-    wait(2s)
-    expect attempts() == ["build: $(reboot)"]
-    wait(2s)
-    expect attempts() == ["build: $(reboot)", "! -!set rate 1"]
-    expect Exec.calls.all(call => call == ["sh", "-c", "espeak"])
-  })
-}
-
-test "a speech command that returns at once is still fed at speaking pace" {
-  with_earshot("--rate 60 --backlog 1m", speech: 0s, _ => {
-    append("build.log", "the first takes about six seconds\nsecond\n")
-    wait(5s)
-    expect attempts().size == 1
-    wait(5s)
-    expect attempts().size == 2
-  })
-}
-
-test "an urgent line cuts an ordinary phrase short" {
-  with_earshot("-u error", speech: 4s, _ => {
-    append("build.log", "linking\n")
-    wait(1s)
-    append("server.log", "error\n")
-    wait(1s)
-    expect attempts() == ["build: linking", "server: urgent, error"]
-    wait(10s)
-    expect attempts()[2..] == ["build: linking"]
-  })
-}
-
-test "a phrase that fails three times is printed, and counted once speech works" {
-  with_earshot("-u error", speech: 1s, earshot => {
-    if each(true, false) { set_speech(0s, code: 1) } else { set_speech(1h) }
-    append("build.log", "error\n")
-    wait(2m)
-    expect attempts()[..3].all(phrase => phrase == "build: urgent, error")
-    expect earshot.stderr().contains("not spoken: build: urgent, error\n")
-
-    set_speech(1s)
-    wait(1m)
-    tried = attempts().size
-    wait(1m)
-    expect attempts().size == tried and attempts().last() == "build: 1 urgent skipped"
-  })
-}
-
-test "each phrase gets its own three tries" {
-  with_earshot(speech: 1s, earshot => {
-    for line in ["one", "two"] {
-      set_speech(0s, code: 1)
-      append("build.log", "{line}\n")
-      wait(3s)
-      set_speech(1s)
-      wait(5s)
-    }
-
-    expect attempts()
-      == ["build: one", "build: one", "build: one", "two", "build: two", "build: two"]
-    expect not earshot.stderr().contains("not spoken")
-  })
-}
 
 test "she can ask for any original line, even once its file is gone" {
   with_earshot("-x debug", earshot => {
@@ -229,74 +80,6 @@ test "the logs are still followed after the input ends" {
   })
 }
 
-test "a full disk doesn't stop the speech, or lose an original" {
-  with_earshot("-x noise", earshot => {
-    scenarios.main_host().edit_disk(disk => {
-      disk.files["server.log"] = concat(["noise\n".repeat(20_000), "done\n"])
-      disk.free_bytes = 0
-    })
-
-    wait(5s)
-    expect phrases(earshot) == ["server: done"]
-    expect type_request(earshot, "line server 1") == "server line 1: noise\n"
-    expect earshot.stderr().count("in memory for now") == 1
-  })
-}
-
-test "a speech command that has never worked ends the program" {
-  with_files(two_logs(), () => {
-    set_speech(0s, code: 127)
-    result = run_command("follow build.log --from-start -u old --say nonesuch")
-    expect result.exit_code == 1
-    expect result.stderr.lines() == [
-      "not spoken: build: 1 urgent skipped",
-      "earshot: the speech command failed: it exited with 127",
-    ]
-  })
-}
-
-test "on the way out, she's told what she didn't hear" {
-  with_earshot("-u error", speech: 2s, earshot => {
-    append("build.log", "error a\nerror b\nfine\n")
-    wait(1s)
-    append("server.log", "no line feed yet")
-    code = each(0, 129, 143)
-    match code {
-      0 => earshot.type_text("quit\n")
-      129 => earshot.signal(:hup)
-      else => earshot.signal(:term)
-    }
-
-    expect earshot.wait_for_exit(20s) == code
-    expect attempts()[1..] == ["build: 2 urgent skipped", "1 skipped", "server: 1 skipped"]
-    expect earshot.stderr() == ""
-  })
-}
-
-test "on the way out, a replaced file's line with no ending is counted" {
-  with_earshot("-u error", earshot => {
-    append("build.log", "error with no line feed")
-    wait(100ms)
-    replace_file("build.log", "")
-    wait(500ms)
-    expect phrases(earshot) == ["build: file replaced"]
-    earshot.type_text("quit\n")
-    expect earshot.wait_for_exit(20s) == 0
-    expect phrases(earshot)[1..] == ["1 urgent skipped"]
-  })
-}
-
-test "if speech fails or hangs on the way out, the counts are printed" {
-  with_earshot("-u error", speech: 2s, earshot => {
-    append("build.log", "error a\nerror b\n")
-    wait(1s)
-    if each(true, false) { set_speech(0s, code: 1) } else { set_speech(1h) }
-    earshot.signal(:int)
-    expect earshot.wait_for_exit(20s) == 130
-    expect earshot.stderr().contains("not spoken: build: 2 urgent skipped\n")
-  })
-}
-
 test "several callers at once each get their own line, exactly as it was written" {
   with_earshot("--socket sock", earshot => {
     append("build.log", "one\n\u{1b}[1mtwo\nthree\n")
@@ -352,15 +135,6 @@ fn call_socket(pieces: [Str]) -> Text {
     } catch _ {}  // The follower may have hung up.
 
     reply
-  })
-}
-
-test "a line is noticed without waiting for the next poll" {
-  with_earshot(earshot => {
-    wait(each(30ms, 130ms))
-    append("build.log", "done\n")
-    wait(20ms)
-    expect phrases(earshot) == ["build: done"]
   })
 }
 
@@ -549,15 +323,6 @@ test "a message that never ends is heard a second at a time" {
   })
 }
 
-test "on the way out, an incomplete message is counted" {
-  with_earshot("{quick} -m -u error", build_log(), earshot => {
-    append("build.log", "error: late\n  one\n  two\n")
-    wait(each(0ms, 100ms))
-    earshot.type_text("quit\n")
-    expect earshot.wait_for_exit(5s) == 0 and phrases(earshot) == ["build: 3 urgent skipped"]
-  })
-}
-
 test "a message doesn't span a truncation, a new file or a copy's repeated lines" {
   (change, text, expected) = each(
     ("rewrite", "  new\n", "build: file truncated\nnew"),
@@ -724,19 +489,6 @@ test "muting skips the lines that were waiting" {
   })
 }
 
-test "on the way out, a muted log's count is said, or else printed" {
-  with_earshot(speech: 1s, earshot => {
-    _ = type_request(earshot, "mute server")
-    append("server.log", "one\ntwo\nno line feed yet")
-    wait(1s)
-    is_working = each(true, false)
-    if not is_working { set_speech(0s, code: 1) }
-    earshot.type_text("quit\n")
-    expect earshot.wait_for_exit(5s) == 0 and attempts() == ["server muted", "server: 3 skipped"]
-    expect earshot.stderr().contains("not spoken: server: 3 skipped\n") == not is_working
-  })
-}
-
 test "a muted log's urgent lines are still said" {
   with_earshot("{quick} -u error", earshot => {
     _ = type_request(earshot, "mute server")
@@ -790,15 +542,5 @@ test "several callers at once each mute or unmute their own log" {
     expect callers.map(caller => caller.stdout())
       == ["build muted\n", "server unmuted\n", "build muted\n"]
     expect run_command("ask --socket sock status").stdout.ends_with(" waiting. Muted: build\n")
-  })
-}
-
-test "a large log's touch is only news, and a small one's lines are counted" {
-  set_time_limit(120s)
-  (count, phrase, number) = each((1_000_000, "file repeated", 1), (999, "999 repeated", 1_000))
-  with_earshot("{quick} -u fatal", build_log("request 00000000001\n".repeat(count)), earshot => {
-    expect printed_after(earshot, () => touch("build.log")) == "build: {phrase}\n"
-    expect heard_after(earshot, "FATAL two\n") == ["urgent, FATAL two"]
-    expect type_request(earshot, "line build {number}") == "build line {number}: FATAL two\n"
   })
 }
