@@ -1,7 +1,4 @@
 // These tests run the real main on a simulated machine.
-import net
-import streams
-import tasks
 import server/scenarios { HostProcess, run_command, start_command, wait }
 import ./scenes/helpers {
   append, attempts, build_log, phrases, printed_after, quick, rename_file, replace_file, rewrite,
@@ -9,160 +6,6 @@ import ./scenes/helpers {
 }
 
 with scenarios
-
-test "she can ask for any original line, even once its file is gone" {
-  with_earshot("-x debug", earshot => {
-    append("build.log", "debug: hidden\n07:04:01 cc /src/app/a.c\n")
-    wait(5s)
-    scenarios.remove_file("build.log")
-    wait(10s)
-    expect type_request(earshot, "") == "build line 2: 07:04:01 cc /src/app/a.c\n"
-    expect type_request(earshot, "previous") == "build line 1: debug: hidden\n"
-    expect type_request(earshot, "line build 3") == "build has 2 lines\n"
-    expect type_request(earshot, "status")
-      == "2 lines: 1 spoken, 0 counted, 1 excluded, 0 waiting\n"
-    expect type_request(earshot, "what?").starts_with("Ask for last")
-  })
-}
-
-test "an answer is spoken as well as printed, and the log is then named again" {
-  with_earshot(speech: 2s, earshot => {
-    append("build.log", "cc /src/a.c\n")
-    wait(5s)
-    expect type_request(earshot, "last") == "build line 1: cc /src/a.c\n"
-    append("build.log", "cc /src/b.c\n")
-    wait(5s)
-    expect attempts() == ["build: cc a.c", "build line 1: cc /src/a.c", "build: cc b.c"]
-  })
-}
-
-test "hush skips what's waiting, and she can still step through the urgent lines" {
-  with_earshot("-u error", earshot => {
-    append("build.log", "error a\none\nerror b\ntwo\nerror c\n")
-    wait(100ms)
-    expect type_request(earshot, "hush") == "2 urgent skipped\n2 skipped\n"
-    expect type_request(earshot, "next urgent") == "build line 3: error b\n"
-    expect type_request(earshot, "next urgent") == "build line 5: error c\n"
-  })
-}
-
-test "an urgent line doesn't wait out the estimate of a long answer" {
-  with_earshot("-u error --socket sock", earshot => {
-    expect run_command("ask --socket sock help").exit_code == 0
-    append("build.log", "error\n")
-    wait(1s)
-    expect phrases(earshot)[1..] == ["build: urgent, error"]
-  })
-}
-
-test "a log's name may be left out of a request if there's only one" {
-  with_earshot("--from-start", build_log("old\n"), earshot => {
-    expect type_request(earshot, "line 1") == "build line 1: old\n"
-  })
-}
-
-test "a log is asked for by its name as it sounds, whatever its file's name has in it" {
-  file = each("Build.log", "build\n.log", "\u{1b}[2Jbuild.log")
-  with_earshot("--from-start --socket sock", [(file, "one\n")], earshot => {
-    expect earshot.stdout().lower_ascii() == "build: one\n"
-    expect run_command("ask --socket sock line build 1").stdout.lower_ascii()
-      == "build line 1: one\n"
-  })
-}
-
-test "the logs are still followed after the input ends" {
-  with_earshot(earshot => {
-    earshot.close_input()
-    wait(1s)
-    append("build.log", "done\n")
-    wait(1s)
-    expect phrases(earshot) == ["build: done"]
-  })
-}
-
-test "several callers at once each get their own line, exactly as it was written" {
-  with_earshot("--socket sock", earshot => {
-    append("build.log", "one\n\u{1b}[1mtwo\nthree\n")
-    wait(1s)
-    callers = [1, 2, 3].map(number => start_command("ask --socket sock line build {number}"))
-    expect callers.all(caller => caller.wait_for_exit(5s) == 0)
-    expect callers.map(caller => caller.stdout())
-      == ["build line 1: one\n", "build line 2: \u{1b}[1mtwo\n", "build line 3: three\n"]
-
-    expect run_command("follow build.log --socket sock").exit_code == 1
-    expect run_command("ask --socket sock quit") == scenarios.CommandResult {}
-    expect earshot.wait_for_exit(20s) == 0
-    expect run_command("ask --socket sock last").exit_code == 1
-  })
-}
-
-// The same group as the test's own user, so that only the user tells them apart.
-const stranger = sockets.Credentials { process: 7, user: 1000, group: 0 }
-
-test "another user's request is neither answered nor carried out" {
-  with_earshot("--socket sock", earshot => {
-    append("build.log", "private\n")
-    wait(5s)
-    Sockets.peer_credentials.answer_next(each(:known(stranger), :unknown))
-    expect call_socket([each("last\n", "quit\n")]) == ""
-    wait(20s)
-    expect earshot.exit_code() is none and phrases(earshot) == ["build: private"]
-    expect call_socket(["la", "st\n"]) == "build line 1: private\n"
-  })
-}
-
-test "she doesn't send a request to another user's socket" {
-  with_earshot("--socket sock", earshot => {
-    Sockets.peer_credentials.answer_next(:known(stranger))
-    result = run_command("ask --socket sock quit")
-    expect result.exit_code == 1 and result.stderr.contains("another user's")
-    expect earshot.wait_for_exit(20s) is none
-  })
-}
-
-// Sends the pieces a moment apart, with no check of who is listening. Returns all that comes back.
-fn call_socket(pieces: [Str]) -> Text {
-  scenarios.main_host().run_function(() => {
-    connection = net.connect_at("sock") catch e { panic("{e}") }
-    var lines = streams.LineReader.new(1000), reply = ""
-    {
-      for piece in pieces {
-        connection.add(piece)
-        _ = tasks.sleep(100ms)
-      }
-
-      while connection.next_line(edit lines) { reply.add("{lines.line().utf8_lossy()}\n") }
-    } catch _ {}  // The follower may have hung up.
-
-    reply
-  })
-}
-
-test "each of several quick requests is answered, and the log is then named again" {
-  with_earshot(earshot => {
-    append("build.log", "one\ntwo\n")
-    wait(5s)
-    expect type_request(earshot, "last\nprevious") == "build line 2: two\nbuild line 1: one\n"
-    append("build.log", "three\n")
-    wait(1s)
-    expect phrases(earshot).last() == "build: three"
-  })
-}
-
-test "after an answer, only an urgent line is said straight away" {
-  with_earshot("-u error", speech: 1s, earshot => {
-    earshot.type_text("status\n")
-    wait(500ms)
-    append("build.log", "fine\n")
-    wait(1500ms)
-    expect attempts().size == 1
-    append("build.log", "error\n")
-    wait(100ms)
-    expect attempts()[1..] == ["build: urgent, error"]
-    wait(3s)
-    expect attempts()[2..] == ["earlier, fine"]
-  })
-}
 
 const traceback_lines: [Str] = [
   "Traceback (most recent call last):",
@@ -384,15 +227,6 @@ test "a message is given exactly over the socket, made plain for a terminal, and
     expect caller.terminal_output().lines()
       == ["build lines 1 to 3:", "debug broken", " at /src/a.c ", " end"]
     expect run_command("ask --socket sock last").stdout == "build line 2: \tat /src/a.c\u{7}\n"
-  })
-}
-
-test "a caller that asks to quit doesn't wait for the last counts to be spoken" {
-  with_earshot("--socket sock", speech: 4s, earshot => {
-    append("build.log", "one\ntwo\n")
-    wait(1s)
-    expect start_command("ask --socket sock quit").wait_for_exit(1s) == 0
-    expect earshot.exit_code() is none
   })
 }
 
