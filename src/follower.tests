@@ -1,4 +1,4 @@
-// src/main.tests has the tests that go through the command line.
+// src/scenes has the tests that go through the command line.
 import exec { FakeExec, FakeStreams, Script, Scripts }
 import system { Disks, FakeDisk, FakeEnv }
 import unix { FakeWatch }
