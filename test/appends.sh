@@ -16,5 +16,5 @@ done
 sleep 1  # A rewrite would have been counted by now.
 echo 'finished' >> build.log
 hear 'finished'
-"$PROGRAM" ask --socket sock status | grep '^20,001 lines: .* 0 excluded'
+ask status | grep '^20,001 lines: .* 0 excluded'
 expect_equal "$(grep -c -e 'repeated' -e 'truncated' spoken)" 0

@@ -17,14 +17,26 @@ follow() {
   trap 'kill $earshot 2> /dev/null || true' EXIT
 }
 
-# Waits up to 60 seconds for the follower to answer on the socket `sock`.
+# Makes a request of the follower that's listening on the socket `sock`.
+ask() { "$PROGRAM" ask --socket sock "$@"; }
+
+# Waits up to 60 seconds for the follower to answer.
 wait_until_following() {
   for _ in $(seq 600); do
-    if "$PROGRAM" ask --socket sock status > /dev/null 2>&1; then return; fi
+    if ask status > /dev/null 2>&1; then return; fi
     sleep 0.1
   done
   echo 'the follower never answered'
   exit 1
+}
+
+# Waits up to 45 seconds for the status to match a pattern.
+wait_for_status() {
+  deadline=$(($(date +%s) + 45))
+  until ask status | grep -q "$1"; do
+    [ "$(date +%s)" -lt $deadline ] || { echo "the status is still: $(ask status)"; exit 1; }
+    sleep 0.2
+  done
 }
 
 expect_equal() {

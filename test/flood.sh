@@ -14,7 +14,6 @@ hear 'urgent, FATAL: out of memory'
 hear 'finished'
 hear 1000000
 
-ask() { "$PROGRAM" ask --socket sock "$@"; }
 ask status | grep -x '1,000,003 lines: .* 100000 excluded, 0 waiting'
 
 # The counts that were really said add up to the rest.

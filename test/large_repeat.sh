@@ -3,8 +3,6 @@
 set -eu
 . "$(dirname "$0")/common.sh"
 
-ask() { "$PROGRAM" ask --socket sock "$@"; }
-
 seq -f 'request %011g' 1000000 > build.log
 follow --rate 100000 --backlog 1h -u fatal --socket sock build.log
 wait_until_following

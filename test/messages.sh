@@ -3,8 +3,6 @@
 set -eu
 . "$(dirname "$0")/common.sh"
 
-ask() { "$PROGRAM" ask --socket sock "$@"; }
-
 : > build.log
 follow -m --rate 100000 --backlog 1s -u error --socket sock build.log
 wait_until_following

@@ -3,17 +3,6 @@
 set -eu
 . "$(dirname "$0")/common.sh"
 
-ask() { "$PROGRAM" ask --socket sock "$@"; }
-
-# Waits up to 45 seconds for the status to match a pattern.
-wait_for_status() {
-  deadline=$(($(date +%s) + 45))
-  until ask status | grep -q "$1"; do
-    [ "$(date +%s)" -lt $deadline ] || { echo "the status is still: $(ask status)"; exit 1; }
-    sleep 0.2
-  done
-}
-
 : > build.log
 : > server.log
 follow --rate 100000 --backlog 10000h -u fatal --socket sock build.log server.log

@@ -28,7 +28,7 @@ hear 'begun: build: slow a.c'
 echo 'error: no' >> build.log
 hear 'urgent, error: no'
 hear 'said: earlier, slow a.c'
-expect_equal "$("$PROGRAM" ask --socket sock line build 1)" \
+expect_equal "$(ask line build 1)" \
   'build line 1: slow /src/a.c $(touch injected)'
 hear 'build line 1: slow /src/a.c'
 test ! -e injected
