@@ -18,6 +18,11 @@ pub fn two_logs() -> Logs { [("build.log", "old\n"), ("server.log", "")] }
 
 pub fn build_log(text: Str = "") -> Logs { [("build.log", text)] }
 
+// A million lines, which are too many bytes for a repeat of them to be counted.
+pub fn large_text() -> Text {
+  List.filled_by(1_000_000, index => "request {(index + 1).zero_pad(11)}\n").join("")
+}
+
 // Runs the scene once earshot is following the logs. With `speech`, it has a speech command that
 // takes that long for each phrase, and has finished its greeting. Otherwise it prints the phrases.
 pub fn with_earshot(

@@ -1,8 +1,8 @@
 // Messages of several lines.
 import server/scenarios { HostProcess, run_command, start_command, wait }
 import ./helpers {
-  append, attempts, build_log, phrases, quick, rename_file, replace_file, rewrite, type_request,
-  with_earshot,
+  large_text, printed_after, touch, append, attempts, build_log, phrases, quick, rename_file,
+  replace_file, rewrite, type_request, with_earshot,
 }
 
 with scenarios
@@ -191,6 +191,53 @@ test "a rotated file's late lines and the new file's are never one message" {
     append("build.log", "  two\n  three\n")
     wait(5s)
     expect phrases(earshot) == ["build: file replaced", "late. one", "two. three"]
+  })
+}
+
+// Renames build.log to old, and gives its name to a file with this text.
+fn rotate(text: Str) {
+  rename_file("build.log", "old")
+  replace_file("build.log", text)
+}
+
+// Touches build.log, and writes a message of nine lines to old that's still growing when the repeat
+// is found. Expects the news to part it in two, and returns how many lines came before the news.
+fn expect_message_parted_by(earshot: HostProcess, news: Str) -> Int {
+  heard = printed_after(earshot, () => {
+    touch("build.log")
+    wait(200ms)
+    append("old", "alpha\n")
+    for _ in 0..8 {
+      wait(100ms)
+      append("old", " step\n")
+    }
+  })
+
+  [first, between, rest] = heard.lines()[..] else panic("she heard {heard}")
+  expect first.starts_with("alpha") and between == news and rest.starts_with("step")
+  expect line_count(first) + line_count(rest) == 9
+  line_count(first)
+}
+
+// How many lines a message's phrase says or counts.
+fn line_count(phrase: Str) -> Int {
+  phrase.split_text(". ").list().sum(part => part.cut(' ').0.to_int() else 1)
+}
+
+test "a repeated line completes a message, and is no part of it" {
+  with_earshot("{quick} -m", build_log(), earshot => {
+    expect printed_after(earshot, () => rotate("one\n")) == "build: file replaced\none\n"
+    lines_before = 1 + expect_message_parted_by(earshot, "1 repeated")
+    expect type_request(earshot, "skipped") == "build line {lines_before + 1}: one\n"
+    expect type_request(earshot, "message here") == "build line {lines_before + 1}: one\n"
+  })
+}
+
+test "news of a large repeat completes a message" {
+  set_time_limit(120s)
+  with_earshot("{quick} -m -x request", build_log(), earshot => {
+    expect printed_after(earshot, () => rotate(large_text())) == "build: file replaced\n"
+    _ = expect_message_parted_by(earshot, "build: file repeated")
   })
 }
 

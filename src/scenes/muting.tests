@@ -1,6 +1,9 @@
 // Muting and unmuting a log.
 import server/scenarios { run_command, start_command, wait }
-import ./helpers { append, attempts, phrases, printed_after, quick, type_request, with_earshot }
+import ./helpers {
+  build_log, large_text, touch, append, attempts, phrases, printed_after, quick, type_request,
+  with_earshot,
+}
 
 with scenarios
 
@@ -46,6 +49,27 @@ test "muting and unmuting are answered, with or without a log's name" {
   })
 }
 
+test "unmuting one log by its name leaves the others muted" {
+  with_earshot(quick, [("build.log", ""), ("server.log", "")], earshot => {
+    expect type_request(earshot, "mute build\nmute server") == "build muted\nserver muted\n"
+    expect printed_after(earshot, () => append("build.log", "linking\n")) == ""
+    expect printed_after(earshot, () => append("server.log", "ready\n")) == ""
+    expect type_request(earshot, "unmute server") == "server unmuted\nserver: 1 skipped\n"
+    expect type_request(earshot, "status")
+      == "2 lines: 0 spoken, 1 counted, 0 excluded, 1 waiting. Muted: build\n"
+  })
+}
+
+test "a log whose name has several words is muted and asked for by all of them" {
+  with_earshot(quick, [("a/app.log", ""), ("b/app.log", ""), ("build.log", "")], earshot => {
+    expect type_request(earshot, "mute a app") == "a app muted\n"
+    expect printed_after(earshot, () => append("a/app.log", "one\n")) == ""
+    expect printed_after(earshot, () => append("b/app.log", "two\n")) == "b app: two\n"
+    expect type_request(earshot, "line app 1") == "name one of these logs: a app, b app, build\n"
+    expect type_request(earshot, "line A APP 1") == "a app line 1: one\n"
+  })
+}
+
 test "missed progress is skipped, and hush leaves the count for later" {
   with_earshot("{quick} -x debug", earshot => {
     _ = type_request(earshot, "mute server")
@@ -71,6 +95,17 @@ test "a muted log's truncation is announced, and its messages can still be had" 
     expect type_request(earshot, "message here") == "server lines 1 to 3:\nalpha\n one\n two\n"
     expect type_request(earshot, "unmute server") == "server unmuted\nserver: 4 skipped\n"
     expect printed_after(earshot, () => append("server.log", "gamma\n")) == "gamma\n"
+  })
+}
+
+test "a muted log's large repeat is announced, even if its lines are excluded, and is no summary" {
+  set_time_limit(120s)
+  with_earshot("{quick} -x request", build_log(large_text()), earshot => {
+    expect type_request(earshot, "mute build") == "build muted\n"
+    expect printed_after(earshot, () => touch("build.log")) == "build: file repeated\n"
+    expect type_request(earshot, "status")
+      == "0 lines: 0 spoken, 0 counted, 0 excluded, 0 waiting. Muted: build\n"
+    expect type_request(earshot, "skipped") == "0 summaries said so far\n"
   })
 }
 

@@ -65,6 +65,21 @@ test "a line that's older than an urgent one doesn't sound like a recovery" {
   })
 }
 
+test "a line that begins like changes has its log named, even after \"earlier\"" {
+  with_earshot("{quick} -u error", build_log(), earshot => {
+    expect heard_after(earshot, "now listening\nerror x\nsame port\n")
+      == ["build: urgent, error x", "build: earlier, now listening", "build: same port"]
+  })
+}
+
+test "a count comes before \"earlier\", and newer progress isn't said as changes from it" {
+  with_earshot("{quick} -u error", build_log(), earshot => {
+    expect heard_after(earshot, "07:04:01,copying 10%\n07:04:02,copying 20%\nerror x\n")
+      == ["build: urgent, error x", "1 outdated. earlier, copying 20%"]
+    expect heard_after(earshot, "07:04:03,copying 30%\n") == ["copying 30%"]
+  })
+}
+
 test "a line that's cut short is earlier if the urgent one is from its own log" {
   with_earshot("-u failed --rate 200 --backlog 1h", speech: 1500ms, _ => {
     for (log, line, urgent) in [
