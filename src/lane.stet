@@ -15,6 +15,7 @@ pub data Message {
   time_in_a_row: Estimate = 0s,  // and how long just after the message that arrived before it
 }
 
+// How many of its lines its phrase says.
 pub fn Message.lines_said(self) -> Int { 1 + (@rest?.said.size else 0) }
 
 pub fn Message.lines_left_out(self) -> Int { @rest?.left_out else 0 }

@@ -138,7 +138,9 @@ fn Session.react(edit self) {
   }
 }
 
-fn Session.last_place(self) -> Place { @narrator.lines_said.last() else panic("a line was said") }
+fn Session.last_place(self) -> Place {
+  @narrator.messages_said.last() else panic("a line was said")
+}
 
 fn Session.lose_phrase(edit self, is_last_try: Bool) {
   if @phrase.take() is none { return }

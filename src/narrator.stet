@@ -45,9 +45,9 @@ pub type Narrator {
   speech: Speech = :nothing,
   is_hushed: Bool = false,  // whether she has asked not to hear the rest of that
   // The first line of each message that was begun, and of each summary, oldest first.
-  pub readonly lines_said: List<Place> = [],
+  pub readonly messages_said: List<Place> = [],
   pub readonly summaries_said: List<Place> = [],
-  newest_said: List<Size>,  // for each log, the highest of its numbers in `lines_said`, or 0
+  newest_said: List<Size>,  // for each log, the highest of its numbers in `messages_said`, or 0
   // The log that she takes the next words to be from, and the line of it that she just heard.
   source: Size? = none,
   just_heard: HeardLine? = none,
@@ -61,7 +61,7 @@ pub type Narrator {
   // With Backlog's own claim, this accounts for every line.
   claim @received == @excluded + held(@drafts) + @urgent.added + @ordinary.added
   claim @drafts.size == @names.size and @newest_said.size == @names.size
-  claim is_newest_of(@newest_said, @lines_said)
+  claim is_newest_of(@newest_said, @messages_said)
   claim @urgent.lanes.size == @names.size and @ordinary.lanes.size == @names.size
   claim (@urgent.current is not none) == (@speech is :urgent(_))
   claim (@ordinary.current is not none) == (@speech is :ordinary(_))
@@ -363,7 +363,7 @@ fn cue_for(is_urgent: Bool, is_earlier: Bool) -> Str {
 
 // Whether a newer line of its log has gone before it, as only an urgent one can.
 fn Narrator.is_earlier(self, log: Size, message: Message) -> Bool {
-  claim result == is_overtaken(@lines_said, log, message.number)
+  claim result == is_overtaken(@messages_said, log, message.number)
 
   message.number < @newest_said[log]
 }
@@ -425,7 +425,7 @@ pub fn Narrator.begin(edit self) -> Text? {
 
   // An ordinary line never passes for newer than one that went before it.
   claim if @speech is :ordinary(log) and @current_turn()?.message is some(message) {
-    if is_overtaken(old @lines_said, log, message.number) {
+    if is_overtaken(old @messages_said, log, message.number) {
       result is some(phrase) and phrase.contains("earlier, ")
     }
   }
@@ -433,7 +433,7 @@ pub fn Narrator.begin(edit self) -> Text? {
   // A line is said in full, or else as changes from the line of its log that she just heard, if
   // both or neither were overtaken. Several are said in full, and end with the count of the others.
   claim if @speech is :urgent(log) | :ordinary(log) and @current_turn()?.message is some(message) {
-    is_earlier = is_overtaken(@lines_said, log, message.number)
+    is_earlier = is_overtaken(@messages_said, log, message.number)
     result is some(phrase)
       and if message.rest is some(rest) {
         phrase.ends_with(
@@ -476,7 +476,7 @@ pub fn Narrator.begin(edit self) -> Text? {
 
 fn Narrator.remember(edit self, log: Size, turn: Turn) {
   if turn.message is some(message) {
-    note(edit @lines_said, Place { log, number: message.number })
+    note(edit @messages_said, Place { log, number: message.number })
     @newest_said[log] = max(@newest_said[log], message.number)
   }
 
@@ -596,7 +596,7 @@ pub fn Narrator.finish(edit self, outcome: Outcome) {
   // next one with.
   claim @just_heard == match old @speech {
     :urgent(log) | :ordinary(log) if outcome is :heard =>
-      only_line(@lines_said, log, (old self).current_turn()?.message)
+      only_line(@messages_said, log, (old self).current_turn()?.message)
     else => none
   }
 

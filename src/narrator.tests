@@ -175,7 +175,7 @@ test "a line that's tried twice is only one step back" {
   _ = narrator.begin()
   narrator.finish(:interrupted)
   _ = narrator.hear_all()
-  expect narrator.lines_said.map(place => place.number) == [1, 2]
+  expect narrator.messages_said.map(place => place.number) == [1, 2]
 }
 
 test "hushing counts all that it skips, and the status adds up" {

@@ -34,7 +34,7 @@ pub fn Originals.look_up(edit self, lookup: Lookup, narrator: Narrator) -> (Plac
 
 fn Originals.place_of(self, lookup: Lookup, narrator: Narrator) -> Place {
   match lookup {
-    :said(back) | :message(back) => from_end(narrator.lines_said, back, "line", "lines")
+    :said(back) | :message(back) => from_end(narrator.messages_said, back, "line", "lines")
     :summarized(back) => from_end(narrator.summaries_said, back, "summary", "summaries")
     :numbered(name, number) => Place { log: log_named(name, narrator.names), number }
     :message_here => @here(narrator)
@@ -52,7 +52,9 @@ fn Originals.place_of(self, lookup: Lookup, narrator: Narrator) -> Place {
 
 fn Originals.here(self, narrator: Narrator) -> Place { @bookmark else last_said(narrator) }
 
-pub fn last_said(narrator: Narrator) -> Place { from_end(narrator.lines_said, 1, "line", "lines") }
+pub fn last_said(narrator: Narrator) -> Place {
+  from_end(narrator.messages_said, 1, "line", "lines")
+}
 
 fn from_end(history: [Place], back: Ordinal, singular: Str, plural: Str) -> Place {
   history.get(history.size - back)

@@ -1,4 +1,4 @@
-// The patterns with which she marks lines as urgent, excluded or progress.
+// The patterns with which she marks lines as urgent, excluded, progress or continuing a message.
 import glob
 import unicode
 
