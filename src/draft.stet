@@ -140,19 +140,22 @@ fn Draft.landmarks(self) -> List<Size?> {
 }
 
 // What follows the words of the message's first line.
-pub fn Rest.words(self, urgent: [Pattern]) -> Text {
-  claim every part in @said { result.contains(phrasing.in_full(part.text, urgent)) }
+pub fn Rest.words(self, urgent_patterns: [Pattern]) -> Text {
+  claim every part in @said {
+    result.contains(phrasing.in_full(part.text, urgent_patterns))
+  }
+
   claim if @left_out > 0 { result.contains(". {@left_out} more line") }
   claim if @urgent_left_out > 0 { result.ends_with(", {@urgent_left_out} urgent") }
 
   var words = ""
   for index, part in @said {
     invariant every earlier in @said[..index] {
-      words.contains(phrasing.in_full(earlier.text, urgent))
+      words.contains(phrasing.in_full(earlier.text, urgent_patterns))
     }
 
     words.add(". ")
-    words.add(phrasing.in_full(part.text, urgent))
+    words.add(phrasing.in_full(part.text, urgent_patterns))
   }
 
   if @left_out > 0 { words.add(". {@left_out} more line") }

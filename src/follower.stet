@@ -77,7 +77,7 @@ pub fn Follower.run(edit self, edit requests: Requests) {
   claim @narrator.has_told_all()
 
   // This shows at once whether the speech command works.
-  if @voice.has_command() { @narrator.reply("following {@narrator.names.join(", ")}") }
+  if @voice.has_command() { @narrator.reply("following {@narrator.names().join(", ")}") }
 
   @follow(edit requests) catch e {
     @print_unsaid()
@@ -319,20 +319,20 @@ fn Follower.answer(edit self, text: Str) -> List<u8>? {
 // With no name, it mutes the log of the last line that was said.
 fn Follower.mute(edit self, log_name: Text?) -> Text {
   log = match log_name {
-    some(name) => originals.log_named(name, @narrator.names)
+    some(name) => originals.log_named(name, @narrator.names())
     none => originals.last_said(@narrator).log
   }
 
   @narrator.mute(log)
-  "{@narrator.names[log]} muted"
+  "{@narrator.names()[log]} muted"
 }
 
 // With no name, it unmutes every log.
 fn Follower.unmute(edit self, log_name: Text?) -> Text {
   if log_name is some(name) {
-    log = originals.log_named(name, @narrator.names)
+    log = originals.log_named(name, @narrator.names())
     @narrator.unmute(log)
-    return "{@narrator.names[log]} unmuted"
+    return "{@narrator.names()[log]} unmuted"
   }
 
   muted = @narrator.muted_names()
@@ -348,7 +348,7 @@ fn Follower.original(edit self, lookup: request.Lookup) -> List<u8> {
     }
   }
 
-  name = @narrator.names[place.log]
+  name = @narrator.names()[place.log]
   if lines is [line] { return concat(["{name} line {place.number}: ", line]) }
 
   last_number = place.number + lines.size - 1

@@ -1,12 +1,13 @@
-// Decides what she hears next. It knows nothing of files, clocks or the speech command.
+// Decides what she hears next, and has the composer word it. It knows nothing of files, clocks or
+// the speech command.
 import ./backlog { Backlog, Outcome, has_same_muted }
+import ./composer { Composer, Cue, summary_words }
 import ./draft { Draft, Line }
-import ./lane { Message, Summary, Turn }
+import ./lane { Message, Turn }
 import ./pattern { Pattern }
 import ./phrasing { WordsPerMinute }
 import ./tail { Notice }
 import ./triage { Kind }
-import ./wording
 
 pub data Pace { rate: WordsPerMinute, backlog: Duration, urgent_backlog: Duration }
 
@@ -32,9 +33,7 @@ fn WaitingNotice.gives_way_to(self, log: Size, notice: Notice) -> Bool {
 data HeardLine { text: Text, is_earlier: Bool }
 
 pub type Narrator {
-  pub readonly names: List<Text>,
-  rate: WordsPerMinute,
-  urgent_patterns: List<Pattern>,
+  composer: Composer,
   pub readonly drafts: List<Draft>,  // each log's incomplete message
   urgent: Backlog,
   ordinary: Backlog,
@@ -60,9 +59,9 @@ pub type Narrator {
 }
   // With Backlog's own claim, this accounts for every line.
   claim @received == @excluded + held(@drafts) + @urgent.added + @ordinary.added
-  claim @drafts.size == @names.size and @newest_said.size == @names.size
+  claim @drafts.size == @names().size and @newest_said.size == @names().size
   claim is_newest_of(@newest_said, @messages_said)
-  claim @urgent.lanes.size == @names.size and @ordinary.lanes.size == @names.size
+  claim @urgent.lanes.size == @names().size and @ordinary.lanes.size == @names().size
   claim (@urgent.current is not none) == (@speech is :urgent(_))
   claim (@ordinary.current is not none) == (@speech is :ordinary(_))
   claim if @speech is :urgent(log) { @urgent.current?.log == log }
@@ -101,7 +100,7 @@ spec fn Narrator.has_same_queues(self, before: Narrator) -> Bool {
   @urgent == before.urgent
     and @next_arrival == before.next_arrival
     and @last_arrival == before.last_arrival
-    and every log in 0..@names.size {
+    and every log in 0..@names().size {
       @ordinary.lanes.get(log)?.messages == before.ordinary.lanes.get(log)?.messages
     }
 }
@@ -132,8 +131,12 @@ pub fn Narrator.new(
   ordinary = Backlog.new(names.size, pace.backlog, :newest)
   drafts = List.filled(names.size, Draft.new())
   newest_said = List.filled(names.size, Size(0))
-  Narrator { names, rate: pace.rate, urgent_patterns, drafts, urgent, ordinary, newest_said }
+  composer = Composer.new(names, pace.rate, urgent_patterns)
+  Narrator { composer, drafts, urgent, ordinary, newest_said }
 }
+
+// What each log is called.
+pub fn Narrator.names(self) -> [Text] { @composer.names }
 
 // Takes in a line that's a message by itself. A repeat is one that the log held before it was
 // copied or rewritten. It's only counted.
@@ -145,7 +148,7 @@ pub fn Narrator.receive(
   kind: Kind,
   is_repeat: Bool = false,
 ) {
-  require log < @names.size
+  require log < @names().size
   claim @received == old @received + 1 and @source == old @source
   claim @told() == old @told()
   claim if kind is :urgent { @urgent.is_waiting() }
@@ -177,7 +180,8 @@ pub fn Narrator.receive(
     @ordinary.add_to_count(log, missed, if is_repeat { :repeated } else { :skipped })
   } else {
     topic = if kind is :progress(its_topic) { some(its_topic) } else { none }
-    message = @timed(log, Message { number, arrival: @next_arrival, text, topic }, kind is :urgent)
+    untimed = Message { number, arrival: @next_arrival, text, topic }
+    message = @composer.timed(log, untimed, kind is :urgent, @last_arrival)
     edit backlog = if kind is :urgent { @urgent } else { @ordinary }
     if is_repeat {
       backlog.add_to_count(log, message, :repeated)
@@ -194,7 +198,7 @@ pub fn Narrator.receive(
 
 // Adds a line to its log's incomplete message, or begins one.
 pub fn Narrator.gather(edit self, log: Size, number: Size, take line: Line) {
-  require log < @names.size
+  require log < @names().size
   claim @received == old @received + 1 and @told() == old @told()
   claim @excluded == old @excluded + if line.kind is :excluded { 1 } else { 0 }
   claim if line.kind is :urgent { @drafts[log].is_urgent() or @urgent.is_waiting() }
@@ -207,7 +211,7 @@ pub fn Narrator.gather(edit self, log: Size, number: Size, take line: Line) {
 
 // Queues the log's incomplete message if it has one, or counts it if it's missed.
 pub fn Narrator.complete(edit self, log: Size) {
-  require log < @names.size
+  require log < @names().size
   claim @received == old @received and @excluded == old @excluded and @told() == old @told()
   claim @drafts[log].line_count == 0
 
@@ -235,7 +239,7 @@ pub fn Narrator.complete(edit self, log: Size) {
     if @misses(log, is_urgent) {
       @ordinary.add_to_count(log, untimed, :skipped)
     } else {
-      message = @timed(log, untimed, is_urgent)
+      message = @composer.timed(log, untimed, is_urgent, @last_arrival)
       @last_arrival = if message.rest is none { message.text } else { none }
       @next_arrival += message.line_count()
       edit backlog = if is_urgent { @urgent } else { @ordinary }
@@ -250,27 +254,9 @@ pub fn Narrator.complete(edit self, log: Size) {
 // can't wait for that.
 fn Narrator.misses(self, log: Size, is_urgent: Bool) -> Bool { @is_muted(log) and not is_urgent }
 
-// Adds the estimates of how long it takes to say. They stand even if it's later overtaken.
-fn Narrator.timed(self, log: Size, take message: Message, is_urgent: Bool) -> Message {
-  cue = cue_for(is_urgent, is_earlier: false)
-  patterns = if is_urgent { @urgent_patterns[..] } else { [] }  // No other message matches one.
-  alone = in_full(message, patterns)
-  in_a_row = words_after(@last_arrival, message, patterns)
-  time_alone = phrasing.speaking_time("{@names[log]}: {cue}{alone}", @rate)
-  Message {
-    ..message,
-    time_alone,
-    time_in_a_row: if @is_lookalike(in_a_row, alone) {
-      time_alone
-    } else {
-      phrasing.speaking_time("{cue}{in_a_row}", @rate)
-    },
-  }
-}
-
 // Queues news about a log's file, in place of any that gives way to it.
 pub fn Narrator.notify(edit self, log: Size, notice: Notice) {
-  require log < @names.size
+  require log < @names().size
   claim @source == old @source
 
   // A message never spans two files or a truncation, and old lines come before the news.
@@ -309,10 +295,10 @@ pub fn Narrator.hush(edit self) {
 
 // Skips the log's ordinary lines, even those being spoken, and holds their count until `unmute`.
 pub fn Narrator.mute(edit self, log: Size) {
-  require log < @names.size
+  require log < @names().size
   claim @is_muted(log) and @ordinary.lanes[log].messages.is_empty() and @told() == old @told()
   claim @urgent == old @urgent
-  claim every other in 0..@names.size {
+  claim every other in 0..@names().size {
     if other != log { @ordinary.lanes[other] == (old @ordinary.lanes)[other] }
   }
 
@@ -321,9 +307,9 @@ pub fn Narrator.mute(edit self, log: Size) {
 }
 
 pub fn Narrator.unmute(edit self, log: Size) {
-  require log < @names.size
+  require log < @names().size
   claim not @is_muted(log) and @told() == old @told()
-  claim every other in 0..@names.size {
+  claim every other in 0..@names().size {
     if other != log { @ordinary.lanes[other] == (old @ordinary.lanes)[other] }
   }
 
@@ -333,14 +319,14 @@ pub fn Narrator.unmute(edit self, log: Size) {
 pub fn Narrator.unmute_all(edit self) {
   claim not @has_muted()
 
-  for log in 0..@names.size { @unmute(log) }
+  for log in 0..@names().size { @unmute(log) }
 }
 
 fn Narrator.is_muted(self, log: Size) -> Bool { @ordinary.lanes[log].is_muted }
 
 pub fn Narrator.muted_names(self) -> List<Text> {
   var muted = List<Text>()
-  for log, name in @names {
+  for log, name in @names() {
     if @is_muted(log) { muted.push(name) }
   }
 
@@ -355,10 +341,6 @@ pub fn Narrator.status(self) -> Text {
   counts = "{total}: {spoken} spoken, {counted} counted, {@excluded} excluded, {waiting} waiting"
   muted = @muted_names()
   if muted.is_empty() { counts } else { "{counts}. Muted: {muted.join(", ")}" }
-}
-
-fn cue_for(is_urgent: Bool, is_earlier: Bool) -> Str {
-  if is_urgent { "urgent, " } else if is_earlier { "earlier, " } else { "" }
 }
 
 // Whether a newer line of its log has gone before it, as only an urgent one can.
@@ -416,11 +398,11 @@ pub fn Narrator.begin(edit self) -> Text? {
 
   // A change of source is announced first.
   claim if @speech is :urgent(log) | :ordinary(log) and old @source != log {
-    result is some(phrase) and phrase.starts_with("{@names[log]}: ")
+    result is some(phrase) and phrase.starts_with("{@names()[log]}: ")
   }
 
   claim if @speech is :notice(waiting) {
-    result is some(phrase) and phrase.starts_with("{@names[waiting.log]}: ")
+    result is some(phrase) and phrase.starts_with("{@names()[waiting.log]}: ")
   }
 
   // An ordinary line never passes for newer than one that went before it.
@@ -434,15 +416,14 @@ pub fn Narrator.begin(edit self) -> Text? {
   // both or neither were overtaken. Several are said in full, and end with the count of the others.
   claim if @speech is :urgent(log) | :ordinary(log) and @current_turn()?.message is some(message) {
     is_earlier = is_overtaken(@messages_said, log, message.number)
+    patterns = @composer.urgent_patterns
     result is some(phrase)
       and if message.rest is some(rest) {
-        phrase.ends_with(
-          phrasing.in_full(message.text, @urgent_patterns) + rest.value.words(@urgent_patterns)
-        )
+        phrase.ends_with(phrasing.in_full(message.text, patterns) + rest.value.words(patterns))
       } else if @source == log and @just_heard is some(line) and line.is_earlier == is_earlier {
-        phrase.ends_with(phrasing.after(line.text, message.text, @urgent_patterns))
+        phrase.ends_with(phrasing.after(line.text, message.text, patterns))
       } else {
-        phrase.ends_with(phrasing.in_full(message.text, @urgent_patterns))
+        phrase.ends_with(phrasing.in_full(message.text, patterns))
       }
   }
 
@@ -450,7 +431,7 @@ pub fn Narrator.begin(edit self) -> Text? {
     turn = @urgent.begin(log)
     @speech = :urgent(log)
     @remember(log, turn)
-    return @announced(log, turn, @words_for(log, turn, is_urgent: true))
+    return @phrase_for(log, turn, is_urgent: true)
   }
 
   if @awaits_urgent() { return none }
@@ -464,14 +445,14 @@ pub fn Narrator.begin(edit self) -> Text? {
   if @notices.first() is some(first) and first.arrival <= (next?.1 else first.arrival) {
     waiting = @notices.remove(0)
     @speech = :notice(waiting)
-    return "{@names[waiting.log]}: {waiting.notice.words}"
+    return @composer.named(waiting.log, waiting.notice.words)
   }
 
   (log, _) = try next
   turn = @ordinary.begin(log)
   @speech = :ordinary(log)
   @remember(log, turn)
-  @announced(log, turn, @words_for(log, turn, is_urgent: false))
+  @phrase_for(log, turn, is_urgent: false)
 }
 
 fn Narrator.remember(edit self, log: Size, turn: Turn) {
@@ -490,85 +471,16 @@ fn note(edit history: List<Place>, place: Place) {
   if history.last() != place { history.push(place) }
 }
 
-fn heading(name: Str) -> Text { "{name}: " }
-
-fn Narrator.announced(self, log: Size, turn: Turn, words: Str) -> Text {
-  claim result.ends_with(words)
-
-  is_lookalike = turn.message is some(message)
-    and @is_lookalike(@message_words(log, message), in_full(message, @urgent_patterns))
-  if @source == log and not is_lookalike { words } else { heading(@names[log]) + words }
+fn Narrator.phrase_for(self, log: Size, turn: Turn, is_urgent: Bool) -> Text {
+  is_earlier = turn.message is some(message) and @is_earlier(log, message)
+  cue: Cue = if is_urgent { :urgent } else if is_earlier { :earlier } else { :plain }
+  @composer.turn_phrase(log, turn, cue, @source != log, @comparable_line(log, is_earlier))
 }
 
-// Whether a line that's said in full would sound like a change of log, or like changed words. It
-// doesn't after its log's name, which neither of those ever follows.
-fn Narrator.is_lookalike(self, said: Str, in_full: Str) -> Bool {
-  said == in_full
-    and (["now", "same"].any(cue => wording.begins_with_words(said, cue))
-      or @names.any(name => wording.begins_with_words(said, name)))
-}
-
-fn Narrator.message_words(self, log: Size, message: Message) -> Text {
-  if @source == log and @just_heard is some(line) and line.is_earlier == @is_earlier(log, message) {
-    words_after(line.text, message, @urgent_patterns)
-  } else {
-    in_full(message, @urgent_patterns)
-  }
-}
-
-// What to say of a message to someone who has just heard `previous`.
-fn words_after(previous: Str?, message: Message, urgent: [Pattern]) -> Text {
-  if previous is some(line) and message.rest is none {
-    phrasing.after(line, message.text, urgent)
-  } else {
-    in_full(message, urgent)
-  }
-}
-
-fn in_full(message: Message, urgent: [Pattern]) -> Text {
-  first = phrasing.in_full(message.text, urgent)
-  if message.rest is some(rest) { first + rest.value.words(urgent) } else { first }
-}
-
-fn Narrator.words_for(self, log: Size, turn: Turn, is_urgent: Bool) -> Text {
-  claim if turn.summary is some(summary) { result.contains(summary_words(summary, is_urgent)) }
-  claim if turn.message is some(message) { result.ends_with(@message_words(log, message)) }
-  claim if turn.message is some(message) and not is_urgent and @is_earlier(log, message) {
-    result.contains("earlier, ")
-  }
-
-  var parts = List<Text>()
-  if turn.summary is some(summary) { parts.push(summary_words(summary, is_urgent)) }
-  if turn.message is some(message) {
-    cue = cue_for(is_urgent, @is_earlier(log, message))
-    parts.push("{cue}{@message_words(log, message)}")
-    prove parts.join(". ").contains(cue)
-  }
-
-  parts.join(". ")
-}
-
-fn summary_words(summary: Summary, is_urgent: Bool) -> Text {
-  claim if summary.skipped > 0 {
-    result.contains(
-      if is_urgent { "{summary.skipped} urgent skipped" } else { "{summary.skipped} skipped" }
-    )
-  }
-
-  claim if summary.repeated > 0 {
-    result.contains(
-      if is_urgent { "{summary.repeated} urgent repeated" } else { "{summary.repeated} repeated" }
-    )
-  }
-
-  claim if summary.outdated > 0 { result.contains("{summary.outdated} outdated") }
-
-  urgency = if is_urgent { "urgent " } else { "" }
-  var counts = List<Text>()
-  if summary.repeated > 0 { counts.push("{summary.repeated} {urgency}repeated") }
-  if summary.skipped > 0 { counts.push("{summary.skipped} {urgency}skipped") }
-  if summary.outdated > 0 { counts.push("{summary.outdated} outdated") }
-  counts.join(", ")
+// The line that the log's next one may be said as changes from.
+fn Narrator.comparable_line(self, log: Size, is_earlier: Bool) -> Str? {
+  line = try @just_heard
+  if @source == log and line.is_earlier == is_earlier { line.text } else { none }
 }
 
 // Whether the current phrase should be cut short, for something that matters more.

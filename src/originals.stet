@@ -25,7 +25,7 @@ pub fn Originals.look_up(edit self, lookup: Lookup, narrator: Narrator) -> (Plac
   }
 
   lines = archive.lines(span) else fail NotFound {
-    why: "{narrator.names[place.log]} has {archive.line_count.with_noun("line", "lines")}",
+    why: "{narrator.names()[place.log]} has {archive.line_count.with_noun("line", "lines")}",
   }
 
   @bookmark = Place { log: place.log, number: span.last }
@@ -36,7 +36,7 @@ fn Originals.place_of(self, lookup: Lookup, narrator: Narrator) -> Place {
   match lookup {
     :said(back) | :message(back) => from_end(narrator.messages_said, back, "line", "lines")
     :summarized(back) => from_end(narrator.summaries_said, back, "summary", "summaries")
-    :numbered(name, number) => Place { log: log_named(name, narrator.names), number }
+    :numbered(name, number) => Place { log: log_named(name, narrator.names()), number }
     :message_here => @here(narrator)
     :beside(direction, only_urgent) => {
       start = @here(narrator)

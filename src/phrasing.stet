@@ -35,18 +35,18 @@ fn beats(text: Str) -> Int {
   })
 }
 
-// `urgent` has her patterns, so that what made a line urgent is said even if the line is cut.
-pub fn in_full(text: Str, urgent: [Pattern] = []) -> Text {
+// With her urgent patterns, what made a line urgent is said even if the line is cut.
+pub fn in_full(text: Str, urgent_patterns: [Pattern] = []) -> Text {
   words = wording.words_of(text)
   if words.all(word => word.is_blank()) { return "blank" }  // Words only end at ASCII spaces.
-  excerpt(words, word => wording.shorten(word)).phrase(text, urgent)
+  excerpt(words, word => wording.shorten(word)).phrase(text, urgent_patterns)
 }
 
 // Returns what to say to someone who has just heard `previous`. For a similar line, that's "now"
 // and the words that changed, with those beside them if she couldn't otherwise place them.
-pub fn after(previous: Str, text: Str, urgent: [Pattern] = []) -> Text {
+pub fn after(previous: Str, text: Str, urgent_patterns: [Pattern] = []) -> Text {
   // "same" is never said of a line whose words differ, nor "now" of one whose words don't.
-  claim result == in_full(text, urgent)
+  claim result == in_full(text, urgent_patterns)
     or if wording.words_of(previous) == wording.words_of(text) {
       result == "same"
     } else {
@@ -56,18 +56,18 @@ pub fn after(previous: Str, text: Str, urgent: [Pattern] = []) -> Text {
   before = wording.words_of(previous)
   words = wording.words_of(text)
   if words.is_empty() or max(before.size, words.size) > max_compared_words {
-    return in_full(text, urgent)
+    return in_full(text, urgent_patterns)
   }
 
   if before == words { return "same" }
 
   edits = edits_between(before, words)
   kept = words.size - edits.sum(change => change.added.size)
-  if 2 * kept < max(before.size, words.size) { return in_full(text, urgent) }
-  if has_moved_word(edits) { return in_full(text, urgent) }
+  if 2 * kept < max(before.size, words.size) { return in_full(text, urgent_patterns) }
+  if has_moved_word(edits) { return in_full(text, urgent_patterns) }
 
   changes = excerpt(spoken_changes(edits, before, words), word => copy word)
-  "now {changes.phrase(text, urgent)}"
+  "now {changes.phrase(text, urgent_patterns)}"
 }
 
 // One place where two lines differ. `at` is how many of the new line's words come before it.
@@ -216,7 +216,7 @@ fn cut_short(take word: Text) -> Text {
 }
 
 // Adds how many words are left out, and what made the line urgent if that's been cut off.
-fn Excerpt.phrase(take self, line: Str, urgent: [Pattern]) -> Text {
+fn Excerpt.phrase(take self, line: Str, urgent_patterns: [Pattern]) -> Text {
   if not @is_cut { return @said }
 
   var ending = ""
@@ -224,17 +224,17 @@ fn Excerpt.phrase(take self, line: Str, urgent: [Pattern]) -> Text {
     ending.add(", and {@left_out.with_noun("more word", "more words")}")
   }
 
-  if @unheard_match(line, urgent) is some(words) { ending.add(", matching {words}") }
+  if @unheard_match(line, urgent_patterns) is some(words) { ending.add(", matching {words}") }
   @said + ending
 }
 
-fn Excerpt.unheard_match(self, line: Str, urgent: [Pattern]) -> Text? {
-  if urgent.is_empty() { return none }
+fn Excerpt.unheard_match(self, line: Str, urgent_patterns: [Pattern]) -> Text? {
+  if urgent_patterns.is_empty() { return none }
 
   heard = Subject.new(@said.replace(cut_word_ending, ""))
-  if urgent.any(rule => rule.matches(heard)) { return none }
+  if urgent_patterns.any(rule => rule.matches(heard)) { return none }
 
-  words = wording.split_words(line[try pattern.first_match(urgent, line)..])
+  words = wording.split_words(line[try pattern.first_match(urgent_patterns, line)..])
   if words.is_empty() { return none }
   words.first_items(max_matching_words).map(word => cut_short(wording.shorten(word))).join(" ")
 }
