@@ -6,12 +6,13 @@ pub type Estimate = Duration where it >= 0s
 
 // The number, arrival and text are its first line's. Excluded lines are no part of it here.
 pub data Message {
-  number: Size,   // its position in its log, from 1
-  arrival: Size,  // its position among the lines of all the logs, where a missed one takes no room
+  number: Size,  // its position in its log, from 1
   text: Text,
   rest: Frozen<Rest>? = none,  // It's held apart, since a long queue is often moved up.
   topic: Topic? = none,
-  time_alone: Estimate = 0s,     // how long it takes to say in full, with the log's name
+  // These are set as it's queued.
+  arrival: Size = 0,  // its position among all the logs' lines, where a missed one takes no room
+  time_alone: Estimate = 0s,  // how long it takes to say in full, with the log's name
   time_in_a_row: Estimate = 0s,  // and how long just after the message that arrived before it
 }
 

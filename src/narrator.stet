@@ -6,6 +6,7 @@ import ./draft { Draft, Line }
 import ./lane { Message, Turn }
 import ./pattern { Pattern }
 import ./phrasing { WordsPerMinute }
+import ./queues { Queues }
 import ./tail { Notice }
 import ./triage { Kind }
 
@@ -35,8 +36,7 @@ data HeardLine { text: Text, is_earlier: Bool }
 pub type Narrator {
   composer: Composer,
   pub readonly drafts: List<Draft>,  // each log's incomplete message
-  urgent: Backlog,
-  ordinary: Backlog,
+  queues: Queues,
   notices: List<WaitingNotice> = [],  // oldest first, and at most two for each log
   answer: Text? = none,               // to her latest request
   pub readonly received: Size = 0,
@@ -50,59 +50,47 @@ pub type Narrator {
   // The log that she takes the next words to be from, and the line of it that she just heard.
   source: Size? = none,
   just_heard: HeardLine? = none,
-  // The message that was queued last, if it's one line, for estimating how much of the next one
-  // will be said.
-  last_arrival: Text? = none,
-  // A missed line changes neither this nor the last arrival. If it parted two lines of another log,
-  // the second would be allowed more time than it takes.
-  next_arrival: Size = 0,
 }
   // With Backlog's own claim, this accounts for every line.
-  claim @received == @excluded + held(@drafts) + @urgent.added + @ordinary.added
+  claim @received == @excluded + held(@drafts) + @queues.urgent.added + @queues.ordinary.added
   claim @drafts.size == @names().size and @newest_said.size == @names().size
   claim is_newest_of(@newest_said, @messages_said)
-  claim @urgent.lanes.size == @names().size and @ordinary.lanes.size == @names().size
-  claim (@urgent.current is not none) == (@speech is :urgent(_))
-  claim (@ordinary.current is not none) == (@speech is :ordinary(_))
-  claim if @speech is :urgent(log) { @urgent.current?.log == log }
-  claim if @speech is :ordinary(log) { @ordinary.current?.log == log }
+  claim @queues.urgent.lanes.size == @names().size and @queues.ordinary.lanes.size == @names().size
+  claim (@queues.urgent.current is not none) == (@speech is :urgent(_))
+  claim (@queues.ordinary.current is not none) == (@speech is :ordinary(_))
+  claim if @speech is :urgent(log) { @queues.urgent.current?.log == log }
+  claim if @speech is :ordinary(log) { @queues.ordinary.current?.log == log }
   // Muting never holds an urgent line back, and an ordinary phrase doesn't go on past it.
-  claim every lane in @urgent.lanes { not lane.is_muted }
-  claim if @speech is :ordinary(log) and @ordinary.lanes[log].is_muted { @is_hushed }
+  claim every lane in @queues.urgent.lanes { not lane.is_muted }
+  claim if @speech is :ordinary(log) and @queues.ordinary.lanes[log].is_muted { @is_hushed }
   claim every method except [mute, unmute, unmute_all] {
-    has_same_muted(@ordinary.lanes, old @ordinary.lanes)
+    has_same_muted(@queues.ordinary.lanes, old @queues.ordinary.lanes)
   }
   // Only the end of a phrase changes what she's taken to have heard, unless that's forgotten.
   claim every method except [finish, forget_context] {
     @source == old @source and @just_heard == old @just_heard
   }
   claim every method {
-    @urgent.budget == old @urgent.budget and @ordinary.budget == old @ordinary.budget
+    @queues.urgent.budget == old @queues.urgent.budget
+      and @queues.ordinary.budget == old @queues.ordinary.budget
   }
 
 spec fn held(drafts: [Draft]) -> Int { drafts.sum(draft => draft.parts.size) }
 
 spec fn Narrator.told(self) -> Int {
-  @urgent.spoken + @urgent.summarized + @ordinary.spoken + @ordinary.summarized
+  @queues.urgent.spoken
+    + @queues.urgent.summarized
+    + @queues.ordinary.spoken
+    + @queues.ordinary.summarized
 }
 
 // How many lines are held for logs that are muted.
 spec fn Narrator.missed(self) -> Int {
-  @ordinary.lanes.sum(lane => if lane.is_muted { lane.owed() } else { 0 })
+  @queues.ordinary.lanes.sum(lane => if lane.is_muted { lane.owed() } else { 0 })
 }
 
 spec fn Narrator.has_muted(self) -> Bool {
-  any lane in @ordinary.lanes { lane.is_muted }
-}
-
-// The waiting messages are as they were, and so is all that the next one's time depends on.
-spec fn Narrator.has_same_queues(self, before: Narrator) -> Bool {
-  @urgent == before.urgent
-    and @next_arrival == before.next_arrival
-    and @last_arrival == before.last_arrival
-    and every log in 0..@names().size {
-      @ordinary.lanes.get(log)?.messages == before.ordinary.lanes.get(log)?.messages
-    }
+  any lane in @queues.ordinary.lanes { lane.is_muted }
 }
 
 // Whether a later line of the same log has been said.
@@ -124,7 +112,8 @@ pub fn Narrator.new(
   pace: Pace,
   take urgent_patterns: List<Pattern> = [],
 ) -> Narrator {
-  claim result.ordinary.budget == pace.backlog and result.urgent.budget == pace.urgent_backlog
+  claim result.queues.ordinary.budget == pace.backlog
+    and result.queues.urgent.budget == pace.urgent_backlog
   claim not result.has_muted()
 
   urgent = Backlog.new(names.size, pace.urgent_backlog, :first_and_newest)
@@ -132,7 +121,7 @@ pub fn Narrator.new(
   drafts = List.filled(names.size, Draft.new())
   newest_said = List.filled(names.size, Size(0))
   composer = Composer.new(names, pace.rate, urgent_patterns)
-  Narrator { composer, drafts, urgent, ordinary, newest_said }
+  Narrator { composer, drafts, queues: Queues.new(urgent, ordinary), newest_said }
 }
 
 // What each log is called.
@@ -151,22 +140,23 @@ pub fn Narrator.receive(
   require log < @names().size
   claim @received == old @received + 1 and @source == old @source
   claim @told() == old @told()
-  claim if kind is :urgent { @urgent.is_waiting() }
+  claim if kind is :urgent { @queues.urgent.is_waiting() }
   claim @excluded == old @excluded + if kind is :excluded { 1 } else { 0 }
-  claim @urgent.added == old @urgent.added + if kind is :urgent { 1 } else { 0 }
+  claim @queues.urgent.added == old @queues.urgent.added + if kind is :urgent { 1 } else { 0 }
 
-  claim if kind is :urgent and not is_repeat { @urgent.fits() }
+  claim if kind is :urgent and not is_repeat { @queues.urgent.fits() }
   claim if kind is :ordinary | :progress(_) and not is_repeat and not @is_muted(log) {
-    @ordinary.fits()
+    @queues.ordinary.fits()
   }
 
   // A line that she misses takes no time from any other.
-  spec is_missed = (old @ordinary).lanes[log].is_muted and kind is :ordinary | :progress(_)
-  claim if is_missed { @has_same_queues(old self) }
+  spec is_missed = (old @queues.ordinary).lanes[log].is_muted and kind is :ordinary | :progress(_)
+  claim if is_missed { @queues.is_same_as(old @queues) }
 
   // It waits as it came, behind its own log's lines. Nothing can supersede an urgent one.
   claim if kind is not :excluded and not is_repeat and not is_missed {
-    (if kind is :urgent { @urgent } else { @ordinary }).lanes[log].messages.last() is some(message)
+    (if kind is :urgent { @queues.urgent } else { @queues.ordinary }).lanes[log].messages.last()
+        is some(message)
       and message.text == text
       and message.number == number
       and message.rest is none
@@ -175,22 +165,9 @@ pub fn Narrator.receive(
 
   if kind is :excluded {
     @excluded += 1
-  } else if @misses(log, kind is :urgent) {
-    missed = Message { number, arrival: @next_arrival, text }
-    @ordinary.add_to_count(log, missed, if is_repeat { :repeated } else { :skipped })
   } else {
     topic = if kind is :progress(its_topic) { some(its_topic) } else { none }
-    untimed = Message { number, arrival: @next_arrival, text, topic }
-    message = @composer.timed(log, untimed, kind is :urgent, @last_arrival)
-    edit backlog = if kind is :urgent { @urgent } else { @ordinary }
-    if is_repeat {
-      backlog.add_to_count(log, message, :repeated)
-    } else {
-      backlog.add(log, message)
-    }
-
-    @last_arrival = text
-    @next_arrival += 1
+    @queues.admit(log, Message { number, text, topic }, kind is :urgent, is_repeat, @composer)
   }
 
   @received += 1
@@ -201,7 +178,7 @@ pub fn Narrator.gather(edit self, log: Size, number: Size, take line: Line) {
   require log < @names().size
   claim @received == old @received + 1 and @told() == old @told()
   claim @excluded == old @excluded + if line.kind is :excluded { 1 } else { 0 }
-  claim if line.kind is :urgent { @drafts[log].is_urgent() or @urgent.is_waiting() }
+  claim if line.kind is :urgent { @drafts[log].is_urgent() or @queues.urgent.is_waiting() }
 
   if line.kind is :excluded { @excluded += 1 }
   @drafts[log].add(number, line)
@@ -217,11 +194,11 @@ pub fn Narrator.complete(edit self, log: Size) {
 
   // It waits whole, behind its own log's messages, and is urgent if any of its lines is.
   spec whole = (old @drafts)[log]
-  claim if whole.is_urgent() { @urgent.is_waiting() }
-  spec is_missed = (old @ordinary).lanes[log].is_muted and not whole.is_urgent()
-  claim if is_missed { @has_same_queues(old self) }
+  claim if whole.is_urgent() { @queues.urgent.is_waiting() }
+  spec is_missed = (old @queues.ordinary).lanes[log].is_muted and not whole.is_urgent()
+  claim if is_missed { @queues.is_same_as(old @queues) }
   claim if whole.parts.first() is some(first) and not is_missed {
-    queue = if whole.is_urgent() { @urgent } else { @ordinary }
+    queue = if whole.is_urgent() { @queues.urgent } else { @queues.ordinary }
     queue.fits()
       and queue.lanes[log].messages.last() is some(message)
       and message.text == first.text
@@ -233,26 +210,13 @@ pub fn Narrator.complete(edit self, log: Size) {
   draft = @drafts[log]
   if draft.line_count == 0 { return }
   if draft.parts.first() is some(first) {
-    is_urgent = draft.is_urgent()
     rest = draft.rest().map(chosen => Frozen.of(chosen))
-    untimed = Message { number: first.number, arrival: @next_arrival, text: first.text, rest }
-    if @misses(log, is_urgent) {
-      @ordinary.add_to_count(log, untimed, :skipped)
-    } else {
-      message = @composer.timed(log, untimed, is_urgent, @last_arrival)
-      @last_arrival = if message.rest is none { message.text } else { none }
-      @next_arrival += message.line_count()
-      edit backlog = if is_urgent { @urgent } else { @ordinary }
-      backlog.add(log, message)
-    }
+    message = Message { number: first.number, text: first.text, rest }
+    @queues.admit(log, message, draft.is_urgent(), is_repeat: false, @composer)
   }
 
   @drafts[log] = Draft.new()
 }
-
-// Whether a message is only counted, for her to hear about once its log is unmuted. An urgent one
-// can't wait for that.
-fn Narrator.misses(self, log: Size, is_urgent: Bool) -> Bool { @is_muted(log) and not is_urgent }
 
 // Queues news about a log's file, in place of any that gives way to it.
 pub fn Narrator.notify(edit self, log: Size, notice: Notice) {
@@ -265,7 +229,7 @@ pub fn Narrator.notify(edit self, log: Size, notice: Notice) {
   if @notices.find_where(waiting => waiting.gives_way_to(log, notice)) is some(index) {
     @notices[index].notice = notice
   } else {
-    @notices.push(WaitingNotice { log, notice, arrival: @next_arrival })
+    @notices.push(WaitingNotice { log, notice, arrival: @queues.next_arrival })
   }
 }
 
@@ -287,8 +251,8 @@ pub fn Narrator.hush(edit self) {
     @complete(log)
   }
 
-  @urgent.skip_all()
-  @ordinary.skip_all()
+  @queues.urgent.skip_all()
+  @queues.ordinary.skip_all()
   @answer = none
   @is_hushed = @is_speaking()
 }
@@ -296,13 +260,17 @@ pub fn Narrator.hush(edit self) {
 // Skips the log's ordinary lines, even those being spoken, and holds their count until `unmute`.
 pub fn Narrator.mute(edit self, log: Size) {
   require log < @names().size
-  claim @is_muted(log) and @ordinary.lanes[log].messages.is_empty() and @told() == old @told()
-  claim @urgent == old @urgent
+  claim @is_muted(log)
+    and @queues.ordinary.lanes[log].messages.is_empty()
+    and @told() == old @told()
+  claim @queues.urgent == old @queues.urgent
   claim every other in 0..@names().size {
-    if other != log { @ordinary.lanes[other] == (old @ordinary.lanes)[other] }
+    if other != log {
+      @queues.ordinary.lanes[other] == (old @queues.ordinary.lanes)[other]
+    }
   }
 
-  @ordinary.mute(log)
+  @queues.ordinary.mute(log)
   if @speech == :ordinary(log) { @is_hushed = true }
 }
 
@@ -310,10 +278,12 @@ pub fn Narrator.unmute(edit self, log: Size) {
   require log < @names().size
   claim not @is_muted(log) and @told() == old @told()
   claim every other in 0..@names().size {
-    if other != log { @ordinary.lanes[other] == (old @ordinary.lanes)[other] }
+    if other != log {
+      @queues.ordinary.lanes[other] == (old @queues.ordinary.lanes)[other]
+    }
   }
 
-  @ordinary.unmute(log)
+  @queues.ordinary.unmute(log)
 }
 
 pub fn Narrator.unmute_all(edit self) {
@@ -322,7 +292,7 @@ pub fn Narrator.unmute_all(edit self) {
   for log in 0..@names().size { @unmute(log) }
 }
 
-fn Narrator.is_muted(self, log: Size) -> Bool { @ordinary.lanes[log].is_muted }
+fn Narrator.is_muted(self, log: Size) -> Bool { @queues.ordinary.lanes[log].is_muted }
 
 pub fn Narrator.muted_names(self) -> List<Text> {
   var muted = List<Text>()
@@ -334,8 +304,8 @@ pub fn Narrator.muted_names(self) -> List<Text> {
 }
 
 pub fn Narrator.status(self) -> Text {
-  spoken = @urgent.spoken + @ordinary.spoken
-  counted = @urgent.summarized + @ordinary.summarized
+  spoken = @queues.urgent.spoken + @queues.ordinary.spoken
+  counted = @queues.urgent.summarized + @queues.ordinary.summarized
   waiting = @received - spoken - counted - @excluded
   total = @received.with_noun("line", "lines")
   counts = "{total}: {spoken} spoken, {counted} counted, {@excluded} excluded, {waiting} waiting"
@@ -358,13 +328,13 @@ pub fn Narrator.has_more(self) -> Bool {
 
   @is_speaking()
     or @has_pressing()
-    or @ordinary.lanes.any(lane => not lane.is_empty())
+    or @queues.ordinary.lanes.any(lane => not lane.is_empty())
     or not @notices.is_empty()
     or @drafts.any(draft => not draft.parts.is_empty())
 }
 
 // Whether an urgent line or an answer is waiting.
-pub fn Narrator.has_pressing(self) -> Bool { @urgent.is_waiting() or @answer is not none }
+pub fn Narrator.has_pressing(self) -> Bool { @queues.urgent.is_waiting() or @answer is not none }
 
 pub fn Narrator.is_answering(self) -> Bool { @speech is :answer(_) }
 
@@ -373,8 +343,8 @@ fn Narrator.awaits_urgent(self) -> Bool { @drafts.any(draft => draft.is_urgent()
 // Returns the next phrase, if there's anything to say. Call `finish` once it has ended.
 pub fn Narrator.begin(edit self) -> Text? {
   require not @is_speaking()
-  claim if old @urgent.is_waiting() { result is not none and @speech is :urgent(_) }
-  claim if old @ordinary.is_waiting() and not @awaits_urgent() { result is not none }
+  claim if old @queues.urgent.is_waiting() { result is not none and @speech is :urgent(_) }
+  claim if old @queues.ordinary.is_waiting() and not @awaits_urgent() { result is not none }
   claim @drafts == old @drafts
   claim @source == old @source and @told() == old @told()
 
@@ -385,7 +355,10 @@ pub fn Narrator.begin(edit self) -> Text? {
   }
 
   claim if result is none and held(@drafts) == 0 and not @has_muted() { @has_told_all() }
-  claim if @speech is not :urgent(_) { @urgent.added == @urgent.spoken + @urgent.summarized }
+  claim if @speech is not :urgent(_) {
+    @queues.urgent.added == @queues.urgent.spoken + @queues.urgent.summarized
+  }
+
   claim if @awaits_urgent() { result is none or @speech is :urgent(_) }
 
   // Of a muted log's lines and counts, only urgent ones are said.
@@ -427,8 +400,8 @@ pub fn Narrator.begin(edit self) -> Text? {
       }
   }
 
-  if @urgent.next_log() is some((log, _)) {
-    turn = @urgent.begin(log)
+  if @queues.urgent.next_log() is some((log, _)) {
+    turn = @queues.urgent.begin(log)
     @speech = :urgent(log)
     @remember(log, turn)
     return @phrase_for(log, turn, is_urgent: true)
@@ -441,7 +414,7 @@ pub fn Narrator.begin(edit self) -> Text? {
     return text
   }
 
-  next = @ordinary.next_log()
+  next = @queues.ordinary.next_log()
   if @notices.first() is some(first) and first.arrival <= (next?.1 else first.arrival) {
     waiting = @notices.remove(0)
     @speech = :notice(waiting)
@@ -449,7 +422,7 @@ pub fn Narrator.begin(edit self) -> Text? {
   }
 
   (log, _) = try next
-  turn = @ordinary.begin(log)
+  turn = @queues.ordinary.begin(log)
   @speech = :ordinary(log)
   @remember(log, turn)
   @phrase_for(log, turn, is_urgent: false)
@@ -485,7 +458,7 @@ fn Narrator.comparable_line(self, log: Size, is_earlier: Bool) -> Str? {
 
 // Whether the current phrase should be cut short, for something that matters more.
 pub fn Narrator.should_interrupt(self) -> Bool {
-  claim if @urgent.is_waiting() and @is_speaking() and @speech is not :urgent(_) { result }
+  claim if @queues.urgent.is_waiting() and @is_speaking() and @speech is not :urgent(_) { result }
   claim if @speech is :urgent(_) and not @is_hushed { not result }
   claim if @speech is :ordinary(log) and @is_muted(log) { result }
 
@@ -534,8 +507,8 @@ pub fn Narrator.finish(edit self, outcome: Outcome) {
     :answer(text) => if ending is :interrupted and @answer is none { @answer = text }
   }
 
-  @urgent.finish(ending)
-  @ordinary.finish(ending)
+  @queues.urgent.finish(ending)
+  @queues.ordinary.finish(ending)
   @speech = :nothing
   @is_hushed = false
 }
@@ -546,7 +519,9 @@ spec fn only_line(said: [Place], log: Size, message: Message?) -> HeardLine? {
   HeardLine { text: it.text, is_earlier: is_overtaken(said, log, it.number) }
 }
 
-fn Narrator.current_turn(self) -> Turn? { @urgent.current?.turn else @ordinary.current?.turn }
+fn Narrator.current_turn(self) -> Turn? {
+  @queues.urgent.current?.turn else @queues.ordinary.current?.turn
+}
 
 // Has the next line said in full, with its log's name.
 pub fn Narrator.forget_context(edit self) {
