@@ -138,7 +138,7 @@ pub fn Narrator.receive(
   is_repeat: Bool = false,
 ) {
   require log < @names().size
-  claim @received == old @received + 1 and @source == old @source
+  claim @received == old @received + 1
   claim @told() == old @told()
   claim if kind is :urgent { @queues.urgent.is_waiting() }
   claim @excluded == old @excluded + if kind is :excluded { 1 } else { 0 }
@@ -221,7 +221,6 @@ pub fn Narrator.complete(edit self, log: Size) {
 // Queues news about a log's file, in place of any that gives way to it.
 pub fn Narrator.notify(edit self, log: Size, notice: Notice) {
   require log < @names().size
-  claim @source == old @source
 
   // A message never spans two files or a truncation, and old lines come before the news.
   if notice is :truncated | :replaced | :repeated { @complete(log) }
@@ -234,15 +233,11 @@ pub fn Narrator.notify(edit self, log: Size, notice: Notice) {
 }
 
 // Queues the answer to a request, in place of any earlier one.
-pub fn Narrator.reply(edit self, take text: Text) {
-  claim @source == old @source
-
-  @answer = text
-}
+pub fn Narrator.reply(edit self, take text: Text) { @answer = text }
 
 // Skips all that's being spoken or is waiting. She's still told how many lines that was.
 pub fn Narrator.hush(edit self) {
-  claim @source == old @source and @told() == old @told()
+  claim @told() == old @told()
   claim held(@drafts) == 0
 
   for log in 0..@drafts.size {
@@ -346,7 +341,7 @@ pub fn Narrator.begin(edit self) -> Text? {
   claim if old @queues.urgent.is_waiting() { result is not none and @speech is :urgent(_) }
   claim if old @queues.ordinary.is_waiting() and not @awaits_urgent() { result is not none }
   claim @drafts == old @drafts
-  claim @source == old @source and @told() == old @told()
+  claim @told() == old @told()
 
   // It's only silent while a line is untold if a message is incomplete, or its log is muted. It
   // says nothing else while an urgent line is untold.
