@@ -196,7 +196,7 @@ fn Follower.read_logs(edit self) -> Bool {
     // This follows the poll, so that a log isn't taken to be quiet just because it wasn't read.
     if @message_deadline(log) is some(deadline) and now >= deadline { @narrator.complete(log) }
     @take_in(log, news, now)
-    has_more = has_more or news.has_more
+    has_more = has_more or news.has_more()
   }
 
   @save_originals()

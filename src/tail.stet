@@ -47,12 +47,15 @@ pub table Notice | words: Str {
 // lines. A line's `file` tells apart the files that have had the log's name.
 pub type Event = line(List<u8>, file: Size) | repeat(List<u8>) | notice(Notice)
 
-// What one poll found, in order. With `has_more`, poll again without waiting.
+// What one poll found, in order.
 pub data News {
   events: List<Event> = [],
-  has_more: Bool = false,
+  has_unread: Bool = false,   // whether there may be lines left to give out
   is_checking: Bool = false,  // whether a large file is being read again, which no line waits for
 }
+
+// Whether to poll again without waiting.
+pub fn News.has_more(self) -> Bool { @has_unread or @is_checking }
 
 // Stands for the first `size` bytes of a file.
 type Checksum { size: Size = 0, sum: u64 = 0 }
@@ -120,8 +123,7 @@ pub fn Tail.poll(edit self, now: MonotonicTime) -> News {
     trouble = if e.reason is :missing { :missing } else { :unreadable }
   }
 
-  if news.has_more { return news }  // An old file's lines come before a new one's.
-  news.has_more = news.is_checking
+  if news.has_unread { return news }  // An old file's lines come before a new one's.
   @move_on(now, edit news) catch _ { trouble = :unreadable }
 
   if trouble is none { @last_readable = now }
@@ -220,7 +222,7 @@ fn Tail.move_on(edit self, now: MonotonicTime, edit news: News) {
   }
 
   if is_large_copy { news.events.push(:notice(:repeated)) }
-  news.has_more = true
+  news.has_unread = true
 
   // Until some of a copy has been read, nothing would show that it was truncated.
   if edit @current is some(cursor) and cursor.offset < cursor.copied_size {
@@ -321,7 +323,7 @@ fn Cursor.read_chunk(edit self, now: MonotonicTime, edit news: News) {
   }
 
   @offset += added.size
-  if @offset < @size { news.has_more = true }
+  if @offset < @size { news.has_unread = true }
   @overlap = bytes.last_items(overlap_bytes)
   @last_growth = now
   if @offset == @copied_size and take @splitter.flush() is some(line) {
@@ -349,7 +351,7 @@ fn Cursor.check_suspicion(edit self, now: MonotonicTime, edit news: News) {
   @suspicion = suspicion
 
   if suspicion.reread.size < @checksum.size and not bytes.is_empty() {
-    if @is_large() { news.is_checking = true } else { news.has_more = true }
+    if @is_large() { news.is_checking = true } else { news.has_unread = true }
   } else if suspicion.reread != @checksum {
     @restart(edit news)
   } else if now - suspicion.since >= growth_wait and not @splitter.is_waiting() {
@@ -381,7 +383,7 @@ fn Cursor.rewind(edit self, edit news: News) {
   @offset = 0
   @overlap.clear()
   @suspicion = none
-  news.has_more = true
+  news.has_unread = true
 }
 
 fn Cursor.flush_if_quiet(edit self, now: MonotonicTime, edit news: News) {

@@ -28,7 +28,7 @@ fn Tail.catch_up(edit self) -> List<Text> {
   loop {
     news = @poll(Clock.monotonic())
     found.append(news.events.map(describe))
-    if not news.has_more { return found }
+    if not news.has_more() { return found }
   }
 }
 
@@ -165,7 +165,7 @@ test "a rewrite is noticed while the log is still being read" {
   expect tail.poll(Clock.monotonic()).events == [:line("a".bytes, 0)]
   _ = tasks.sleep(10ms)
   rewrite("log", "b\n{filler}")
-  if each(true, false) { _ = tail.poll(Clock.monotonic()).has_more }
+  if each(true, false) { _ = tail.poll(Clock.monotonic()).has_more() }
   append("log", filler)
   expect tail.follow_for_a_second().has("b")
 }
@@ -184,7 +184,7 @@ test "a line that changes while its log's repeats are being counted is new" {
     _ = tasks.sleep(1s)
   }
 
-  expect tail.poll(Clock.monotonic()).has_more
+  expect tail.poll(Clock.monotonic()).has_more()
   _ = tasks.sleep(10ms)
   rewrite("log", "{filler}b\n{filler}")
   expect tail.follow_for_a_second().map(brief).last_items(4) == ["[truncated", "", "b", ""]
@@ -254,7 +254,7 @@ test "a file that comes and goes while an older one is being read isn't missed" 
   append("log", "a\n".repeat(400_000))
   io.rename("log", "log.1")
   append("log", "middle\n")
-  expect tail.poll(Clock.monotonic()).has_more
+  expect tail.poll(Clock.monotonic()).has_more()
   io.rename("log", "log.2")
   append("log", "last\n")
   expect tail.catch_up().last_items(5) == ["a", "[replaced]", "middle", "[replaced]", "last"]
