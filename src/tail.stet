@@ -81,11 +81,12 @@ type Cursor {
   offset: Size = 0,
   overlap: List<u8> = [],  // the bytes just before `offset`
   splitter: Splitter = Splitter.new(),
-  copied_size: Size = 0,  // how much of the file's start is a copy of what the log held before
+  // How much of the file's start repeats what the log held before a copy, a rewrite or a touch.
+  repeated_size: Size = 0,
   checksum: Checksum = Checksum {},  // of all that has been read or skipped, once it's surveyed
   suspicion: Suspicion? = none,
 }
-  claim @copied_size <= max_repeated_bytes
+  claim @repeated_size <= max_repeated_bytes
 
 // A file that has taken the log's name, and is waiting for the older ones to be read.
 type Successor { cursor: Cursor, is_renamed_back: Bool }
@@ -204,14 +205,13 @@ fn Tail.has_open(self, file: io.Stat) -> Bool {
 
 // Moves on to the next file that had the log's name, if there is one.
 fn Tail.move_on(edit self, now: MonotonicTime, edit news: News) {
-  var next = take (@successors.pop_front() else return).cursor, is_large_copy = false
+  var next = take (@successors.pop_front() else return).cursor, is_copy = false
   if @replaced.find_where(cursor => cursor.identity.is_same_file(next.identity)) is some(index) {
     next = @replaced.remove(index)  // It was renamed back, and its old lines have been read.
   } else if edit @current is some(cursor) and next.is_copy_of(cursor, cursor.offset) {
     cursor.flush(edit news)  // If this line gets its ending, it will be in the copy.
-    next.checksum = cursor.checksum
-    is_large_copy = cursor.is_large()
-    if is_large_copy { next.read_on_from(cursor) } else { next.copied_size = cursor.offset }
+    next.read_on_from(cursor)
+    is_copy = true
   }
 
   if take replace(edit @current, next) is some(previous) {
@@ -221,13 +221,12 @@ fn Tail.move_on(edit self, now: MonotonicTime, edit news: News) {
     @trouble = none
   }
 
-  if is_large_copy { news.events.push(:notice(:repeated)) }
   news.has_unread = true
+  edit cursor = @current else panic("it has just been set")
+  if is_copy { cursor.repeat(edit news) }
 
   // Until some of a copy has been read, nothing would show that it was truncated.
-  if edit @current is some(cursor) and cursor.offset < cursor.copied_size {
-    cursor.read(now, edit news)
-  }
+  if cursor.offset < cursor.repeated_size { cursor.read(now, edit news) }
 }
 
 fn Tail.close_quietest(edit self, edit news: News) {
@@ -252,14 +251,12 @@ fn Cursor.skip_to_end(edit self) {
   _ = @splitter.flush()
 }
 
-// Whether too much has been read for its lines to be repeated.
-fn Cursor.is_large(self) -> Bool { @offset > max_repeated_bytes }
-
-// Skips all that has been read of the file that this is a copy of.
+// Takes this file to have been read as far as the one that it's a copy of.
 fn Cursor.read_on_from(edit self, original: Cursor) {
   @offset = original.offset
   @overlap = original.overlap
   @splitter = original.splitter
+  @checksum = original.checksum
 }
 
 // Whether this file begins with the first `size` bytes of the other. If either can't be read, it's
@@ -298,15 +295,15 @@ fn Cursor.read(edit self, now: MonotonicTime, edit news: News) {
 
 fn Cursor.read_chunk(edit self, now: MonotonicTime, edit news: News) {
   stat = @file.stat()
-  if stat.size < max(@size, @offset) { return @restart(edit news) }
+  if stat.size < max(@size, @offset) { return @restart_as_new(edit news) }
   @note_change(stat, now)
 
-  is_repeat = @offset < @copied_size
-  end = if is_repeat { min(@copied_size, @size) } else { @size }
+  is_repeat = @offset < @repeated_size
+  end = if is_repeat { min(@repeated_size, @size) } else { @size }
 
   // One read covers the old bytes and the new, so a truncation can't fall between the two.
   bytes = @read_from(@offset - @overlap.size, @overlap.size + min(end - @offset, chunk_bytes))
-  added = bytes.strip_prefix(@overlap) else return @restart(edit news)
+  added = bytes.strip_prefix(@overlap) else return @restart_as_new(edit news)
   if added.is_empty() {
     @flush_if_quiet(now, edit news)
 
@@ -326,7 +323,7 @@ fn Cursor.read_chunk(edit self, now: MonotonicTime, edit news: News) {
   if @offset < @size { news.has_unread = true }
   @overlap = bytes.last_items(overlap_bytes)
   @last_growth = now
-  if @offset == @copied_size and take @splitter.flush() is some(line) {
+  if @offset == @repeated_size and take @splitter.flush() is some(line) {
     news.events.push(:repeat(line))
   }
 }
@@ -351,33 +348,41 @@ fn Cursor.check_suspicion(edit self, now: MonotonicTime, edit news: News) {
   @suspicion = suspicion
 
   if suspicion.reread.size < @checksum.size and not bytes.is_empty() {
+    // A large file's lines won't be repeated, so the next file needn't wait for them.
     if @is_large() { news.is_checking = true } else { news.has_unread = true }
   } else if suspicion.reread != @checksum {
-    @restart(edit news)
+    @restart_as_new(edit news)
   } else if now - suspicion.since >= growth_wait and not @splitter.is_waiting() {
     @repeat(edit news)
   }
 }
 
+// Whether too much has been read for its lines to be repeated.
+fn Cursor.is_large(self) -> Bool { @offset > max_repeated_bytes }
+
+// All that has been read is there again, after a copy, a rewrite or a touch. Its lines are read
+// again as repeats, or if there's too much, that's only announced and the file is read on.
 fn Cursor.repeat(edit self, edit news: News) {
   if @is_large() {
     @suspicion = none
     news.events.push(:notice(:repeated))
   } else {
-    @copied_size = @offset
+    @repeated_size = @offset
     @rewind(edit news)
   }
 }
 
-fn Cursor.restart(edit self, edit news: News) {
+// What was read is gone, so this announces a truncation, and all that the file holds is new.
+fn Cursor.restart_as_new(edit self, edit news: News) {
   @flush(edit news)
   @rewind(edit news)
   @size = 0
-  @copied_size = 0
+  @repeated_size = 0
   @checksum = Checksum {}
   news.events.push(:notice(:truncated))
 }
 
+// Only goes back to the file's start. It announces nothing, and keeps what's known of the text.
 fn Cursor.rewind(edit self, edit news: News) {
   @splitter = Splitter.new()
   @offset = 0
