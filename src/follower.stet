@@ -12,7 +12,7 @@ import ./tail { News, Tail }
 import ./triage { Rules }
 import ./voice { Voice }
 import ./wakeup { Wakeup }
-import ./wording
+import ./codes
 
 const poll_interval = 250ms
 const tries_per_phrase = 3
@@ -228,18 +228,18 @@ fn Follower.take_in(edit self, log: Size, news: News, now: MonotonicTime) {
 
 fn Follower.receive(edit self, log: Size, bytes: [u8], file: Size, now: MonotonicTime) {
   claim before Narrator.receive(_, to_log, _, words, its_kind, _) {
-    to_log == log and words == wording.plain_text(bytes) and its_kind == (old @rules).kind_of(words)
+    to_log == log and words == codes.plain_text(bytes) and its_kind == (old @rules).kind_of(words)
   }
 
   claim before Narrator.gather(_, to_log, _, its_line) {
     to_log == log
-      and its_line.text == wording.plain_text(bytes)
+      and its_line.text == codes.plain_text(bytes)
       and its_line.kind == (old @rules).kind_of(its_line.text)
   }
 
-  text = wording.plain_text(bytes)
+  text = codes.plain_text(bytes)
   kind = @rules.kind_of(text)
-  line = Line { text, kind, is_indented: wording.is_indented(bytes), file, read_at: now }
+  line = Line { text, kind, is_indented: codes.is_indented(bytes), file, read_at: now }
   role = @narrator.drafts[log].role_of(line, @rules)
   number = @originals.archives[log].add(bytes, line.kind is :urgent, role is :continues)
   if role is not :continues { @narrator.complete(log) }
@@ -253,10 +253,10 @@ fn Follower.receive(edit self, log: Size, bytes: [u8], file: Size, now: Monotoni
 // A repeat is never part of a longer message.
 fn Follower.receive_repeat(edit self, log: Size, bytes: [u8]) {
   claim before Narrator.receive(_, to_log, _, words, its_kind, _) {
-    to_log == log and words == wording.plain_text(bytes) and its_kind == (old @rules).kind_of(words)
+    to_log == log and words == codes.plain_text(bytes) and its_kind == (old @rules).kind_of(words)
   }
 
-  text = wording.plain_text(bytes)
+  text = codes.plain_text(bytes)
   kind = @rules.kind_of(text)
   number = @originals.archives[log].add(bytes, kind is :urgent)
   @narrator.complete(log)
@@ -279,7 +279,7 @@ fn Follower.save_originals(edit self) {
 
 fn Follower.handle_typed(edit self, text: Str) {
   reply = @answer(text) else return
-  io.write_stdout("{wording.plain_answer(reply).join("\n")}\n")
+  io.write_stdout("{codes.plain_answer(reply).join("\n")}\n")
 
   // Without a speech command, printing it was saying it.
   if @voice.has_command() { @narrator.reply(as_spoken(reply)) } else { @narrator.forget_context() }
@@ -293,7 +293,7 @@ fn Follower.handle_called(edit self, text: Str) -> List<u8> {
 
 // An answer of several lines is a heading, and then a message's.
 fn as_spoken(answer: [u8]) -> Text {
-  lines = wording.plain_answer(answer)
+  lines = codes.plain_answer(answer)
   if lines.size == 1 { lines[0] } else { "{lines[0]} {lines[1..].join(". ")}" }
 }
 

@@ -1,11 +1,8 @@
 // Splits a log's bytes into lines, however the writes and reads happened to divide them.
-import ./wording
+import ./codes
 
 const line_ends = ascii_set("\r\n")
 const padding = ascii_set("\0")
-
-// These move the cursor to the first column, and so are taken as carriage returns.
-const return_codes: [Str] = ["\u{1b}[G", "\u{1b}[0G", "\u{1b}[1G"]
 
 pub type Splitter {
   unfinished: List<u8> = [],
@@ -15,7 +12,7 @@ pub type Splitter {
   // What came before the last byte, if that was a carriage return and this has nothing to show.
   // It's a blank line if the next byte is a line feed, and otherwise it was an erasure.
   held_blank: List<u8> = [],
-  held_code: List<u8> = [],  // the last bytes, if they may be the start of a return code
+  held_code: List<u8> = [],  // the last bytes, if they may be the start of a code that ends a line
 }
 
 pub fn Splitter.new() -> Splitter { Splitter {} }
@@ -23,7 +20,8 @@ pub fn Splitter.new() -> Splitter { Splitter {} }
 // Returns the lines that these bytes finish. A carriage return ends a line too, since that's how a
 // progress bar writes each of its updates. What the bar writes to erase one isn't a line.
 pub fn Splitter.push(edit self, bytes: [u8]) -> List<List<u8>> {
-  with_returns = @with_returns(bytes)
+  (with_returns, held_code) = codes.with_returns(concat([@held_code, bytes]))
+  @held_code = held_code
   var lines = List<List<u8>>(), rest = with_returns[..]
   while rest.find_in(line_ends) is some(end) {
     @add(rest[..end])
@@ -35,7 +33,7 @@ pub fn Splitter.push(edit self, bytes: [u8]) -> List<List<u8>> {
       }
 
       @is_given_out = false
-    } else if wording.shows_nothing(text) {
+    } else if codes.shows_nothing(text) {
       @held_blank = text
     } else {
       if not @is_given_out { lines.push(text) }
@@ -47,19 +45,6 @@ pub fn Splitter.push(edit self, bytes: [u8]) -> List<List<u8>> {
 
   @add(rest)
   lines
-}
-
-// Replaces each return code with a carriage return, and holds back one that may be incomplete.
-fn Splitter.with_returns(edit self, bytes: [u8]) -> List<u8> {
-  var text = replace(edit @held_code, [])
-  text.extend(bytes)
-  last_escape = text.find_last(0x1b) else return text
-  if return_codes.any(code => code.bytes[..code.size - 1].starts_with(text[last_escape..])) {
-    @held_code = text.split_off(last_escape)
-  }
-
-  for code in return_codes { text = text.replace(code, "\r") }
-  text
 }
 
 // Whether there's a line with no ending that hasn't been given out.

@@ -13,7 +13,7 @@ import ./phrasing { WordsPerMinute }
 import ./tail { Tail }
 import ./triage { Rules }
 import ./voice { Voice }
-import ./wording
+import ./codes
 
 // Follows logs at speaking pace.
 type Earshot =
@@ -59,7 +59,7 @@ Follow is cli.Cli {
 // A pattern is made plain just as the lines are, or a tab in it would never match.
 fn parse_patterns(sources: [cli.AnyText]) -> List<Pattern> {
   sources.map(
-    source => Pattern.parse(wording.plain_text(source.text()))
+    source => Pattern.parse(codes.plain_text(source.text()))
       else fail cli.invalid("earshot", "a pattern has an empty choice, or ends in a lone backslash")
   )
 }
@@ -106,7 +106,7 @@ fn ask(words: [Text], options: Ask) {
   if answer.is_empty() { return }
 
   shown = if Terminal.is_terminal(:output) {
-    wording.plain_answer(answer).join("\n").into_bytes()
+    codes.plain_answer(answer).join("\n").into_bytes()
   } else {
     answer
   }

@@ -1,6 +1,6 @@
 // Chooses what to call each log.
 import unicode
-import ./wording
+import ./codes
 
 // Returns a name for each path that sounds like no other. That's its file name, without .log or
 // .txt, after as many of its folders as it takes.
@@ -23,7 +23,7 @@ fn shortest_name(path: Str, paths: [Text]) -> Text {
 
 fn name_at(path: Str, depth: Int) -> Text {
   parts = path.split('/').filter(part => part is not "" | "." | "..")
-  name = wording.plain_text(parts.last_items(depth).join(" "))
+  name = codes.plain_text(parts.last_items(depth).join(" "))
   stem = name.trim_suffix(".log").trim_suffix(".txt").trim()
   if stem.is_blank() { "log" } else { stem }
 }
