@@ -1,5 +1,6 @@
 // Recognizes progress messages, which a newer one on the same topic makes pointless.
 import unicode
+import ./timestamps
 import ./wording
 
 const digits = ascii_set("0123456789")
@@ -40,7 +41,7 @@ pub fn topic(text: Str) -> Text? {
 // As in 01/09 07:04:01.
 fn is_date_and_time(word: Str, next: Str) -> Bool {
   date = word.trim_chars(around_counter)
-  date.size == 5 and date[2] == '/' and wording.is_time(next)
+  date.size == 5 and date[2] == '/' and timestamps.is_time(next)
 }
 
 // A verdict may be joined to a name or a number, as in case3...FAILED.
