@@ -1,6 +1,7 @@
 // Decides what to say of a line, and estimates how long that takes.
 import diff
 import ./pattern { Pattern, Subject }
+import ./shortening { shorten }
 import ./wording
 
 // Speech is measured in beats. A letter or a space is one, and an average word is six.
@@ -39,7 +40,7 @@ fn beats(text: Str) -> Int {
 pub fn in_full(text: Str, urgent_patterns: [Pattern] = []) -> Text {
   words = wording.words_of(text)
   if words.all(word => word.is_blank()) { return "blank" }  // Words only end at ASCII spaces.
-  excerpt(words, word => wording.shorten(word)).phrase(text, urgent_patterns)
+  excerpt(words, word => shorten(word)).phrase(text, urgent_patterns)
 }
 
 // Returns what to say to someone who has just heard `previous`. For a similar line, that's "now"
@@ -136,9 +137,9 @@ fn spoken_changes(edits: [Edit], before: [Str], words: [Str]) -> List<Text> {
       spoken[spoken.size - 1].add(",")
     }
 
-    if says_previous { spoken.push(wording.shorten(words[start])) }
+    if says_previous { spoken.push(shorten(words[start])) }
     spoken.append(change.added.map(word => shorten_beside(word, change.removed)))
-    if says_next { spoken.push(wording.shorten(words[end])) }
+    if says_next { spoken.push(shorten(words[end])) }
     said_until = if says_next { end + 1 } else { end }
 
     if change.names_removed() {
@@ -173,8 +174,8 @@ fn runs_on(words: [Str], at: Int) -> Bool {
 
 // Shortens a word, but not to what one of the others is shortened to.
 fn shorten_beside(word: Str, others: [Str]) -> Text {
-  short = wording.shorten(word)
-  namesake = others.first_where(other => wording.shorten(other) == short) else return short
+  short = shorten(word)
+  namesake = others.first_where(other => shorten(other) == short) else return short
   from_differing_folder(word, namesake)
 }
 
@@ -236,5 +237,5 @@ fn Excerpt.unheard_match(self, line: Str, urgent_patterns: [Pattern]) -> Text? {
 
   words = wording.split_words(line[try pattern.first_match(urgent_patterns, line)..])
   if words.is_empty() { return none }
-  words.first_items(max_matching_words).map(word => cut_short(wording.shorten(word))).join(" ")
+  words.first_items(max_matching_words).map(word => cut_short(shorten(word))).join(" ")
 }
