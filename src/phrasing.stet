@@ -229,9 +229,13 @@ fn Excerpt.phrase(take self, line: Str, urgent_patterns: [Pattern]) -> Text {
   @said + ending
 }
 
+// Returns the words from the line's first urgent match, unless a match is among those that are
+// said.
 fn Excerpt.unheard_match(self, line: Str, urgent_patterns: [Pattern]) -> Text? {
   if urgent_patterns.is_empty() { return none }
 
+  // "etcetera" is earshot's own word. If a pattern matched that, she would be taken to have heard
+  // what made the line urgent, when it had been cut off.
   heard = Subject.new(@said.replace(cut_word_ending, ""))
   if urgent_patterns.any(rule => rule.matches(heard)) { return none }
 
