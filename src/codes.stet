@@ -58,21 +58,6 @@ fn moves_cursor(code: [u8]) -> Bool {
   }
 }
 
-// Each line of an answer is made plain by itself, so that a broken escape sequence can't swallow
-// the next. So is its heading, which is no text of the line that follows it.
-pub fn plain_answer(answer: [u8]) -> List<Text> {
-  var lines = List<Text>()
-  for line in answer.split('\n') {
-    if lines.is_empty() and line.cut_bytes(": ") is (heading, some(original)) {
-      lines.push("{plain_text(heading)}: {plain_text(original)}")
-    } else {
-      lines.push(plain_text(line))
-    }
-  }
-
-  lines
-}
-
 // Whether the line begins with a space or a tab, colors aside.
 pub fn is_indented(line: [u8]) -> Bool {
   var rest = line

@@ -1,7 +1,9 @@
 // The event loop, which reads the logs and feeds the narrator's phrases to the voice.
 import io
 import tasks
+import ./answer { Answer }
 import ./archive { Archive }
+import ./codes
 import ./control { Switchboard }
 import ./draft { Line }
 import ./keyboard { Keyboard }
@@ -12,7 +14,6 @@ import ./tail { News, Tail }
 import ./triage { Rules }
 import ./voice { Voice }
 import ./wakeup { Wakeup }
-import ./codes
 
 const poll_interval = 250ms
 const tries_per_phrase = 3
@@ -279,32 +280,26 @@ fn Follower.save_originals(edit self) {
 
 fn Follower.handle_typed(edit self, text: Str) {
   reply = @answer(text) else return
-  io.write_stdout("{codes.plain_answer(reply).join("\n")}\n")
+  io.write_stdout("{reply.shown()}\n")
 
   // Without a speech command, printing it was saying it.
-  if @voice.has_command() { @narrator.reply(as_spoken(reply)) } else { @narrator.forget_context() }
+  if @voice.has_command() { @narrator.reply(reply.spoken()) } else { @narrator.forget_context() }
 }
 
 fn Follower.handle_called(edit self, text: Str) -> List<u8> {
   reply = @answer(text) else return []
-  @narrator.reply(as_spoken(reply))
-  reply
-}
-
-// An answer of several lines is a heading, and then a message's.
-fn as_spoken(answer: [u8]) -> Text {
-  lines = codes.plain_answer(answer)
-  if lines.size == 1 { lines[0] } else { "{lines[0]} {lines[1..].join(". ")}" }
+  @narrator.reply(reply.spoken())
+  reply.bytes()
 }
 
 // Carries out a request, and returns its answer if it has one.
-fn Follower.answer(edit self, text: Str) -> List<u8>? {
+fn Follower.answer(edit self, text: Str) -> Answer? {
   match request.parse(text) else :help {
     :original(lookup) => @original(lookup)
-    :mute(log_name) => (@mute(log_name) catch NotFound(e) { e.why }).into_bytes()
-    :unmute(log_name) => (@unmute(log_name) catch NotFound(e) { e.why }).into_bytes()
-    :status => @narrator.status().into_bytes()
-    :help => request.help.bytes
+    :mute(log_name) => Answer { words: @mute(log_name) catch NotFound(e) { e.why } }
+    :unmute(log_name) => Answer { words: @unmute(log_name) catch NotFound(e) { e.why } }
+    :status => Answer { words: @narrator.status() }
+    :help => Answer { words: request.help }
     :hush => {
       @narrator.hush()
       return none
@@ -340,19 +335,22 @@ fn Follower.unmute(edit self, log_name: Text?) -> Text {
   if muted.is_empty() { "nothing is muted" } else { "{muted.join(", ")} unmuted" }
 }
 
-fn Follower.original(edit self, lookup: request.Lookup) -> List<u8> {
+fn Follower.original(edit self, lookup: request.Lookup) -> Answer {
   (place, lines) = @originals.look_up(lookup, @narrator) catch e {
     return match e {
-      NotFound(missing) => missing.why.bytes
-      io.Error(failure) => "that line can't be read back: {failure}".bytes
+      NotFound(missing) => Answer { words: missing.why }
+      io.Error(failure) => Answer { words: "that line can't be read back: {failure}" }
     }
   }
 
-  name = @narrator.names()[place.log]
-  if lines is [line] { return concat(["{name} line {place.number}: ", line]) }
-
   last_number = place.number + lines.size - 1
-  concat(["{name} lines {place.number} to {last_number}:\n", lines.join("\n")])
+  numbers = if lines.size == 1 {
+    "line {place.number}"
+  } else {
+    "lines {place.number} to {last_number}"
+  }
+
+  Answer { words: "{@narrator.names()[place.log]} {numbers}", originals: lines }
 }
 
 fn Follower.speak(edit self) {

@@ -3,6 +3,8 @@ import cli
 import io
 import sockets
 import unix
+import ./answer { Answer }
+import ./codes
 import ./control { Switchboard }
 import ./follower { Follower, Requests }
 import ./keyboard { Keyboard }
@@ -13,7 +15,6 @@ import ./phrasing { WordsPerMinute }
 import ./tail { Tail }
 import ./triage { Rules }
 import ./voice { Voice }
-import ./codes
 
 // Follows logs at speaking pace.
 type Earshot =
@@ -102,13 +103,13 @@ fn follow_until_signal(files: Files, options: Follow) {
 
 // The answer has a line's exact bytes, unless it's going to a terminal.
 fn ask(words: [Text], options: Ask) {
-  answer = control.ask(options.socket.path(), words.join(" "))
-  if answer.is_empty() { return }
+  exact = control.ask(options.socket.path(), words.join(" "))
+  if exact.is_empty() { return }
 
   shown = if Terminal.is_terminal(:output) {
-    codes.plain_answer(answer).join("\n").into_bytes()
+    Answer.from_bytes(exact).shown().into_bytes()
   } else {
-    answer
+    exact
   }
 
   io.write_stdout(concat([shown, "\n"]))
