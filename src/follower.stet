@@ -8,7 +8,8 @@ import ./control { Switchboard }
 import ./draft { Line }
 import ./keyboard { Keyboard }
 import ./narrator { Narrator }
-import ./originals { NotFound, Originals }
+import ./originals { Originals }
+import ./references { NotFound }
 import ./request
 import ./tail { News, Tail }
 import ./triage { Rules }
@@ -314,8 +315,8 @@ fn Follower.answer(edit self, text: Str) -> Answer? {
 // With no name, it mutes the log of the last line that was said.
 fn Follower.mute(edit self, log_name: Text?) -> Text {
   log = match log_name {
-    some(name) => originals.log_named(name, @narrator.names())
-    none => originals.last_said(@narrator).log
+    some(name) => references.log_named(name, @narrator.names())
+    none => references.message_said(@narrator, 1).log
   }
 
   @narrator.mute(log)
@@ -325,7 +326,7 @@ fn Follower.mute(edit self, log_name: Text?) -> Text {
 // With no name, it unmutes every log.
 fn Follower.unmute(edit self, log_name: Text?) -> Text {
   if log_name is some(name) {
-    log = originals.log_named(name, @narrator.names())
+    log = references.log_named(name, @narrator.names())
     @narrator.unmute(log)
     return "{@narrator.names()[log]} unmuted"
   }

@@ -1,11 +1,8 @@
 // Finds the original lines that she asks for.
 import ./archive { Archive, Span }
-import ./names
 import ./narrator { Narrator, Place }
-import ./request { Direction, Lookup, Ordinal }
-
-// Why there's no such line, in words for her.
-pub data NotFound { why: Text }
+import ./references { NotFound }
+import ./request { Direction, Lookup }
 
 pub type Originals {
   pub archives: List<Archive>,  // one for each log
@@ -34,9 +31,9 @@ pub fn Originals.look_up(edit self, lookup: Lookup, narrator: Narrator) -> (Plac
 
 fn Originals.place_of(self, lookup: Lookup, narrator: Narrator) -> Place {
   match lookup {
-    :said(back) | :message(back) => from_end(narrator.messages_said, back, "line", "lines")
-    :summarized(back) => from_end(narrator.summaries_said, back, "summary", "summaries")
-    :numbered(name, number) => Place { log: log_named(name, narrator.names()), number }
+    :said(back) | :message(back) => references.message_said(narrator, back)
+    :summarized(back) => references.summary_said(narrator, back)
+    :numbered(name, number) => Place { log: references.log_named(name, narrator.names()), number }
     :message_here => @here(narrator)
     :beside(direction, only_urgent) => {
       start = @here(narrator)
@@ -50,22 +47,8 @@ fn Originals.place_of(self, lookup: Lookup, narrator: Narrator) -> Place {
   }
 }
 
-fn Originals.here(self, narrator: Narrator) -> Place { @bookmark else last_said(narrator) }
-
-pub fn last_said(narrator: Narrator) -> Place {
-  from_end(narrator.messages_said, 1, "line", "lines")
-}
-
-fn from_end(history: [Place], back: Ordinal, singular: Str, plural: Str) -> Place {
-  history.get(history.size - back)
-    else fail NotFound { why: "{history.size.with_noun(singular, plural)} said so far" }
-}
-
-// The name may be left out if there's only one log.
-pub fn log_named(name: Str, logs: [Text]) -> Size {
-  if name.is_empty() and logs.size == 1 { return 0 }
-  logs.find_where(other => names.sound_of(other) == names.sound_of(name))
-    else fail NotFound { why: "name one of these logs: {logs.join(", ")}" }
+fn Originals.here(self, narrator: Narrator) -> Place {
+  @bookmark else references.message_said(narrator, 1)
 }
 
 fn neighbor(archive: Archive, number: Int, direction: Direction, only_urgent: Bool) -> Int? {
