@@ -1,7 +1,9 @@
-// The event loop, which reads the logs and feeds the narrator's phrases to the voice.
+// The event loop. It reads the logs, feeds the narrator's phrases to the voice, and passes on her
+// requests and their answers.
 import io
 import tasks
 import ./answer { Answer }
+import ./answering
 import ./archive { Archive }
 import ./codes
 import ./control { Switchboard }
@@ -9,7 +11,6 @@ import ./draft { Line }
 import ./keyboard { Keyboard }
 import ./narrator { Narrator }
 import ./originals { Originals }
-import ./references { NotFound }
 import ./request
 import ./tail { News, Tail }
 import ./triage { Rules }
@@ -280,7 +281,7 @@ fn Follower.save_originals(edit self) {
 }
 
 fn Follower.handle_typed(edit self, text: Str) {
-  reply = @answer(text) else return
+  reply = @handle(text) else return
   io.write_stdout("{reply.shown()}\n")
 
   // Without a speech command, printing it was saying it.
@@ -288,70 +289,16 @@ fn Follower.handle_typed(edit self, text: Str) {
 }
 
 fn Follower.handle_called(edit self, text: Str) -> List<u8> {
-  reply = @answer(text) else return []
+  reply = @handle(text) else return []
   @narrator.reply(reply.spoken())
   reply.bytes()
 }
 
-// Carries out a request, and returns its answer if it has one.
-fn Follower.answer(edit self, text: Str) -> Answer? {
-  match request.parse(text) else :help {
-    :original(lookup) => @original(lookup)
-    :mute(log_name) => Answer { words: @mute(log_name) catch NotFound(e) { e.why } }
-    :unmute(log_name) => Answer { words: @unmute(log_name) catch NotFound(e) { e.why } }
-    :status => Answer { words: @narrator.status() }
-    :help => Answer { words: request.help }
-    :hush => {
-      @narrator.hush()
-      return none
-    }
-    :quit => {
-      @is_quitting = true
-      return none
-    }
-  }
-}
-
-// With no name, it mutes the log of the last line that was said.
-fn Follower.mute(edit self, log_name: Text?) -> Text {
-  log = match log_name {
-    some(name) => references.log_named(name, @narrator.names())
-    none => references.message_said(@narrator, 1).log
-  }
-
-  @narrator.mute(log)
-  "{@narrator.names()[log]} muted"
-}
-
-// With no name, it unmutes every log.
-fn Follower.unmute(edit self, log_name: Text?) -> Text {
-  if log_name is some(name) {
-    log = references.log_named(name, @narrator.names())
-    @narrator.unmute(log)
-    return "{@narrator.names()[log]} unmuted"
-  }
-
-  muted = @narrator.muted_names()
-  @narrator.unmute_all()
-  if muted.is_empty() { "nothing is muted" } else { "{muted.join(", ")} unmuted" }
-}
-
-fn Follower.original(edit self, lookup: request.Lookup) -> Answer {
-  (place, lines) = @originals.look_up(lookup, @narrator) catch e {
-    return match e {
-      NotFound(missing) => Answer { words: missing.why }
-      io.Error(failure) => Answer { words: "that line can't be read back: {failure}" }
-    }
-  }
-
-  last_number = place.number + lines.size - 1
-  numbers = if lines.size == 1 {
-    "line {place.number}"
-  } else {
-    "lines {place.number} to {last_number}"
-  }
-
-  Answer { words: "{@narrator.names()[place.log]} {numbers}", originals: lines }
+// Returns the request's answer, if it has one.
+fn Follower.handle(edit self, text: Str) -> Answer? {
+  wanted = request.parse(text) else :help
+  if wanted is :quit { @is_quitting = true }
+  answering.carry_out(wanted, edit @narrator, edit @originals)
 }
 
 fn Follower.speak(edit self) {
