@@ -7,7 +7,7 @@ import ./answering
 import ./archive { Archive }
 import ./codes
 import ./control { Switchboard }
-import ./draft { Line }
+import ./draft { Line, Role }
 import ./keyboard { Keyboard }
 import ./narrator { Narrator }
 import ./originals { Originals }
@@ -222,14 +222,21 @@ fn Follower.take_in(edit self, log: Size, news: News, now: MonotonicTime) {
 
   for event in news.events {
     match event {
-      :line(line, file) => @receive(log, line, file, now)
-      :repeat(line) => @receive_repeat(log, line)
+      :line(line, file) => @receive(log, line, file, now, is_repeat: false)
+      :repeat(line, file) => @receive(log, line, file, now, is_repeat: true)
       :notice(notice) => @narrator.notify(log, notice)
     }
   }
 }
 
-fn Follower.receive(edit self, log: Size, bytes: [u8], file: Size, now: MonotonicTime) {
+fn Follower.receive(
+  edit self,
+  log: Size,
+  bytes: [u8],
+  file: Size,
+  now: MonotonicTime,
+  is_repeat: Bool,
+) {
   claim before Narrator.receive(_, to_log, _, words, its_kind, _) {
     to_log == log and words == codes.plain_text(bytes) and its_kind == (old @rules).kind_of(words)
   }
@@ -243,27 +250,16 @@ fn Follower.receive(edit self, log: Size, bytes: [u8], file: Size, now: Monotoni
   text = codes.plain_text(bytes)
   kind = @rules.kind_of(text)
   line = Line { text, kind, is_indented: codes.is_indented(bytes), file, read_at: now }
-  role = @narrator.drafts[log].role_of(line, @rules)
+
+  // A repeat is never part of a longer message.
+  role: Role = if is_repeat { :alone } else { @narrator.drafts[log].role_of(line, @rules) }
   number = @originals.archives[log].add(bytes, line.kind is :urgent, role is :continues)
   if role is not :continues { @narrator.complete(log) }
   if role is :alone {
-    @narrator.receive(log, number, line.text, line.kind)
+    @narrator.receive(log, number, line.text, line.kind, is_repeat)
   } else {
     @narrator.gather(log, number, line)
   }
-}
-
-// A repeat is never part of a longer message.
-fn Follower.receive_repeat(edit self, log: Size, bytes: [u8]) {
-  claim before Narrator.receive(_, to_log, _, words, its_kind, _) {
-    to_log == log and words == codes.plain_text(bytes) and its_kind == (old @rules).kind_of(words)
-  }
-
-  text = codes.plain_text(bytes)
-  kind = @rules.kind_of(text)
-  number = @originals.archives[log].add(bytes, kind is :urgent)
-  @narrator.complete(log)
-  @narrator.receive(log, number, text, kind, is_repeat: true)
 }
 
 // A full disk is when the logs matter most, so it doesn't stop the speech.

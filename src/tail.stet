@@ -44,8 +44,8 @@ pub table Notice | words: Str {
 
 // A repeat is a line that was there before, when a log is replaced by a copy of itself or rewritten
 // with the same text. It's still given out, since a build that's run again may write just the same
-// lines. A line's `file` tells apart the files that have had the log's name.
-pub type Event = line(List<u8>, file: Size) | repeat(List<u8>) | notice(Notice)
+// lines. `file` tells apart the files that have had the log's name.
+pub type Event = line(List<u8>, file: Size) | repeat(List<u8>, file: Size) | notice(Notice)
 
 // What one poll found, in order.
 pub data News {
@@ -312,7 +312,7 @@ fn Cursor.read_chunk(edit self, now: MonotonicTime, edit news: News) {
   }
 
   for line in take @splitter.push(added) {
-    news.events.push(if is_repeat { :repeat(line) } else { :line(line, @serial) })
+    news.events.push(if is_repeat { :repeat(line, @serial) } else { :line(line, @serial) })
   }
 
   if @offset <= @checksum.size < @offset + added.size {
@@ -324,7 +324,7 @@ fn Cursor.read_chunk(edit self, now: MonotonicTime, edit news: News) {
   @overlap = bytes.last_items(overlap_bytes)
   @last_growth = now
   if @offset == @repeated_size and take @splitter.flush() is some(line) {
-    news.events.push(:repeat(line))
+    news.events.push(:repeat(line, @serial))
   }
 }
 

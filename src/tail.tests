@@ -17,7 +17,7 @@ fn follow(from_start: Bool = false) -> Tail { Tail.open("log", from_start, Clock
 fn describe(event: Event) -> Text {
   match event {
     :line(line, _) => line.utf8_lossy()
-    :repeat(line) => "[again {line.utf8_lossy()}]"
+    :repeat(line, _) => "[again {line.utf8_lossy()}]"
     :notice(notice) => "[{notice.name}]"
   }
 }
