@@ -42,6 +42,7 @@ pub fn Composer.turn_phrase(
   is_new_source: Bool,
   previous: Str?,
 ) -> Text {
+  require log < @names.size
   claim if is_new_source { result.starts_with("{@names[log]}: ") }
   claim if turn.summary is some(summary) { result.contains(summary_words(summary, cue is :urgent)) }
   claim if turn.message is not none and cue is :earlier { result.contains("earlier, ") }
@@ -54,6 +55,7 @@ pub fn Composer.turn_phrase(
   if turn.message is some(message) {
     words = @versions_of(message, cue, previous, @urgent_patterns)
     parts.push(words.in_context)
+    prove parts.join(". ").contains(cue.words)
     if words.needs_name { needs_name = true }
   }
 
@@ -94,6 +96,8 @@ fn Composer.versions_of(
   previous: Str?,
   urgent_patterns: [Pattern],
 ) -> Versions {
+  claim result.in_context.starts_with(cue.words)
+
   var whole = phrasing.in_full(message.text, urgent_patterns)
   if message.rest is some(rest) { whole.add(rest.value.words(urgent_patterns)) }
 
