@@ -23,11 +23,11 @@
 - The repeated lines of a copy, a rewrite or a touch are all of the log's, even if it was followed from its end. If they're counted, they get new line numbers. Of several copies that come during a flood, only the newest is read. A replaced file that's renamed back while it's still followed is read on from where it was.
 - A large copy is "file replaced" and then "file repeated". That's said even if the log is muted or all its lines are excluded, and other news never takes its place. If a large log is replaced while its touch or rewrite is being checked, the new file's lines don't wait for the check.
 - At the start, a missing file is waited for, and any other that can't be read ends the program with 1. Only regular files are followed.
-- A log is called by its file name, without .log or .txt, and with folders or a number if two would sound the same. A name's case doesn't matter in a request.
+- If two logs would have names that sound the same, each is given as many of its folders as it takes, or else a number. A name's case doesn't matter in a request.
 - A pattern is made plain just as a line is: its escape sequences are ignored, and a tab or another control character in it is a space.
 - Spaces aren't text for a movement of the cursor to part, and nor is an answer's heading. Several movements in a row are a space each.
 - An escape sequence begins with ESC, and ends with its line at the latest. If a title, a link or the like never ends, only its first two bytes are dropped, so that it can't hide an urgent line.
-- In a line that's said in full, a run of four or more of one sign is said as one. A line that's empty or only spaces is "blank".
+- A run of four or more of one sign is said as one, unless a changed word would then sound just like the one that it replaces. A line that's empty or only spaces is "blank".
 - A timestamp may end in a fraction, a zone such as -05 or +05:30, and signs. If anything but a comma or `[` joins text to it, or text is joined to its front, it's said with the rest. A second timestamp is always said. What's joined by a comma or `[` can be progress, as any other text can.
 - A line is cut after about 60 words' time, with "and N more words", and a word after 60 bytes, with "etcetera". An answer is never cut or shortened.
 - "matching" is also added to changes that are cut, but not to a line whose match is only lost to a shortened path or as unchanged. Its own paths are shortened too. The first match is the earliest of any `-u` pattern, without any stars that it begins with. "now", "etcetera" and "and N more words" never count as matching.

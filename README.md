@@ -1,18 +1,44 @@
 # earshot
-Follows build and server logs at the speed of speech, on Linux. It shortens paths, says only the changed words of similar lines, withdraws outdated progress, and counts what there's no time for. Urgent lines go first, and you can ask for any original line.
+earshot is for a programmer who follows build and server logs by ear, on Linux. Logs grow much faster than a speech program can read them, so earshot fits them to the speed of speech. It shortens paths, says only the words that changed between similar lines, withdraws progress that's out of date, and tells you how many lines there was no time for. Lines that you mark as urgent go first, and you can ask for any line as it was written.
 
-Build it with `stet release -o out/earshot`, and then:
+## Try it
+You need Stet, but no speech program. Run these commands at the top of the checkout. They build earshot, make two small logs and follow them:
 
-    earshot follow --say 'espeak-ng -s 300' --rate 300 -u 'error|fatal' -x debug build.log server.log
+    stet release -o out/earshot
+    printf '%s\n' 'cc -c src/parser.c' 'cc -c src/lexer.c' 'linking 40%' 'linking 80%' > build.log
+    printf '%s\n' '07:04:01 debug cache warm' '07:04:02 ERROR no database' > server.log
+    out/earshot follow --from-start -u 'error|fatal' -x debug build.log server.log
 
-You'll hear phrases like these:
+It prints these phrases, at the pace at which they would be spoken:
 
+    server: urgent, ERROR no database
     build: cc -c parser.c
     now lexer.c
-    server: urgent, ERROR no database
-    build: 240 skipped, 12 outdated. linking 80%
+    1 outdated. linking 80%
 
-A log is named whenever it changes. "now" begins the words that differ from the line that you just heard, with "without" or "instead of" before ones that are gone, and "same" means that none differ. If two lines have equally many words, and differ in one position alone, that's the only change. If a changed word is one of several numbers, or replaces a word that the last line had more than once, the words on each side are said with it, as in "now 3 failed", but never across a comma or semicolon. A line that follows a log's name is always said in full. So the log is also named before a line, or a message's first line, that itself begins with "now", "same" or a log's name.
+The error comes first because it matches `-u`, and the debug line is left out because it matches `-x`. The second compiler line is said as just what changed, and "linking 40%" is only counted, since a newer line has superseded it.
+
+earshot then waits for the logs to grow. Type `last` and press Enter to see the last line as it was written, or `quit` to stop.
+
+To follow your own logs, name them in place of these, and leave out `--from-start` to hear only new lines. To have the phrases spoken, add your speech command and its speed, as in `--say 'espeak-ng -s 300' --rate 300`.
+
+## Options
+- `--say COMMAND` is a shell command that's run for each phrase, and gets it as its input. It's best if it ends when the speech does, as `spd-say -w -e` does. Without it, phrases are printed at speaking pace, for a screen reader.
+- `--rate WORDS` is your speech's words a minute, for estimating time. It's 180 by default.
+- `--backlog TIME` is how much speech may wait, 10s by default. `--urgent-backlog TIME` is the same for urgent lines, 1m by default.
+- `-u PATTERN` makes lines urgent, and `-x PATTERN` excludes them unless they're urgent. `-p PATTERN` marks progress, where each line supersedes the last; percentages and counters such as 3/10 are recognized without it. Each can be repeated.
+- `-m` has a message of several lines heard as one. `-c PATTERN` marks lines that continue a message. It can be repeated, and implies `-m`.
+- `--from-start` takes in what the files already hold.
+- `--socket PATH` takes requests from `earshot ask`, in place of the keyboard.
+
+A pattern matches anywhere in a line, in either case. It isn't a regular expression: star is any text, question mark is one character, a bar separates choices, caret and dollar are the line's start and end, and a backslash makes any of those literal.
+
+## What you hear
+A log is called by its file name, without .log or .txt, and is named whenever the next phrase is from another log than the last. Lines that there's no time for are counted, as in "240 skipped", and so is progress that a newer line has superseded, as in "12 outdated".
+
+"now" begins the words that differ from the line that you just heard, with "without" or "instead of" before ones that are gone, and "same" means that none differ. If two lines have equally many words, and differ in one position alone, that's the only change. If a changed word is one of several numbers, or replaces a word that the last line had more than once, the words on each side are said with it, as in "now 3 failed", but never across a comma or semicolon.
+
+A line that follows a log's name is always said in full. So the log is also named before a line, or a message's first line, that itself begins with "now", "same" or a log's name.
 
 Urgent lines overtake others. An ordinary line or message that's said after a newer urgent one of its own log has "earlier," before it, as in "urgent, db1 is DOWN" and then "earlier, db1 is up". Changes are only said between two earlier lines, or two that aren't.
 
@@ -20,32 +46,28 @@ A long line or word is cut. If the line matches `-u`, and what's said of it does
 
 A leading timestamp isn't spoken. If a comma or a `[` joins text to it, the line is said as though it began after that comma, or at that bracket. A comma and digits straight after the seconds are a fraction, unless another comma follows them at once.
 
-No part of an escape sequence is text, whether in speech, in an answer or for a pattern. Only `ask` gives a line's exact bytes, when they aren't going to a terminal.
+## Requests
+While earshot is running, type a request and press Enter. The first letters are enough, but `l`, `s`, `h` and `m` alone mean `last`, `skipped`, `hush` and `message`.
 
-A code that moves the cursor is a space if the line has text on both sides of it, and otherwise nothing. These count as moving:
-- `ESC [`, any numbers, and one of `A B C D E F G H I Y Z a d e f j k` or a backquote, which move it by or to a place; `L M S T r`, which insert, delete or scroll lines, or set the scrolling region; or `u`, which restores it.
-- `ESC 6`, `ESC 9`, `ESC D`, `ESC E` and `ESC M`, which move it one step, `ESC 8`, which restores it, and `ESC c`, which resets the terminal.
-- `ESC [?6h`, `ESC [?6l`, `ESC [?1048l`, `ESC [?1049h` and `ESC [?1049l`, which change its origin or the screen, or restore it.
+- `last`, or just Enter, gives the original of the last line spoken, or of a message's first. `last 3` goes further back, by messages.
+- `message` gives all the originals of the last message spoken, excluded ones too, after a heading such as "build lines 2 to 7:". `message 2` goes further back. `message here` gives the one that holds the line that you last asked for, even if it was skipped. `next` and `previous` then step from its last line.
+- `skipped` gives the first line that the last summary counted. `skipped 2` goes further back.
+- `next` and `previous` step from the line that you last asked for. `next urgent` and `previous urgent` stop only at lines that match `-u`.
+- `line build 17` gives a line by its number, counted from when earshot started.
+- `hush` skips all that's waiting, and just says how much that was.
+- `mute server` silences that log's lines and counts, even those that are waiting. `mute` alone mutes the log of the line that `last` would give.
+- `unmute server` tells you how much you missed, as in "server: 240 skipped", and you then hear its new lines. `unmute` alone unmutes every log.
+- `status` says how many lines have been spoken, counted and excluded, and how many are waiting.
+- `help` lists the requests, and `quit` stops earshot.
 
-Colors, erasing and all other sequences part nothing. A tab, a backspace or another control character is always a space. `ESC [G`, `ESC [0G` and `ESC [1G` act just as a carriage return does.
+A muted log is still read and numbered, so you can ask for any of its lines or messages, and news about its file is still said. **So are its urgent lines, their messages and their counts,** since those always go first. The lines that you miss take none of the backlog. They're counted as skipped, progress too, unless they're excluded, repeated or were already outdated. A message that's still incomplete when you unmute isn't missed. `status` has missed lines as waiting, and ends as in ". Muted: build, server". `hush` leaves their count for later, but quitting says it.
 
-A carriage return ends a line too. But text that holds only spaces, tabs and terminal codes, and ends in a carriage return with no line feed straight after it, is how a progress bar erases itself. That isn't a line, so it isn't spoken, counted or numbered.
+For a hotkey, or to run in the background, use a socket in place of the keyboard:
 
-Files are followed by name from their ends, through truncation, rotation and removal. If a file is replaced by a copy that begins with all its old lines, those are only counted, as in "2 repeated". Any other file is read out as a new log, and so is whatever a truncation leaves.
+    out/earshot follow --socket ~/.earshot.sock build.log &
+    out/earshot ask --socket ~/.earshot.sock last
 
-A log that's rewritten in place to the same length is noticed too, within the limits below. If its text differs, you hear "file truncated", and its lines are new. If it's the same, they're counted half a second later, as in "1 urgent repeated". `touch` gives that count too.
-
-If a touch, a rewrite or a copy repeats more than 10,000,000 bytes, those lines aren't counted or numbered, even if they're urgent. You hear "file repeated" once instead, when the file has been checked, at up to about 200 MB a second.
-
-## Options
-- `--say COMMAND` is a shell command that's run for each phrase, and gets it as its input. It's best if it ends when the speech does, as `spd-say -w -e` does. Without it, phrases are printed at speaking pace, for a screen reader.
-- `--rate WORDS` is your speech's words a minute, for estimating time. It's 180 by default.
-- `--backlog TIME` is how much speech may wait, 10s by default. `--urgent-backlog TIME` is the same for urgent lines, 1m by default.
-- `-u PATTERN` makes lines urgent, and `-x PATTERN` excludes them. `-p PATTERN` marks progress, where each line supersedes the last; percentages and counters such as 3/10 are recognized without it. Each can be repeated.
-- `-m` has a message of several lines heard as one. `-c PATTERN` marks lines that continue a message. It can be repeated, and implies `-m`.
-- `--from-start` takes in what the files already hold.
-
-A pattern matches anywhere in a line, in either case. It isn't a regular expression: star is any text, question mark is one character, a bar separates choices, caret and dollar are the line's start and end, and a backslash makes any of those literal.
+The originals are kept in a private, unnamed file in `$TMPDIR` or /tmp, which grows with the logs until earshot exits.
 
 ## Messages of several lines
 Without `-m` or `-c`, each line is a message. With them, a line continues the message of its log's previous line if, colors aside:
@@ -68,27 +90,24 @@ Any others are counted at the end, and the line after such a phrase is said in f
 
 If any line matches `-u`, the whole message is urgent, and no ordinary phrase begins while it's incomplete. A message takes only its phrase's time in the backlog, and waits, is skipped or is tried again as a whole. Counts are still of lines, so a skipped urgent message of six is "6 urgent skipped". `status` has the "more lines" as counted. `hush` and quitting count incomplete messages too.
 
-## Requests
-Type one and press Enter. The first letters are enough, but `l`, `s`, `h` and `m` alone mean `last`, `skipped`, `hush` and `message`.
+## When a file changes
+Files are followed by name from their ends, through truncation, rotation and removal. If a file is replaced by a copy that begins with all its old lines, those are only counted, as in "2 repeated". Any other file is read out as a new log, and so is whatever a truncation leaves.
 
-- `last`, or just Enter: the original of the last line spoken, or of a message's first. `last 3` goes further back, by messages.
-- `message`: all the originals of the last message spoken, excluded ones too, after a heading such as "build lines 2 to 7:". `message 2` goes further back. `message here` gives the one that holds the line that you last asked for, even if it was skipped. `next` and `previous` then step from its last line.
-- `skipped`: the first line that the last summary counted. `skipped 2` goes further back.
-- `next` and `previous`: step from the line that you last asked for. `next urgent` and `previous urgent` stop only at lines that match `-u`.
-- `line build 17`: a line by its number, counted from when earshot started.
-- `hush`: skip all that's waiting, and just say how much that was.
-- `mute server`: stop hearing a log's lines and counts, even those that are waiting. `mute` alone mutes the log of the line that `last` would give.
-- `unmute server`: hear how much you missed, as in "server: 240 skipped", and then its new lines. `unmute` alone unmutes every log.
-- `status`, `help` and `quit`.
+A log that's rewritten in place to the same length is noticed too, within the limits below. If its text differs, you hear "file truncated", and its lines are new. If it's the same, they're counted half a second later, as in "1 urgent repeated". `touch` gives that count too.
 
-A muted log is still read and numbered, so you can ask for any of its lines or messages, and news about its file is still said. **So are its urgent lines, their messages and their counts,** since those always go first. The lines that you miss take none of the backlog. They're counted as skipped, progress too, unless they're excluded, repeated or were already outdated. A message that's still incomplete when you unmute isn't missed. `status` has missed lines as waiting, and ends as in ". Muted: build, server". `hush` leaves their count for later, but quitting says it.
+If a touch, a rewrite or a copy repeats more than 10,000,000 bytes, those lines aren't counted or numbered, even if they're urgent. You hear "file repeated" once instead, when the file has been checked, at up to about 200 MB a second.
 
-For a hotkey, or to run in the background, use a socket in place of the keyboard:
+## Terminal codes
+No part of an escape sequence is text, whether in speech, in an answer or for a pattern. Only `ask` gives a line's exact bytes, when they aren't going to a terminal.
 
-    earshot follow --say espeak-ng --socket ~/.earshot.sock build.log &
-    earshot ask --socket ~/.earshot.sock last
+A code that moves the cursor is a space if the line has text on both sides of it, and otherwise nothing. These count as moving:
+- `ESC [`, any numbers, and one of `A B C D E F G H I Y Z a d e f j k` or a backquote, which move it by or to a place; `L M S T r`, which insert, delete or scroll lines, or set the scrolling region; or `u`, which restores it.
+- `ESC 6`, `ESC 9`, `ESC D`, `ESC E` and `ESC M`, which move it one step, `ESC 8`, which restores it, and `ESC c`, which resets the terminal.
+- `ESC [?6h`, `ESC [?6l`, `ESC [?1048l`, `ESC [?1049h` and `ESC [?1049l`, which change its origin or the screen, or restore it.
 
-The originals are kept in a private, unnamed file in `$TMPDIR` or /tmp, which grows with the logs until earshot exits.
+Colors, erasing and all other sequences part nothing. A tab, a backspace or another control character is always a space. `ESC [G`, `ESC [0G` and `ESC [1G` act just as a carriage return does.
+
+A carriage return ends a line too. But text that holds only spaces, tabs and terminal codes, and ends in a carriage return with no line feed straight after it, is how a progress bar erases itself. That isn't a line, so it isn't spoken, counted or numbered.
 
 ## Limits
 **Some lines are late.**
@@ -132,9 +151,9 @@ The originals are kept in a private, unnamed file in `$TMPDIR` or /tmp, which gr
 - A sentence with no spaces is one word, so it's cut after 60 bytes, which is about 20 Japanese characters.
 
 ## What's proved
-The proofs begin where a line has been read from its file and taken in, and end where a phrase is handed to the speech command or printed. Two gaps apply to all the rules below:
+Stet's compiler proves the rules below for every input, except where they say that a part is only tested. The proofs begin where a line has been read from its file and taken in, and end where a phrase is handed to the speech command or printed. Two gaps apply to all the rules below:
 - Nothing is proved of a line that hasn't been read yet. Even an urgent one waits for all that's before it in its file, and other phrases are said meanwhile.
-- Patterns and speech both use a line's text without its colors and terminal codes. Taking those out and parting text where the cursor moved are only tested, and so are matching a pattern and what each option sets.
+- Patterns and speech both use a line's text without its colors and terminal codes, and can't tell apart bytes that aren't UTF-8. Taking the codes out and parting text where the cursor moved are only tested, and so are matching a pattern and what each option sets.
 
 **No line goes missing.**
 - Each line that's read is always counted as just one of: spoken, summarized, excluded, or still to be told. The proof is of the totals, and that each count is said under the right log is only tested.
@@ -172,11 +191,14 @@ The proofs begin where a line has been read from its file and taken in, and end 
 Indexes, arithmetic and `require` lines that the compiler couldn't prove are checked as the program runs. If one fails, earshot stops with a panic, and doesn't say what was still waiting.
 
 ## What's only tested
-Reading the files through truncation and replacement, recognizing a copy or a rewrite, announcing a large one, telling an erasure from a line, taking out terminal codes, matching patterns, naming the logs, finding a progress message's topic, the wording of lines, the estimates of time, keeping and finding originals and whole messages, the timing of speech and of interruptions, and signals.
+All the rest is only tested. That includes reading the files through truncation and replacement, recognizing a copy or a rewrite, announcing a large one, telling an erasure from a line, taking out terminal codes, matching patterns, naming the logs, finding a progress message's topic, the wording of lines, the estimates of time, keeping and finding originals and whole messages, the answers to requests, the timing of speech and of interruptions, and signals.
 
 - src/listener.tests works out each line of a generated session from the spoken text, checks which are called earlier, and times the phrases. It also checks that a muted log leaves all else just as it would be if its lines were excluded.
+- The tests in src/scenes run the whole program on a simulated machine, and have a file for each topic.
 - src/scenes/sessions.tests runs the whole program while its logs are written, truncated, rewritten, rotated, copied and muted. Each line has to be told once, and to come back when it's asked for.
 - src/scenes/message_model.tests compares the whole program's phrases and answers with a plain model of messages, on generated logs.
-- The scripts in test/ use real files and processes, appends to a 100 GB log, a touch and a copy of a 20 MB one, floods of a million lines with and without `-m` and in a muted log, and a backlog of half a million.
+- The scripts in test/ use real files and processes, appends to a 100 GB log, a touch and a copy of a 20 MB one, floods of a million lines with and without `-m` and in a muted log, and a backlog of half a million. One of them runs the example under "Try it".
 
 The tests use stand-ins for a speech program, and it hasn't been tried with a real one. The socket's other user is simulated.
+
+To check a change, run `stet prove --thorough` and then `stet test --thorough --scripts`. NOTES.md has the rules that must always hold, and the finer ones that this page leaves out.
