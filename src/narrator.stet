@@ -133,7 +133,7 @@ pub fn Narrator.receive(
   edit self,
   log: Size,
   number: Size,
-  text: Str,
+  take text: Text,
   kind: Kind,
   is_repeat: Bool = false,
 ) {
